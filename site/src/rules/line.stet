@@ -1,0 +1,99 @@
+// The one line in which every arrival waits to land. It keeps the clock, in whole seconds, and
+// other modules can only change it through these methods, so its rules hold whatever they do.
+import ./wake { Weight, gap }
+
+pub const most_places_moved = 3
+
+// Tickets are handed out from 0 in the order that aircraft come, so a ticket is also a first-come
+// position. `ready_at` is the earliest second at which the aircraft could land.
+pub data Arrival { ticket: Int, weight: Weight, ready_at: Int }
+
+pub data Slot { arrival: Arrival, lands_at: Int }
+
+// `slots` is in landing order, and `latest` is the last of the `landings` that there have been.
+pub type Line {
+  pub readonly now: Int = 0,
+  pub readonly slots: List<Slot> = [],
+  pub readonly landings: Size = 0,
+  pub readonly latest: Slot? = none,
+}
+  // Every landing keeps its gap from the one before.
+  claim every i in 1..@slots.size { are_spaced(@slots[i - 1], @slots[i]) }
+  claim if @latest is some(latest) and @slots.size > 0 { are_spaced(latest, @slots[0]) }
+  // Nobody is more than three places from where they came.
+  claim every i, slot in @slots { (slot.arrival.ticket - (@landings + i)).abs() <= 3 }
+  // Nobody is due before they can get there, or at a time that has passed.
+  claim every slot in @slots {
+    slot.lands_at >= slot.arrival.ready_at and slot.lands_at > @now
+  }
+  // No two aircraft have the same ticket.
+  claim every slot in @slots { slot.arrival.ticket < @landings + @slots.size }
+  claim every j in 0..@slots.size {
+    every i in 0..j { @slots[i].arrival.ticket != @slots[j].arrival.ticket }
+  }
+
+spec fn are_spaced(leader: Slot, follower: Slot) -> Bool {
+  follower.lands_at - leader.lands_at >= gap(leader.arrival.weight, follower.arrival.weight)
+}
+
+pub fn Line.new() -> Line { Line {} }
+
+// The earliest slot that an arrival can have behind a leader.
+pub fn slot_behind(leader: Slot?, arrival: Arrival, now: Int) -> Slot {
+  earliest = max(arrival.ready_at, now + 1)
+  ahead = leader else return Slot { arrival, lands_at: earliest }
+  Slot {
+    arrival,
+    lands_at: max(earliest, ahead.lands_at + gap(ahead.arrival.weight, arrival.weight)),
+  }
+}
+
+// The aircraft that lands, or has landed, just before this place in the line.
+pub fn Line.leader_of(self, place: Size) -> Slot? {
+  require place <= @slots.size
+
+  if place == 0 { @latest } else { @slots[place - 1] }
+}
+
+pub fn Line.next_ticket(self) -> Int { @landings + @slots.size }
+
+// Adds an aircraft at the back, with the next ticket.
+pub fn Line.join(edit self, weight: Weight, ready_at: Int) {
+  claim @slots.size == old @slots.size + 1 and @slots[..old @slots.size] == old @slots
+  claim @slots.last()?.arrival == Arrival { ticket: old @next_ticket(), weight, ready_at }
+  claim identical(self, Line { ..old self, slots: @slots })
+
+  arrival = Arrival { ticket: @next_ticket(), weight, ready_at }
+  @slots.push(slot_behind(@leader_of(@slots.size), arrival, @now))
+}
+
+// Moves the clock on by a second, and returns the aircraft that lands in it, if any does.
+pub fn Line.tick(edit self) -> Slot? {
+  claim @now == old @now + 1
+  claim (result is not none) == (any slot in old @slots { slot.lands_at == @now })
+  claim if result is none { identical(self, Line { ..old self, now: @now }) }
+  claim if result is some(landed) {
+    landed.lands_at == @now
+      and old @slots == [landed] + @slots
+      and @latest == landed
+      and @landings == old @landings + 1
+  }
+
+  // These are the two rules, for the landing itself.
+  claim if result is some(landed) and old @latest is some(leader) { are_spaced(leader, landed) }
+  claim if result is some(landed) { (landed.arrival.ticket - old @landings).abs() <= 3 }
+
+  // Whatever the table of gaps says, there's never more than one landing in a minute, and a light
+  // aircraft never lands within three minutes of a heavy one that's just ahead of it.
+  claim if result is some(landed) and old @latest is some(leader) {
+    is_in_danger = leader.arrival.weight == :heavy and landed.arrival.weight == :light
+    @now - leader.lands_at >= (if is_in_danger { 180 } else { 60 })
+  }
+
+  @now += 1
+  if @slots.is_empty() or @slots[0].lands_at > @now { return none }
+  landed = @slots.remove(0)
+  @latest = landed
+  @landings += 1
+  landed
+}
