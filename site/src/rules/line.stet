@@ -10,13 +10,16 @@ pub data Arrival { ticket: Int, weight: Weight, ready_at: Int }
 
 pub data Slot { arrival: Arrival, lands_at: Int }
 
-// `slots` is in landing order, and `latest` is the last of the `landings` that there have been.
+// `slots` is in landing order. The first `cleared` of them have been promised their times, and the
+// rest are still open to change. `latest` is the last of the `landings` that there have been.
 pub type Line {
   pub readonly now: Int = 0,
   pub readonly slots: List<Slot> = [],
+  pub readonly cleared: Size = 0,
   pub readonly landings: Size = 0,
   pub readonly latest: Slot? = none,
 }
+  claim @cleared <= @slots.size
   // Every landing keeps its gap from the one before.
   claim every i in 1..@slots.size { are_spaced(@slots[i - 1], @slots[i]) }
   claim if @latest is some(latest) and @slots.size > 0 { are_spaced(latest, @slots[0]) }
@@ -67,6 +70,57 @@ pub fn Line.join(edit self, weight: Weight, ready_at: Int) {
   @slots.push(slot_behind(@leader_of(@slots.size), arrival, @now))
 }
 
+// Promises their times to the aircraft in this place, and to all that are ahead of it.
+pub fn Line.clear_through(edit self, place: Size) {
+  require place < @slots.size
+  claim identical(self, Line { ..old self, cleared: max(old @cleared, place + 1) })
+
+  @cleared = max(@cleared, place + 1)
+}
+
+// The aircraft that haven't been cleared, in landing order.
+pub fn Line.open_arrivals(self) -> List<Arrival> { @slots[@cleared..].map(slot => slot.arrival) }
+
+// Lands the open aircraft in the plan's order, each as early as it can. A plan may also change when
+// they're ready. It's refused unless it has each of them once, within three places of its ticket.
+pub fn Line.replan(edit self, plan: [Arrival]) -> Bool {
+  claim result == old @allows(plan)
+  claim if not result { identical(self, old self) }
+  claim identical(self, Line { ..old self, slots: @slots }) and @slots.size == old @slots.size
+  claim @slots[..@cleared] == (old @slots)[..@cleared]
+  claim if result {
+    every i, arrival in plan { @slots[@cleared + i].arrival == arrival }
+  }
+
+  // However the line is shuffled, nobody is dropped from it or taken for another size.
+  claim every before in old @slots {
+    any after in @slots { is_same(before.arrival, after.arrival) }
+  }
+
+  if not @allows(plan) { return false }
+  var slots: List<Slot> = @slots[..@cleared]
+  for arrival in plan {
+    slots.push(slot_behind(slots.last() else @latest, arrival, @now))
+  }
+
+  @slots = slots
+  true
+}
+
+fn Line.allows(self, plan: [Arrival]) -> Bool {
+  open = @slots[@cleared..]
+  if plan.size != open.size { return false }
+  for i, arrival in plan {
+    if (arrival.ticket - (@landings + @cleared + i)).abs() > most_places_moved { return false }
+    if plan[..i].any(earlier => earlier.ticket == arrival.ticket) { return false }
+  }
+
+  plan.all(arrival => open.any(slot => is_same(slot.arrival, arrival)))
+    and open.all(slot => plan.any(arrival => is_same(slot.arrival, arrival)))
+}
+
+fn is_same(a: Arrival, b: Arrival) -> Bool { a.ticket == b.ticket and a.weight == b.weight }
+
 // Moves the clock on by a second, and returns the aircraft that lands in it, if any does.
 pub fn Line.tick(edit self) -> Slot? {
   claim @now == old @now + 1
@@ -77,6 +131,7 @@ pub fn Line.tick(edit self) -> Slot? {
       and old @slots == [landed] + @slots
       and @latest == landed
       and @landings == old @landings + 1
+      and @cleared == max(old @cleared - 1, 0)
   }
 
   // These are the two rules, for the landing itself.
@@ -95,5 +150,6 @@ pub fn Line.tick(edit self) -> Slot? {
   landed = @slots.remove(0)
   @latest = landed
   @landings += 1
+  @cleared = max(@cleared - 1, 0)
   landed
 }

@@ -31,3 +31,37 @@ test "a wake lasts after the line has emptied" {
   line.join(:light, 0)
   expect times(line) == [280]
 }
+
+fn in_order(line: Line, tickets: [Int]) -> List<Arrival> {
+  tickets.map(ticket => line.slots[ticket].arrival)
+}
+
+test "a plan puts the aircraft in its order, and closes up the gaps" {
+  var line = line_of([:heavy, :light, :medium])
+  expect line.replan(in_order(line, [1, 2, 0]))
+  expect line.slots.map(slot => slot.arrival.ticket) == [1, 2, 0]
+  expect times(line) == [100, 160, 220]
+}
+
+test "an aircraft may move three places either way, and not four" {
+  var line = line_of([:medium; 5])
+  (three_up, three_back) = (in_order(line, [3, 0, 1, 2, 4]), in_order(line, [1, 2, 3, 0, 4]))
+  (four_up, four_back) = (in_order(line, [4, 0, 1, 2, 3]), in_order(line, [1, 2, 3, 4, 0]))
+  expect line.replan(three_up) and line.replan(three_back)
+  expect not line.replan(four_up) and not line.replan(four_back)
+}
+
+test "a plan can't drop an aircraft, repeat one or change its weight" {
+  var line = line_of([:heavy, :light])
+  expect not line.replan(in_order(line, [0]))
+  expect not line.replan(in_order(line, [0, 0]))
+  expect not line.replan(line.open_arrivals().map(arrival => Arrival { ..arrival, weight: :light }))
+}
+
+test "a cleared aircraft keeps its slot, and the rest are planned behind it" {
+  var line = line_of([:heavy, :light, :medium])
+  line.clear_through(0)
+  expect not line.replan(in_order(line, [1, 0, 2]))
+  expect line.replan(in_order(line, [2, 1]))
+  expect times(line) == [100, 220, 330]
+}
