@@ -1,0 +1,66 @@
+// Finds the landing order that frees the runway soonest. It only proposes an order, and the line
+// decides whether to take it.
+//
+// The search fills one place at a time. Two drafts that have placed the same aircraft, and end with
+// the same weight, have the same future, so only the better one is kept. Nobody can move far, so
+// that leaves at most 60 drafts at each place, however long the line is.
+import ./line { Arrival, Line, Slot, most_places_moved, slot_behind }
+import ./wake { Weight }
+
+// `waiting` is in first-come order. `places_moved` adds up how far everyone in `order` has moved.
+type Draft { order: List<Arrival> = [], waiting: List<Arrival>, last: Slot?, places_moved: Int = 0 }
+
+// `arrivals` are the line's open aircraft, with the times at which they're now ready.
+pub fn best_order(line: Line, arrivals: [Arrival]) -> List<Arrival> {
+  var drafts: List<Draft> = [
+    Draft { waiting: first_come_order(arrivals), last: line.leader_of(line.cleared) },
+  ]
+  for k in 0..arrivals.size {
+    drafts = fill_place(drafts, line.landings + line.cleared + k, line.now)
+  }
+
+  best = drafts.min_by(draft => draft.cost()) else panic("first-come order is always a draft")
+  best.order
+}
+
+pub fn first_come_order(arrivals: [Arrival]) -> List<Arrival> {
+  arrivals.sorted_by(arrival => arrival.ticket)
+}
+
+fn fill_place(drafts: [Draft], place: Int, now: Int) -> List<Draft> {
+  var best = Map<(List<Int>, Weight), Draft>()
+  for draft in drafts {
+    for choice in 0..draft.choices(place) {
+      next = draft.placing(choice, place, now)
+      future = (next.first_tickets(), draft.waiting[choice].weight)
+      if best.get(future) is some(rival) and rival.cost() <= next.cost() { continue }
+      best[future] = next
+    }
+  }
+
+  best.values()
+}
+
+// How many of the first who are waiting may take this place. One who can't slip any further must.
+fn Draft.choices(self, place: Int) -> Int {
+  if @waiting[0].ticket + most_places_moved == place { return 1 }
+  min(@waiting.size, most_places_moved + 1)
+}
+
+fn Draft.placing(self, choice: Size, place: Int, now: Int) -> Draft {
+  arrival = @waiting[choice]
+  Draft {
+    order: @order + [arrival],
+    waiting: @waiting[..choice] + @waiting[choice + 1..],
+    last: slot_behind(@last, arrival, now),
+    places_moved: @places_moved + (arrival.ticket - place).abs(),
+  }
+}
+
+// Nobody who came after these can have been placed yet, so they say who is still waiting.
+fn Draft.first_tickets(self) -> List<Int> {
+  @waiting[..min(@waiting.size, most_places_moved)].map(arrival => arrival.ticket)
+}
+
+// Of two drafts that end at the same time, the one that moves fewer aircraft is the fairer.
+fn Draft.cost(self) -> (Int, Int) { (@last?.lands_at else 0, @places_moved) }

@@ -1,0 +1,77 @@
+fn line_of(aircraft: [(Weight, u8)]) -> Line {
+  var line = Line()
+  for (weight, ready) in aircraft { line.join(weight, Int(ready) * 3) }
+  line
+}
+
+fn sequence(edit line: Line) {
+  plan = best_order(line, line.open_arrivals())
+  expect line.replan(plan)
+}
+
+fn tickets(line: Line) -> List<Int> { line.slots.map(slot => slot.arrival.ticket) }
+
+fn end_of(line: Line) -> Int { line.slots.last()?.lands_at else 0 }
+
+// Tries every order that starts with `placed`, and leaves it to the line to refuse the unfair ones.
+fn soonest_end(line: Line, placed: [Arrival], rest: [Arrival]) -> Int? {
+  if rest.is_empty() {
+    var trial = copy line
+    return if trial.replan(placed) { end_of(trial) } else { none }
+  }
+
+  var ends = List<Int>()
+  for i, arrival in rest {
+    if soonest_end(line, placed + [arrival], rest[..i] + rest[i + 1..]) is some(end) {
+      ends.push(end)
+    }
+  }
+
+  ends.min()
+}
+
+test "light aircraft go ahead of heavy ones" {
+  var line = line_of([(:heavy, 10), (:light, 10), (:heavy, 10), (:light, 10)])
+  expect end_of(line) == 450
+  sequence(edit line)
+  expect tickets(line) == [1, 3, 0, 2] and end_of(line) == 230
+}
+
+test "nobody is moved when that gains nothing" {
+  var line = line_of([(Weight.medium, u8(10)); 8])
+  sequence(edit line)
+  expect tickets(line) == [0, 1, 2, 3, 4, 5, 6, 7]
+}
+
+test "a heavy aircraft gives way to three light ones, and no more" {
+  var line = line_of([(Weight.heavy, u8(250))] + [(Weight.light, u8(0)); 6])
+  sequence(edit line)
+  expect tickets(line).find(0) == 3
+}
+
+type UpToSix = Int where 0 <= it <= 6
+
+test "no order ends sooner" (aircraft: [(Weight, u8); 6], count: UpToSix) {
+  var line = line_of(aircraft[..count])
+  soonest = soonest_end(line, [], line.open_arrivals())
+  sequence(edit line)
+  expect end_of(line) == soonest
+}
+
+type Step = join(Weight, u8) | clear(u8) | wait(u8)
+
+test "the line takes every plan, whoever has been cleared or has landed" (steps: List<Step>) {
+  var line = Line()
+  for step in steps {
+    match step {
+      :join(weight, delay) => line.join(weight, line.now + delay)
+      :clear(place) => if place % 4 < line.slots.size { line.clear_through(place % 4) }
+      :wait(seconds) => for _ in 0..seconds { _ = line.tick() }
+    }
+
+    var unsequenced = copy line
+    expect unsequenced.replan(first_come_order(line.open_arrivals()))
+    sequence(edit line)
+    expect end_of(line) <= end_of(unsequenced)
+  }
+}
