@@ -1,0 +1,45 @@
+// A holding loop is a nest of ovals, one for each level, that all touch at its fix. Aircraft only
+// change level or leave there. A lap takes the same time at every level, since aircraft fly faster
+// in the thin air higher up.
+import math { pi, tau }
+import shading { Vec2, direction }
+import ../rules/stacks { Level }
+import ./path { Path, Pose }
+
+// In miles a second.
+pub const cruise_speed: F32 = 0.1
+
+const steps_per_quarter = 11
+
+// The loop reaches `length` miles from its fix, toward the heading `outward`.
+pub data Hold { id: Int, fix: Vec2, outward: F32, length: F32 }
+
+pub fn Hold.center(self) -> Vec2 { @fix + direction(@outward) * (@length / 2) }
+
+// An aircraft's pose as it crosses the fix. Every turn in a loop is to the right.
+pub fn Hold.exit(self) -> Pose { Pose { at: @fix, heading: @outward - tau / 4 } }
+
+pub fn Hold.lap_seconds(self) -> Int {
+  (@length * 2 / cruise_speed).round().to_int_clamped(1, 3600)
+}
+
+// One lap, from the fix back to the fix.
+pub fn Hold.oval(self, level: Level) -> Path {
+  Path([0, 1, 2, 3].flat_map(quarter => @quarter_turn(level, quarter)))
+}
+
+// The end of a lap, by which an aircraft joins the loop: the inbound leg, and the turn to the fix.
+pub fn Hold.way_in(self, level: Level) -> Path {
+  Path([@quarter_turn(level, 2)[steps_per_quarter]] + @quarter_turn(level, 3))
+}
+
+fn Hold.quarter_turn(self, level: Level, quarter: Int) -> List<Vec2> {
+  length = @length * (0.72 + F32(level) * 0.06)
+  radius = length * 0.26
+  is_at_far_end = quarter is 1 | 2
+  center = @fix + direction(@outward) * (if is_at_far_end { length - radius } else { radius })
+  List.filled_by(steps_per_quarter + 1, k => {
+    turned = (F32(quarter) + F32(k) / F32(steps_per_quarter)) * tau / 4
+    center + direction(@outward + pi + turned) * radius
+  })
+}

@@ -1,0 +1,51 @@
+// Runways, and the straight final approach that leads to each end of one.
+import math { pi }
+import shading { Vec2 }
+import ./path { Path, Pose, heading_of }
+import ./wind { Wind, bearing_of }
+
+pub const final_miles: F32 = 21
+
+// Everyone flies the final approach at one speed, so gaps in time show as gaps in the string.
+pub const final_seconds = 520
+pub const final_speed: F32 = final_miles / F32(final_seconds)
+
+// Another runway has to be this much better before the tower changes to it.
+const reluctance: F32 = 0.08
+
+pub data Runway { from: Vec2, to: Vec2 }
+
+pub fn Runway.center(self) -> Vec2 { @from.mix(@to, 0.5) }
+
+pub fn Runway.path(self) -> Path { Path(Path([@from, @to]).resampled(0.5)) }
+
+// One of the two ways to land on a runway. Aircraft touch down at `threshold`.
+pub data Approach { runway: Runway, threshold: Pose }
+
+pub fn Runway.approaches(self) -> List<Approach> {
+  heading = heading_of(@to - @from)
+  [
+    Approach { runway: self, threshold: Pose { at: @from, heading } },
+    Approach { runway: self, threshold: Pose { at: @to, heading: heading + pi } },
+  ]
+}
+
+// Where all the arrivals merge into one line.
+pub fn Approach.gate(self) -> Pose { @threshold.ahead(-final_miles) }
+
+// A runway is named for its bearing in tens of degrees, from 01 to 36.
+pub fn Approach.name(self) -> Text {
+  tens = (bearing_of(@threshold.heading) / 10).round().to_int_clamped(0, 36)
+  (if tens == 0 { 36 } else { tens }).zero_pad(2)
+}
+
+// The approach that faces the wind best. The one in use is kept until it's clearly worse.
+pub fn best_approach(runways: [Runway], wind: Wind, in_use: Approach? = none) -> Approach {
+  require runways.size > 0
+
+  best = runways.flat_map(runway => runway.approaches()).max_by(approach => {
+    wind.headwind(approach.threshold.heading) + (if approach == in_use { reluctance } else { 0 })
+  })
+
+  best else panic("each runway has two approaches")
+}
