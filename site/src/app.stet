@@ -3,6 +3,9 @@ import browser
 import gpu
 import graphics
 import shading { vec2 }
+import ./air/layout { Layout }
+import ./air/runway { best_approach }
+import ./air/wind { Wind }
 import ./picture/lens { Lens }
 import ./picture/map
 
@@ -25,10 +28,18 @@ task find_gpu {
 task play {
   run while @has_gpu == true and @map_canvas is some(canvas)
 
+  layout = Layout.first()
+  approach = best_approach(layout.runways, Wind { bearing: 270 })
   loop {
-    _ = await Window.next_frame()
+    now = await Window.next_frame()
     graphics.resize_to_display(canvas)
-    map.draw(canvas, Lens { window: vec2(F32(canvas.client_width), F32(canvas.client_height)) })
+    map.draw(
+      canvas,
+      Lens { window: vec2(F32(canvas.client_width), F32(canvas.client_height)) },
+      layout,
+      approach,
+      F32(now / 1000),
+    )
   }
 }
 

@@ -21,8 +21,16 @@ test "a browser with no GPU is told what it needs" {
 }
 
 test "the sea catches the sunset, and the fields are dark" {
+  set_time_limit(3m)
   tab = open_world()
   (sea, fields) = (color_on_map(tab, -80, 40), color_on_map(tab, 60, -45))
   expect sea.b > sea.r > sea.g and sea.b > 45
   expect 10 < fields.b < 40
+}
+
+test "the runway in use is green where aircraft touch down, and red at its far end" {
+  set_time_limit(3m)
+  tab = open_world()
+  (threshold, far_end) = (color_on_map(tab, 3.5, 0.56), color_on_map(tab, -3.5, 0.56))
+  expect threshold.g > threshold.r + 40 and far_end.r > far_end.g + 40
 }

@@ -1,6 +1,6 @@
 // Runways, and the straight final approach that leads to each end of one.
 import math { pi }
-import shading { Vec2 }
+import shading { Vec2, saturate }
 import ./path { Path, Pose, heading_of }
 import ./wind { Wind, bearing_of }
 
@@ -18,6 +18,11 @@ pub data Runway { from: Vec2, to: Vec2 }
 pub fn Runway.center(self) -> Vec2 { @from.mix(@to, 0.5) }
 
 pub fn Runway.path(self) -> Path { Path(Path([@from, @to]).resampled(0.5)) }
+
+pub fn Runway.distance_to(self, place: Vec2) -> F32 {
+  along = saturate((place - @from).dot(@to - @from) / (@to - @from).length_squared())
+  (place - @from.mix(@to, along)).length()
+}
 
 // One of the two ways to land on a runway. Aircraft touch down at `threshold`.
 pub data Approach { runway: Runway, threshold: Pose }

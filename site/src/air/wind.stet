@@ -8,7 +8,9 @@ const seconds_to_veer_around: F32 = 5 * 3600
 pub data Wind { bearing: F32, is_veering: Bool = true }
 
 pub fn Wind.tick(edit self) {
-  if @is_veering { @bearing = modulo(@bearing + 360 / seconds_to_veer_around, 360) }
+  if @is_veering {
+    @bearing = modulo(@bearing + 360 / seconds_to_veer_around, 360)
+  }
 }
 
 // The way that it carries things, as a vector of length 1.

@@ -1,0 +1,60 @@
+// The airspace as it has been drawn: arrival routes lead to holding loops, and those feed a runway.
+import math { tau }
+import shading { Vec2, direction, mix }
+import ./hold { Hold }
+import ./path { Path, Pose }
+import ./runway { Runway }
+import ./turns { Link }
+
+// A route shares its traffic among the loops that are within this many miles of its end.
+pub const route_reach: F32 = 20
+
+pub data Layout { routes: List<Path> = [], holds: List<Hold> = [], runways: List<Runway> }
+  where runways.size > 0
+
+// Loops stand around the airport like petals, and a route spirals in to each one. There's a runway
+// for each heading in `runways`.
+pub fn Layout.flower(petals: Size, turned: F32, twist: F32, runways: [F32]) -> Layout {
+  holds = List.filled_by(petals, id => {
+    outward = turned + F32(id) / F32(petals) * tau
+    Hold { id, fix: direction(outward) * 29, outward, length: 16 }
+  })
+
+  Layout {
+    routes: holds.map(hold => route_to(hold, twist)),
+    holds,
+    runways: runways.map(heading => runway_along(heading)),
+  }
+}
+
+// The airspace that the page opens with.
+pub fn Layout.first() -> Layout { Layout.flower(6, tau / 12, 0.5, [0, tau / 6, tau / 3]) }
+
+fn runway_along(heading: F32) -> Runway {
+  Runway { from: direction(heading) * -3.5, to: direction(heading) * 3.5 }
+}
+
+// A route that curves in from far away, and ends lined up with the loop's inbound leg.
+pub fn route_to(hold: Hold, twist: F32) -> Path {
+  end = hold.way_in(6).start().ahead(-hold.length * 0.8)
+  var pose = end, points: List<Vec2> = [end.at]
+  for k in 0..36 {
+    pose = Pose { at: pose.ahead(-1.2).at, heading: end.heading + twist * F32(k) / 12 }
+    points.push(pose.at)
+  }
+
+  Path(points.reversed())
+}
+
+// The loops within reach of a route's end, or else just the nearest.
+pub fn Layout.holds_fed_by(self, route: Path) -> List<Hold> {
+  end = route.end().at
+  nearest_first = @holds.sorted_by(hold => (hold.center() - end).length())
+  in_reach = nearest_first.count(hold => (hold.center() - end).length() <= route_reach)
+  nearest_first[..min(max(in_reach, 1), nearest_first.size)]
+}
+
+// The turns that lead from the end of a route to the inbound leg of a loop.
+pub fn link_to_hold(route: Path, hold: Hold, level: Int) -> List<Vec2> {
+  Link(route.end(), hold.way_in(level).start()).points()
+}

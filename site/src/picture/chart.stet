@@ -1,0 +1,91 @@
+// What has been drawn: dotted routes and loops, and the runways with their lights.
+import gpu
+import graphics { RenderPass }
+import shading { Quad, Rgb, fract, rgb, smoothstep }
+import ../air/hold { Hold }
+import ../air/layout { Layout, link_to_hold }
+import ../air/path { Path }
+import ../air/runway { Approach, Runway, final_miles }
+import ./lens { Lens }
+import ./lights { Light }
+
+const ink = rgb(0.3, 0.5, 0.9)
+const grass = rgb(0.002, 0.005, 0.009)
+const asphalt = rgb(0.02, 0.022, 0.035)
+const runway_white = rgb(1, 0.85, 0.6)
+const threshold_green = rgb(0.1, 1, 0.4)
+const end_red = rgb(1, 0.08, 0.05)
+const idle_blue = rgb(0.12, 0.25, 1)
+
+const half_width: F32 = 0.34
+
+// Dark fields and asphalt, which hide the streets wherever a runway has been laid.
+pub fn draw_airfield(edit pass: RenderPass, runways: [Runway], lens: Lens) {
+  for (reach, softness, color) in [
+    (F32(2.6), F32(1.6), grass),
+    (half_width, lens.pixel(), asphalt),
+  ] {
+    pass.draw_quads(
+      gpu.Buffer.of(runways),
+      :alpha,
+      runway => Quad.stroke(runway.from, runway.to, reach),
+      (pixel, runway) => {
+        color.with_alpha(
+          smoothstep(reach, reach - softness, runway.distance_to(pixel.position_2d()))
+        )
+      },
+    )
+  }
+}
+
+// `seconds` is the time on the viewer's own clock, which runs the flashing lights.
+pub fn lights_of(layout: Layout, in_use: Approach, seconds: F32) -> List<Light> {
+  var lights = approach_lights(in_use, seconds)
+  for runway in layout.runways { lights += edge_lights(runway, runway == in_use.runway) }
+  for hold in layout.holds { lights += hold_lights(hold) }
+  for route in layout.routes {
+    lights += dotted(route, ink * 0.5)
+    lights.push(Light { at: route.start().at, radius: 0.3, color: ink })
+    for hold in layout.holds_fed_by(route) {
+      lights += dotted(Path(link_to_hold(route, hold, 6)), ink * 0.2)
+    }
+  }
+
+  lights
+}
+
+pub fn dotted(path: Path, color: Rgb) -> List<Light> {
+  path.resampled(1.1).map(at => Light { at, radius: 0.11, color })
+}
+
+fn hold_lights(hold: Hold) -> List<Light> {
+  dotted(hold.oval(7), ink * 0.4) + [Light { at: hold.fix, radius: 0.3, color: ink * 2 }]
+}
+
+fn edge_lights(runway: Runway, is_in_use: Bool) -> List<Light> {
+  across = (runway.to - runway.from).normalize_or_zero().perpendicular() * half_width
+  color = if is_in_use { runway_white * 1.6 } else { idle_blue * 0.9 }
+  runway.path().points.flat_map(at => [-1, 1].map(side => {
+    Light { at: at + across * F32(side), radius: 0.07, color }
+  }))
+}
+
+// Green marks the threshold and red the far end, and a flash runs along the lights that lead in.
+fn approach_lights(approach: Approach, seconds: F32) -> List<Light> {
+  threshold = approach.threshold
+  far_end = approach.runway.center() * 2 - threshold.at
+  var lights = List<Light>()
+  for k in -2..=2 {
+    across = threshold.forward().perpendicular() * (F32(k) * 0.28)
+    lights.push(Light { at: threshold.at + across, radius: 0.11, color: threshold_green * 2 })
+    lights.push(Light { at: far_end + across, radius: 0.1, color: end_red * 2 })
+  }
+
+  for k in 1..=10 {
+    flash = fract(-seconds * 0.9 - F32(k) * 0.04).powi(12)
+    at = threshold.ahead(F32(k) * -0.36).at
+    lights.push(Light { at, radius: 0.08, color: runway_white * (0.8 + flash * 6) })
+  }
+
+  lights + [Light { at: approach.gate().at, radius: 0.25, color: threshold_green * 0.8 }]
+}
