@@ -1,0 +1,75 @@
+// One aircraft. It flies a leg at a time, and each leg is settled to the second when it begins.
+import math { pi }
+import shading { Vec2, saturate, sin }
+import ../rules/stacks { Level }
+import ../rules/wake { Weight }
+import ./fan
+import ./hold { Hold, cruise_speed }
+import ./layout { link_to_hold }
+import ./path { Path, Pose }
+import ./runway { Approach, final_seconds, final_speed }
+
+pub type Stage = inbound | holding(Level) | fanning | on_final | landed
+
+// `slowing` is 0 for a steady speed, and 1 for a leg that ends at a stop.
+pub data Leg { stage: Stage, path: Path, starts_at: Int, ends_at: Int, slowing: F32 = 0 }
+
+// `approach` follows the wind until the aircraft is cleared. It has its own copy of that and of its
+// loop, so it can still finish if they're moved or erased.
+pub data Flight { ticket: Int, weight: Weight, hold: Hold, approach: Approach, leg: Leg }
+
+// How far through its time the leg is, from 0 to 1.
+pub fn Leg.progress(self, time: F64) -> F32 {
+  saturate(F32((time - F64(@starts_at)) / F64(@ends_at - @starts_at)))
+}
+
+pub fn Leg.pose_at(self, time: F64) -> Pose {
+  progress = @progress(time)
+  @path.pose_at(@path.length() * progress * (1 + @slowing * (1 - progress)))
+}
+
+// `stray` is how far the wind and the pilot take the aircraft from the line on the chart.
+pub fn Leg.inbound(route: Path, hold: Hold, level: Level, stray: Vec2, now: Int) -> Leg {
+  path = Path(
+    strayed(route, stray * 2.5) + link_to_hold(route, hold, level) + hold.way_in(level).points
+  )
+  seconds = (path.length() / cruise_speed).ceil().to_int_clamped(1)
+  Leg { stage: :inbound, path, starts_at: now, ends_at: now + seconds }
+}
+
+pub fn Leg.lap(hold: Hold, level: Level, stray: Vec2, now: Int) -> Leg {
+  path = Path(strayed(hold.oval(level), stray))
+  Leg { stage: :holding(level), path, starts_at: now, ends_at: now + hold.lap_seconds() }
+}
+
+// This reaches the gate just in time to land at `lands_at`.
+pub fn Leg.fanning(hold: Hold, approach: Approach, lands_at: Int, now: Int) -> Leg {
+  ends_at = lands_at - final_seconds
+  path = fan.path_taking(ends_at - now, hold, approach)
+  slowing = (cruise_speed - final_speed) / (cruise_speed + final_speed)
+  Leg { stage: :fanning, path, starts_at: now, ends_at, slowing }
+}
+
+pub fn Leg.on_final(approach: Approach, now: Int) -> Leg {
+  path = Path([approach.gate().at, approach.threshold.at])
+  Leg { stage: :on_final, path, starts_at: now, ends_at: now + final_seconds }
+}
+
+pub fn Leg.rolling(approach: Approach, now: Int) -> Leg {
+  seconds = 150
+  stop = approach.threshold.ahead(final_speed * F32(seconds) / 2)
+  path = Path([approach.threshold.at, stop.at])
+  Leg { stage: :landed, path, starts_at: now, ends_at: now + seconds, slowing: 1 }
+}
+
+// Pushes the middle of a path aside, and leaves its ends where they are.
+fn strayed(path: Path, stray: Vec2) -> List<Vec2> {
+  List.filled_by(path.points.size, k => {
+    path.points[k] + stray * sin(pi * path.miles[k] / path.length()).powi(2)
+  })
+}
+
+// The soonest that an aircraft which is on its way to the fix could land.
+pub fn Flight.ready_at(self) -> Int {
+  @leg.ends_at + fan.direct_seconds(@hold, @approach) + final_seconds
+}

@@ -1,0 +1,115 @@
+// The tower flies each aircraft to the slot that the line gives it. Whole laps use up most of a
+// wait, and a longer path through the fan uses up the rest.
+import random
+import shading { Vec2, vec2 }
+import ../rules/line { Arrival, Line }
+import ../rules/sequencer
+import ../rules/stacks { Stacks }
+import ../rules/wake { Weight }
+import ./flight { Flight, Leg }
+import ./hold { Hold }
+import ./path { Path }
+import ./runway { Approach }
+import ./wind { Wind }
+
+// After a change of runway, nobody lands for this long, so that the two strings don't meet.
+const changeover_seconds = 200
+
+// `flights` is keyed by ticket. Nobody who has yet to be cleared may land before `opens_at`.
+pub type Tower {
+  pub readonly line: Line = Line(),
+  pub readonly stacks: Stacks = Stacks(),
+  pub readonly flights: Map<Int, Flight> = Map(),
+  pub readonly approach: Approach,
+  pub readonly is_reordering: Bool = true,
+  opens_at: Int = 0,
+  rng: random.Rng = random.new(1),
+}
+
+pub fn Tower.new(approach: Approach) -> Tower { Tower { approach } }
+
+// Lets an aircraft in, or returns false if its loop has no level to spare.
+pub fn Tower.admit(edit self, weight: Weight, route: Path, hold: Hold, wind: Wind) -> Bool {
+  ticket = @line.next_ticket()
+  if not @stacks.admit(ticket, hold.id) { return false }
+  leg = Leg.inbound(route, hold, @stacks.berths[ticket].level, @stray(wind), @line.now)
+  flight = Flight { ticket, weight, hold, approach: @approach, leg }
+  @line.join(weight, flight.ready_at())
+  @flights[ticket] = flight
+  @replan()
+  true
+}
+
+// Aircraft that have been cleared still land on the old runway.
+pub fn Tower.use_approach(edit self, approach: Approach) {
+  if approach == @approach { return }
+  @approach = approach
+  if @line.leader_of(@line.cleared) is some(last) { @opens_at = last.lands_at + changeover_seconds }
+  @replan()
+}
+
+pub fn Tower.set_reordering(edit self, is_reordering: Bool) {
+  @is_reordering = is_reordering
+  @replan()
+}
+
+fn Tower.replan(edit self) {
+  var arrivals = @line.open_arrivals()
+  for edit arrival in arrivals {
+    edit flight = @flights[arrival.ticket]
+    flight.approach = @approach
+    arrival.ready_at = max(flight.ready_at(), @opens_at)
+  }
+
+  plan = if @is_reordering {
+    sequencer.best_order(@line, arrivals)
+  } else {
+    sequencer.first_come_order(arrivals)
+  }
+
+  if not @line.replan(plan) {
+    panic("the sequencer proposed an order that breaks the rules")
+  }
+}
+
+// Moves on by one second.
+pub fn Tower.tick(edit self, wind: Wind) {
+  if @line.tick() is some(slot) {
+    edit flight = @flights[slot.arrival.ticket]
+    flight.leg = Leg.rolling(flight.approach, @line.now)
+  }
+
+  for flight in @flights.filter((_, flight) => flight.leg.ends_at == @line.now).values() {
+    match flight.leg.stage {
+      :inbound | :holding(_) => @cross_fix(flight, wind)
+      :fanning => @flights[flight.ticket].leg = Leg.on_final(flight.approach, @line.now)
+      :on_final => panic("an aircraft reached the runway outside its slot")
+      :landed => _ = @flights.swap_remove(flight.ticket)
+    }
+  }
+}
+
+// An aircraft goes round again if it has a whole lap to spare. Otherwise it leaves for the runway,
+// and from then on its slot can't move.
+fn Tower.cross_fix(edit self, flight: Flight, wind: Wind) {
+  place = @place_of(flight.ticket) else panic("every aircraft in the air is in the line")
+  lands_at = @line.slots[place].lands_at
+  if lands_at - flight.ready_at() >= flight.hold.lap_seconds() {
+    (level, stray) = (@stacks.descend(flight.ticket), @stray(wind))
+    @flights[flight.ticket].leg = Leg.lap(flight.hold, level, stray, @line.now)
+  } else {
+    @line.clear_through(place)
+    @stacks.release(flight.ticket)
+    @flights[flight.ticket].leg = Leg.fanning(flight.hold, flight.approach, lands_at, @line.now)
+  }
+}
+
+// How many aircraft will land before this one, or none if it has landed.
+pub fn Tower.place_of(self, ticket: Int) -> Size? {
+  @line.slots.find_where(slot => slot.arrival.ticket == ticket)
+}
+
+fn Tower.stray(edit self, wind: Wind) -> Vec2 {
+  (x, y) = @rng.normal32_pair()
+  wind.drift() * 0.7 + vec2(x, y) * 0.3
+}
