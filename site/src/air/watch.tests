@@ -1,0 +1,65 @@
+// A spotter with a notebook. It checks the rules against where the aircraft really are, and doesn't
+// look at the line, the stacks or their table of gaps.
+import ../rules/wake { Weight }
+import ./flight { Flight }
+import ./layout { Layout }
+import ./world { World }
+
+// By leader and then by follower, from light to heavy.
+const required_gaps = [[60, 60, 60], [110, 60, 60], [180, 120, 80]]
+
+pub data Touchdown { second: Int, weight: Weight }
+
+// `came` has every ticket, in the order that its aircraft was first seen.
+pub data Notebook { came: List<Int> = [], touchdowns: List<Touchdown> = [], laps: Int = 0 }
+
+pub fn Notebook.watch(edit self, edit world: World, layout: Layout, seconds: Int) {
+  for _ in 0..seconds {
+    world.tick(layout)
+    for _, flight in world.tower.flights {
+      if flight.leg.starts_at == world.now() { @note_new_leg(flight, world) }
+      if flight.leg.ends_at == world.now() + 1 { expect_to_lead_on(flight) }
+    }
+  }
+}
+
+fn Notebook.note_new_leg(edit self, flight: Flight, world: World) {
+  match flight.leg.stage {
+    :inbound => @came.push(flight.ticket)
+    :holding(_) => {
+      @laps += 1
+      expect world.tower.flights.count(
+        (_, other) => other.hold.id == flight.hold.id and other.leg.stage == flight.leg.stage
+      ) == 1
+    }
+    :fanning => {
+      // Nobody has to dash or dawdle to make a slot.
+      speed = flight.leg.path.length() / F32(flight.leg.ends_at - flight.leg.starts_at)
+      expect 0.04 < speed < 0.1
+    }
+    :on_final => {}
+    :landed => @note_touchdown(flight, world.now())
+  }
+}
+
+fn Notebook.note_touchdown(edit self, flight: Flight, second: Int) {
+  for earlier in @touchdowns {
+    expect second - earlier.second >= required_gaps[Int(earlier.weight)][Int(flight.weight)]
+  }
+
+  first_come = @came.find(flight.ticket) else panic("an aircraft landed without having come")
+  expect (first_come - @touchdowns.size).abs() <= 3
+  @touchdowns.push(Touchdown { second, weight: flight.weight })
+}
+
+// Each leg ends where the next one starts, so no aircraft jumps.
+fn expect_to_lead_on(flight: Flight) {
+  next_start = match flight.leg.stage {
+    :inbound | :holding(_) => flight.hold.fix
+    :fanning => flight.approach.gate().at
+    :on_final => flight.approach.threshold.at
+    :landed => return
+  }
+
+  expect (flight.leg.pose_at(F64(flight.leg.ends_at)).at - next_start).length() < 0.05
+}

@@ -1,0 +1,64 @@
+// Everything that happens in the sky. Aircraft keep coming, the wind veers, and the tower copes.
+import math { tau }
+import random
+import ../rules/wake { Weight }
+import ./layout { Layout }
+import ./runway { best_approach }
+import ./tower { Tower }
+import ./wind { Wind }
+
+// Traffic comes in waves, which are this many seconds apart and this much above the mean.
+const wave_seconds = 5400.0
+const wave_height = 0.3
+
+// `demand` is in arrivals an hour. The next one comes when `until_arrival` has run down to 0.
+pub type World {
+  pub tower: Tower,
+  pub wind: Wind,
+  pub demand: Int = 48,
+  pub readonly diverted: Int = 0,
+  until_arrival: F64 = 0.0,
+  rng: random.Rng,
+}
+
+pub fn World.new(layout: Layout, wind: Wind, seed: Int) -> World {
+  World { tower: Tower(best_approach(layout.runways, wind)), wind, rng: random.new(seed) }
+}
+
+pub fn World.now(self) -> Int { @tower.line.now }
+
+// Moves on by one second.
+pub fn World.tick(edit self, layout: Layout) {
+  @wind.tick()
+  @choose_runway(layout)
+  @tower.tick(@wind)
+  wave = 1 + (F64(@now()) / wave_seconds * tau).sin() * wave_height
+  @until_arrival -= F64(@demand) * wave / 3600
+  if @until_arrival <= 0 {
+    @until_arrival += 0.4 + @rng.float() * 1.2
+    @send_arrival(layout)
+  }
+}
+
+pub fn World.choose_runway(edit self, layout: Layout) {
+  @tower.use_approach(best_approach(layout.runways, @wind, in_use: @tower.approach))
+}
+
+// An aircraft tries the routes in a random order, and goes elsewhere if all their loops are full.
+fn World.send_arrival(edit self, layout: Layout) {
+  weight = random_weight(edit @rng)
+  for route in @rng.sample(layout.routes, layout.routes.size) {
+    hold = layout.holds_fed_by(route).min_by(hold => @tower.stacks.aircraft_in(hold.id)) else break
+    if @tower.admit(weight, route, hold, @wind) { return }
+  }
+
+  @diverted += 1
+}
+
+fn random_weight(edit rng: random.Rng) -> Weight {
+  match rng.below(100) {
+    0..=21 => :light
+    22..=69 => :medium
+    else => :heavy
+  }
+}
