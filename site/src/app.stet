@@ -1,13 +1,10 @@
-// The page: it finds a GPU, and then draws each frame.
+// The page: it finds a GPU, and then moves the world on and draws it for each frame.
 import browser
 import gpu
 import graphics
 import shading { vec2 }
-import ./air/layout { Layout }
-import ./air/runway { best_approach }
-import ./air/wind { Wind }
-import ./picture/lens { Lens }
-import ./picture/map
+import ./page/state
+import ./picture/map { Scene }
 
 var map_canvas: HTMLCanvasElement? = none
 var has_gpu: Bool? = none
@@ -28,18 +25,24 @@ task find_gpu {
 task play {
   run while @has_gpu == true and @map_canvas is some(canvas)
 
-  layout = Layout.first()
-  approach = best_approach(layout.runways, Wind { bearing: 270 })
+  var last_frame = await Window.next_frame()
   loop {
     now = await Window.next_frame()
+
+    // A hidden tab gets no frames, so the gap is limited.
+    state.advance(min(now - last_frame, 100.0) / 1000)
+    last_frame = now
     graphics.resize_to_display(canvas)
-    map.draw(
-      canvas,
-      Lens { window: vec2(F32(canvas.client_width), F32(canvas.client_height)) },
-      layout,
-      approach,
-      F32(now / 1000),
-    )
+    state.resize(vec2(F32(canvas.client_width), F32(canvas.client_height)))
+    scene = Scene {
+      world: state.world,
+      layout: state.layout,
+      lens: state.lens,
+      time: state.time(),
+      seconds: F32(now / 1000),
+    }
+
+    map.draw(canvas, scene)
   }
 }
 

@@ -30,9 +30,8 @@ pub fn Leg.pose_at(self, time: F64) -> Pose {
 
 // `stray` is how far the wind and the pilot take the aircraft from the line on the chart.
 pub fn Leg.inbound(route: Path, hold: Hold, level: Level, stray: Vec2, now: Int) -> Leg {
-  path = Path(
-    strayed(route, stray * 2.5) + link_to_hold(route, hold, level) + hold.way_in(level).points
-  )
+  path =
+    Path(strayed(route, stray * 2.5) + link_to_hold(route, hold, level) + hold.way_in(level).points)
   seconds = (path.length() / cruise_speed).ceil().to_int_clamped(1)
   Leg { stage: :inbound, path, starts_at: now, ends_at: now + seconds }
 }

@@ -25,7 +25,7 @@ test "a wind that wavers between two runways doesn't swap them back and forth" {
 
 test "the wind veers clockwise, unless it's held" {
   var free = Wind { bearing: 350 }, held = Wind { bearing: 350, is_veering: false }
-  for _ in 0..1000 {
+  for _ in 0..1600 {
     free.tick()
     held.tick()
   }

@@ -2,7 +2,7 @@ import math { tau }
 import shading { Vec2, direction, modulo }
 
 // Left alone, the wind veers through a whole circle in this many seconds.
-const seconds_to_veer_around: F32 = 5 * 3600
+const seconds_to_veer_around: F32 = 8 * 3600
 
 // `bearing` is where it blows from, in degrees clockwise from north.
 pub data Wind { bearing: F32, is_veering: Bool = true }

@@ -25,6 +25,9 @@ pub fn World.new(layout: Layout, wind: Wind, seed: Int) -> World {
   World { tower: Tower(best_approach(layout.runways, wind)), wind, rng: random.new(seed) }
 }
 
+// The world that the page opens with, before any time has passed.
+pub fn World.first() -> World { World(Layout.first(), Wind { bearing: 155 }, 1) }
+
 pub fn World.now(self) -> Int { @tower.line.now }
 
 // Moves on by one second.

@@ -14,7 +14,7 @@ fn watched(edit world: World, seconds: Int) -> Notebook {
   notebook
 }
 
-test "a busy evening keeps the rules, as the wind goes right round" {
+test "a busy evening keeps the rules, through several changes of runway" {
   var world = busy_world(48)
   notebook = watched(edit world, 6 * hour)
   expect 270 < notebook.came.size < 306

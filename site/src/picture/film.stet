@@ -1,34 +1,39 @@
 // Turns light into a picture, as a camera's film would: bright things bleed, and fade to white.
 import browser
-import graphics { Frame, RenderPass, Sampler }
-import shading { Rgb, black, direction, exp, sqrt, transparent, vec2 }
+import graphics { Frame, RenderPass, Sampler, Texture }
+import shading { Rgb, Vec2, black, exp, transparent, vec2 }
 
-const glow_samples = 20
+// The glow is worked out on a picture that's this many times smaller each way.
+const glow_shrink = 8
 
-// Turning by this much each time spreads samples evenly around a point.
-const golden_angle: F32 = 2.4
+// A blur takes this many samples to each side.
+const blur_reach = 7
 
 pub fn develop(canvas: HTMLCanvasElement, draw: fn(edit RenderPass)) {
   var frame = Frame.new(canvas)
-  sampler = Sampler { repeats: false, most_mipmaps: 5 }
+  sampler = Sampler { repeats: false, most_mipmaps: 4 }
   light = frame.render_to_texture(frame.width, frame.height, transparent, sampler: sampler, draw)
-
-  reach = vec2(F32(frame.height) / F32(frame.width), 1) * 0.03
-  blur = max(F32(frame.height) / 110, 1).log2()
-  (width, height) = (frame.width.ceil_div(6), frame.height.ceil_div(6))
-  glow = frame.render_to_texture(width, height, transparent, (edit pass) => pass.fill(pixel => {
-    var sum = black
-    for k in 0..glow_samples {
-      offset = direction(F32(k) * golden_angle) * (F32(k) / F32(glow_samples))
-      sum += light.sample(pixel.uv + offset * reach, blur).rgb()
-    }
-
-    sum / F32(glow_samples)
-  }))
-
+  smeared = blur(edit frame, light, vec2(1, 0))
+  glow = blur(edit frame, smeared, vec2(0, 1))
   frame.render_to_screen(black, (edit pass) => pass.fill(pixel => {
     vignette = 1.1 - (pixel.uv - vec2(0.5, 0.5)).length_squared() * 0.9
     expose((light.sample(pixel.uv).rgb() + glow.sample(pixel.uv).rgb() * 0.4) * vignette)
+  }))
+}
+
+fn blur(edit frame: Frame, source: Texture, along: Vec2) -> Texture {
+  (width, height) = (frame.width.ceil_div(glow_shrink), frame.height.ceil_div(glow_shrink))
+  step = along / vec2(F32(width), F32(height))
+  mip_level = (F32(source.width) / F32(width)).log2()
+  frame.render_to_texture(width, height, transparent, (edit pass) => pass.fill(pixel => {
+    var sum = black, total: F32 = 0
+    for k in -blur_reach..=blur_reach {
+      weight = exp(F32(k * k) * -0.08)
+      sum += source.sample(pixel.uv + step * F32(k), mip_level).rgb() * weight
+      total += weight
+    }
+
+    sum / total
   }))
 }
 

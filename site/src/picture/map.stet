@@ -1,24 +1,24 @@
 // The view from above, drawn from the ground up.
 import browser
 import ../air/layout { Layout }
-import ../air/runway { Approach }
+import ../air/world { World }
+import ./aircraft
 import ./chart
-import ./lights
 import ./city
 import ./film
 import ./lens { Lens }
+import ./lights
 
-pub fn draw(
-  canvas: HTMLCanvasElement,
-  lens: Lens,
-  layout: Layout,
-  approach: Approach,
-  seconds: F32,
-) {
+// `time` is the world's time, and `seconds` is the time on the viewer's own clock.
+pub data Scene { world: read World, layout: read Layout, lens: Lens, time: F64, seconds: F32 }
+
+pub fn draw(canvas: HTMLCanvasElement, scene: Scene) {
+  Scene { world, layout, lens, time, seconds } = scene
   film.develop(canvas, (edit pass) => {
     pass.camera = lens.camera()
     pass.fill(pixel => city.color_at(pixel.position_2d(), lens))
     chart.draw_airfield(edit pass, layout.runways, lens)
-    lights.draw(edit pass, chart.lights_of(layout, approach, seconds), lens.pixel())
+    lights.draw(edit pass, chart.lights_of(layout, world.tower.approach, seconds), lens.pixel())
+    aircraft.draw(edit pass, aircraft.all_at(time, world.tower), lens, seconds)
   })
 }
