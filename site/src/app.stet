@@ -4,6 +4,7 @@ import gpu
 import graphics
 import shading { vec2 }
 import ./page/state
+import ./picture/exposure { Exposure }
 import ./picture/map { Scene }
 
 var map_canvas: HTMLCanvasElement? = none
@@ -25,12 +26,14 @@ task find_gpu {
 task play {
   run while @has_gpu == true and @map_canvas is some(canvas)
 
+  // What the exposure holds is on the GPU, so a new GPU starts a new one.
+  var exposure = Exposure()
   var last_frame = await Window.next_frame()
   loop {
     now = await Window.next_frame()
 
     // A hidden tab gets no frames, so the gap is limited.
-    state.advance(min(now - last_frame, 100.0) / 1000)
+    state.advance(min(now - last_frame, 100.0) / 1000, edit exposure)
     last_frame = now
     graphics.resize_to_display(canvas)
     state.resize(vec2(F32(canvas.client_width), F32(canvas.client_height)))
@@ -42,7 +45,7 @@ task play {
       seconds: F32(now / 1000),
     }
 
-    map.draw(canvas, scene)
+    map.draw(canvas, scene, exposure)
   }
 }
 

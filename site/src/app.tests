@@ -61,3 +61,12 @@ test "aircraft are drawn where they fly, in the color of their weight" {
   expect heavy.r > 200 and heavy.r > heavy.b + 60
   expect light.b > 200 and light.b > light.r + 40
 }
+
+test "laps leave rose ovals, and routes leave blue ribbons" {
+  set_time_limit(3m)
+  (tab, layout) = (open_world(), Layout.first())
+  oval = color_on_map(tab, layout.holds[0].oval(0).pose_at(5).at)
+  route = color_on_map(tab, layout.routes[0].end().ahead(3).at)
+  expect oval.r > 130 and oval.r > oval.g + 50
+  expect route.b > 130 and route.b > route.g + 50
+}

@@ -2,6 +2,7 @@
 import shading { Vec2 }
 import ../air/layout { Layout }
 import ../air/world { World }
+import ../picture/exposure { Exposure }
 import ../picture/lens { Lens }
 
 // The page opens this far into the evening, so that the sky is already full.
@@ -21,10 +22,11 @@ pub fn time() -> F64 { F64(@world.now()) + @part_second }
 
 pub fn resize(window: Vec2) { @lens.window = window }
 
-pub fn advance(real_seconds: F64) {
+pub fn advance(real_seconds: F64, edit exposure: Exposure) {
   @part_second += real_seconds * pace
   while @part_second >= 1 or @world.now() < head_start_seconds {
     @part_second = max(@part_second - 1, 0)
     @world.tick(@layout)
+    exposure.record(@world.tower)
   }
 }

@@ -5,6 +5,7 @@ import ../air/world { World }
 import ./aircraft
 import ./chart
 import ./city
+import ./exposure { Exposure }
 import ./film
 import ./lens { Lens }
 import ./lights
@@ -12,12 +13,13 @@ import ./lights
 // `time` is the world's time, and `seconds` is the time on the viewer's own clock.
 pub data Scene { world: read World, layout: read Layout, lens: Lens, time: F64, seconds: F32 }
 
-pub fn draw(canvas: HTMLCanvasElement, scene: Scene) {
+pub fn draw(canvas: HTMLCanvasElement, scene: Scene, exposure: Exposure) {
   Scene { world, layout, lens, time, seconds } = scene
   film.develop(canvas, (edit pass) => {
     pass.camera = lens.camera()
     pass.fill(pixel => city.color_at(pixel.position_2d(), lens))
     chart.draw_airfield(edit pass, layout.runways, lens)
+    exposure.draw(edit pass, time, lens)
     lights.draw(edit pass, chart.lights_of(layout, world.tower.approach, seconds), lens.pixel())
     aircraft.draw(edit pass, aircraft.all_at(time, world.tower), lens, seconds)
   })
