@@ -4,6 +4,7 @@ import gpu
 import graphics
 import shading { vec2 }
 import ./page/state
+import ./page/words
 import ./picture/exposure { Exposure }
 import ./picture/map { Scene }
 
@@ -57,6 +58,10 @@ view Page() {
       aria-label="A city at dusk, from above"
       on.mount={@map_canvas = element}
     ></canvas>
+    <header>
+      <h1>"The String of Pearls"</h1>
+      <p id="clock">{words.clock(state.world.now())}</p>
+    </header>
     if @has_gpu == false {
       <p class="alert no-gpu">"This page needs a browser that has WebGPU."</p>
     }

@@ -30,8 +30,8 @@ pub fn Leg.pose_at(self, time: F64) -> Pose {
 
 // `stray` is how far the wind and the pilot take the aircraft from the line on the chart.
 pub fn Leg.inbound(route: Path, hold: Hold, level: Level, stray: Vec2, now: Int) -> Leg {
-  path =
-    Path(strayed(route, stray * 2.5) + link_to_hold(route, hold, level) + hold.way_in(level).points)
+  charted = Path(route.points + link_to_hold(route, hold, level) + hold.way_in(level).points)
+  path = Path(strayed(charted, stray * 4.5))
   seconds = (path.length() / cruise_speed).ceil().to_int_clamped(1)
   Leg { stage: :inbound, path, starts_at: now, ends_at: now + seconds }
 }
@@ -63,8 +63,9 @@ pub fn Leg.rolling(approach: Approach, now: Int) -> Leg {
 
 // Pushes the middle of a path aside, and leaves its ends where they are.
 fn strayed(path: Path, stray: Vec2) -> List<Vec2> {
-  List.filled_by(path.points.size, k => {
-    path.points[k] + stray * sin(pi * path.miles[k] / path.length()).powi(2)
+  points = path.resampled(0.35)
+  List.filled_by(points.size, k => {
+    points[k] + stray * sin(pi * F32(k) / F32(points.size - 1)).powi(2)
   })
 }
 

@@ -20,7 +20,7 @@ pub fn Hold.center(self) -> Vec2 { @fix + direction(@outward) * (@length / 2) }
 pub fn Hold.exit(self) -> Pose { Pose { at: @fix, heading: @outward - tau / 4 } }
 
 pub fn Hold.lap_seconds(self) -> Int {
-  (@length * 2 / cruise_speed).round().to_int_clamped(1, 3600)
+  (@length * 1.7 / cruise_speed).round().to_int_clamped(1, 3600)
 }
 
 // One lap, from the fix back to the fix.
@@ -35,7 +35,7 @@ pub fn Hold.way_in(self, level: Level) -> Path {
 
 fn Hold.quarter_turn(self, level: Level, quarter: Int) -> List<Vec2> {
   length = @length * (0.72 + F32(level) * 0.06)
-  radius = length * 0.26
+  radius = length * 0.28
   is_at_far_end = quarter is 1 | 2
   center = @fix + direction(@outward) * (if is_at_far_end { length - radius } else { radius })
   List.filled_by(steps_per_quarter + 1, k => {

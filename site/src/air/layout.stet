@@ -17,7 +17,7 @@ pub data Layout { routes: List<Path> = [], holds: List<Hold> = [], runways: List
 pub fn Layout.flower(petals: Size, turned: F32, twist: F32, runways: [F32]) -> Layout {
   holds = List.filled_by(petals, id => {
     outward = turned + F32(id) / F32(petals) * tau
-    Hold { id, fix: direction(outward) * 29, outward, length: 16 }
+    Hold { id, fix: direction(outward) * 27, outward, length: 19 }
   })
 
   Layout {
@@ -28,7 +28,7 @@ pub fn Layout.flower(petals: Size, turned: F32, twist: F32, runways: [F32]) -> L
 }
 
 // The airspace that the page opens with.
-pub fn Layout.first() -> Layout { Layout.flower(6, tau / 12, 0.5, [0, tau / 6, tau / 3]) }
+pub fn Layout.first() -> Layout { Layout.flower(6, 0, 1.9, [tau / 12, tau / 4, tau * 5 / 12]) }
 
 fn runway_along(heading: F32) -> Runway {
   Runway { from: direction(heading) * -3.5, to: direction(heading) * 3.5 }
@@ -36,10 +36,10 @@ fn runway_along(heading: F32) -> Runway {
 
 // A route that curves in from far away, and ends lined up with the loop's inbound leg.
 pub fn route_to(hold: Hold, twist: F32) -> Path {
-  end = hold.way_in(6).start().ahead(-hold.length * 0.8)
+  end = hold.way_in(6).start().ahead(-6)
   var pose = end, points: List<Vec2> = [end.at]
-  for k in 0..36 {
-    pose = Pose { at: pose.ahead(-1.2).at, heading: end.heading + twist * F32(k) / 12 }
+  for k in 0..40 {
+    pose = Pose { at: pose.ahead(-1.2).at, heading: end.heading + twist * F32(k) / 40 }
     points.push(pose.at)
   }
 

@@ -111,5 +111,5 @@ pub fn Tower.place_of(self, ticket: Int) -> Size? {
 
 fn Tower.stray(edit self, wind: Wind) -> Vec2 {
   (x, y) = @rng.normal32_pair()
-  wind.drift() * 0.7 + vec2(x, y) * 0.3
+  wind.drift() * 0.5 + vec2(x, y) * 0.22
 }

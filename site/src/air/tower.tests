@@ -2,7 +2,7 @@ import ./flight { Stage }
 import ./layout { Layout }
 import ./runway { best_approach }
 
-const westerly = Wind { bearing: 270 }
+const westerly = Wind { bearing: 240 }
 
 fn approach_for(bearing: F32) -> Approach {
   best_approach(Layout.first().runways, Wind { bearing })
@@ -11,7 +11,7 @@ fn approach_for(bearing: F32) -> Approach {
 // Sends aircraft down one route, 30 seconds apart.
 fn tower_with(weights: [Weight], is_reordering: Bool = true) -> Tower {
   layout = Layout.first()
-  var tower = Tower(approach_for(270))
+  var tower = Tower(approach_for(240))
   tower.set_reordering(is_reordering)
   for weight in weights {
     expect tower.admit(weight, layout.routes[1], layout.holds[1], westerly)
@@ -77,7 +77,7 @@ test "when the runway changes, those who have left their loop land on the old on
   while tower.line.cleared == 0 { tower.tick(westerly) }
 
   // This runway's gate is nearer the loop, so only the changeover holds the second one back.
-  tower.use_approach(approach_for(330))
-  expect tower.flights[0].approach.name() == "27" and tower.flights[1].approach.name() == "33"
+  tower.use_approach(approach_for(300))
+  expect tower.flights[0].approach.name() == "24" and tower.flights[1].approach.name() == "30"
   expect tower.line.slots[1].lands_at - tower.line.slots[0].lands_at == 200
 }

@@ -15,11 +15,13 @@ test "turning back takes half a circle" {
   expect link.length().is_near(10 + 3.1416 * turn_radius, 0.01)
 }
 
-test "a link joins any two poses, with no corner" (a: (i8, i8, u8), b: (i8, i8, u8)) {
+test "a link joins any two poses, with no corner" (a: (i8, i8, u8), b: (i8, i8, u8), bow: i8) {
   (from, to) = (pose(a.0, a.1, a.2), pose(b.0, b.1, b.2))
-  link = Link(from, to)
+  link = Link(from, to, bow: F32(bow) / 30)
   path = Path([from.ahead(-1).at] + link.points() + [to.ahead(1).at])
-  expect path.length().is_near(link.length() + 2, 0.05)
+
+  // Straight steps cut a curve short, by up to 0.015%.
+  expect path.length().is_near(link.length() + 2, 0.05 + link.length() * 0.0002)
   for k in 2..path.points.size {
     before = (path.points[k - 1] - path.points[k - 2]).normalize_or_zero()
     after = (path.points[k] - path.points[k - 1]).normalize_or_zero()

@@ -26,7 +26,7 @@ pub fn World.new(layout: Layout, wind: Wind, seed: Int) -> World {
 }
 
 // The world that the page opens with, before any time has passed.
-pub fn World.first() -> World { World(Layout.first(), Wind { bearing: 155 }, 1) }
+pub fn World.first() -> World { World(Layout.first(), Wind { bearing: 240 }, 1) }
 
 pub fn World.now(self) -> Int { @tower.line.now }
 

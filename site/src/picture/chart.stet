@@ -59,7 +59,7 @@ pub fn dotted(path: Path, color: Rgb) -> List<Light> {
 }
 
 fn hold_lights(hold: Hold) -> List<Light> {
-  dotted(hold.oval(7), ink * 0.4) + [Light { at: hold.fix, radius: 0.3, color: ink * 2 }]
+  dotted(hold.oval(7), ink * 0.3) + [Light { at: hold.fix, radius: 0.3, color: ink * 2 }]
 }
 
 fn edge_lights(runway: Runway, is_in_use: Bool) -> List<Light> {

@@ -16,11 +16,12 @@ const memory_seconds = 8 * 3600
 const sheet_seconds = 900
 
 // The colors run from the cold of the routes, down through the levels, to the warmth of the runway.
-const route_blue = rgb(0.04, 0.25, 1)
+const route_blue = rgb(0.01, 0.5, 1)
 const high_violet = rgb(0.3, 0.12, 1)
 const low_rose = rgb(1, 0.08, 0.42)
-const fan_coral = rgb(1, 0.16, 0.16)
-const final_gold = rgb(1, 0.5, 0.12)
+const fan_coral = rgb(1.5, 0.2, 0.16)
+const final_gold = rgb(1.7, 0.62, 0.1)
+const cold_ash = rgb(0.2, 0.13, 1)
 
 // The times are seconds after its sheet's `origin`, which keeps them small enough for an F32.
 data Streak { from: Vec2, to: Vec2, starts: F32, ends: F32, color: Rgb, is_foreseen: Bool }
@@ -98,7 +99,7 @@ fn draw_streaks(edit pass: RenderPass, streaks: gpu.Buffer<Streak>, now: F32, le
     (pixel, streak) => {
       flown_at = mix(streak.starts, streak.ends, pixel.uv.x)
       across = 1 - (pixel.uv.y * 2 - 1).abs()
-      streak.color.with_alpha(across * streak.brightness(now - flown_at, flown_at))
+      streak.tint(now - flown_at).with_alpha(across * streak.brightness(now - flown_at, flown_at))
     },
   )
 }
@@ -110,12 +111,20 @@ fn Streak.quad(self, half_width: F32) -> Quad {
   Quad { center: @from + across, across, down }
 }
 
+// A streak cools to violet as it ages, since a dim gold would only look brown.
+fn Streak.tint(self, age: F32) -> Rgb {
+  @color.mix(
+    cold_ash * max(@color.r, @color.b),
+    smoothstep(0, F32(memory_seconds) * 0.8, age) * 0.75,
+  )
+}
+
 // The path that an aircraft has been given through the fan is dashed ahead of it.
 fn Streak.brightness(self, age: F32, flown_at: F32) -> F32 {
   if age < 0 {
     return if @is_foreseen and fract(flown_at / 12) < 0.4 { 0.16 } else { 0 }
   }
 
-  lasting = smoothstep(F32(memory_seconds), 0, age) * 0.1
-  lasting + exp(-age / 900) * 0.1 + exp(-age / 45) * 1.6
+  lasting = smoothstep(F32(memory_seconds), F32(memory_seconds) / 3, age) * 0.1
+  lasting + exp(-age / 2000) * 0.14 + exp(-age / 45) * 1.6
 }
