@@ -46,6 +46,21 @@ pub fn route_to(hold: Hold, twist: F32) -> Path {
   Path(points.reversed())
 }
 
+// The middle of all the runways.
+pub fn Layout.airport(self) -> Vec2 {
+  var sum = Vec2.zero()
+  for runway in @runways { sum += runway.center() }
+  sum / F32(@runways.size)
+}
+
+// Whether a loop keeps clear of the middle of every other one.
+pub fn Layout.has_room_for(self, hold: Hold) -> Bool {
+  @holds.all(other => {
+    apart = (other.center() - hold.center()).length()
+    other.id == hold.id or apart > (other.length + hold.length) * 0.36
+  })
+}
+
 // The loops within reach of a route's end, or else just the nearest.
 pub fn Layout.holds_fed_by(self, route: Path) -> List<Hold> {
   end = route.end().at

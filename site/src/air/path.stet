@@ -52,6 +52,16 @@ pub fn Path.resampled(self, spacing: F32) -> List<Vec2> {
   List.filled_by(steps + 1, k => @pose_at(@length() * F32(k) / F32(steps)).at)
 }
 
+// The stretch between two distances along the path.
+pub fn Path.part(self, from: F32, to: F32) -> Path {
+  var points: List<Vec2> = [@pose_at(from).at]
+  for k, point in @points {
+    if from < @miles[k] < to { points.push(point) }
+  }
+
+  Path(points + [@pose_at(to).at])
+}
+
 // How far the nearest of its points is from a place.
 pub fn Path.distance_to(self, place: Vec2) -> F32 {
   @points.map(point => (point - place).length()).min() else panic("a path has a point")
