@@ -16,6 +16,12 @@ pub data Hold { id: Int, fix: Vec2, outward: F32, length: F32 }
 
 pub fn Hold.center(self) -> Vec2 { @fix + direction(@outward) * (@length / 2) }
 
+// Roughly how far outside the loop a place is.
+pub fn Hold.distance_to(self, place: Vec2) -> F32 {
+  along = (place - @fix).dot(direction(@outward)).clamp(@length * 0.3, @length * 0.8)
+  max((place - @fix - direction(@outward) * along).length() - @length * 0.3, 0)
+}
+
 // An aircraft's pose as it crosses the fix. Every turn in a loop is to the right.
 pub fn Hold.exit(self) -> Pose { Pose { at: @fix, heading: @outward - tau / 4 } }
 
