@@ -4,6 +4,18 @@
 :root { --font-size: 14px; --radius: 10px; }
 html, body { height: 100%; overflow: hidden; background: #05060f; }
 
-#map { position: fixed; inset: 0; width: 100%; height: 100%; touch-action: none; }
+#map { position: fixed; inset: 0; width: 100%; height: 100%; touch-action: none; cursor: crosshair; }
+#map.tool-shape { cursor: grab; }
+#map.tool-erase { cursor: pointer; }
 .no-gpu { position: fixed; top: 45%; left: 50%; translate: -50%; }
 main > header { position: fixed; top: 20px; left: 24px; }
+
+/* Panels float over the map, and let it show through. */
+.glass { background: rgb(9 10 26 / 0.72); border: 1px solid rgb(180 170 255 / 0.14); border-radius: 14px; }
+
+.dock { position: fixed; bottom: 14px; left: 50%; translate: -50%; display: grid; gap: 6px; justify-items: center; width: max-content; max-width: calc(100vw - 16px); pointer-events: none; }
+#hint { margin: 0; color: #cfc8ea; text-align: center; text-shadow: 0 0 6px #000, 0 0 2px #000; }
+.tools { display: flex; align-items: center; gap: 2px; padding: 5px; pointer-events: auto; }
+.tools hr { align-self: stretch; height: auto; margin: 4px; border: 0; border-left: 1px solid rgb(180 170 255 / 0.18); }
+button[aria-pressed="true"] { color: #ffd596; background: rgb(255 190 110 / 0.16); }
+.toasts { --toasts-inset: auto 1rem 6rem auto; }

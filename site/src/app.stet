@@ -3,7 +3,12 @@ import browser
 import gpu
 import graphics
 import shading { vec2 }
+import extra/gestures
+import widgets/toasts
+import widgets/tooltips
+import ./page/editor
 import ./page/state
+import ./page/toolbar { Toolbar }
 import ./page/words
 import ./picture/exposure { Exposure }
 import ./picture/map { Scene }
@@ -37,11 +42,12 @@ task play {
     state.advance(min(now - last_frame, 100.0) / 1000, edit exposure)
     last_frame = now
     graphics.resize_to_display(canvas)
-    state.resize(vec2(F32(canvas.client_width), F32(canvas.client_height)))
+    editor.resize(vec2(F32(canvas.client_width), F32(canvas.client_height)))
     scene = Scene {
       world: state.world,
-      layout: state.layout,
-      lens: state.lens,
+      layout: editor.previewed,
+      highlighted: editor.highlighted,
+      lens: editor.lens,
       time: state.time(),
       seconds: F32(now / 1000),
     }
@@ -57,11 +63,22 @@ view Page() {
       role="img"
       aria-label="A city at dusk, from above"
       on.mount={@map_canvas = element}
+      class="tool-{editor.tool.name}"
+      on.pointerdown={editor.press(event)}
+      on.pointermove={editor.move(event)}
+      on.pointerup={editor.lift(event)}
+      on.pointercancel={editor.cancel(event)}
+      on.pointerleave={editor.leave()}
+      on.contextmenu.prevent={}
+      on.wheel.prevent={editor.look_around(gestures.wheel(event, always_zooms: true))}
     ></canvas>
     <header>
       <h1>"The String of Pearls"</h1>
       <p id="clock">{words.clock(state.world.now())}</p>
     </header>
+    <Toolbar/>
+    <toasts.ToastList/>
+    <tooltips.Tooltips/>
     if @has_gpu == false {
       <p class="alert no-gpu">"This page needs a browser that has WebGPU."</p>
     }

@@ -1,9 +1,10 @@
 import shading { Vec2, vec2 }
-import test_tabs { BrowserTab, open_tab, wait }
+import test_tabs { BrowserTab, TestColor, open_tab, wait }
 import ./air/flight { Flight }
 import ./air/layout { Layout }
+import ./air/path { Path }
 import ./air/world { World }
-import ./looking { clock_seconds, color_on_map, open_world, take_picture, world_shown }
+import ./looking { clock_seconds, color_on_map, open_world, play_for, take_picture, world_shown }
 import ./rules/wake { Weight }
 
 with test_tabs
@@ -40,7 +41,7 @@ test "the page opens on the land, the sea and the runway in use" {
 test "eight hours bloom into a flower, with the aircraft flying through it" {
   set_time_limit(5m)
   tab = open_world()
-  wait(7s)
+  play_for(tab, 7s)
   take_picture(tab)
   expect 8 * 3600 <= clock_seconds(tab) < 8 * 3600 + 120
   expect_aircraft(tab, world_shown(tab))
@@ -54,11 +55,24 @@ fn expect_aircraft(tab: BrowserTab, world: World) {
   expect light.b > 200 and light.b > light.r + 40
 }
 
-// Laps leave rose ovals, and routes leave blue ribbons.
+// Laps leave rose ovals, routes leave blue ribbons, and the latest fans are gold. Those are all
+// made of fine lines, so each is judged by its mean color along a short stretch.
 fn expect_flower(tab: BrowserTab) {
   layout = Layout.first()
-  oval = color_on_map(tab, layout.holds[0].oval(0).pose_at(10).at)
-  route = color_on_map(tab, layout.routes[0].pose_at(30).at + vec2(0.5, 0))
+  oval = mean_color(tab, layout.holds[0].oval(0).part(15, 21))
+  route = mean_color(tab, Path(layout.routes[0].part(27, 33).points.map(at => at + vec2(0.6, 0))))
+  fan = mean_color(tab, Path([vec2(3, -26), vec2(6, -32)]))
+  ground = mean_color(tab, Path([vec2(52, -22), vec2(58, -22)]))
   expect oval.r > 130 and oval.r > oval.g + 50
-  expect route.b > 100 and route.b > route.r + 40
+  expect route.b > ground.b + 50 and route.b > route.r + 40
+  expect fan.r > ground.r + 70 and fan.r > fan.b + 20
+}
+
+fn mean_color(tab: BrowserTab, along: Path) -> TestColor {
+  colors = along.resampled(0.8).map(at => color_on_map(tab, at))
+  TestColor {
+    r: colors.sum(color => color.r) / colors.size,
+    g: colors.sum(color => color.g) / colors.size,
+    b: colors.sum(color => color.b) / colors.size,
+  }
 }

@@ -5,7 +5,7 @@ import ./air/layout { Layout }
 import ./air/world { World }
 
 // The window is 700 pixels high, so a mile is seven pixels, and the airport is at (650, 350). The
-// GPU is drawn in software, so nothing is drawn until a test asks for a picture.
+// GPU is drawn in software, so nothing is drawn until a test asks for a picture. It starts paused.
 pub fn open_world() -> BrowserTab {
   tab = open_blank_tab()
   tab.add_gpu()
@@ -13,13 +13,21 @@ pub fn open_world() -> BrowserTab {
   tab.set_frame_rate(10)
   tab.set_gpu_drawing(false)
   tab.visit("/")
+  tab.click("Pause")
   wait(300ms)
   tab
+}
+
+pub fn play_for(tab: BrowserTab, time: Duration) {
+  tab.click("Play")
+  wait(time)
+  tab.click("Pause")
 }
 
 pub fn take_picture(tab: BrowserTab) {
   tab.set_gpu_drawing(true)
   wait(100ms)
+  tab.set_gpu_drawing(false)
 }
 
 pub fn color_on_map(tab: BrowserTab, at: Vec2) -> TestColor {
@@ -41,4 +49,21 @@ pub fn world_shown(tab: BrowserTab) -> World {
   layout = Layout.first()
   for _ in 0..clock_seconds(tab) { world.tick(layout) }
   world
+}
+
+pub fn point_on_map(tab: BrowserTab, at: Vec2) {
+  tab.point_at(css("#map"), F64(650 + at.x * 7), F64(350 + at.y * 7))
+}
+
+// Presses at the first point and moves through the rest, but doesn't let go.
+pub fn start_stroke(tab: BrowserTab, points: [Vec2]) {
+  point_on_map(tab, points[0])
+  tab.pointer_down()
+  for point in points[1..] { point_on_map(tab, point) }
+}
+
+pub fn stroke(tab: BrowserTab, tool: Str, points: [Vec2]) {
+  tab.click(tool)
+  start_stroke(tab, points)
+  tab.pointer_up()
 }

@@ -104,6 +104,16 @@ fn Tower.cross_fix(edit self, flight: Flight, wind: Wind) {
   }
 }
 
+// The approach that's in use, and any earlier ones that aircraft have yet to finish with.
+pub fn Tower.live_approaches(self) -> List<Approach> {
+  var approaches: List<Approach> = [@approach]
+  for _, flight in @flights {
+    if not approaches.has(flight.approach) { approaches.push(flight.approach) }
+  }
+
+  approaches
+}
+
 // How many aircraft will land before this one, or none if it has landed.
 pub fn Tower.place_of(self, ticket: Int) -> Size? {
   @line.slots.find_where(slot => slot.arrival.ticket == ticket)

@@ -3,9 +3,9 @@ import math { tau }
 import random
 import ../rules/wake { Weight }
 import ./layout { Layout }
-import ./runway { best_approach }
+import ./runway { Approach, best_approach }
 import ./tower { Tower }
-import ./wind { Wind }
+import ./wind { Wind, bearing_of }
 
 // Traffic comes in waves, which are this many seconds apart and this much above the mean.
 const wave_seconds = 5400.0
@@ -45,6 +45,12 @@ pub fn World.tick(edit self, layout: Layout) {
 
 pub fn World.choose_runway(edit self, layout: Layout) {
   @tower.use_approach(best_approach(layout.runways, @wind, in_use: @tower.approach))
+}
+
+// Turns the wind to blow straight down a runway, and starts to use it.
+pub fn World.favor(edit self, approach: Approach) {
+  @wind.bearing = bearing_of(approach.threshold.heading)
+  @tower.use_approach(approach)
 }
 
 // An aircraft tries the routes in a random order, and goes elsewhere if all their loops are full.

@@ -2,13 +2,15 @@
 // approach.
 import gpu
 import graphics { RenderPass }
-import shading { Quad, Rgb, Vec2, exp, fract, random, rgb, saturate, sin, smoothstep, vec2 }
+import shading { Quad, Rgb, Rgba, Vec2, exp, fract, random, rgb, saturate, sin, smoothstep, vec2 }
 import ../air/flight { Flight }
 import ../air/runway { final_speed }
 import ../air/tower { Tower }
 import ../rules/wake { Weight, gap }
 import ./lens { Lens }
 import ./lights { Light }
+
+const shadow_miles: F32 = 0.75
 
 pub table color_of(weight: Weight) -> Rgb {
   :light  => rgb(0.12, 0.8, 1.2)
@@ -18,9 +20,9 @@ pub table color_of(weight: Weight) -> Rgb {
 
 // Half the wingspan, in miles. They're drawn far larger than life.
 pub table size_of(weight: Weight) -> F32 {
-  :light  => 0.62
-  :medium => 0.85
-  :heavy  => 1.25
+  :light  => 0.7
+  :medium => 0.92
+  :heavy  => 1.3
 }
 
 // `presence` fades it in and out, and `lamp` is how bright its landing light is, both from 0 to 1.
@@ -83,15 +85,18 @@ pub fn draw(edit pass: RenderPass, all: [Aircraft], lens: Lens, seconds: F32) {
   )
   pass.draw_quads(
     buffer,
-    :alpha,
-    aircraft => Quad.square(aircraft.at, aircraft.size * 1.6),
-    (pixel, aircraft) => {
-      outside =
-        outside_airframe(aircraft.local(pixel.position_2d()) / aircraft.size) * aircraft.size
-      (aircraft.color * 1.3).with_alpha(saturate(0.5 - outside / lens.pixel()) * aircraft.presence)
-    },
+    :premultiplied,
+    aircraft => Quad.square(aircraft.at, aircraft.size * 1.4 + shadow_miles),
+    (pixel, aircraft) => aircraft.color_at(pixel.position_2d(), lens),
   )
   lights.draw(edit pass, all.flat_map(aircraft => aircraft.lights(seconds)), lens.pixel())
+}
+
+// A soft shadow around the silhouette keeps it from being lost in a bright petal.
+fn Aircraft.color_at(self, place: Vec2, lens: Lens) -> Rgba {
+  outside = outside_airframe(@local(place) / @size) * @size
+  paint = @color * (1.5 * saturate(0.6 - outside / lens.pixel()))
+  paint.with_alpha(smoothstep(shadow_miles, 0, outside) * 0.94) * @presence
 }
 
 // How far a place is ahead of the aircraft, and how far to either side.

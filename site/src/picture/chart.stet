@@ -10,6 +10,7 @@ import ./lens { Lens }
 import ./lights { Light }
 
 const ink = rgb(0.3, 0.5, 0.9)
+const highlight_mint = rgb(0.5, 2.4, 1.6)
 const grass = rgb(0.002, 0.005, 0.009)
 const asphalt = rgb(0.02, 0.022, 0.035)
 const runway_white = rgb(1, 0.85, 0.6)
@@ -38,10 +39,15 @@ pub fn draw_airfield(edit pass: RenderPass, runways: [Runway], lens: Lens) {
   }
 }
 
-// `seconds` is the time on the viewer's own clock, which runs the flashing lights.
-pub fn lights_of(layout: Layout, in_use: Approach, seconds: F32) -> List<Light> {
-  var lights = approach_lights(in_use, seconds)
-  for runway in layout.runways { lights += edge_lights(runway, runway == in_use.runway) }
+// A runway stays lit for as long as aircraft need it, even if it has been erased. `seconds` is the
+// time on the viewer's own clock, which runs the flashing lights.
+pub fn lights_of(layout: Layout, in_use: [Approach], seconds: F32) -> List<Light> {
+  var lights = in_use.flat_map(approach => approach_lights(approach, seconds))
+  for runway in layout.runways {
+    is_idle = in_use.all(approach => approach.runway != runway)
+    if is_idle { lights += edge_lights(runway, idle_blue) }
+  }
+
   for hold in layout.holds { lights += hold_lights(hold) }
   for route in layout.routes {
     lights += dotted(route, ink * 0.5)
@@ -54,7 +60,13 @@ pub fn lights_of(layout: Layout, in_use: Approach, seconds: F32) -> List<Light> 
   lights
 }
 
-pub fn dotted(path: Path, color: Rgb) -> List<Light> {
+// A string of beads that picks out a stroke, or the part that's under the pointer.
+pub fn highlight(path: Path, lens: Lens) -> List<Light> {
+  beads = path.resampled(lens.pixel() * 7)
+  beads.map(at => Light { at, radius: lens.pixel() * 1.8, color: highlight_mint })
+}
+
+fn dotted(path: Path, color: Rgb) -> List<Light> {
   path.resampled(1.1).map(at => Light { at, radius: 0.11, color })
 }
 
@@ -62,9 +74,8 @@ fn hold_lights(hold: Hold) -> List<Light> {
   dotted(hold.oval(7), ink * 0.3) + [Light { at: hold.fix, radius: 0.3, color: ink * 2 }]
 }
 
-fn edge_lights(runway: Runway, is_in_use: Bool) -> List<Light> {
+fn edge_lights(runway: Runway, color: Rgb) -> List<Light> {
   across = (runway.to - runway.from).normalize_or_zero().perpendicular() * half_width
-  color = if is_in_use { runway_white * 1.6 } else { idle_blue * 0.9 }
   runway.path().points.flat_map(at => [-1, 1].map(side => {
     Light { at: at + across * F32(side), radius: 0.07, color }
   }))
@@ -74,7 +85,7 @@ fn edge_lights(runway: Runway, is_in_use: Bool) -> List<Light> {
 fn approach_lights(approach: Approach, seconds: F32) -> List<Light> {
   threshold = approach.threshold
   far_end = approach.runway.center() * 2 - threshold.at
-  var lights = List<Light>()
+  var lights = edge_lights(approach.runway, runway_white * 1.6)
   for k in -2..=2 {
     across = threshold.forward().perpendicular() * (F32(k) * 0.28)
     lights.push(Light { at: threshold.at + across, radius: 0.11, color: threshold_green * 2 })

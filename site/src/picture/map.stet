@@ -1,6 +1,7 @@
 // The view from above, drawn from the ground up.
 import browser
 import ../air/layout { Layout }
+import ../air/path { Path }
 import ../air/world { World }
 import ./aircraft
 import ./chart
@@ -11,16 +12,25 @@ import ./lens { Lens }
 import ./lights
 
 // `time` is the world's time, and `seconds` is the time on the viewer's own clock.
-pub data Scene { world: read World, layout: read Layout, lens: Lens, time: F64, seconds: F32 }
+pub data Scene {
+  world: read World,
+  layout: read Layout,
+  highlighted: Path?,
+  lens: Lens,
+  time: F64,
+  seconds: F32,
+}
 
 pub fn draw(canvas: HTMLCanvasElement, scene: Scene, exposure: Exposure) {
-  Scene { world, layout, lens, time, seconds } = scene
+  Scene { world, layout, highlighted, lens, time, seconds } = scene
+  var marks = chart.lights_of(layout, world.tower.live_approaches(), seconds)
+  if highlighted is some(path) { marks += chart.highlight(path, lens) }
   film.develop(canvas, (edit pass) => {
     pass.camera = lens.camera()
     pass.fill(pixel => city.color_at(pixel.position_2d(), lens))
     chart.draw_airfield(edit pass, layout.runways, lens)
     exposure.draw(edit pass, time, lens)
-    lights.draw(edit pass, chart.lights_of(layout, world.tower.approach, seconds), lens.pixel())
+    lights.draw(edit pass, marks, lens.pixel())
     aircraft.draw(edit pass, aircraft.all_at(time, world.tower), lens, seconds)
   })
 }

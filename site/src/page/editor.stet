@@ -1,0 +1,180 @@
+// The airspace as the viewer shapes it, and what the pointer is doing to it.
+import shading { Vec2, vec2 }
+import extra/gestures
+import extra/undo
+import widgets/toasts
+import ../air/layout { Layout }
+import ../air/parts { Part }
+import ../air/path { Path }
+import ../air/sketch { Refusal }
+import ../picture/lens { Lens }
+import ./state
+
+pub table Tool | label: Str | hint: Str {
+  route        | "Route"    | "Draw a line for aircraft to arrive along."
+  hold         | "Loop"     | "Draw an oval for aircraft to wait in."
+  runway       | "Runway"   | "Drag the way that aircraft should land."
+  shape        | "Shape"    | "Pull a route, a loop or a runway. Drag the ground to look around."
+  erase        | "Erase"    | "Click a route, a loop or a runway."
+}
+
+// A part can be picked from this many pixels away.
+const reach_pixels: F32 = 14
+
+// A stroke keeps this many points, which are at least this many miles apart.
+const most_stroke_points = 500
+const stroke_spacing: F32 = 0.4
+
+type Gesture = idle | drawing(List<Vec2>) | pulling(Pull) | panning
+
+type Pull { part: Part, from: Vec2, before: Layout }
+
+pub var layout = Layout.first()
+pub var lens = Lens {}
+pub var tool = Tool.route
+pub var history = undo.History<Layout>.new(100)
+
+// Where on the map the pointer is, if it's over the map.
+pub var pointer: Vec2? = none
+
+var gesture = Gesture.idle
+var pointers = gestures.Pointers.new()
+
+// The layout as it would be if the pen were lifted now.
+pub live previewed = match @gesture {
+  :drawing(stroke) => with_stroke(@layout, @tool, stroke) catch Refusal(_) { @layout }
+  else => @layout
+}
+
+// The stroke that's being drawn, or the part that a press would act on.
+pub live highlighted: Path? = match @gesture {
+  :drawing(stroke) => Path(stroke)
+  :pulling(pull) => parts.outline(@layout, pull.part)
+  :idle if @tool is :shape | :erase =>
+    part_under_pointer().map(part => parts.outline(@layout, part))
+  else => none
+}
+
+fn part_under_pointer() -> Part? {
+  parts.part_near(@layout, try @pointer, reach_pixels * @lens.pixel())
+}
+
+fn with_stroke(take layout: Layout, tool: Tool, stroke: [Vec2]) -> Layout {
+  match tool {
+    :route => sketch.add_route(edit layout, stroke)
+    :hold => sketch.add_hold(edit layout, stroke)
+    :runway => sketch.add_runway(edit layout, stroke)
+    :shape | :erase => {}
+  }
+
+  layout
+}
+
+// ## The pointer
+
+// A second finger, or any button but the main one, moves the map whatever the tool.
+pub fn press(event: PointerEvent) {
+  abandon_gesture()
+  @pointers.press(event)
+  at = follow_pointer(event)
+  if event.button != 0 or @pointers.count() > 1 {
+    @gesture = :panning
+    return
+  }
+
+  @gesture = match (@tool, part_under_pointer()) {
+    (:route | :hold | :runway, _) => :drawing([at])
+    (:shape, some(part)) => :pulling(Pull { part, from: at, before: @layout })
+    (:erase, some(part)) => {
+      erase(part)
+      :idle
+    }
+    else => :panning
+  }
+}
+
+pub fn move(event: PointerEvent) {
+  motion = @pointers.move(event)
+  at = follow_pointer(event)
+  match @gesture {
+    :drawing(stroke) => @gesture = :drawing(extended(stroke, at))
+    :pulling(pull) => @layout = parts.dragged(pull.before, pull.part, pull.from, at) else return
+    :panning => look_around(motion else return)
+    :idle => {}
+  }
+}
+
+pub fn lift(event: PointerEvent) {
+  @pointers.lift(event)
+  match replace(edit @gesture, :idle) {
+    :drawing(stroke) => finish_stroke(stroke)
+    :pulling(pull) => if pull.before != @layout { @history.record(pull.before) }
+    :panning | :idle => {}
+  }
+}
+
+pub fn cancel(event: PointerEvent) {
+  @pointers.cancel(event)
+  abandon_gesture()
+}
+
+pub fn leave() { @pointer = none }
+
+pub fn look_around(motion: gestures.Motion) {
+  (at, moved) = (vec2(F32(motion.x), F32(motion.y)), vec2(F32(motion.dx), F32(motion.dy)))
+  @lens.follow(at - moved, at, F32(motion.scale))
+}
+
+pub fn resize(window: Vec2) { @lens.window = window }
+
+fn follow_pointer(event: PointerEvent) -> Vec2 {
+  at = @lens.to_map(vec2(F32(event.x), F32(event.y)))
+  @pointer = at
+  at
+}
+
+fn extended(stroke: [Vec2], at: Vec2) -> List<Vec2> {
+  if (at - stroke[stroke.size - 1]).length() < stroke_spacing { return stroke }
+  stroke[max(stroke.size + 1 - most_stroke_points, 0)..] + [at]
+}
+
+// ## Changes
+
+// The wind swings to favor a new runway, so that there's something to see on it.
+fn finish_stroke(stroke: [Vec2]) {
+  change_to(with_stroke(@layout, @tool, stroke) catch Refusal(refusal) { return explain(refusal) })
+  if @tool == :runway { state.favor(@layout.runways[@layout.runways.size - 1]) }
+}
+
+fn erase(part: Part) {
+  var layout_after = copy @layout
+  parts.erase(edit layout_after, part) catch Refusal(refusal) { return explain(refusal) }
+  change_to(layout_after)
+}
+
+fn explain(refusal: Refusal) { toasts.show(refusal.message) }
+
+pub fn change_to(take next: Layout) {
+  abandon_gesture()
+  @history.record(replace(edit @layout, next))
+}
+
+// Anything else that changes the layout or the tool first calls this, so no gesture outlives them.
+fn abandon_gesture() {
+  if replace(edit @gesture, :idle) is :pulling(pull) { @layout = pull.before }
+}
+
+pub fn choose(next: Tool) {
+  abandon_gesture()
+  @tool = next
+}
+
+pub fn step_back() {
+  abandon_gesture()
+  @history.undo(edit @layout)
+}
+
+pub fn step_forward() {
+  abandon_gesture()
+  @history.redo(edit @layout)
+}
