@@ -6,10 +6,12 @@ import shading { vec2 }
 import extra/gestures
 import widgets/toasts
 import widgets/tooltips
+import ./page/controls { Controls }
 import ./page/editor
 import ./page/state
 import ./page/toolbar { Toolbar }
 import ./page/words
+import ./picture/breeze { Breeze }
 import ./picture/exposure { Exposure }
 import ./picture/map { Scene }
 
@@ -33,13 +35,15 @@ task play {
   run while @has_gpu == true and @map_canvas is some(canvas)
 
   // What the exposure holds is on the GPU, so a new GPU starts a new one.
-  var exposure = Exposure()
+  var exposure = Exposure(), breeze = Breeze {}
   var last_frame = await Window.next_frame()
   loop {
     now = await Window.next_frame()
 
     // A hidden tab gets no frames, so the gap is limited.
-    state.advance(min(now - last_frame, 100.0) / 1000, edit exposure)
+    elapsed = min(now - last_frame, 100.0) / 1000
+    state.advance(elapsed, edit exposure)
+    breeze.blow(state.world.wind, F32(elapsed))
     last_frame = now
     graphics.resize_to_display(canvas)
     editor.resize(vec2(F32(canvas.client_width), F32(canvas.client_height)))
@@ -47,6 +51,7 @@ task play {
       world: state.world,
       layout: editor.previewed,
       highlighted: editor.highlighted,
+      breeze,
       lens: editor.lens,
       time: state.time(),
       seconds: F32(now / 1000),
@@ -76,6 +81,7 @@ view Page() {
       <h1>"The String of Pearls"</h1>
       <p id="clock">{words.clock(state.world.now())}</p>
     </header>
+    <aside><Controls/></aside>
     <Toolbar/>
     <toasts.ToastList/>
     <tooltips.Tooltips/>

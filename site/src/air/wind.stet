@@ -13,6 +13,9 @@ pub fn Wind.tick(edit self) {
   }
 }
 
+// The bearing in whole degrees, from 0 to 359.
+pub fn Wind.degrees(self) -> Int { @bearing.round().to_int_clamped().floor_mod(360) }
+
 // The way that it carries things, as a vector of length 1.
 pub fn Wind.drift(self) -> Vec2 { direction((@bearing + 90).to_radians()) }
 

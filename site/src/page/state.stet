@@ -20,6 +20,17 @@ pub fn time() -> F64 { F64(@world.now()) + @part_second }
 
 pub fn toggle_pause() { @is_paused = not @is_paused }
 
+pub fn swing_wind(bearing: F32) {
+  @world.wind.bearing = bearing
+  @world.choose_runway(editor.layout)
+}
+
+pub fn set_veering(is_veering: Bool) { @world.wind.is_veering = is_veering }
+
+pub fn set_reordering(is_reordering: Bool) { @world.tower.set_reordering(is_reordering) }
+
+pub fn set_demand(arrivals_an_hour: Int) { @world.demand = arrivals_an_hour }
+
 pub fn favor(runway: Runway) { @world.favor(runway.approaches()[0]) }
 
 pub fn advance(real_seconds: F64, edit exposure: Exposure) {

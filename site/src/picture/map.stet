@@ -4,6 +4,7 @@ import ../air/layout { Layout }
 import ../air/path { Path }
 import ../air/world { World }
 import ./aircraft
+import ./breeze { Breeze }
 import ./chart
 import ./city
 import ./exposure { Exposure }
@@ -16,19 +17,21 @@ pub data Scene {
   world: read World,
   layout: read Layout,
   highlighted: Path?,
+  breeze: Breeze,
   lens: Lens,
   time: F64,
   seconds: F32,
 }
 
 pub fn draw(canvas: HTMLCanvasElement, scene: Scene, exposure: Exposure) {
-  Scene { world, layout, highlighted, lens, time, seconds } = scene
+  Scene { world, layout, highlighted, breeze, lens, time, seconds } = scene
   var marks = chart.lights_of(layout, world.tower.live_approaches(), seconds)
   if highlighted is some(path) { marks += chart.highlight(path, lens) }
   film.develop(canvas, (edit pass) => {
     pass.camera = lens.camera()
     pass.fill(pixel => city.color_at(pixel.position_2d(), lens))
     chart.draw_airfield(edit pass, layout.runways, lens)
+    breeze.draw(edit pass, lens, seconds)
     exposure.draw(edit pass, time, lens)
     lights.draw(edit pass, marks, lens.pixel())
     aircraft.draw(edit pass, aircraft.all_at(time, world.tower), lens, seconds)
