@@ -8,10 +8,9 @@ html, body { height: 100%; overflow: hidden; background: #05060f; }
 #map.tool-shape { cursor: grab; }
 #map.tool-erase { cursor: pointer; }
 .no-gpu { position: fixed; top: 45%; left: 50%; translate: -50%; }
-main > header { position: fixed; top: 20px; left: 24px; }
 
 /* Panels float over the map, and let it show through. */
-.glass { background: rgb(9 10 26 / 0.72); border: 1px solid rgb(180 170 255 / 0.14); border-radius: 14px; }
+.glass { background: rgb(9 10 26 / 0.8); border: 1px solid rgb(180 170 255 / 0.14); border-radius: 14px; }
 
 .dock { position: fixed; bottom: 14px; left: 50%; translate: -50%; display: grid; gap: 6px; justify-items: center; width: max-content; max-width: calc(100vw - 16px); pointer-events: none; }
 #hint { margin: 0; color: #cfc8ea; text-align: center; text-shadow: 0 0 6px #000, 0 0 2px #000; }
@@ -39,3 +38,28 @@ dd { margin: 0; font-size: 20px; line-height: 1.2; font-variant-numeric: tabular
 #dial .in-use { stroke: #ffe2b0; stroke-width: 3; }
 #dial .vane path { stroke: #8fe3ff; stroke-width: 2.5; }
 #dial .vane circle { fill: #d9f6ff; }
+
+main > header { position: fixed; top: 14px; left: 14px; display: grid; gap: 10px; padding: 12px 16px; pointer-events: none; }
+h1 { margin: 0; font: italic 400 27px/1.1 Georgia, "Times New Roman", serif; letter-spacing: 0; color: #fff1dc; }
+.figures { display: grid; grid-template-columns: 90px 70px auto; gap: 8px 0; margin: 4px 0 0; }
+.figures .both { grid-column: span 2; }
+.legend { display: flex; gap: 16px; margin: 0; padding: 0; list-style: none; font-size: 13px; }
+.legend li { display: flex; align-items: center; gap: 7px; margin: 0; }
+
+/* These match the aircraft's colors on the map. */
+.weight-light { --pearl: #7fe3f5; --pearl-size: 7px; }
+.weight-medium { --pearl: #fff4ee; --pearl-size: 10px; }
+.weight-heavy { --pearl: #ffbb5c; --pearl-size: 14px; }
+.pearl { flex: none; width: var(--pearl-size); height: var(--pearl-size); border-radius: 50%; background: radial-gradient(circle at 35% 30%, #fff, var(--pearl) 60%); box-shadow: 0 0 8px var(--pearl); }
+
+.board { flex: 1; min-height: 0; max-height: 620px; position: relative; display: flex; flex-direction: column; padding: 10px 12px 14px; overflow: hidden; font-size: 13px; }
+.board h2 small { font-size: inherit; letter-spacing: 0; text-transform: none; color: #ff9fd0; }
+.board h2 { display: flex; justify-content: space-between; margin: 0; font-size: 11px; font-weight: 400; letter-spacing: 0.06em; text-transform: uppercase; color: #a29cc4; }
+.board p { position: absolute; top: 40px; margin: 0 12px 0 0; color: #cfc8ea; }
+.board ol { flex: 1; position: relative; margin: 0; padding: 0; list-style: none; overflow: hidden; border-bottom: 2px solid #5df0a0; mask-image: linear-gradient(transparent, #000 36px); }
+.board li { position: absolute; left: 46px; right: 0; height: 0; margin: 0; display: flex; align-items: center; gap: 6px; white-space: nowrap; }
+.board .pearl { position: absolute; translate: -50%; }
+.board .gap { position: absolute; top: 0; right: 100%; display: flex; align-items: center; padding-right: 9px; border-right: 1px solid rgb(255 220 170 / 0.35); font-size: 11px; color: #a29cc4; }
+.board .callsign { margin-left: 14px; color: var(--pearl); }
+.board .moved { font-size: 11px; color: #ff9fd0; }
+.board .doing { margin-left: auto; font-size: 11px; color: #a29cc4; }

@@ -6,11 +6,12 @@ import shading { vec2 }
 import extra/gestures
 import widgets/toasts
 import widgets/tooltips
+import ./page/board { Board }
 import ./page/controls { Controls }
 import ./page/editor
+import ./page/heading { Heading }
 import ./page/state
 import ./page/toolbar { Toolbar }
-import ./page/words
 import ./picture/breeze { Breeze }
 import ./picture/exposure { Exposure }
 import ./picture/map { Scene }
@@ -77,11 +78,8 @@ view Page() {
       on.contextmenu.prevent={}
       on.wheel.prevent={editor.look_around(gestures.wheel(event, always_zooms: true))}
     ></canvas>
-    <header>
-      <h1>"The String of Pearls"</h1>
-      <p id="clock">{words.clock(state.world.now())}</p>
-    </header>
-    <aside><Controls/></aside>
+    <Heading/>
+    <aside><Controls/><Board/></aside>
     <Toolbar/>
     <toasts.ToastList/>
     <tooltips.Tooltips/>

@@ -1,9 +1,11 @@
 // What the controls do, as told by the page's own words.
 import test_tabs { BrowserTab, css }
 import ./app
-import ./looking { open_world, play_for }
+import ./looking { open_world, play_for, world_shown }
 
 with test_tabs
+
+const empty_sky = "The sky is empty. Draw a route, or turn up the traffic."
 
 fn wind_and_runway(tab: BrowserTab) -> List<Text> { tab.texts(css("#wind, #runway")) }
 
@@ -33,4 +35,39 @@ test "the wind veers only while it's allowed to" {
   tab.click("Wind veers by itself")
   play_for(tab, 1s)
   expect wind_and_runway(tab)[1] == "30"
+}
+
+test "the figures and the board tell what's happening in the sky" {
+  set_time_limit(3m)
+  tab = open_world()
+  expect tab.is_visible(empty_sky)
+  play_for(tab, 2s)
+  expect not tab.is_visible(empty_sky)
+
+  world = world_shown(tab)
+  line = world.tower.line
+  holding = world.tower.flights.count((_, flight) => flight.leg.stage is :holding(_))
+  expect line.landings > 100 and holding > 0 and world.tower.savings.seconds > 600
+  expect tab.texts(css(".figures dd"))[1..] == [
+    "{line.landings}",
+    "{holding}",
+    "{world.tower.savings.seconds / 60} min",
+    "{world.diverted}",
+  ]
+  expect tab.texts(css(".gap"))[1] == "{line.slots[1].lands_at - line.slots[0].lands_at} s"
+  expect tab.texts(css(".callsign"))[0].ends_with(" {line.slots[0].arrival.ticket + 1}")
+  expect tab.texts(css(".doing"))[0] == "final"
+}
+
+test "traffic can be stopped, and reordering turned off" {
+  set_time_limit(3m)
+  tab = open_world()
+  tab.click("Reorder arrivals")
+  play_for(tab, 1s)
+  expect tab.texts(css("#saved")) == ["0 min"] and tab.count(css(".callsign")) > 10
+  expect tab.texts(css(".moved")).all(move => move.is_empty())
+
+  tab.type("Traffic", "0")
+  play_for(tab, 2s)
+  expect tab.is_visible("0 arrivals an hour") and tab.is_visible(empty_sky)
 }

@@ -3,6 +3,7 @@
 import random
 import shading { Vec2, vec2 }
 import ../rules/line { Arrival, Line }
+import ../rules/savings { Savings }
 import ../rules/sequencer
 import ../rules/stacks { Stacks }
 import ../rules/wake { Weight }
@@ -22,6 +23,7 @@ pub type Tower {
   pub readonly flights: Map<Int, Flight> = Map(),
   pub readonly approach: Approach,
   pub readonly is_reordering: Bool = true,
+  pub readonly savings: Savings = Savings(),
   opens_at: Int = 0,
   rng: random.Rng = random.new(1),
 }
@@ -35,6 +37,7 @@ pub fn Tower.admit(edit self, weight: Weight, route: Path, hold: Hold, wind: Win
   leg = Leg.inbound(route, hold, @stacks.berths[ticket].level, @stray(wind), @line.now)
   flight = Flight { ticket, weight, hold, approach: @approach, leg }
   @line.join(weight, flight.ready_at())
+  @savings.note_arrival(weight)
   @flights[ticket] = flight
   @replan()
   true
@@ -75,6 +78,7 @@ fn Tower.replan(edit self) {
 // Moves on by one second.
 pub fn Tower.tick(edit self, wind: Wind) {
   if @line.tick() is some(slot) {
+    @savings.note_landing(slot.arrival.weight)
     edit flight = @flights[slot.arrival.ticket]
     flight.leg = Leg.rolling(flight.approach, @line.now)
   }

@@ -26,6 +26,7 @@ test "reordering lands more aircraft, and those that can't fit go elsewhere" {
   unordered.tower.set_reordering(false)
   (more, fewer) = (watched(edit reordered, 4 * hour), watched(edit unordered, 4 * hour))
   expect more.touchdowns.size > fewer.touchdowns.size + 10
+  expect unordered.tower.savings.seconds == 0 and reordered.tower.savings.seconds > 1200
   expect unordered.diverted > reordered.diverted > 0
 }
 

@@ -1,0 +1,28 @@
+// The title, and the evening's figures.
+import ../rules/wake { Weight }
+import ./state
+import ./words
+
+pub view Heading() {
+  live clock = words.clock(state.world.now())
+  live landings = state.world.tower.line.landings
+  live holding = state.world.tower.flights.count((_, flight) => flight.leg.stage is :holding(_))
+  live saved_minutes = state.world.tower.savings.seconds / 60
+  live diverted = state.world.diverted
+
+  <header class="glass">
+    <h1>"The String of Pearls"</h1>
+    <ul class="legend">
+      for weight in Weight.all {
+        <li class="weight-{weight.name}"><span class="pearl"></span>{weight.label}</li>
+      }
+    </ul>
+    <dl class="figures">
+      <div><dt>"Elapsed"</dt><dd id="clock">{@clock}</dd></div>
+      <div><dt>"Landed"</dt><dd id="landed">{@landings.with_commas()}</dd></div>
+      <div><dt>"Holding"</dt><dd id="holding">"{@holding}"</dd></div>
+      <div class="both"><dt>"Runway time saved"</dt><dd id="saved">"{@saved_minutes} min"</dd></div>
+      <div><dt>"Diverted"</dt><dd id="diverted">{@diverted.with_commas()}</dd></div>
+    </dl>
+  </header>
+}

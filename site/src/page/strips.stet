@@ -1,0 +1,60 @@
+// What the board says about each of the next arrivals.
+import shading { random }
+import ../air/flight { Stage }
+import ../air/tower { Tower }
+import ../rules/wake { Weight }
+
+// `moved_up` is how many places ahead of its first-come position it is. `gap` is the seconds from
+// the landing before it, if there has been one.
+pub data Strip {
+  key ticket: Int,
+  callsign: Text,
+  weight: Weight,
+  doing: Text,
+  moved_up: Int,
+  gap: Int?,
+  lands_at: Int,
+}
+
+pub fn strips(tower: Tower, count: Size) -> List<Strip> {
+  line = tower.line
+  List.filled_by(min(count, line.slots.size), place => {
+    slot = line.slots[place]
+    (ticket, weight) = (slot.arrival.ticket, slot.arrival.weight)
+    Strip {
+      ticket,
+      callsign: callsign(ticket, weight),
+      weight,
+      doing: doing(tower.flights[ticket].leg.stage),
+      moved_up: ticket - (line.landings + place),
+      gap: line.leader_of(place).map(leader => slot.lands_at - leader.lands_at),
+      lands_at: slot.lands_at,
+    }
+  })
+}
+
+fn doing(stage: Stage) -> Text {
+  match stage {
+    :inbound => "inbound"
+    :holding(level) => "level {level + 1}"
+    :fanning => "arc"
+    :on_final => "final"
+    :landed => "landed"
+  }
+}
+
+// The airlines are named for birds of about the right size.
+table airlines(weight: Weight) -> [Str; 3] {
+  :light  => ["Wren", "Pipit", "Finch"]
+  :medium => ["Tern", "Petrel", "Gull"]
+  :heavy  => ["Condor", "Swan", "Crane"]
+}
+
+fn callsign(ticket: Int, weight: Weight) -> Text {
+  "{airlines(weight)[(random(ticket) * 3).to_int_clamped(0, 2)]} {ticket % 999 + 1}"
+}
+
+// As in "+2" for an aircraft that has been moved up two places.
+pub fn Strip.move_text(self) -> Text {
+  if @moved_up > 0 { "+{@moved_up}" } else if @moved_up < 0 { "−{-@moved_up}" } else { "" }
+}
