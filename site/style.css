@@ -21,7 +21,7 @@ button[aria-pressed="true"] { color: #ffd596; background: rgb(255 190 110 / 0.16
 
 aside { position: fixed; top: 14px; right: 14px; bottom: 14px; width: 220px; display: flex; flex-direction: column; gap: 10px; pointer-events: none; }
 aside > * { pointer-events: auto; }
-dt { font-size: 11px; letter-spacing: 0.06em; text-transform: uppercase; color: #a29cc4; }
+dt, figcaption { font-size: 11px; letter-spacing: 0.06em; text-transform: uppercase; color: #a29cc4; }
 dd { margin: 0; font-size: 20px; line-height: 1.2; font-variant-numeric: tabular-nums; color: #ffe9c7; }
 
 .controls { display: grid; gap: 8px; padding: 12px 14px; font-size: 13px; }
@@ -63,3 +63,8 @@ h1 { margin: 0; font: italic 400 27px/1.1 Georgia, "Times New Roman", serif; let
 .board .callsign { margin-left: 14px; color: var(--pearl); }
 .board .moved { font-size: 11px; color: #ff9fd0; }
 .board .doing { margin-left: auto; font-size: 11px; color: #a29cc4; }
+
+.spotter { position: fixed; left: 14px; bottom: 14px; width: min(24vw, 480px); margin: 0; overflow: hidden; }
+.spotter.large { width: min(60vw, 100vh); bottom: 100px; }
+.spotter canvas { display: block; width: 100%; aspect-ratio: 8 / 5; contain: size; }
+.spotter figcaption { position: absolute; inset: 2px 2px auto 12px; display: flex; align-items: center; justify-content: space-between; margin: 0; }

@@ -9,6 +9,7 @@ import widgets/tooltips
 import ./page/board { Board }
 import ./page/controls { Controls }
 import ./page/editor
+import ./page/fence { Fence }
 import ./page/heading { Heading }
 import ./page/state
 import ./page/toolbar { Toolbar }
@@ -59,6 +60,7 @@ task play {
     }
 
     map.draw(canvas, scene, exposure)
+    fence.draw(scene.seconds)
   }
 }
 
@@ -79,6 +81,7 @@ view Page() {
       on.wheel.prevent={editor.look_around(gestures.wheel(event, always_zooms: true))}
     ></canvas>
     <Heading/>
+    <Fence/>
     <aside><Controls/><Board/></aside>
     <Toolbar/>
     <toasts.ToastList/>

@@ -1,10 +1,11 @@
 import shading { Vec2, vec2 }
-import test_tabs { BrowserTab, TestColor, open_tab, wait }
+import test_tabs { BrowserTab, TestColor, css, open_tab, wait }
 import ./air/flight { Flight }
 import ./air/layout { Layout }
 import ./air/path { Path }
 import ./air/world { World }
 import ./looking { clock_seconds, color_on_map, open_world, play_for, take_picture, world_shown }
+import ./picture/spotter
 import ./rules/wake { Weight }
 
 with test_tabs
@@ -44,7 +45,10 @@ test "eight hours bloom into a flower, with the aircraft flying through it" {
   play_for(tab, 7s)
   take_picture(tab)
   expect 8 * 3600 <= clock_seconds(tab) < 8 * 3600 + 120
-  expect_aircraft(tab, world_shown(tab))
+  world = world_shown(tab)
+  expect_aircraft(tab, world)
+  expect_pearls(tab, world)
+  expect_view_from_fence(tab, world)
   expect_flower(tab)
 }
 
@@ -53,6 +57,35 @@ fn expect_aircraft(tab: BrowserTab, world: World) {
   light = color_on_map(tab, distant(world, :light))
   expect heavy.r > 200 and heavy.r > heavy.b + 60
   expect light.b > 200 and light.b > light.r + 40
+}
+
+// Each aircraft on final has a landing light at its nose, which is too bright to have much color.
+fn expect_pearls(tab: BrowserTab, world: World) {
+  on_final = world.tower.flights.values().filter(flight => flight.leg.stage == :on_final)
+  expect on_final.size >= 5
+  for flight in on_final {
+    nose = place_of(flight, world) + flight.approach.threshold.forward() * 0.55
+    expect is_white(color_on_map(tab, nose))
+  }
+}
+
+fn is_white(color: TestColor) -> Bool { min(color.r, min(color.g, color.b)) > 215 }
+
+fn expect_view_from_fence(tab: BrowserTab, world: World) {
+  lit = spotter.sightings(world.tower, F64(world.now()) + 0.5).filter(seen => seen.presence == 1)
+  expect lit.size >= 5
+  for seen in lit {
+    expect is_white(color_in_inset(tab, seen.at + vec2(0, seen.span * 0.08)))
+  }
+
+  (zenith, low_sky) = (color_in_inset(tab, vec2(30, 4)), color_in_inset(tab, vec2(110, 66)))
+  onlooker = color_in_inset(tab, vec2(143, 68))
+  expect zenith.b > zenith.r + 25 and low_sky.r > low_sky.b and onlooker.r < low_sky.r - 70
+}
+
+fn color_in_inset(tab: BrowserTab, at: Vec2) -> TestColor {
+  scale = tab.bounding_box(css("#spotter")).width / 160
+  tab.color_at(css("#spotter"), F64(at.x) * scale, F64(at.y) * scale)
 }
 
 // Laps leave rose ovals, routes leave blue ribbons, and the latest fans are gold. Those are all

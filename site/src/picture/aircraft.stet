@@ -122,7 +122,7 @@ fn outside_airframe(at: Vec2) -> F32 {
 }
 
 // A spar is a line whose radius tapers from one end to the other.
-fn outside_spar(at: Vec2, root: Vec2, tip: Vec2, root_radius: F32, tip_radius: F32) -> F32 {
+pub fn outside_spar(at: Vec2, root: Vec2, tip: Vec2, root_radius: F32, tip_radius: F32) -> F32 {
   along = saturate((at - root).dot(tip - root) / (tip - root).length_squared())
   (at - root.mix(tip, along)).length() - root_radius - (tip_radius - root_radius) * along
 }

@@ -9,7 +9,8 @@ const glow_shrink = 8
 // A blur takes this many samples to each side.
 const blur_reach = 7
 
-pub fn develop(canvas: HTMLCanvasElement, draw: fn(edit RenderPass)) {
+// `bleed` is how much of the light spreads into a glow.
+pub fn develop(canvas: HTMLCanvasElement, bleed: F32, draw: fn(edit RenderPass)) {
   var frame = Frame.new(canvas)
   sampler = Sampler { repeats: false, most_mipmaps: 4 }
   light = frame.render_to_texture(frame.width, frame.height, transparent, sampler: sampler, draw)
@@ -17,7 +18,7 @@ pub fn develop(canvas: HTMLCanvasElement, draw: fn(edit RenderPass)) {
   glow = blur(edit frame, smeared, vec2(0, 1))
   frame.render_to_screen(black, (edit pass) => pass.fill(pixel => {
     vignette = 1.1 - (pixel.uv - vec2(0.5, 0.5)).length_squared() * 0.9
-    expose((light.sample(pixel.uv).rgb() + glow.sample(pixel.uv).rgb() * 0.4) * vignette)
+    expose((light.sample(pixel.uv).rgb() + glow.sample(pixel.uv).rgb() * bleed) * vignette)
   }))
 }
 

@@ -27,7 +27,7 @@ pub fn draw(canvas: HTMLCanvasElement, scene: Scene, exposure: Exposure) {
   Scene { world, layout, highlighted, breeze, lens, time, seconds } = scene
   var marks = chart.lights_of(layout, world.tower.live_approaches(), seconds)
   if highlighted is some(path) { marks += chart.highlight(path, lens) }
-  film.develop(canvas, (edit pass) => {
+  film.develop(canvas, 0.35, (edit pass) => {
     pass.camera = lens.camera()
     pass.fill(pixel => city.color_at(pixel.position_2d(), lens))
     chart.draw_airfield(edit pass, layout.runways, lens)
