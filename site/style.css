@@ -14,8 +14,11 @@ html, body { height: 100%; overflow: hidden; background: #05060f; }
 
 .dock { position: fixed; bottom: 14px; left: 50%; translate: -50%; display: grid; gap: 6px; justify-items: center; width: max-content; max-width: calc(100vw - 16px); pointer-events: none; }
 #hint { margin: 0; color: #cfc8ea; text-align: center; text-shadow: 0 0 6px #000, 0 0 2px #000; }
-.tools { display: flex; align-items: center; gap: 2px; padding: 5px; pointer-events: auto; }
-.tools hr { align-self: stretch; height: auto; margin: 4px; border: 0; border-left: 1px solid rgb(180 170 255 / 0.18); }
+.bars { display: flex; flex-wrap: wrap; justify-content: center; gap: 6px; }
+.bar { display: flex; align-items: center; gap: 2px; padding: 4px; pointer-events: auto; }
+.bar .tool { padding-inline: 9px; }
+.bar .pace { padding-inline: 6px; font-size: 12px; }
+[role="menuitem"] .shortcut { margin-left: auto; padding-left: 16px; }
 button[aria-pressed="true"] { color: #ffd596; background: rgb(255 190 110 / 0.16); }
 .toasts { --toasts-inset: auto 1rem 6rem auto; }
 
@@ -68,3 +71,7 @@ h1 { margin: 0; font: italic 400 27px/1.1 Georgia, "Times New Roman", serif; let
 .spotter.large { width: min(60vw, 100vh); bottom: 100px; }
 .spotter canvas { display: block; width: 100%; aspect-ratio: 8 / 5; contain: size; }
 .spotter figcaption { position: absolute; inset: 2px 2px auto 12px; display: flex; align-items: center; justify-content: space-between; margin: 0; }
+
+.help { width: min(640px, 100vw - 24px); max-width: none; }
+.help header { display: flex; align-items: center; justify-content: space-between; }
+.help dt, .help dd { font-size: 13px; letter-spacing: 0; text-transform: none; }

@@ -7,14 +7,15 @@ import extra/gestures
 import widgets/toasts
 import widgets/tooltips
 import ./page/board { Board }
+import ./page/commands
 import ./page/controls { Controls }
 import ./page/editor
 import ./page/fence { Fence }
 import ./page/heading { Heading }
+import ./page/help { Help }
 import ./page/state
 import ./page/toolbar { Toolbar }
 import ./picture/breeze { Breeze }
-import ./picture/exposure { Exposure }
 import ./picture/map { Scene }
 
 var map_canvas: HTMLCanvasElement? = none
@@ -37,14 +38,15 @@ task play {
   run while @has_gpu == true and @map_canvas is some(canvas)
 
   // What the exposure holds is on the GPU, so a new GPU starts a new one.
-  var exposure = Exposure(), breeze = Breeze {}
+  state.clear_trails()
+  var breeze = Breeze {}
   var last_frame = await Window.next_frame()
   loop {
     now = await Window.next_frame()
 
     // A hidden tab gets no frames, so the gap is limited.
     elapsed = min(now - last_frame, 100.0) / 1000
-    state.advance(elapsed, edit exposure)
+    state.advance(elapsed)
     breeze.blow(state.world.wind, F32(elapsed))
     last_frame = now
     graphics.resize_to_display(canvas)
@@ -59,13 +61,13 @@ task play {
       seconds: F32(now / 1000),
     }
 
-    map.draw(canvas, scene, exposure)
+    map.draw(canvas, scene, state.exposure)
     fence.draw(scene.seconds)
   }
 }
 
 view Page() {
-  <main class="dark">
+  <main class="dark" on.keydown={commands.press(event)}>
     <canvas
       id="map"
       role="img"
@@ -80,9 +82,12 @@ view Page() {
       on.contextmenu.prevent={}
       on.wheel.prevent={editor.look_around(gestures.wheel(event, always_zooms: true))}
     ></canvas>
-    <Heading/>
-    <Fence/>
-    <aside><Controls/><Board/></aside>
+    if commands.shows_panels {
+      <Heading/>
+      <Fence/>
+      <aside><Controls/><Board/></aside>
+    }
+    if commands.shows_help { <Help/> }
     <Toolbar/>
     <toasts.ToastList/>
     <tooltips.Tooltips/>

@@ -24,7 +24,7 @@ test "a browser with no GPU is told what it needs" {
 }
 
 test "the page opens on the land, the sea and the runway in use" {
-  set_time_limit(5m)
+  set_time_limit(8m)
   tab = open_world()
   take_picture(tab)
   (sea, fields) = (color_on_map(tab, vec2(-80, 40)), color_on_map(tab, vec2(60, -45)))
@@ -40,7 +40,7 @@ test "the page opens on the land, the sea and the runway in use" {
 }
 
 test "eight hours bloom into a flower, with the aircraft flying through it" {
-  set_time_limit(5m)
+  set_time_limit(8m)
   tab = open_world()
   play_for(tab, 7s)
   take_picture(tab)

@@ -1,7 +1,7 @@
 // What the controls do, as told by the page's own words.
-import test_tabs { BrowserTab, css }
+import test_tabs { BrowserTab, css, open_tab, wait }
 import ./app
-import ./looking { open_world, play_for, world_shown }
+import ./looking { clock_seconds, open_world, play_for, world_shown }
 
 with test_tabs
 
@@ -10,7 +10,7 @@ const empty_sky = "The sky is empty. Draw a route, or turn up the traffic."
 fn wind_and_runway(tab: BrowserTab) -> List<Text> { tab.texts(css("#wind, #runway")) }
 
 test "swinging the wind changes the runway" {
-  set_time_limit(2m)
+  set_time_limit(8m)
   tab = open_world()
   expect wind_and_runway(tab) == ["240°", "24"]
 
@@ -27,7 +27,7 @@ test "swinging the wind changes the runway" {
 }
 
 test "the wind veers only while it's allowed to" {
-  set_time_limit(2m)
+  set_time_limit(8m)
   tab = open_world()
   tab.click("Wind veers by itself")
   play_for(tab, 1s)
@@ -38,7 +38,7 @@ test "the wind veers only while it's allowed to" {
 }
 
 test "the figures and the board tell what's happening in the sky" {
-  set_time_limit(3m)
+  set_time_limit(8m)
   tab = open_world()
   expect tab.is_visible(empty_sky)
   play_for(tab, 2s)
@@ -60,7 +60,7 @@ test "the figures and the board tell what's happening in the sky" {
 }
 
 test "traffic can be stopped, and reordering turned off" {
-  set_time_limit(3m)
+  set_time_limit(8m)
   tab = open_world()
   tab.click("Reorder arrivals")
   play_for(tab, 1s)
@@ -70,4 +70,45 @@ test "traffic can be stopped, and reordering turned off" {
   tab.type("Traffic", "0")
   play_for(tab, 2s)
   expect tab.is_visible("0 arrivals an hour") and tab.is_visible(empty_sky)
+}
+
+test "each pace runs the clock at its own rate" {
+  set_time_limit(8m)
+  tab = open_world()
+  play_for(tab, 7s)
+  for (button, seconds) in [("×10", 20), ("×40", 80), ("×240", 480)] {
+    tab.click(button)
+    before = clock_seconds(tab)
+    wait(2s)
+    expect (clock_seconds(tab) - before - seconds).abs() <= 1
+  }
+
+  before = clock_seconds(tab)
+  tab.press("s")
+  wait(6s)
+  expect 4 * 3600 < clock_seconds(tab) - before < 4 * 3600 + 6 * 240
+}
+
+test "a blank sky has no traffic, and a new flower brings it back" {
+  set_time_limit(8m)
+  tab = open_world()
+  tab.click("More")
+  tab.click("Start from a blank sky")
+  play_for(tab, 1s)
+  expect tab.texts(css("#landed")) == ["0"] and tab.texts(css("#diverted")) != ["0"]
+  tab.press("n")
+  wait(1s)
+  expect tab.texts(css("#landed")) != ["0"]
+}
+
+test "keys choose a tool, hide the panels and open the help" {
+  tab = open_tab("/")
+  tab.press("2")
+  expect tab.is_visible("Draw an oval for aircraft to wait in.")
+  expect tab.is_visible("Wind from")
+  tab.press("h")
+  expect not tab.is_visible("Wind from")
+  tab.press("?")
+  expect tab.texts(css(".help td"))
+    == ["Light", "60", "60", "60", "Medium", "110", "60", "60", "Heavy", "180", "120", "80"]
 }

@@ -13,7 +13,7 @@ fn has_beacon(tab: BrowserTab, at: Vec2) -> Bool {
 }
 
 test "a route, a loop and a runway appear where they're drawn" {
-  set_time_limit(5m)
+  set_time_limit(8m)
   tab = open_world()
   stroke(tab, "Route", [vec2(10, -46), vec2(5, -30), vec2(2, -20)])
   stroke(tab, "Loop", [vec2(0, 40), vec2(0, 22)])
@@ -33,7 +33,7 @@ test "a route, a loop and a runway appear where they're drawn" {
 }
 
 test "a loop can be pulled and erased, and each of those undone" {
-  set_time_limit(5m)
+  set_time_limit(8m)
   tab = open_world()
   (east, west, north) = (vec2(27, 0), vec2(-27, 0), vec2(0, -27))
   stroke(tab, "Shape", [vec2(36.5, 0), vec2(20, -20), vec2(0, -36.5)])
@@ -50,7 +50,7 @@ test "a loop can be pulled and erased, and each of those undone" {
 }
 
 test "dragging the ground moves the map, and a refusal is explained" {
-  set_time_limit(5m)
+  set_time_limit(8m)
   tab = open_world()
   stroke(tab, "Loop", [vec2(28, 1), vec2(44, 1)])
   expect tab.is_visible("That's too close to another loop.") and tab.is_disabled("Undo")

@@ -12,12 +12,17 @@ pub view Board() {
     <h2>"Next to land" <small>"± places moved"</small></h2>
     <ol>
       for strip in @upcoming {
-        <li class="weight-{strip.weight.name}" style.bottom="{F64(strip.lands_at - @now) * pixels_a_second}px">
+        <li
+          class="weight-{strip.weight.name}"
+          style.bottom="{F64(strip.lands_at - @now) * pixels_a_second}px"
+        >
           <Pearl strip={strip}/>
         </li>
       }
     </ol>
-    if @upcoming.is_empty() { <p>"The sky is empty. Draw a route, or turn up the traffic."</p> }
+    if @upcoming.is_empty() {
+      <p>"The sky is empty. Draw a route, or turn up the traffic."</p>
+    }
   </section>
 }
 

@@ -4,45 +4,70 @@ import ../air/world { World }
 import ../picture/exposure { Exposure }
 import ./editor
 
-// The page opens with a time-lapse of this many seconds, in which the flower blooms.
-const opening_seconds = 8 * 3600
+// `rate` is how many seconds pass in the world for each real one.
+pub table Pace | rate: Int {
+  slow         | 10
+  normal       | 40
+  fast         | 240
+}
 
-// This many seconds pass in the world for each real one.
-const pace = 40.0
+// A time-lapse slows down by this many of the world's seconds a second, in each real second.
+const lapse_braking = 1200.0
+const longest_lapse = 8 * 3600
 
 pub var world = World.first()
+pub var exposure = Exposure(World.first().tower)
+pub var pace = Pace.normal
 pub var is_paused = false
+
+// The page opens with a time-lapse, in which the flower blooms.
+var lapse_ends_at = longest_lapse
 
 // The world moves in whole seconds, and the picture is this far toward the next.
 var part_second = 0.0
 
+// ## Time
+
 pub fn time() -> F64 { F64(@world.now()) + @part_second }
 
+pub fn advance(real_seconds: F64) {
+  @world.choose_runway(editor.layout)
+  if @is_paused { return }
+  @part_second += real_seconds * (F64(@pace.rate) + lapse_rate())
+  while @part_second >= 1 {
+    @part_second -= 1
+    @world.tick(editor.layout)
+    @exposure.record(@world.tower)
+  }
+}
+
+// The rate from which steady braking stops a time-lapse just at its end.
+fn lapse_rate() -> F64 {
+  (F64(max(@lapse_ends_at - @world.now(), 0)) * 2 * lapse_braking).sqrt()
+}
+
+pub fn skip_ahead(seconds: Int) {
+  @lapse_ends_at = min(max(@lapse_ends_at, @world.now()) + seconds, @world.now() + longest_lapse)
+  @is_paused = false
+}
+
+pub fn set_pace(next: Pace) { (@pace, @is_paused) = (next, false) }
+
 pub fn toggle_pause() { @is_paused = not @is_paused }
+
+pub fn clear_trails() { @exposure = Exposure(@world.tower) }
+
+// ## The wind and the traffic
 
 pub fn swing_wind(bearing: F32) {
   @world.wind.bearing = bearing
   @world.choose_runway(editor.layout)
 }
 
+pub fn favor(runway: Runway) { @world.favor(runway.approaches()[0]) }
+
 pub fn set_veering(is_veering: Bool) { @world.wind.is_veering = is_veering }
 
 pub fn set_reordering(is_reordering: Bool) { @world.tower.set_reordering(is_reordering) }
 
 pub fn set_demand(arrivals_an_hour: Int) { @world.demand = arrivals_an_hour }
-
-pub fn favor(runway: Runway) { @world.favor(runway.approaches()[0]) }
-
-pub fn advance(real_seconds: F64, edit exposure: Exposure) {
-  @world.choose_runway(editor.layout)
-  if @is_paused { return }
-  @part_second += real_seconds * (pace + opening_pace())
-  while @part_second >= 1 {
-    @part_second -= 1
-    @world.tick(editor.layout)
-    exposure.record(@world.tower)
-  }
-}
-
-// The time-lapse slows to a stop as it nears its end.
-fn opening_pace() -> F64 { (F64(max(opening_seconds - @world.now(), 0)) * 2400).sqrt() }

@@ -1,6 +1,10 @@
 import icons { Icon }
+import widgets/floating
+import widgets/menus
+import widgets/shortcuts
+import ./commands
 import ./editor { Tool }
-import ./state
+import ./state { Pace }
 
 table icon_of(tool: Tool) -> icons.Drawing {
   :route  => icons.spline
@@ -13,38 +17,73 @@ table icon_of(tool: Tool) -> icons.Drawing {
 pub view Toolbar() {
   <div class="dock">
     <p id="hint">{editor.tool.hint}</p>
-    <div class="glass tools" role="toolbar" aria-label="Tools">
-      for tool in Tool.all {
-        <button
-          class="ghost tool"
-          aria-pressed={tool == editor.tool}
-          on.click={editor.choose(tool)}
-        >
-          <Icon name={icon_of(tool)}/>
-          <span>{tool.label}</span>
-        </button>
-      }
-      <hr/>
-      <IconButton
-        label="Undo"
-        icon={icons.undo_2}
-        disabled={not editor.history.can_undo()}
-        on.click={editor.step_back()}
-      />
-      <IconButton
-        label="Redo"
-        icon={icons.redo_2}
-        disabled={not editor.history.can_redo()}
-        on.click={editor.step_forward()}
-      />
-      <hr/>
-      <IconButton
-        label={if state.is_paused { "Play" } else { "Pause" }}
-        icon={if state.is_paused { icons.play } else { icons.pause }}
-        on.click={state.toggle_pause()}
-      />
+    <div class="bars">
+      <Tools/>
+      <div class="glass bar" role="group" aria-label="Time and history">
+        <History/>
+        <Paces/>
+        <More/>
+      </div>
     </div>
   </div>
+}
+
+view Tools() {
+  <div class="glass bar" role="group" aria-label="Tools">
+    for tool in Tool.all {
+      <button class="ghost tool" aria-pressed={tool == editor.tool} on.click={editor.choose(tool)}>
+        <Icon name={icon_of(tool)}/>
+        <span>{tool.label}</span>
+      </button>
+    }
+  </div>
+}
+
+view History() {
+  live can_undo = editor.history.can_undo()
+  live can_redo = editor.history.can_redo()
+
+  <IconButton
+    label="Undo"
+    icon={icons.undo_2}
+    disabled={not @can_undo}
+    on.click={editor.step_back()}
+  />
+  <IconButton
+    label="Redo"
+    icon={icons.redo_2}
+    disabled={not @can_redo}
+    on.click={editor.step_forward()}
+  />
+}
+
+view Paces() {
+  <IconButton
+    label={if state.is_paused { "Play" } else { "Pause" }}
+    icon={if state.is_paused { icons.play } else { icons.pause }}
+    on.click={state.toggle_pause()}
+  />
+  for pace in Pace.all {
+    <button class="ghost pace" aria-pressed={pace == state.pace} on.click={state.set_pace(pace)}>
+      "×{pace.rate}"
+    </button>
+  }
+}
+
+view More() {
+  <menus.Menu
+    class="ghost icon"
+    aria-label="More"
+    placement={floating.Placement { side: :top, align: :end }}
+  >
+    view label() { <Icon name={icons.ellipsis}/> }
+    for command in commands.in_menu key command.label {
+      <menus.MenuItem aria-label={command.label} on.click={commands.run(command.id)}>
+        {command.label}
+        <shortcuts.KeyCaps keys={command.keys}/>
+      </menus.MenuItem>
+    }
+  </menus.Menu>
 }
 
 pub view IconButton(label: Str, icon: icons.Drawing, ...button) {

@@ -29,9 +29,16 @@ data Streak { from: Vec2, to: Vec2, starts: F32, ends: F32, color: Rgb, is_fores
 type Sheet { origin: Int, streaks: gpu.Buffer<Streak> }
 
 // `fresh` is the sheet that's being filled, and has been since `origin`.
-pub type Exposure { sheets: List<Sheet> = [], origin: Int = 0, fresh: List<Streak> = [] }
+pub type Exposure { sheets: List<Sheet> = [], origin: Int, fresh: List<Streak> }
 
-pub fn Exposure.new() -> Exposure { Exposure {} }
+// A new exposure has only the legs that are being flown.
+pub fn Exposure.new(tower: Tower) -> Exposure {
+  origin = tower.line.now
+  Exposure {
+    origin,
+    fresh: tower.flights.values().flat_map(flight => streaks_of(flight.leg, origin)),
+  }
+}
 
 // Call this after each of the tower's seconds.
 pub fn Exposure.record(edit self, tower: Tower) {

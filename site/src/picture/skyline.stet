@@ -14,7 +14,12 @@ const silhouette = rgb(0.003, 0.003, 0.008)
 pub fn color_at(at: Vec2, heading: F32, pixel: F32, seconds: F32) -> Rgb {
   // Each way that the spotter can face has its own stretch of the panorama.
   around = vec2(at.x + heading * 160, at.y)
-  behind = if at.y > horizon { field(at) } else { buildings_over(sky(around, heading, seconds), around) }
+  behind = if at.y > horizon {
+    field(at)
+  } else {
+    buildings_over(sky(around, heading, seconds), around)
+  }
+
   behind.mix(silhouette, saturate(0.5 - outside_onlookers(at) / pixel))
 }
 
@@ -24,7 +29,10 @@ fn sky(at: Vec2, heading: F32, seconds: F32) -> Rgb {
   clear = mauve.mix(zenith, smoothstep(0, 0.85, height)) + glow * exp(height * -7.5)
   streaks = noise(vec2(at.x * 0.018 + seconds * 0.02, at.y * 0.2)) * 0.7
     + noise(vec2(at.x * 0.06 + seconds * 0.03, at.y * 0.55)) * 0.3
-  clear.mix(mauve * 0.35 + glow * 0.1, smoothstep(0.55, 0.85, streaks) * smoothstep(0.8, 0.2, height))
+  clear.mix(
+    mauve * 0.35 + glow * 0.1,
+    smoothstep(0.55, 0.85, streaks) * smoothstep(0.8, 0.2, height),
+  )
 }
 
 // A pale row of buildings stands behind a dark one, which has its windows lit.
@@ -36,7 +44,11 @@ fn buildings_over(sky_color: Rgb, at: Vec2) -> Rgb {
     return if is_lit { rgb(0.8, 0.42, 0.12) } else { rgb(0.008, 0.006, 0.02) }
   }
 
-  if height < roof_height(at.x / 2.3 + 400) + 2 { sky_color.mix(mauve * 0.3, 0.7) } else { sky_color }
+  if height < roof_height(at.x / 2.3 + 400) + 2 {
+    sky_color.mix(mauve * 0.3, 0.7)
+  } else {
+    sky_color
+  }
 }
 
 fn roof_height(along: F32) -> F32 {
@@ -46,7 +58,9 @@ fn roof_height(along: F32) -> F32 {
 
 fn luck_of(whole_number: F32) -> F32 { random(whole_number.to_int_clamped(-999_999, 999_999)) }
 
-fn field(at: Vec2) -> Rgb { rgb(0.012, 0.01, 0.03) + mauve * (exp((horizon - at.y) * 0.12) * 0.3) }
+fn field(at: Vec2) -> Rgb {
+  rgb(0.012, 0.01, 0.03) + mauve * (exp((horizon - at.y) * 0.12) * 0.3)
+}
 
 // The distance to two people and the rail that they lean on. It's negative inside them.
 fn outside_onlookers(at: Vec2) -> F32 {

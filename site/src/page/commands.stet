@@ -1,0 +1,78 @@
+// Everything that a key or the menu can do.
+import math { tau }
+import widgets/shortcuts
+import ../air/layout { Layout }
+import ./editor { Tool }
+import ./state
+
+pub type Action =
+  | choose(Tool)
+  | undo
+  | redo
+  | pause
+  | skip_ahead
+  | new_flower
+  | blank_sky
+  | clear_trails
+  | hide_panels
+  | help
+
+pub type Command = shortcuts.Command<Action>
+
+pub const in_menu: List<Command> = [
+  Command { id: :skip_ahead, label: "Skip four hours", keys: "s" },
+  Command { id: :new_flower, label: "Grow a new flower", keys: "n" },
+  Command { id: :blank_sky, label: "Start from a blank sky", keys: "b" },
+  Command { id: :clear_trails, label: "Clear the trails", keys: "c" },
+  Command { id: :hide_panels, label: "Hide or show the panels", keys: "h" },
+  Command { id: :help, label: "How it works", keys: "?" },
+]
+
+pub const all: List<Command> = [
+  Command { id: :choose(:route), label: "Draw a route", keys: "1" },
+  Command { id: :choose(:hold), label: "Draw a loop", keys: "2" },
+  Command { id: :choose(:runway), label: "Draw a runway", keys: "3" },
+  Command { id: :choose(:shape), label: "Shape", keys: "4" },
+  Command { id: :choose(:erase), label: "Erase", keys: "5" },
+  Command { id: :undo, label: "Undo", keys: "mod+z" },
+  Command { id: :redo, label: "Redo", keys: "mod+shift+z" },
+  Command { id: :pause, label: "Pause or play", keys: "p" },
+] + in_menu
+
+pub var shows_panels = true
+pub var shows_help = false
+var listener = shortcuts.Listener()
+
+pub fn press(event: KeyEvent) {
+  if @listener.press(event, all) is some(id) { run(id) }
+}
+
+pub fn run(id: Action) {
+  match id {
+    :choose(tool) => editor.choose(tool)
+    :undo => editor.step_back()
+    :redo => editor.step_forward()
+    :pause => state.toggle_pause()
+    :skip_ahead => state.skip_ahead(4 * 3600)
+    :new_flower => grow_new_flower()
+    :blank_sky => {
+      editor.change_to(Layout { runways: [state.world.tower.approach.runway] })
+      state.clear_trails()
+    }
+    :clear_trails => state.clear_trails()
+    :hide_panels => @shows_panels = not @shows_panels
+    :help => @shows_help = true
+  }
+}
+
+pub fn close_help() { @shows_help = false }
+
+fn grow_new_flower() {
+  (petals, runways) = (3 + Random.below(6), 2 + Random.below(3))
+  turned = F32(Random.below(360)).to_radians()
+  twist = F32(Random.below(50) - 20) / 10
+  headings = List.filled_by(runways, k => turned + (F32(k) + 0.5) / F32(runways) * tau / 2)
+  editor.change_to(Layout.flower(petals, turned, twist, headings))
+  state.clear_trails()
+  state.skip_ahead(6 * 3600)
+}
