@@ -1,7 +1,7 @@
 @import "stet/look";
 @palette { color: #f2b866; gray: cool }
 
-:root { --font-size: 14px; --radius: 10px; }
+:root { --font-size: 14px; --radius: 10px; --popover: #12132b; --card: #12132b; }
 html, body { height: 100%; overflow: hidden; background: #05060f; }
 
 #map { position: fixed; inset: 0; width: 100%; height: 100%; touch-action: none; cursor: crosshair; }
@@ -13,7 +13,7 @@ html, body { height: 100%; overflow: hidden; background: #05060f; }
 .glass { background: rgb(9 10 26 / 0.8); border: 1px solid rgb(180 170 255 / 0.14); border-radius: 14px; }
 
 .dock { position: fixed; bottom: 14px; left: 50%; translate: -50%; display: grid; gap: 6px; justify-items: center; width: max-content; max-width: calc(100vw - 16px); pointer-events: none; }
-#hint { margin: 0; color: #cfc8ea; text-align: center; text-shadow: 0 0 6px #000, 0 0 2px #000; }
+#hint { margin: 0; padding: 2px 12px; border-radius: 12px; background: rgb(9 10 26 / 0.7); color: #cfc8ea; text-align: center; }
 .bars { display: flex; flex-wrap: wrap; justify-content: center; gap: 6px; }
 .bar { display: flex; align-items: center; gap: 2px; padding: 4px; pointer-events: auto; }
 .bar .tool { padding-inline: 9px; }
@@ -29,7 +29,7 @@ dd { margin: 0; font-size: 20px; line-height: 1.2; font-variant-numeric: tabular
 
 .controls { display: grid; gap: 8px; padding: 12px 14px; font-size: 13px; }
 .weather { display: flex; align-items: center; gap: 12px; }
-.weather dl { display: block; margin: 0; }
+.weather dl { display: block; margin: 0; white-space: nowrap; }
 .weather dd + dt { margin-top: 8px; }
 .controls label { font-size: inherit; font-weight: 400; }
 .traffic { gap: 2px; }
@@ -44,7 +44,7 @@ dd { margin: 0; font-size: 20px; line-height: 1.2; font-variant-numeric: tabular
 
 main > header { position: fixed; top: 14px; left: 14px; display: grid; gap: 10px; padding: 12px 16px; pointer-events: none; }
 h1 { margin: 0; font: italic 400 27px/1.1 Georgia, "Times New Roman", serif; letter-spacing: 0; color: #fff1dc; }
-.figures { display: grid; grid-template-columns: 90px 70px auto; gap: 8px 0; margin: 4px 0 0; }
+.figures { display: grid; grid-template-columns: 100px 70px auto; gap: 8px 0; margin: 4px 0 0; }
 .figures .both { grid-column: span 2; }
 .legend { display: flex; gap: 16px; margin: 0; padding: 0; list-style: none; font-size: 13px; }
 .legend li { display: flex; align-items: center; gap: 7px; margin: 0; }
@@ -74,4 +74,32 @@ h1 { margin: 0; font: italic 400 27px/1.1 Georgia, "Times New Roman", serif; let
 
 .help { width: min(640px, 100vw - 24px); max-width: none; }
 .help header { display: flex; align-items: center; justify-content: space-between; }
+.help .shortcuts { display: block; columns: 2 240px; column-gap: 32px; }
+.help .shortcuts > * { break-inside: avoid; }
 .help dt, .help dd { font-size: 13px; letter-spacing: 0; text-transform: none; }
+
+/* The inset moves up, out of the toolbar's way. */
+@media (max-width: 1420px) {
+  .spotter { bottom: 92px; }
+  aside { bottom: 92px; }
+}
+
+/* A small window keeps only what's needed to play. */
+@media (max-width: 860px), (max-height: 540px) {
+  .board, .figures, .spotter, .bar .tool svg { display: none; }
+  main > header { top: 8px; left: 8px; gap: 6px; padding: 8px 10px; }
+  h1 { font-size: 18px; }
+  .legend { gap: 8px; font-size: 11px; }
+  aside { top: 8px; right: 8px; width: 176px; }
+  .controls { gap: 4px; padding: 8px 10px; font-size: 12px; }
+  #dial { width: 70px; height: 70px; }
+  dd { font-size: 15px; }
+  .weather { gap: 8px; }
+  .weather dd + dt { margin-top: 2px; }
+}
+
+/* A phone that's upright has room for the inset under the title. */
+@media (max-width: 860px) and (min-height: 740px) {
+  .spotter { display: block; top: 72px; bottom: auto; left: 8px; width: min(100vw - 200px, 300px); }
+  .spotter.large { bottom: auto; width: calc(100vw - 16px); z-index: 1; }
+}

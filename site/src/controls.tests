@@ -109,6 +109,20 @@ test "keys choose a tool, hide the panels and open the help" {
   tab.press("h")
   expect not tab.is_visible("Wind from")
   tab.press("?")
-  expect tab.texts(css(".help td"))
-    == ["Light", "60", "60", "60", "Medium", "110", "60", "60", "Heavy", "180", "120", "80"]
+  expect tab.texts(css(".help td")).join(", ")
+    == "Behind a light, 60, 60, 60, Behind a medium, 110, 60, 60, Behind a heavy, 180, 120, 80"
+}
+
+test "the panels fit a phone, a tablet and a laptop without touching" {
+  set_time_limit(8m)
+  tab = open_tab("/")
+  for (width, height) in [(390, 800), (800, 390), (900, 700), (1280, 720), (1440, 900)] {
+    tab.resize(width, height)
+    boxes = tab.bounding_boxes(css(".glass"))
+    expect boxes.size >= 4
+    for k, box in boxes {
+      expect box.x >= 0 and box.x + box.width <= F64(width) and box.y + box.height <= F64(height)
+      expect boxes[..k].all(other => not other.overlaps(box))
+    }
+  }
 }

@@ -10,7 +10,7 @@ GapRow is fields.Fields
 
 fn gap_row(leader: Weight) -> GapRow {
   GapRow {
-    leader: leader.label,
+    leader: "Behind a {leader.name}",
     light: gap(leader, :light),
     medium: gap(leader, :medium),
     heavy: gap(leader, :heavy),
@@ -18,7 +18,7 @@ fn gap_row(leader: Weight) -> GapRow {
 }
 
 pub view Help() {
-  live columns = [data_table.column("leader", "Seconds behind", sortable: false)] + Weight.all.map(
+  live columns = [data_table.column("leader", "Gap in seconds", sortable: false)] + Weight.all.map(
     weight => data_table.column(weight.name, weight.label, sortable: false, numeric: true)
   )
   live gaps = data_table.table(Weight.all.map(gap_row), row => row.leader, @columns)
