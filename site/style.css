@@ -1,7 +1,7 @@
 @import "stet/look";
 @palette { color: #f2b866; gray: cool }
 
-:root { --font-size: 14px; --radius: 10px; --popover: #12132b; --card: #12132b; }
+:root { --font-size: 14px; --radius: 10px; --popover: light-dark(#fff, #12132b); --card: light-dark(#fff, #12132b); }
 html, body { height: 100%; overflow: hidden; background: #05060f; }
 
 #map { position: fixed; inset: 0; width: 100%; height: 100%; touch-action: none; cursor: crosshair; }

@@ -5,6 +5,7 @@ import ./air/layout { Layout }
 import ./air/path { Path }
 import ./air/world { World }
 import ./looking { clock_seconds, color_on_map, open_world, play_for, take_picture, world_shown }
+import ./picture/aircraft
 import ./picture/spotter
 import ./rules/wake { Weight }
 
@@ -23,7 +24,7 @@ test "a browser with no GPU is told what it needs" {
   expect open_tab("/").is_visible("This page needs a browser that has WebGPU.")
 }
 
-test "the page opens on the land, the sea and the runway in use" {
+test "the page opens on the city, the sea and the runways" {
   set_time_limit(8m)
   tab = open_world()
   take_picture(tab)
@@ -37,9 +38,38 @@ test "the page opens on the land, the sea and the runway in use" {
   threshold = color_on_map(tab, touchdown.at + aside)
   far_end = color_on_map(tab, touchdown.ahead(7).at + aside)
   expect threshold.g > threshold.r + 20 and far_end.r > far_end.g + 20
+
+  idle_runway = color_on_map(tab, vec2(0.34, 3))
+  expect idle_runway.b > 120 and idle_runway.b > idle_runway.r + 50
+  downtown = mean_color(tab, Path([vec2(-20, 6), vec2(-12, 8)]))
+  expect downtown.r > fields.r + 25 and downtown.r > downtown.b
 }
 
-test "eight hours bloom into a flower, with the aircraft flying through it" {
+test "wisps blow across the map, even while the traffic is paused" {
+  set_time_limit(8m)
+  tab = open_world()
+  take_picture(tab)
+  before = reds_along(tab, vec2(55, -45), vec2(55, 35))
+  wait(2s)
+  take_picture(tab)
+  after = reds_along(tab, vec2(55, -45), vec2(55, 35))
+  changed = List.filled_by(before.size, k => (before[k] - after[k]).abs()).count(by => by > 8)
+  expect 0 < changed < before.size / 4
+}
+
+test "the world carries on when a lost GPU comes back" {
+  set_time_limit(8m)
+  tab = open_world()
+  play_for(tab, 1s)
+  seconds = clock_seconds(tab)
+  tab.lose_gpu(missing_for: 1s)
+  wait(5s)
+  take_picture(tab)
+  expect clock_seconds(tab) == seconds
+  expect_pearls(tab, world_shown(tab))
+}
+
+test "eight hours bloom into a flower, with aircraft flying through it, until it's cleared" {
   set_time_limit(8m)
   tab = open_world()
   play_for(tab, 7s)
@@ -48,8 +78,13 @@ test "eight hours bloom into a flower, with the aircraft flying through it" {
   world = world_shown(tab)
   expect_aircraft(tab, world)
   expect_pearls(tab, world)
+  expect_wake(tab, world)
   expect_view_from_fence(tab, world)
   expect_flower(tab)
+
+  tab.press("c")
+  take_picture(tab)
+  expect mean_color(tab, Layout.first().holds[0].oval(0).part(15, 21)).r < 90
 }
 
 fn expect_aircraft(tab: BrowserTab, world: World) {
@@ -67,6 +102,16 @@ fn expect_pearls(tab: BrowserTab, world: World) {
     nose = place_of(flight, world) + flight.approach.threshold.forward() * 0.55
     expect is_white(color_on_map(tab, nose))
   }
+}
+
+// A wake is a line from each wingtip, which is far brighter than what's beside it.
+fn expect_wake(tab: BrowserTab, world: World) {
+  all = aircraft.all_at(F64(world.now()) + 0.5, world.tower)
+  leader = all.max_by(seen => seen.wake) else panic("the sky is empty")
+  (behind, aside) = (leader.at - leader.forward * 1.6, leader.forward.perpendicular())
+  in_wake = reds_along(tab, behind + aside * 0.3, behind + aside * 0.8)
+  beside = reds_along(tab, behind + aside * 1.0, behind + aside * 1.3)
+  expect (in_wake.max() else 0) > (beside.min() else 255) + 60
 }
 
 fn is_white(color: TestColor) -> Bool { min(color.r, min(color.g, color.b)) > 215 }
@@ -99,6 +144,11 @@ fn expect_flower(tab: BrowserTab) {
   expect oval.r > 130 and oval.r > oval.g + 50
   expect route.b > ground.b + 50 and route.b > route.r + 40
   expect fan.r > ground.r + 70 and fan.r > fan.b + 20
+}
+
+// The red of each pixel on a line.
+fn reds_along(tab: BrowserTab, from: Vec2, to: Vec2) -> List<Int> {
+  Path([from, to]).resampled(0.14).map(at => color_on_map(tab, at).r)
 }
 
 fn mean_color(tab: BrowserTab, along: Path) -> TestColor {

@@ -15,7 +15,7 @@ const wave_height = 0.3
 pub type World {
   pub tower: Tower,
   pub wind: Wind,
-  pub demand: Int = 48,
+  pub demand: Int = 47,
   pub readonly diverted: Int = 0,
   until_arrival: F64 = 0.0,
   rng: random.Rng,

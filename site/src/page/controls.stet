@@ -28,7 +28,6 @@ pub view Controls() {
         aria-label="Traffic"
         min="0"
         max="80"
-        step="2"
         value={@demand}
         on.input={state.set_demand(value)}
       />

@@ -18,7 +18,7 @@ pub table color_of(weight: Weight) -> Rgb {
   :heavy  => rgb(1.2, 0.45, 0.06)
 }
 
-// Half the wingspan, in miles. They're drawn far larger than life.
+// Half the wingspan, in miles. They're drawn far larger than life, but shrink as they come down.
 pub table size_of(weight: Weight) -> F32 {
   :light  => 0.7
   :medium => 0.92
@@ -57,7 +57,7 @@ fn seen_at(time: F64, flight: Flight, tower: Tower) -> Aircraft {
   Aircraft {
     at: pose.at,
     forward: pose.forward(),
-    size: size_of(flight.weight),
+    size: size_of(flight.weight) * (if flight.leg.stage == :landed { 0.7 } else { 1 - lamp * 0.3 }),
     color: color_of(flight.weight),
     presence,
     lamp,
@@ -80,7 +80,7 @@ pub fn draw(edit pass: RenderPass, all: [Aircraft], lens: Lens, seconds: F32) {
     :add,
     aircraft => Quad.stroke(aircraft.at - aircraft.forward * aircraft.wake, aircraft.at, 1.5),
     (pixel, aircraft) => {
-      aircraft.color.with_alpha(aircraft.wake_at(pixel.position_2d(), lens, seconds) * 0.6)
+      aircraft.color.with_alpha(aircraft.wake_at(pixel.position_2d(), lens, seconds) * 1.1)
     },
   )
   pass.draw_quads(
@@ -96,7 +96,7 @@ pub fn draw(edit pass: RenderPass, all: [Aircraft], lens: Lens, seconds: F32) {
 fn Aircraft.color_at(self, place: Vec2, lens: Lens) -> Rgba {
   outside = outside_airframe(@local(place) / @size) * @size
   paint = @color * (1.5 * saturate(0.6 - outside / lens.pixel()))
-  paint.with_alpha(smoothstep(shadow_miles, 0, outside) * 0.94) * @presence
+  paint.with_alpha(smoothstep(shadow_miles * (1 - @lamp * 0.7), 0, outside) * 0.94) * @presence
 }
 
 // How far a place is ahead of the aircraft, and how far to either side.
@@ -135,7 +135,7 @@ fn Aircraft.lights(self, seconds: F32) -> List<Light> {
     Light { at: @at, radius: @size * 0.9, color: @color * (0.06 * @presence) },
     Light {
       at: @at + @forward * (@size * 0.55),
-      radius: 0.13 + @size * 0.15,
+      radius: 0.14 + @size * 0.2,
       color: @color.mix(rgb(1, 0.9, 0.7), 0.4) * (@lamp * 8),
     },
     Light { at: wings - right, radius: 0.09, color: (rgb(2, 0.1, 0.05) + strobe) * @presence },

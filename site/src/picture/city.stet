@@ -60,7 +60,7 @@ fn streets(at: Vec2, crowding: F32, lens: Lens) -> Rgb {
     * smoothstep(0, 0.5, crowding + 0.04 - fract(corner * 37))
   avenue = lens.line(district.to_border, 0.035) * (0.04 + crowding) * (0.4 + noise(at * 2.5))
   tint = sodium.mix(mercury, smoothstep(0.6, 0.9, fract(district.luck * 13) * 0.6 + corner * 0.4))
-  tint * (side_street * noise(blocks * 0.7) * 0.09 + lamp * 0.3) + sodium * (avenue * 0.12)
+  tint * (side_street * noise(blocks * 0.7) * 0.11 + lamp * 0.45) + sodium * (avenue * 0.12)
 }
 
 data District { luck: F32, to_border: F32 }

@@ -3,7 +3,7 @@
 // ones.
 import gpu
 import graphics { RenderPass }
-import shading { Quad, Rgb, Vec2, exp, fract, mix, rgb, smoothstep }
+import shading { Quad, Rgb, Vec2, clamp, exp, fract, mix, rgb, smoothstep }
 import ../air/flight { Leg }
 import ../air/tower { Tower }
 import ../rules/stacks { level_count }
@@ -99,6 +99,8 @@ pub fn Exposure.draw(self, edit pass: RenderPass, time: F64, lens: Lens) {
 }
 
 fn draw_streaks(edit pass: RenderPass, streaks: gpu.Buffer<Streak>, now: F32, lens: Lens) {
+  // Lines are a pixel wide at any zoom, so in a small picture more of them pile up.
+  gain = clamp(0.115 / lens.pixel(), 0.4, 1.8)
   pass.draw_quads(
     streaks,
     :add,
@@ -106,7 +108,8 @@ fn draw_streaks(edit pass: RenderPass, streaks: gpu.Buffer<Streak>, now: F32, le
     (pixel, streak) => {
       flown_at = mix(streak.starts, streak.ends, pixel.uv.x)
       across = 1 - (pixel.uv.y * 2 - 1).abs()
-      streak.tint(now - flown_at).with_alpha(across * streak.brightness(now - flown_at, flown_at))
+      streak.tint(now - flown_at)
+        .with_alpha(gain * across * streak.brightness(now - flown_at, flown_at))
     },
   )
 }
