@@ -1,6 +1,6 @@
 // What the tools do, as seen in the picture.
 import shading { Vec2, vec2 }
-import test_tabs { BrowserTab }
+import test_tabs { BrowserTab, css }
 import ./app
 import ./looking { color_on_map, open_world, start_stroke, stroke, take_picture }
 
@@ -58,4 +58,23 @@ test "dragging the ground moves the map, and a refusal is explained" {
   stroke(tab, "Shape", [vec2(12, 0), vec2(12, 5), vec2(12, 10)])
   take_picture(tab)
   expect has_beacon(tab, vec2(27, 10)) and not has_beacon(tab, vec2(27, 0))
+}
+
+test "a pinch zooms, and neither erases nor draws" {
+  set_time_limit(8m)
+  tab = open_world()
+  map = css("#map")
+  for (tool, from, to) in [("Erase", 250.0, 300.0), ("Route", 200.0, 250.0)] {
+    tab.click(tool)
+    tab.finger_down(map, 650 + from, 350.0, finger: 1)
+    tab.finger_down(map, 650 - from, 350.0, finger: 2)
+    tab.finger_move(map, 650 + to, 350.0, finger: 1)
+    tab.finger_move(map, 650 - to, 350.0, finger: 2)
+    tab.finger_up(finger: 1)
+    tab.finger_up(finger: 2)
+  }
+
+  // The two pinches zoom by 1.2 and by 1.25.
+  take_picture(tab)
+  expect has_beacon(tab, vec2(27 * 1.5, 0)) and tab.is_disabled("Undo")
 }

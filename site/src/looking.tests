@@ -9,6 +9,7 @@ import ./air/world { World }
 pub fn open_world() -> BrowserTab {
   tab = open_blank_tab()
   tab.add_gpu()
+  tab.add_touch_screen()
   tab.resize(1300, 700)
   tab.set_frame_rate(10)
   tab.set_gpu_drawing(false)

@@ -50,7 +50,7 @@ pub live previewed = match @gesture {
 pub live highlighted: Path? = match @gesture {
   :drawing(stroke) => Path(stroke)
   :pulling(pull) => parts.outline(@layout, pull.part)
-  :idle if @tool is :shape | :erase =>
+  :idle | :panning if @tool is :shape | :erase =>
     part_under_pointer().map(part => parts.outline(@layout, part))
   else => none
 }
@@ -85,10 +85,6 @@ pub fn press(event: PointerEvent) {
   @gesture = match (@tool, part_under_pointer()) {
     (:route | :hold | :runway, _) => :drawing([at])
     (:shape, some(part)) => :pulling(Pull { part, from: at, before: @layout })
-    (:erase, some(part)) => {
-      erase(part)
-      :idle
-    }
     else => :panning
   }
 }
@@ -105,10 +101,11 @@ pub fn move(event: PointerEvent) {
 }
 
 pub fn lift(event: PointerEvent) {
-  @pointers.lift(event)
+  is_tap = @pointers.lift(event)
   match replace(edit @gesture, :idle) {
     :drawing(stroke) => finish_stroke(stroke)
     :pulling(pull) => if pull.before != @layout { @history.record(pull.before) }
+    :panning if is_tap and @tool == :erase and event.button == 0 => erase(part_under_pointer() else return)
     :panning | :idle => {}
   }
 }
