@@ -105,7 +105,8 @@ pub fn lift(event: PointerEvent) {
   match replace(edit @gesture, :idle) {
     :drawing(stroke) => finish_stroke(stroke)
     :pulling(pull) => if pull.before != @layout { @history.record(pull.before) }
-    :panning if is_tap and @tool == :erase and event.button == 0 => erase(part_under_pointer() else return)
+    :panning if is_tap and @tool == :erase and event.button == 0 =>
+      erase(part_under_pointer() else return)
     :panning | :idle => {}
   }
 }

@@ -39,6 +39,13 @@ spec fn are_spaced(leader: Slot, follower: Slot) -> Bool {
   follower.lands_at - leader.lands_at >= gap(leader.arrival.weight, follower.arrival.weight)
 }
 
+spec fn is_prompt(line: Line, place: Int) -> Bool {
+  slot = line.slots[place]
+  if slot.lands_at == max(slot.arrival.ready_at, line.now + 1) { return true }
+  leader = line.leader_of(place) else return false
+  slot.lands_at - leader.lands_at == gap(leader.arrival.weight, slot.arrival.weight)
+}
+
 pub fn Line.new() -> Line { Line {} }
 
 // The earliest slot that an arrival can have behind a leader.
@@ -63,7 +70,8 @@ pub fn Line.next_ticket(self) -> Int { @landings + @slots.size }
 // Adds an aircraft at the back, with the next ticket.
 pub fn Line.join(edit self, weight: Weight, ready_at: Int) {
   claim @slots.size == old @slots.size + 1 and @slots[..old @slots.size] == old @slots
-  claim @slots.last()?.arrival == Arrival { ticket: old @next_ticket(), weight, ready_at }
+  claim @slots.last()?.arrival
+    == Arrival { ticket: old (@landings + @slots.size), weight, ready_at }
   claim identical(self, Line { ..old self, slots: @slots })
 
   arrival = Arrival { ticket: @next_ticket(), weight, ready_at }
@@ -90,6 +98,11 @@ pub fn Line.replan(edit self, plan: [Arrival]) -> Bool {
   claim @slots[..@cleared] == (old @slots)[..@cleared]
   claim if result {
     every i, arrival in plan { @slots[@cleared + i].arrival == arrival }
+  }
+
+  // No runway time is thrown away: each one lands when it's ready, or just as its gap runs out.
+  claim if result {
+    every place in @cleared..@slots.size { is_prompt(self, place) }
   }
 
   // However the line is shuffled, nobody is dropped from it or taken for another size.
