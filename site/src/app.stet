@@ -49,39 +49,31 @@ task play {
     state.advance(elapsed)
     breeze.blow(state.world.wind, F32(elapsed))
     last_frame = now
-    graphics.resize_to_display(canvas)
-    editor.resize(vec2(F32(canvas.client_width), F32(canvas.client_height)))
-    scene = Scene {
-      world: state.world,
-      layout: editor.previewed,
-      highlighted: editor.highlighted,
-      breeze,
-      lens: editor.lens,
-      time: state.time(),
-      seconds: F32(now / 1000),
-    }
-
-    map.draw(canvas, scene, state.exposure)
-    fence.draw(scene.seconds)
+    draw(canvas, breeze, F32(now / 1000))
   }
+}
+
+// `seconds` is the time on the viewer's own clock.
+fn draw(canvas: HTMLCanvasElement, breeze: Breeze, seconds: F32) {
+  graphics.resize_to_display(canvas)
+  editor.resize(vec2(F32(canvas.client_width), F32(canvas.client_height)))
+  scene = Scene {
+    world: state.world,
+    layout: editor.previewed,
+    highlighted: editor.highlighted,
+    breeze,
+    lens: editor.lens,
+    time: state.time(),
+    seconds,
+  }
+
+  map.draw(canvas, scene, state.exposure)
+  fence.draw(seconds)
 }
 
 view Page() {
   <main class="dark" on.keydown={commands.press(event)}>
-    <canvas
-      id="map"
-      role="img"
-      aria-label="A city at dusk, from above"
-      on.mount={@map_canvas = element}
-      class="tool-{editor.tool.name}"
-      on.pointerdown={editor.press(event)}
-      on.pointermove={editor.move(event)}
-      on.pointerup={editor.lift(event)}
-      on.pointercancel={editor.cancel(event)}
-      on.pointerleave={editor.leave()}
-      on.contextmenu.prevent={}
-      on.wheel.prevent={editor.look_around(gestures.wheel(event, always_zooms: true))}
-    ></canvas>
+    <MapCanvas/>
     if commands.shows_panels {
       <Heading/>
       <Fence/>
@@ -95,4 +87,21 @@ view Page() {
       <p class="alert no-gpu">"This page needs a browser that has WebGPU."</p>
     }
   </main>
+}
+
+view MapCanvas() {
+  <canvas
+    id="map"
+    class="tool-{editor.tool.name}"
+    role="img"
+    aria-label="A city at dusk, from above. Aircraft circle over it and merge into one line to land, and their trails make a flower."
+    on.mount={@map_canvas = element}
+    on.pointerdown={editor.press(event)}
+    on.pointermove={editor.move(event)}
+    on.pointerup={editor.lift(event)}
+    on.pointercancel={editor.cancel(event)}
+    on.pointerleave={editor.leave()}
+    on.contextmenu.prevent={}
+    on.wheel.prevent={editor.look_around(gestures.wheel(event, always_zooms: true))}
+  ></canvas>
 }
