@@ -85,6 +85,7 @@ test "eight hours bloom into a flower, with aircraft flying through it, until it
   tab.press("c")
   take_picture(tab)
   expect mean_color(tab, Layout.first().holds[0].oval(0).part(15, 21)).r < 90
+  expect_dashes(tab, world)
 }
 
 fn expect_aircraft(tab: BrowserTab, world: World) {
@@ -114,6 +115,14 @@ fn expect_wake(tab: BrowserTab, world: World) {
   expect (in_wake.max() else 0) > (beside.min() else 255) + 60
 }
 
+// The arc that an aircraft has been given is dashed ahead of it.
+fn expect_dashes(tab: BrowserTab, world: World) {
+  arcs = world.tower.flights.values().map(flight => flight.leg).filter(leg => leg.stage == :fanning)
+  arc = arcs.max_by(leg => leg.ends_at) else panic("nobody is on an arc")
+  reds = List.filled_by(24, k => color_on_map(tab, arc.pose_at(F64(world.now() + 90 + k)).at).r)
+  expect (reds.max() else 0) > (reds.min() else 255) + 40
+}
+
 fn is_white(color: TestColor) -> Bool { min(color.r, min(color.g, color.b)) > 215 }
 
 fn expect_view_from_fence(tab: BrowserTab, world: World) {
@@ -122,6 +131,12 @@ fn expect_view_from_fence(tab: BrowserTab, world: World) {
   for seen in lit {
     expect is_white(color_in_inset(tab, seen.at + vec2(0, seen.span * 0.08)))
   }
+
+  // The nearest one that's still against the sky has a dark wing.
+  near = lit.last_where(seen => seen.at.y < 68) else panic("none is in the sky")
+  across_wing = List.filled_by(9, k => near.at + vec2(near.span * 0.55, F32(k) * 0.3 - 1.2))
+  reds = across_wing.map(at => color_in_inset(tab, at).r)
+  expect (reds.min() else 255) < min(reds[0], reds[8]) - 15
 
   (zenith, low_sky) = (color_in_inset(tab, vec2(30, 4)), color_in_inset(tab, vec2(110, 66)))
   onlooker = color_in_inset(tab, vec2(143, 68))

@@ -26,12 +26,7 @@ pub fn Notebook.watch(edit self, edit world: World, layout: Layout, seconds: Int
 fn Notebook.note_new_leg(edit self, flight: Flight, world: World) {
   match flight.leg.stage {
     :inbound => @came.push(flight.ticket)
-    :holding(_) => {
-      @laps += 1
-      expect world.tower.flights.count(
-        (_, other) => other.hold.id == flight.hold.id and other.leg.stage == flight.leg.stage
-      ) == 1
-    }
+    :holding(level) => @note_lap(flight, level, world)
     :fanning => {
       // Nobody has to dash or dawdle to make a slot.
       speed = flight.leg.path.length() / F32(flight.leg.ends_at - flight.leg.starts_at)
@@ -40,6 +35,16 @@ fn Notebook.note_new_leg(edit self, flight: Flight, world: World) {
     :on_final => {}
     :landed => @note_touchdown(flight, world.now())
   }
+}
+
+// The aircraft is alone on its level, and flies that level's oval, give or take the wind.
+fn Notebook.note_lap(edit self, flight: Flight, level: Int, world: World) {
+  @laps += 1
+  in_same_loop = world.tower.flights.values().filter(other => other.hold.id == flight.hold.id)
+  expect in_same_loop.count(other => other.leg.stage == flight.leg.stage) == 1
+
+  (flown, oval) = (flight.leg.path, flight.hold.oval(level))
+  expect (flown.pose_at(flown.length() / 2).at - oval.pose_at(oval.length() / 2).at).length() < 2
 }
 
 fn Notebook.note_touchdown(edit self, flight: Flight, second: Int) {
