@@ -115,12 +115,18 @@ fn expect_wake(tab: BrowserTab, world: World) {
   expect (in_wake.max() else 0) > (beside.min() else 255) + 60
 }
 
-// The arc that an aircraft has been given is dashed ahead of it.
+// The arc that an aircraft has been given is dashed ahead of it, with a dash for every 12 seconds
+// from when the trails were cleared.
 fn expect_dashes(tab: BrowserTab, world: World) {
   arcs = world.tower.flights.values().map(flight => flight.leg).filter(leg => leg.stage == :fanning)
   arc = arcs.max_by(leg => leg.ends_at) else panic("nobody is on an arc")
-  reds = List.filled_by(24, k => color_on_map(tab, arc.pose_at(F64(world.now() + 90 + k)).at).r)
-  expect (reds.max() else 0) > (reds.min() else 255) + 40
+  var dashes = 0
+  for second in world.now() + 60..world.now() + 240 by 12 {
+    (on, off) = (arc.pose_at(F64(second + 2)).at, arc.pose_at(F64(second + 8)).at)
+    if color_on_map(tab, on).r > color_on_map(tab, off).r + 20 { dashes += 1 }
+  }
+
+  expect dashes >= 10
 }
 
 fn is_white(color: TestColor) -> Bool { min(color.r, min(color.g, color.b)) > 215 }
