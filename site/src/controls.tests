@@ -126,3 +126,8 @@ test "the panels fit a phone, a tablet and a laptop without touching" {
     }
   }
 }
+
+test "pressing things at random doesn't break the page" {
+  set_time_limit(8m)
+  open_tab("/").run_random_steps(60)
+}
