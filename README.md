@@ -28,7 +28,7 @@ An aircraft keeps the route and the loop that it entered with, even if they're t
 
 ## What's proved
 These are proved of the tower's books, in site/src/rules, which no other code can write to:
-- Each landing is at least its gap after the one before, and within three places of its first-come position. Whatever the table says, landings are at least a minute apart, and a light aircraft lands at least three minutes after a heavy one that's just ahead of it.
+- Each landing is at least its gap after the one before, and within three places of its first-come position. A second claim, which doesn't use the table, says that landings are at least a minute apart, and a light aircraft lands at least three minutes after a heavy one that's just ahead of it.
 - Reordering drops nobody, changes nobody's size, and never moves a time that has been fixed. It gives each of the others the earliest second that the new order allows.
 - No two aircraft are given the same level of the same loop, and a loop refuses one only when it's full.
 

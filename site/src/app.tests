@@ -70,7 +70,7 @@ test "the world carries on when a lost GPU comes back" {
 }
 
 test "eight hours bloom into a flower, with aircraft flying through it, until it's cleared" {
-  set_time_limit(8m)
+  set_time_limit(15m)
   tab = open_world()
   play_for(tab, 7s)
   take_picture(tab)

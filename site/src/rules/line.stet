@@ -151,8 +151,8 @@ pub fn Line.tick(edit self) -> Slot? {
   claim if result is some(landed) and old @latest is some(leader) { are_spaced(leader, landed) }
   claim if result is some(landed) { (landed.arrival.ticket - old @landings).abs() <= 3 }
 
-  // Whatever the table of gaps says, there's never more than one landing in a minute, and a light
-  // aircraft never lands within three minutes of a heavy one that's just ahead of it.
+  // This doesn't rely on the table of gaps: there's never more than one landing in a minute, and a
+  // light aircraft never lands within three minutes of a heavy one that's just ahead of it.
   claim if result is some(landed) and old @latest is some(leader) {
     is_in_danger = leader.arrival.weight == :heavy and landed.arrival.weight == :light
     @now - leader.lands_at >= (if is_in_danger { 180 } else { 60 })

@@ -27,7 +27,11 @@ pub fn Stacks.aircraft_in(self, hold_id: Int) -> Int {
 
 // Gives an aircraft the highest free level of a loop, or returns false if the loop is full.
 pub fn Stacks.admit(edit self, ticket: Int, hold_id: Int) -> Bool {
-  claim result == (any level: Level { not old @is_taken(hold_id, level) })
+  spec is_full = every level: Level {
+    any _, berth in old @berths { berth.hold_id == hold_id and berth.level == level }
+  }
+
+  claim result == not is_full
   claim if result { @berths.get(ticket)?.hold_id == hold_id } else { identical(self, old self) }
   claim every other: Int {
     other == ticket or @berths.get(other) == (old @berths).get(other)
