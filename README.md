@@ -22,7 +22,7 @@ A busy airport at dusk, drawn in the browser by WebGPU. Aircraft come down blue 
    | heavy | 180 | 120 | 80 |
 
 2. **No aircraft moves more than three places** from its first-come position, which is the order in which it entered the airspace.
-3. **Each holding level has at most one aircraft.** A loop has eight. An aircraft is given one before it enters, and is diverted if none is free.
+3. **Each holding level has at most one aircraft.** A loop has eight, and is known by where it lies: if it's put closer to a moved or erased one than two loops can be drawn, it shares its levels with the aircraft that are still there. An aircraft is given one before it enters, and is diverted if none is free.
 
 An aircraft keeps the route and the loop that it entered with, even if they're then moved or erased. Once it, or one behind it in the line, has left its loop, its runway and time are fixed. So a change takes a while to work through. Aircraft are taken to be at different heights until the final approach, and nothing keeps them apart on the map, or where two loops cross.
 
@@ -30,7 +30,7 @@ An aircraft keeps the route and the loop that it entered with, even if they're t
 These are proved of the tower's books, in site/src/rules, which no other code can write to:
 - Each landing is at least its gap after the one before, and within three places of its first-come position. A second claim, which doesn't use the table, says that landings are at least a minute apart, and a light aircraft lands at least three minutes after a heavy one that's just ahead of it.
 - Reordering drops nobody, changes nobody's size, and never moves a time that has been fixed. It gives each of the others the earliest second that the new order allows.
-- No two aircraft are given the same level of the same loop, and a loop refuses one only when it's full.
+- No two aircraft are given the same level of one loop, or of two whose middles overlap, and a loop refuses one only when it's full.
 
 The sequencer's search isn't proved. The line checks every order that it proposes, and refuses one that would break a rule.
 

@@ -3,6 +3,7 @@
 // in the thin air higher up.
 import math { pi, tau }
 import shading { Vec2, direction }
+import ../rules/core { Core, farthest }
 import ../rules/stacks { Level }
 import ./path { Path, Pose }
 
@@ -11,10 +12,23 @@ pub const cruise_speed: F32 = 0.1
 
 const steps_per_quarter = 11
 
+// The radius of a loop's core, as a share of its length.
+const core_share: F32 = 0.36
+
 // The loop reaches `length` miles from its fix, toward the heading `outward`.
-pub data Hold { id: Int, fix: Vec2, outward: F32, length: F32 }
+pub data Hold { fix: Vec2, outward: F32, length: F32 }
 
 pub fn Hold.center(self) -> Vec2 { @fix + direction(@outward) * (@length / 2) }
+
+// Where the loop lies, in the whole numbers that the books keep.
+pub fn Hold.core(self) -> Core {
+  center = @center() * 100
+  Core {
+    x: center.x.to_int_clamped(-farthest, farthest),
+    y: center.y.to_int_clamped(-farthest, farthest),
+    radius: (@length * core_share * 100).to_int_clamped(0, farthest),
+  }
+}
 
 // Roughly how far outside the loop a place is.
 pub fn Hold.distance_to(self, place: Vec2) -> F32 {

@@ -1,6 +1,6 @@
 import shading { vec2 }
 
-const hold = Hold { id: 0, fix: vec2(20, 5), outward: 0, length: 15 }
+const hold = Hold { fix: vec2(20, 5), outward: 0, length: 15 }
 
 test "every level's lap starts and ends at the fix, heading the same way" (level: Level) {
   oval = hold.oval(level)
@@ -14,4 +14,8 @@ test "each level reaches farther than the one below it" {
   tips = List.filled_by(8, level => hold.oval(level).points.map(point => point.x).max() else 0)
   expect tips[0].is_near(30.8, 0.01)
   for level in 1..8 { expect (tips[level] - tips[level - 1]).is_near(0.9, 0.01) }
+}
+
+test "a loop's core is in its middle, in hundredths of a mile" {
+  expect hold.core() == Core { x: 2750, y: 500, radius: 540 }
 }

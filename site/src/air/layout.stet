@@ -15,9 +15,9 @@ pub data Layout { routes: List<Path> = [], holds: List<Hold> = [], runways: List
 // Loops stand around the airport like petals, and a route spirals in to each one. There's a runway
 // for each heading in `runways`.
 pub fn Layout.flower(petals: Size, turned: F32, twist: F32, runways: [F32]) -> Layout {
-  holds = List.filled_by(petals, id => {
-    outward = turned + F32(id) / F32(petals) * tau
-    Hold { id, fix: direction(outward) * 27, outward, length: 19 }
+  holds = List.filled_by(petals, k => {
+    outward = turned + F32(k) / F32(petals) * tau
+    Hold { fix: direction(outward) * 27, outward, length: 19 }
   })
 
   Layout {
@@ -53,12 +53,10 @@ pub fn Layout.airport(self) -> Vec2 {
   sum / F32(@runways.size)
 }
 
-// Whether a loop keeps clear of the middle of every other one.
+// Whether a loop keeps clear of the middle of every one that's there, so that it has its own
+// levels.
 pub fn Layout.has_room_for(self, hold: Hold) -> Bool {
-  @holds.all(other => {
-    apart = (other.center() - hold.center()).length()
-    other.id == hold.id or apart > (other.length + hold.length) * 0.36
-  })
+  not @holds.any(other => other.core().overlaps(hold.core()))
 }
 
 // The loops within reach of a route's end, or else just the nearest.

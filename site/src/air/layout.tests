@@ -1,7 +1,8 @@
 import shading { vec2 }
 
-fn ids_fed_from(layout: Layout, x: F32) -> List<Int> {
-  layout.holds_fed_by(Path([vec2(x, 50), vec2(x, 0)])).map(hold => hold.id)
+// Each loop is given by its position in the layout.
+fn fed_from(layout: Layout, x: F32) -> List<Size> {
+  layout.holds_fed_by(Path([vec2(x, 50), vec2(x, 0)])).filter_map(hold => layout.holds.find(hold))
 }
 
 test "each route of the first airspace feeds its own loop" {
@@ -11,11 +12,10 @@ test "each route of the first airspace feeds its own loop" {
 
 test "a route feeds every loop in reach, or else the nearest, if there is one" {
   var layout = Layout.first()
-  layout.holds =
-    List.filled_by(2, id => Hold { id, fix: vec2(F32(id) * 30, 0), outward: 0, length: 10 })
-  expect ids_fed_from(layout, 21) == [1, 0]
-  expect ids_fed_from(layout, 10) == [0]
-  expect ids_fed_from(layout, 90) == [1]
+  layout.holds = List.filled_by(2, k => Hold { fix: vec2(F32(k) * 30, 0), outward: 0, length: 10 })
+  expect fed_from(layout, 21) == [1, 0]
+  expect fed_from(layout, 10) == [0]
+  expect fed_from(layout, 90) == [1]
   layout.holds = []
-  expect ids_fed_from(layout, 21) == []
+  expect fed_from(layout, 21) == []
 }

@@ -46,9 +46,9 @@ pub fn dragged(take layout: Layout, part: Part, from: Vec2, to: Vec2) -> Layout?
   match part {
     :route(k) => layout.routes[k] = bent(layout.routes[k], from, to)
     :hold(k) => {
-      hold = swung(layout.holds[k], to - from, layout.airport())
+      hold = swung(layout.holds.remove(k), to - from, layout.airport())
       if not layout.has_room_for(hold) { return none }
-      layout.holds[k] = hold
+      layout.holds.insert(k, hold)
     }
     :runway(k) => {
       runway = layout.runways[k]

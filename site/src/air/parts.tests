@@ -16,7 +16,7 @@ test "anything can be erased but the last runway" {
   var layout = Layout.first()
   for part in [Part.route(0), :hold(1), :runway(0), :runway(0)] { erase(edit layout, part) }
   expect layout.routes == Layout.first().routes[1..]
-  expect layout.holds.map(hold => hold.id) == [0, 2, 3, 4, 5]
+  expect layout.holds == [0, 2, 3, 4, 5].map(k => Layout.first().holds[k])
   expect erase(edit layout, :runway(0)) fails Refusal.last_runway
   expect layout.runways == Layout.first().runways[2..]
 }
@@ -33,6 +33,10 @@ test "a loop goes on pointing away from the airport, and can't be dropped on ano
   moved = after_drag(:hold(0), center, vec2(0, 60)).holds[0]
   expect (moved.fix - vec2(0, 50.5)).length() < 0.1
   expect dragged(Layout.first(), :hold(0), center, center * -1) is none
+
+  // Its own old place is no obstacle.
+  nudged = after_drag(:hold(0), center, center + vec2(1, 0)).holds
+  expect (nudged[0].fix - vec2(28, 0)).length() < 0.1 and nudged[1..] == Layout.first().holds[1..]
 }
 
 test "a runway slides without turning" {

@@ -36,7 +36,7 @@ pub fn add_route(edit layout: Layout, stroke: [Vec2]) {
 
   // The new loop takes the place of the stroke's last stretch, and so ends where the pen did.
   shortened = route.part(0, max(route.length() - usual_hold, route.length() / 2))
-  hold = hold_ahead_of(shortened, free_hold_id(layout))
+  hold = hold_ahead_of(shortened)
   has_room = layout.holds.size < most_holds and layout.has_room_for(hold)
   layout.routes.push(if has_room { shortened } else { route })
   if has_room { layout.holds.push(hold) }
@@ -49,7 +49,7 @@ pub fn add_hold(edit layout: Layout, stroke: [Vec2]) {
   [fix, tip] =
     inward([ends.0, ends.1], layout.airport()).reversed() else panic("there are two ends")
   length = clamp((tip - fix).length() * 0.9, 10, 26)
-  hold = Hold { id: free_hold_id(layout), fix, outward: heading_of(tip - fix), length }
+  hold = Hold { fix, outward: heading_of(tip - fix), length }
   if not layout.has_room_for(hold) { fail Refusal.holds_overlap }
 
   layout.holds.push(hold)
@@ -98,14 +98,8 @@ pub fn smoothed(stroke: [Vec2]) -> Path {
 }
 
 // A loop whose inbound leg carries straight on from the end of a route.
-fn hold_ahead_of(route: Path, id: Int) -> Hold {
+fn hold_ahead_of(route: Path) -> Hold {
   end = route.end()
-  at_origin = Hold { id, fix: Vec2.zero(), outward: end.heading + pi, length: usual_hold }
+  at_origin = Hold { fix: Vec2.zero(), outward: end.heading + pi, length: usual_hold }
   Hold { ..at_origin, fix: end.ahead(6).at - at_origin.way_in(6).start().at }
-}
-
-fn free_hold_id(layout: Layout) -> Int {
-  var id = 0
-  while layout.holds.any(hold => hold.id == id) { id += 1 }
-  id
 }

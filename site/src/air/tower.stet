@@ -33,7 +33,7 @@ pub fn Tower.new(approach: Approach) -> Tower { Tower { approach } }
 // Lets an aircraft in, or returns false if its loop has no level to spare.
 pub fn Tower.admit(edit self, weight: Weight, route: Path, hold: Hold, wind: Wind) -> Bool {
   ticket = @line.next_ticket()
-  if not @stacks.admit(ticket, hold.id) { return false }
+  if not @stacks.admit(ticket, hold.core()) { return false }
   leg = Leg.inbound(route, hold, @stacks.berths[ticket].level, @stray(wind), @line.now)
   flight = Flight { ticket, weight, hold, approach: @approach, leg }
   @line.join(weight, flight.ready_at())

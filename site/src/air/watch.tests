@@ -1,8 +1,10 @@
 // A spotter with a notebook. It checks the rules against where the aircraft really are, and doesn't
 // look at the line, the stacks or their table of gaps.
+import shading { Vec2 }
 import ../rules/wake { Weight }
 import ./flight { Flight }
 import ./layout { Layout }
+import ./path { Path }
 import ./world { World }
 
 // By leader and then by follower, from light to heavy.
@@ -40,12 +42,19 @@ fn Notebook.note_new_leg(edit self, flight: Flight, world: World) {
 // The aircraft is alone on its level, and flies that level's oval, give or take the wind.
 fn Notebook.note_lap(edit self, flight: Flight, level: Int, world: World) {
   @laps += 1
-  in_same_loop = world.tower.flights.values().filter(other => other.hold.id == flight.hold.id)
-  expect in_same_loop.count(other => other.leg.stage == flight.leg.stage) == 1
+  on_same_level = world.tower.flights.values().filter(other => other.leg.stage == flight.leg.stage)
+  expect on_same_level.count(other => look_like_one_oval(other.leg.path, flight.leg.path)) == 1
 
   (flown, oval) = (flight.leg.path, flight.hold.oval(level))
   expect (flown.pose_at(flown.length() / 2).at - oval.pose_at(oval.length() / 2).at).length() < 2
 }
+
+// Two laps pass for one oval if their middles are apart by less than two thirds of its width.
+fn look_like_one_oval(a: Path, b: Path) -> Bool {
+  (middle_of(a) - middle_of(b)).length() < (a.length() + b.length()) * 0.07
+}
+
+fn middle_of(lap: Path) -> Vec2 { lap.start().at.mix(lap.pose_at(lap.length() / 2).at, 0.5) }
 
 fn Notebook.note_touchdown(edit self, flight: Flight, second: Int) {
   for earlier in @touchdowns {

@@ -57,7 +57,8 @@ pub fn World.favor(edit self, approach: Approach) {
 fn World.send_arrival(edit self, layout: Layout) {
   weight = random_weight(edit @rng)
   for route in @rng.sample(layout.routes, layout.routes.size) {
-    hold = layout.holds_fed_by(route).min_by(hold => @tower.stacks.aircraft_in(hold.id)) else break
+    holds = layout.holds_fed_by(route)
+    hold = holds.min_by(hold => @tower.stacks.levels_taken(hold.core())) else break
     if @tower.admit(weight, route, hold, @wind) { return }
   }
 

@@ -1,3 +1,6 @@
+import shading { vec2 }
+import ./parts
+import ./sketch
 import ./watch { Notebook }
 
 const hour = 3600
@@ -37,4 +40,52 @@ test "everyone who came has landed, once the traffic stops" {
   notebook.watch(edit world, Layout.first(), 2 * hour)
   expect notebook.touchdowns.size == notebook.came.size > 50
   expect world.tower.flights.is_empty() and world.tower.stacks.berths.is_empty()
+}
+
+// The opening world, two hours on. At 80 arrivals an hour, its loops are full by then.
+fn after_two_hours(demand: Int) -> (World, Notebook) {
+  var world = World.first()
+  world.demand = demand
+  notebook = watched(edit world, 2 * hour)
+  (world, notebook)
+}
+
+fn expect_to_go_on(take evening: (World, Notebook), layout: Layout) {
+  var (world, notebook) = evening
+  came = notebook.came.size
+  notebook.watch(edit world, layout, 2 * hour)
+  expect notebook.came.size > came + 8
+}
+
+// This lies along loop 3 of the opening airspace.
+const western_stroke = [vec2(-27, 0), vec2(-48.1, 0)]
+
+test "a loop that's drawn where one was erased shares its levels with those still flying it" {
+  var layout = Layout.first()
+  for part in [parts.Part.hold(3), :hold(1)] { parts.erase(edit layout, part) }
+  sketch.add_hold(edit layout, western_stroke)
+  expect_to_go_on(after_two_hours(80), layout)
+}
+
+test "so does a neighbor that's pulled to where a loop was erased" {
+  var layout = Layout.first()
+  (from, to) = (layout.holds[2].center(), layout.holds[3].center())
+  parts.erase(edit layout, :hold(3))
+  pulled = parts.dragged(layout, :hold(2), from, to) else panic("it didn't fit")
+  expect_to_go_on(after_two_hours(80), pulled)
+}
+
+test "so does a loop that's drawn on an old one's place in a blank sky" {
+  var layout = Layout { runways: Layout.first().runways }
+  sketch.add_hold(edit layout, western_stroke)
+  expect_to_go_on(after_two_hours(47), layout)
+}
+
+test "a loop that's drawn somewhere new has all eight of its levels" {
+  var (world, _) = after_two_hours(80)
+  var layout = Layout { runways: Layout.first().runways }
+  sketch.add_hold(edit layout, [vec2(0, 60), vec2(0, 80)])
+  for _ in 0..8 {
+    expect world.tower.admit(:medium, layout.routes[0], layout.holds[0], world.wind)
+  }
 }
