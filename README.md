@@ -23,6 +23,7 @@ A busy airport at dusk, drawn in the browser by WebGPU. Aircraft come down blue 
 
 2. **No aircraft moves more than three places** from its first-come position, which is the order in which it entered the airspace.
 3. **Each holding level has at most one aircraft.** A loop has eight, and is known by where it lies: if it's put closer to a moved or erased one than two loops can be drawn, it shares its levels with the aircraft that are still there. An aircraft is given one before it enters, and is diverted if none is free.
+4. **A change of runway takes 200 seconds,** from the last landing on one to the first on the next. The other end of a runway counts as another, and so does one that has been moved. If the wind swings back before anyone is cleared for the new one, there's no pause.
 
 An aircraft keeps the route and the loop that it entered with, even if they're then moved or erased. Once it, or one behind it in the line, has left its loop, its runway and time are fixed. So a change takes a while to work through. Aircraft are taken to be at different heights until the final approach, and nothing keeps them apart on the map, or where two loops cross.
 
@@ -36,7 +37,7 @@ The sequencer's search isn't proved. The line checks every order that it propose
 
 ## What's only tested
 - The search finds the order that ends soonest, as compared with trying every order of up to six aircraft, and the line accepts what it finds.
-- The aircraft fly what the books say. A watcher checks all three rules against their flights, through busy evenings and random drawing, dragging, erasing and wind. It also checks that each leg ends at the fix, gate or threshold where the next one starts, and that everyone lands in the end.
+- The aircraft fly what the books say. A watcher checks all four rules against their flights, through busy evenings and random drawing, dragging, erasing and wind. It also checks that each leg ends at the fix, gate or threshold where the next one starts, and that everyone lands in the end.
 - The numbers in the table of gaps, the shapes of the paths, the choice of runway and the time saved.
 - The picture and the panels. Tests look for the city, runways, routes, loops, fans, aircraft, wakes, wisps and the view from the fence, and read the figures. It has only been run on Chromium's software GPU, so its frame rate on a real one hasn't been measured.
 

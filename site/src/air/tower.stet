@@ -16,7 +16,7 @@ import ./wind { Wind }
 // After a change of runway, nobody lands for this long, so that the two strings don't meet.
 const changeover_seconds = 200
 
-// `flights` is keyed by ticket. Nobody who has yet to be cleared may land before `opens_at`.
+// `flights` is keyed by ticket.
 pub type Tower {
   pub readonly line: Line = Line(),
   pub readonly stacks: Stacks = Stacks(),
@@ -24,7 +24,6 @@ pub type Tower {
   pub readonly approach: Approach,
   pub readonly is_reordering: Bool = true,
   pub readonly savings: Savings = Savings(),
-  opens_at: Int = 0,
   rng: random.Rng = random.new(1),
 }
 
@@ -47,7 +46,6 @@ pub fn Tower.admit(edit self, weight: Weight, route: Path, hold: Hold, wind: Win
 pub fn Tower.use_approach(edit self, approach: Approach) {
   if approach == @approach { return }
   @approach = approach
-  if @line.leader_of(@line.cleared) is some(last) { @opens_at = last.lands_at + changeover_seconds }
   @replan()
 }
 
@@ -57,11 +55,12 @@ pub fn Tower.set_reordering(edit self, is_reordering: Bool) {
 }
 
 fn Tower.replan(edit self) {
+  opens_at = @opens_at()
   var arrivals = @line.open_arrivals()
   for edit arrival in arrivals {
     edit flight = @flights[arrival.ticket]
     flight.approach = @approach
-    arrival.ready_at = max(flight.ready_at(), @opens_at)
+    arrival.ready_at = max(flight.ready_at(), opens_at)
   }
 
   plan = if @is_reordering {
@@ -73,6 +72,14 @@ fn Tower.replan(edit self) {
   if not @line.replan(plan) {
     panic("the sequencer proposed an order that breaks the rules")
   }
+}
+
+// Those who have yet to be cleared wait for the changeover, if the last one who has been is bound
+// for another runway. If nobody has been, the final approach alone takes longer than that.
+fn Tower.opens_at(self) -> Int {
+  last = @line.slots[..@line.cleared].last() else return 0
+  if @flights[last.arrival.ticket].approach == @approach { return 0 }
+  last.lands_at + changeover_seconds
 }
 
 // Moves on by one second.

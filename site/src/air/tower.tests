@@ -72,12 +72,37 @@ test "an aircraft is turned away from a full loop" {
   expect tower.flights.size == 8 and tower.line.slots.size == 8
 }
 
-test "when the runway changes, those who have left their loop land on the old one" {
+// The first aircraft has left its loop for runway 24, and the second is still free to change.
+fn tower_at_changeover() -> Tower {
   var tower = tower_with([:medium, :medium])
   while tower.line.cleared == 0 { tower.tick(westerly) }
+  tower
+}
+
+fn first_gap(tower: Tower) -> Int { tower.line.slots[1].lands_at - tower.line.slots[0].lands_at }
+
+test "when the runway changes, those who have left their loop land on the old one" {
+  var tower = tower_at_changeover()
 
   // This runway's gate is nearer the loop, so only the changeover holds the second one back.
   tower.use_approach(approach_for(300))
   expect tower.flights[0].approach.name() == "24" and tower.flights[1].approach.name() == "30"
-  expect tower.line.slots[1].lands_at - tower.line.slots[0].lands_at == 200
+  expect first_gap(tower) == 200
+}
+
+test "there's one pause for several changes, and none if the runway is the same after all" {
+  var tower = tower_at_changeover()
+  for bearing in [F32(60), 300] { tower.use_approach(approach_for(bearing)) }
+  expect first_gap(tower) == 200
+  tower.use_approach(approach_for(240))
+  expect first_gap(tower) == 60
+}
+
+test "the pause outlasts a new arrival, and a change to the reordering" {
+  layout = Layout.first()
+  var tower = tower_at_changeover()
+  tower.use_approach(approach_for(300))
+  expect tower.admit(:light, layout.routes[0], layout.holds[0], westerly)
+  tower.set_reordering(false)
+  expect first_gap(tower) == 200
 }

@@ -9,8 +9,10 @@ import ./world { World }
 
 // By leader and then by follower, from light to heavy.
 const required_gaps = [[60, 60, 60], [110, 60, 60], [180, 120, 80]]
+const required_pause = 200
 
-pub data Touchdown { second: Int, weight: Weight }
+// `roll` is the way that it ran along the ground.
+pub data Touchdown { second: Int, weight: Weight, roll: Path }
 
 // `came` has every ticket, in the order that its aircraft was first seen.
 pub data Notebook { came: List<Int> = [], touchdowns: List<Touchdown> = [], laps: Int = 0 }
@@ -59,11 +61,23 @@ fn middle_of(lap: Path) -> Vec2 { lap.start().at.mix(lap.pose_at(lap.length() / 
 fn Notebook.note_touchdown(edit self, flight: Flight, second: Int) {
   for earlier in @touchdowns {
     expect second - earlier.second >= required_gaps[Int(earlier.weight)][Int(flight.weight)]
+    if earlier.roll != flight.leg.path { expect second - earlier.second >= required_pause }
   }
 
   first_come = @came.find(flight.ticket) else panic("an aircraft landed without having come")
   expect (first_come - @touchdowns.size).abs() <= 3
-  @touchdowns.push(Touchdown { second, weight: flight.weight })
+  @touchdowns.push(Touchdown { second, weight: flight.weight, roll: flight.leg.path })
+}
+
+// The seconds between each two landings in a row that were on different runways.
+pub fn Notebook.changeovers(self) -> List<Int> {
+  var pauses = List<Int>()
+  for k in 1..@touchdowns.size {
+    (before, after) = (@touchdowns[k - 1], @touchdowns[k])
+    if before.roll != after.roll { pauses.push(after.second - before.second) }
+  }
+
+  pauses
 }
 
 // Each leg ends where the next one starts, so no aircraft jumps.

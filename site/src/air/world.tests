@@ -22,6 +22,7 @@ test "a busy evening keeps the rules, through several changes of runway" {
   notebook = watched(edit world, 6 * hour)
   expect 270 < notebook.came.size < 306
   expect notebook.touchdowns.size > 230 and notebook.laps > 100
+  expect notebook.changeovers().size == 4 and notebook.changeovers().min() == 200
 }
 
 test "reordering lands more aircraft, and those that can't fit go elsewhere" {
@@ -88,4 +89,35 @@ test "a loop that's drawn somewhere new has all eight of its levels" {
   for _ in 0..8 {
     expect world.tower.admit(:medium, layout.routes[0], layout.holds[0], world.wind)
   }
+}
+
+fn with_wind_held(seconds: Int) -> World {
+  var world = World.first()
+  world.wind.is_veering = false
+  _ = watched(edit world, seconds)
+  world
+}
+
+fn swing_wind(edit world: World, bearing: F32) {
+  world.wind.bearing = bearing
+  world.choose_runway(Layout.first())
+}
+
+fn end_of_line(world: World) -> Int? { world.tower.line.slots.last()?.lands_at }
+
+test "swinging the wind away and straight back costs no time" {
+  var world = with_wind_held(hour)
+  end = end_of_line(world)
+  swing_wind(edit world, 300)
+  expect world.tower.approach.name() == "30" and end_of_line(world) != end
+  swing_wind(edit world, 240)
+  expect end_of_line(world) == end
+}
+
+test "nor does it at any other moment, however far it's swung" (minutes: u8, turns: [u8; 3]) {
+  var world = with_wind_held(Int(minutes) * 29)
+  end = end_of_line(world)
+  for turn in turns { swing_wind(edit world, F32(turn) / 256 * 360) }
+  swing_wind(edit world, 240)
+  expect end_of_line(world) == end
 }
