@@ -37,7 +37,7 @@ The sequencer's search isn't proved. The line checks every order that it propose
 
 ## What's only tested
 - The search finds the order that ends soonest, as compared with trying every order of up to six aircraft, and the line accepts what it finds.
-- The aircraft fly what the books say. A watcher checks all four rules against their flights, through busy evenings and random drawing, dragging, erasing and wind. It also checks that each leg ends at the fix, gate or threshold where the next one starts, and that everyone lands in the end.
+- The aircraft fly what the books say. A watcher checks all four rules against their flights, through busy evenings and random drawing, dragging, erasing, undoing, redoing, blank skies, new flowers and wind. It also checks that each leg ends at the fix, gate or threshold where the next one starts, and that everyone lands in the end.
 - The numbers in the table of gaps, the shapes of the paths, the choice of runway and the time saved.
 - The picture and the panels. Tests look for the city, runways, routes, loops, fans, aircraft, wakes, wisps and the view from the fence, and read the figures. It has only been run on Chromium's software GPU, so its frame rate on a real one hasn't been measured.
 

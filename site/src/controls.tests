@@ -131,3 +131,21 @@ test "pressing things at random doesn't break the page" {
   set_time_limit(8m)
   open_tab("/").run_random_steps(60)
 }
+
+test "undoing, redoing and starting afresh strand nobody who is in the air" {
+  set_time_limit(8m)
+  tab = open_world()
+  tab.type("Traffic", "80")
+  tab.click("Play")
+  wait(1s)
+  for key in ["b", "control+z", "control+shift+z", "n", "control+z", "control+z"] {
+    expect tab.count(css(".callsign")) > 0
+    tab.press(key)
+    wait(100ms)
+  }
+
+  landed = tab.texts(css("#landed"))
+  tab.type("Traffic", "0")
+  wait(3s)
+  expect tab.is_visible(empty_sky) and tab.texts(css("#landed")) != landed
+}

@@ -1,5 +1,6 @@
 // The airspace as it has been drawn: arrival routes lead to holding loops, and those feed a runway.
 import math { tau }
+import random
 import shading { Vec2, direction, mix }
 import ./hold { Hold }
 import ./path { Path, Pose }
@@ -29,6 +30,17 @@ pub fn Layout.flower(petals: Size, turned: F32, twist: F32, runways: [F32]) -> L
 
 // The airspace that the page opens with.
 pub fn Layout.first() -> Layout { Layout.flower(6, 0, 1.9, [tau / 12, tau / 4, tau * 5 / 12]) }
+
+pub fn Layout.random_flower(seed: Int) -> Layout {
+  var rng = random.new(seed)
+  (petals, runways) = (3 + rng.below(6), 2 + rng.below(3))
+  turned = F32(rng.below(360)).to_radians()
+  twist = F32(rng.below(50) - 20) / 10
+  headings = List.filled_by(runways, k => turned + (F32(k) + 0.5) / F32(runways) * tau / 2)
+  Layout.flower(petals, turned, twist, headings)
+}
+
+pub fn Layout.blank(runway: Runway) -> Layout { Layout { runways: [runway] } }
 
 fn runway_along(heading: F32) -> Runway {
   Runway { from: direction(heading) * -3.5, to: direction(heading) * 3.5 }

@@ -1,5 +1,4 @@
 // Everything that a key or the menu can do.
-import math { tau }
 import widgets/shortcuts
 import ../air/layout { Layout }
 import ./editor { Tool }
@@ -56,7 +55,7 @@ pub fn run(id: Action) {
     :skip_ahead => state.skip_ahead(4 * 3600)
     :new_flower => grow_new_flower()
     :blank_sky => {
-      editor.change_to(Layout { runways: [state.world.tower.approach.runway] })
+      editor.change_to(Layout.blank(state.world.tower.approach.runway))
       state.clear_trails()
     }
     :clear_trails => state.clear_trails()
@@ -68,11 +67,7 @@ pub fn run(id: Action) {
 pub fn close_help() { @shows_help = false }
 
 fn grow_new_flower() {
-  (petals, runways) = (3 + Random.below(6), 2 + Random.below(3))
-  turned = F32(Random.below(360)).to_radians()
-  twist = F32(Random.below(50) - 20) / 10
-  headings = List.filled_by(runways, k => turned + (F32(k) + 0.5) / F32(runways) * tau / 2)
-  editor.change_to(Layout.flower(petals, turned, twist, headings))
+  editor.change_to(Layout.random_flower(Random.below(1_000_000)))
   state.clear_trails()
   state.skip_ahead(6 * 3600)
 }
