@@ -9,7 +9,15 @@ import ./layout { link_to_hold }
 import ./path { Path, Pose }
 import ./runway { Approach, final_seconds, final_speed }
 
-pub type Stage = inbound | holding(Level) | fanning | on_final | landed
+pub type Stage = inbound(Level) | holding(Level) | fanning | on_final | landed
+
+// The level on which an aircraft is joining its loop, or lapping it.
+pub fn Stage.level(self) -> Level? {
+  match self {
+    :inbound(level) | :holding(level) => level
+    :fanning | :on_final | :landed => none
+  }
+}
 
 // `slowing` is 0 for a steady speed, and 1 for a leg that ends at a stop.
 pub data Leg { stage: Stage, path: Path, starts_at: Int, ends_at: Int, slowing: F32 = 0 }
@@ -30,19 +38,26 @@ pub fn Leg.pose_at(self, time: F64) -> Pose {
 
 // `stray` is how far the wind and the pilot take the aircraft from the line on the chart.
 pub fn Leg.inbound(route: Path, hold: Hold, level: Level, stray: Vec2, now: Int) -> Leg {
+  claim result.stage == :inbound(level) and result.starts_at == now < result.ends_at
+
   charted = Path(route.points + link_to_hold(route, hold, level) + hold.way_in(level).points)
   path = Path(strayed(charted, stray * 4.5))
   seconds = (path.length() / cruise_speed).ceil().to_int_clamped(1)
-  Leg { stage: :inbound, path, starts_at: now, ends_at: now + seconds }
+  Leg { stage: :inbound(level), path, starts_at: now, ends_at: now + seconds }
 }
 
 pub fn Leg.lap(hold: Hold, level: Level, stray: Vec2, now: Int) -> Leg {
+  claim result.stage == :holding(level) and result.starts_at == now < result.ends_at
+
   path = Path(strayed(hold.oval(level), stray))
   Leg { stage: :holding(level), path, starts_at: now, ends_at: now + hold.lap_seconds() }
 }
 
 // This reaches the gate just in time to land at `lands_at`.
 pub fn Leg.fanning(hold: Hold, approach: Approach, lands_at: Int, now: Int) -> Leg {
+  claim result.stage == :fanning and result.starts_at == now
+  claim result.ends_at == lands_at - final_seconds
+
   ends_at = lands_at - final_seconds
   path = fan.path_taking(ends_at - now, hold, approach)
   slowing = (cruise_speed - final_speed) / (cruise_speed + final_speed)
@@ -50,11 +65,16 @@ pub fn Leg.fanning(hold: Hold, approach: Approach, lands_at: Int, now: Int) -> L
 }
 
 pub fn Leg.on_final(approach: Approach, now: Int) -> Leg {
+  claim result.stage == :on_final and result.starts_at == now
+  claim result.ends_at == now + final_seconds
+
   path = Path([approach.gate().at, approach.threshold.at])
   Leg { stage: :on_final, path, starts_at: now, ends_at: now + final_seconds }
 }
 
 pub fn Leg.rolling(approach: Approach, now: Int) -> Leg {
+  claim result.stage == :landed and result.starts_at == now < result.ends_at
+
   seconds = 150
   stop = approach.threshold.ahead(final_speed * F32(seconds) / 2)
   path = Path([approach.threshold.at, stop.at])

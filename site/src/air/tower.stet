@@ -5,7 +5,7 @@ import shading { Vec2, vec2 }
 import ../rules/line { Arrival, Line }
 import ../rules/savings { Savings }
 import ../rules/sequencer
-import ../rules/stacks { Stacks }
+import ../rules/stacks { Berth, Stacks }
 import ../rules/wake { Weight }
 import ./flight { Flight, Leg }
 import ./hold { Hold }
@@ -26,6 +26,24 @@ pub type Tower {
   pub readonly savings: Savings = Savings(),
   rng: random.Rng = random.new(1),
 }
+  claim every ticket, flight in @flights { flight.ticket == ticket }
+  // An aircraft joins its loop, and laps it, only on the level that it was given there.
+  claim every ticket, flight in @flights {
+    if flight.leg.stage.level() is some(level) {
+      @stacks.berths.get(ticket) == Berth { core: flight.hold.core(), level }
+    }
+  }
+
+// This doesn't mention the books: two aircraft never fly one level of loops that overlap.
+pub proof fn levels_are_never_shared(tower: Tower, ticket: Int, other_ticket: Int) {
+  require ticket != other_ticket and tower.flights.has(ticket) and tower.flights.has(other_ticket)
+
+  spec one = tower.flights[ticket]
+  spec other = tower.flights[other_ticket]
+  claim if one.leg.stage.level() is some(level) and other.leg.stage.level() == level {
+    not one.hold.core().overlaps(other.hold.core())
+  }
+}
 
 pub fn Tower.new(approach: Approach) -> Tower { Tower { approach } }
 
@@ -33,7 +51,7 @@ pub fn Tower.new(approach: Approach) -> Tower { Tower { approach } }
 pub fn Tower.admit(edit self, weight: Weight, route: Path, hold: Hold, wind: Wind) -> Bool {
   ticket = @line.next_ticket()
   if not @stacks.admit(ticket, hold.core()) { return false }
-  leg = Leg.inbound(route, hold, @stacks.berths[ticket].level, @stray(wind), @line.now)
+  leg = Leg.inbound(route, hold, @stacks.berths[ticket].level, stray(edit @rng, wind), @line.now)
   flight = Flight { ticket, weight, hold, approach: @approach, leg }
   @line.join(weight, flight.ready_at())
   @savings.note_arrival(weight)
@@ -90,28 +108,32 @@ pub fn Tower.tick(edit self, wind: Wind) {
     flight.leg = Leg.rolling(flight.approach, @line.now)
   }
 
-  for flight in @flights.filter((_, flight) => flight.leg.ends_at == @line.now).values() {
+  for ticket in @flights.filter((_, flight) => flight.leg.ends_at == @line.now).keys() {
+    flight = @flights[ticket]
     match flight.leg.stage {
-      :inbound | :holding(_) => @cross_fix(flight, wind)
-      :fanning => @flights[flight.ticket].leg = Leg.on_final(flight.approach, @line.now)
+      :inbound(_) | :holding(_) => @cross_fix(ticket, wind)
+      :fanning => @flights[ticket].leg = Leg.on_final(flight.approach, @line.now)
       :on_final => panic("an aircraft reached the runway outside its slot")
-      :landed => _ = @flights.swap_remove(flight.ticket)
+      :landed => _ = @flights.swap_remove(ticket)
     }
   }
 }
 
 // An aircraft goes round again if it has a whole lap to spare. Otherwise it leaves for the runway,
 // and from then on its slot can't move.
-fn Tower.cross_fix(edit self, flight: Flight, wind: Wind) {
-  place = @place_of(flight.ticket) else panic("every aircraft in the air is in the line")
+fn Tower.cross_fix(edit self, ticket: Int, wind: Wind) {
+  proved require @flights.get(ticket) is some(flight) and flight.leg.stage.level() is not none
+
+  flight = @flights[ticket]
+  place = @place_of(ticket) else panic("every aircraft in the air is in the line")
   lands_at = @line.slots[place].lands_at
   if lands_at - flight.ready_at() >= flight.hold.lap_seconds() {
-    (level, stray) = (@stacks.descend(flight.ticket), @stray(wind))
-    @flights[flight.ticket].leg = Leg.lap(flight.hold, level, stray, @line.now)
+    level = @stacks.descend(ticket)
+    @flights[ticket].leg = Leg.lap(flight.hold, level, stray(edit @rng, wind), @line.now)
   } else {
     @line.clear_through(place)
-    @stacks.release(flight.ticket)
-    @flights[flight.ticket].leg = Leg.fanning(flight.hold, flight.approach, lands_at, @line.now)
+    @stacks.release(ticket)
+    @flights[ticket].leg = Leg.fanning(flight.hold, flight.approach, lands_at, @line.now)
   }
 }
 
@@ -130,7 +152,7 @@ pub fn Tower.place_of(self, ticket: Int) -> Size? {
   @line.slots.find_where(slot => slot.arrival.ticket == ticket)
 }
 
-fn Tower.stray(edit self, wind: Wind) -> Vec2 {
-  (x, y) = @rng.normal32_pair()
+fn stray(edit rng: random.Rng, wind: Wind) -> Vec2 {
+  (x, y) = rng.normal32_pair()
   wind.drift() * 0.5 + vec2(x, y) * 0.22
 }

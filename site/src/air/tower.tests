@@ -41,21 +41,21 @@ fn stages(legs: [Leg]) -> List<Stage> { legs.map(leg => leg.stage) }
 test "an aircraft that has the sky to itself goes straight in" {
   var tower = tower_with([:medium])
   legs = legs_of(edit tower, 0)
-  expect stages(legs) == [:inbound, :fanning, :on_final, :landed]
+  expect stages(legs) == [:inbound(7), :fanning, :on_final, :landed]
   expect legs[3].starts_at == tower.line.latest?.lands_at and tower.stacks.berths.is_empty()
 }
 
 test "a short wait is spent on a longer path" {
   var alone = tower_with([:light]), behind = tower_with([:heavy, :light], is_reordering: false)
   (direct, stretched) = (legs_of(edit alone, 0), legs_of(edit behind, 1))
-  expect stages(stretched) == [:inbound, :fanning, :on_final, :landed]
+  expect stages(stretched) == [:inbound(6), :fanning, :on_final, :landed]
   expect stretched[1].path.length() > direct[1].path.length() + 8
 }
 
 // A lap takes 320 seconds, and the last three have to wait 330, 360 and 510.
 test "a long wait is spent on a lap, above those who are already holding" {
   var tower = tower_with([:heavy, :light, :heavy, :light, :heavy, :light], is_reordering: false)
-  expect stages(legs_of(edit tower, 5)) == [:inbound, :holding(2), :fanning, :on_final, :landed]
+  expect stages(legs_of(edit tower, 5)) == [:inbound(2), :holding(2), :fanning, :on_final, :landed]
 }
 
 test "a light aircraft is let past a heavy one, unless reordering is off" {

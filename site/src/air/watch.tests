@@ -29,7 +29,10 @@ pub fn Notebook.watch(edit self, edit world: World, layout: Layout, seconds: Int
 
 fn Notebook.note_new_leg(edit self, flight: Flight, world: World) {
   match flight.leg.stage {
-    :inbound => @came.push(flight.ticket)
+    :inbound(level) => {
+      @came.push(flight.ticket)
+      expect_to_be_alone(flight, level, world)
+    }
     :holding(level) => @note_lap(flight, level, world)
     :fanning => {
       // Nobody has to dash or dawdle to make a slot.
@@ -44,11 +47,25 @@ fn Notebook.note_new_leg(edit self, flight: Flight, world: World) {
 // The aircraft is alone on its level, and flies that level's oval, give or take the wind.
 fn Notebook.note_lap(edit self, flight: Flight, level: Int, world: World) {
   @laps += 1
-  on_same_level = world.tower.flights.values().filter(other => other.leg.stage == flight.leg.stage)
-  expect on_same_level.count(other => look_like_one_oval(other.leg.path, flight.leg.path)) == 1
+  expect_to_be_alone(flight, level, world)
 
   (flown, oval) = (flight.leg.path, flight.hold.oval(level))
   expect (flown.pose_at(flown.length() / 2).at - oval.pose_at(oval.length() / 2).at).length() < 2
+}
+
+fn expect_to_be_alone(flight: Flight, level: Int, world: World) {
+  oval = oval_on(level, flight) else panic("it's on another level")
+  ovals = world.tower.flights.values().filter_map(other => oval_on(level, other))
+  expect ovals.count(other => look_like_one_oval(other, oval)) == 1
+}
+
+// The lap that an aircraft is flying on this level, or the one that it's about to join.
+fn oval_on(level: Int, flight: Flight) -> Path? {
+  match flight.leg.stage {
+    :holding(flown) if flown == level => flight.leg.path
+    :inbound(joined) if joined == level => flight.hold.oval(joined)
+    else => none
+  }
 }
 
 // Two laps pass for one oval if their middles are apart by less than two thirds of its width.
@@ -83,7 +100,7 @@ pub fn Notebook.changeovers(self) -> List<Int> {
 // Each leg ends where the next one starts, so no aircraft jumps.
 fn expect_to_lead_on(flight: Flight) {
   next_start = match flight.leg.stage {
-    :inbound | :holding(_) => flight.hold.fix
+    :inbound(_) | :holding(_) => flight.hold.fix
     :fanning => flight.approach.gate().at
     :on_final => flight.approach.threshold.at
     :landed => return

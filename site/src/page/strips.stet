@@ -35,7 +35,7 @@ pub fn strips(tower: Tower, count: Size) -> List<Strip> {
 
 fn doing(stage: Stage) -> Text {
   match stage {
-    :inbound => "inbound"
+    :inbound(_) => "inbound"
     :holding(level) => "level {level + 1}"
     :fanning => "arc"
     :on_final => "final"

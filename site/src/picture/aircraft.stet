@@ -46,7 +46,7 @@ fn seen_at(time: F64, flight: Flight, tower: Tower) -> Aircraft {
   (pose, progress) = (flight.leg.pose_at(time), flight.leg.progress(time))
   seconds_left = F32(F64(flight.leg.ends_at) - time)
   (presence, lamp): (F32, F32) = match flight.leg.stage {
-    :inbound => (smoothstep(0, 0.06, progress), 0)
+    :inbound(_) => (smoothstep(0, 0.06, progress), 0)
     :holding(_) => (1, 0)
     :fanning => (1, smoothstep(260, 60, seconds_left))
     :on_final => (1, 1)

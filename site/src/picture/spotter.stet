@@ -52,7 +52,7 @@ pub fn sightings(tower: Tower, time: F64) -> List<Sighting> {
 fn sighting_of(flight: Flight, time: F64) -> Sighting? {
   seconds_left = F32(F64(flight.leg.ends_at) - time)
   (height, presence): (F32, F32) = match flight.leg.stage {
-    :inbound | :holding(_) => return none
+    :inbound(_) | :holding(_) => return none
     :fanning => (gate_height + seconds_left * 0.014, smoothstep(260, 40, seconds_left))
     :on_final => (gate_height * seconds_left / F32(final_seconds), 1)
     :landed => (0, smoothstep(0.55, 0.1, flight.leg.progress(time)))
