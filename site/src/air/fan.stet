@@ -23,6 +23,8 @@ const near_enough_miles: F32 = 1
 
 // The time that the tightest arc takes.
 pub fn direct_seconds(hold: Hold, approach: Approach) -> Int {
+  claim result >= 1
+
   link = Link(hold.exit(), approach.gate(), bow: tightest_bow(hold, approach))
   (max(link.length(), least_miles) / mean_speed).ceil().to_int_clamped(1)
 }

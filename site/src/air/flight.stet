@@ -48,6 +48,7 @@ pub fn Leg.inbound(route: Path, hold: Hold, level: Level, stray: Vec2, now: Int)
 
 pub fn Leg.lap(hold: Hold, level: Level, stray: Vec2, now: Int) -> Leg {
   claim result.stage == :holding(level) and result.starts_at == now < result.ends_at
+  claim result.ends_at == now + hold.lap_seconds()
 
   path = Path(strayed(hold.oval(level), stray))
   Leg { stage: :holding(level), path, starts_at: now, ends_at: now + hold.lap_seconds() }
@@ -91,5 +92,7 @@ fn strayed(path: Path, stray: Vec2) -> List<Vec2> {
 
 // The soonest that an aircraft which is on its way to the fix could land.
 pub fn Flight.ready_at(self) -> Int {
+  claim result > @leg.ends_at + final_seconds
+
   @leg.ends_at + fan.direct_seconds(@hold, @approach) + final_seconds
 }

@@ -2,7 +2,7 @@
 // wait, and a longer path through the fan uses up the rest.
 import random
 import shading { Vec2, vec2 }
-import ../rules/line { Arrival, Line }
+import ../rules/line { Arrival, Line, Slot }
 import ../rules/savings { Savings }
 import ../rules/sequencer
 import ../rules/stacks { Berth, Stacks }
@@ -10,7 +10,7 @@ import ../rules/wake { Weight }
 import ./flight { Flight, Leg }
 import ./hold { Hold }
 import ./path { Path }
-import ./runway { Approach }
+import ./runway { Approach, final_seconds }
 import ./wind { Wind }
 
 // After a change of runway, nobody lands for this long, so that the two strings don't meet.
@@ -26,13 +26,38 @@ pub type Tower {
   pub readonly savings: Savings = Savings(),
   rng: random.Rng = random.new(1),
 }
-  claim every ticket, flight in @flights { flight.ticket == ticket }
+  claim every ticket, flight in @flights {
+    flight.ticket == ticket < @line.next_ticket() and flight.leg.ends_at > @line.now
+  }
+  // Each slot has an aircraft that's flying to it, and each aircraft in the air has a slot.
+  claim every place, slot in @line.slots {
+    @flights.get(slot.arrival.ticket) is some(flight)
+      and flies_to(flight, slot, place < @line.cleared)
+  }
+  claim every ticket, flight in @flights {
+    flight.leg.stage == :landed or any slot in @line.slots { slot.arrival.ticket == ticket }
+  }
+  // No level is kept for an aircraft that has left its loop.
+  claim every ticket, _ in @stacks.berths {
+    @flights.get(ticket) is some(flight) and flight.leg.stage.level() is not none
+  }
   // An aircraft joins its loop, and laps it, only on the level that it was given there.
   claim every ticket, flight in @flights {
     if flight.leg.stage.level() is some(level) {
       @stacks.berths.get(ticket) == Berth { core: flight.hold.core(), level }
     }
   }
+
+// An aircraft that's in its loop will be back at the fix before it's due at the gate. One that has
+// left is cleared, and will reach the runway in the very second of its slot.
+spec fn flies_to(flight: Flight, slot: Slot, is_cleared: Bool) -> Bool {
+  flight.weight == slot.arrival.weight and match flight.leg.stage {
+    :inbound(_) | :holding(_) => flight.leg.ends_at + final_seconds < slot.lands_at
+    :fanning => is_cleared and flight.leg.ends_at + final_seconds == slot.lands_at
+    :on_final => is_cleared and flight.leg.ends_at == slot.lands_at
+    :landed => false
+  }
+}
 
 // This doesn't mention the books: two aircraft never fly one level of loops that overlap.
 pub proof fn levels_are_never_shared(tower: Tower, ticket: Int, other_ticket: Int) {
@@ -74,12 +99,7 @@ pub fn Tower.set_reordering(edit self, is_reordering: Bool) {
 
 fn Tower.replan(edit self) {
   opens_at = @opens_at()
-  var arrivals = @line.open_arrivals()
-  for edit arrival in arrivals {
-    edit flight = @flights[arrival.ticket]
-    flight.approach = @approach
-    arrival.ready_at = max(flight.ready_at(), opens_at)
-  }
+  arrivals = redirect(edit @flights, @line.open_arrivals(), @approach, opens_at)
 
   plan = if @is_reordering {
     sequencer.best_order(@line, arrivals)
@@ -87,9 +107,80 @@ fn Tower.replan(edit self) {
     sequencer.first_come_order(arrivals)
   }
 
+  prove every arrival in arrivals { is_open(old @line, arrival) }
+  prove every arrival in arrivals { is_due(@flights, arrival) }
+  prove every arrival in plan { arrivals.has(arrival) }
+  prove every arrival in plan { is_due(@flights, arrival) }
+  prove every place in 0..@line.cleared {
+    ticket = @line.slots[place].arrival.ticket
+    identical(@flights.get(ticket), (old @flights).get(ticket))
+  }
+
   if not @line.replan(plan) {
     panic("the sequencer proposed an order that breaks the rules")
   }
+
+  prove plan.size == @line.slots.size - @line.cleared
+  prove every place in @line.cleared..@line.slots.size {
+    @line.slots[place].arrival == plan[place - @line.cleared]
+  }
+
+  prove every place in @line.cleared..@line.slots.size {
+    is_due(@flights, @line.slots[place].arrival)
+  }
+
+  prove every place in 0..@line.cleared { @line.slots[place] == (old @line).slots[place] }
+}
+
+spec fn is_open(line: Line, arrival: Arrival) -> Bool {
+  any place in line.cleared..line.slots.size {
+    line.slots[place].arrival.ticket == arrival.ticket
+      and line.slots[place].arrival.weight == arrival.weight
+  }
+}
+
+spec fn is_due(flights: Map<Int, Flight>, arrival: Arrival) -> Bool {
+  flights.get(arrival.ticket) is some(flight)
+    and flight.weight == arrival.weight
+    and flight.leg.stage.level() is not none
+    and flight.leg.ends_at + final_seconds < arrival.ready_at
+}
+
+// Sends these aircraft to an approach, and returns them with the times at which they could land.
+fn redirect(
+  edit flights: Map<Int, Flight>,
+  open: [Arrival],
+  approach: Approach,
+  opens_at: Int,
+) -> List<Arrival> {
+  claim every ticket: Int { flights.has(ticket) == (old flights).has(ticket) }
+  claim every ticket, before in old flights {
+    is_open = any arrival in open { arrival.ticket == ticket }
+    identical(flights[ticket], if is_open { Flight { ..before, approach } } else { before })
+  }
+
+  claim result.size == open.size
+  claim every k, arrival in result {
+    arrival.ticket == open[k].ticket
+      and arrival.weight == open[k].weight
+      and arrival.ready_at >= opens_at
+      and arrival.ready_at > flights[arrival.ticket].leg.ends_at + final_seconds
+  }
+
+  for k, arrival in open {
+    invariant every ticket: Int { flights.has(ticket) == (old flights).has(ticket) }
+    invariant every ticket, before in old flights {
+      is_done = any done in open[..k] { done.ticket == ticket }
+      identical(flights[ticket], if is_done { Flight { ..before, approach } } else { before })
+    }
+
+    flights[arrival.ticket].approach = approach
+  }
+
+  open.map(arrival => Arrival {
+    ..arrival,
+    ready_at: max(flights[arrival.ticket].ready_at(), opens_at),
+  })
 }
 
 // Those who have yet to be cleared wait for the changeover, if the last one who has been is bound
@@ -100,22 +191,45 @@ fn Tower.opens_at(self) -> Int {
   last.lands_at + changeover_seconds
 }
 
-// Moves on by one second.
+// Moves on by one second. The line's clock moves last, so the flights agree with it throughout.
 pub fn Tower.tick(edit self, wind: Wind) {
+  second = @line.now + 1
+  ending = @flights.filter((_, flight) => flight.leg.ends_at == second).keys()
+  for k, ticket in ending {
+    invariant @line.now == old @line.now
+    invariant every later in ending[k..] { @flights.get(later)?.leg.ends_at == second }
+    invariant every other, flight in @flights {
+      flight.leg.ends_at > second or flight.leg.stage == :on_final or ending[k..].has(other)
+    }
+
+    @end_leg(ticket, wind)
+  }
+
   if @line.tick() is some(slot) {
     @savings.note_landing(slot.arrival.weight)
     edit flight = @flights[slot.arrival.ticket]
-    flight.leg = Leg.rolling(flight.approach, @line.now)
+    flight.leg = Leg.rolling(flight.approach, second)
+  }
+}
+
+// Sends an aircraft on from a leg that ends in the coming second.
+fn Tower.end_leg(edit self, ticket: Int, wind: Wind) {
+  proved require @flights.get(ticket)?.leg.ends_at == @line.now + 1
+  claim @line.now == old @line.now
+  claim if @flights.get(ticket) is some(flight) {
+    flight.leg.ends_at > @line.now + 1 or flight.leg.stage == :on_final
   }
 
-  for ticket in @flights.filter((_, flight) => flight.leg.ends_at == @line.now).keys() {
-    flight = @flights[ticket]
-    match flight.leg.stage {
-      :inbound(_) | :holding(_) => @cross_fix(ticket, wind)
-      :fanning => @flights[ticket].leg = Leg.on_final(flight.approach, @line.now)
-      :on_final => panic("an aircraft reached the runway outside its slot")
-      :landed => _ = @flights.swap_remove(ticket)
-    }
+  claim every other: Int {
+    other == ticket or identical(@flights.get(other), (old @flights).get(other))
+  }
+
+  flight = @flights[ticket]
+  match flight.leg.stage {
+    :inbound(_) | :holding(_) => @cross_fix(ticket, wind)
+    :fanning => @flights[ticket].leg = Leg.on_final(flight.approach, flight.leg.ends_at)
+    :on_final => {}  // It's the line that lands it.
+    :landed => _ = @flights.swap_remove(ticket)
   }
 }
 
@@ -126,14 +240,14 @@ fn Tower.cross_fix(edit self, ticket: Int, wind: Wind) {
 
   flight = @flights[ticket]
   place = @place_of(ticket) else panic("every aircraft in the air is in the line")
-  lands_at = @line.slots[place].lands_at
+  (second, lands_at) = (flight.leg.ends_at, @line.slots[place].lands_at)
   if lands_at - flight.ready_at() >= flight.hold.lap_seconds() {
     level = @stacks.descend(ticket)
-    @flights[ticket].leg = Leg.lap(flight.hold, level, stray(edit @rng, wind), @line.now)
+    @flights[ticket].leg = Leg.lap(flight.hold, level, stray(edit @rng, wind), second)
   } else {
     @line.clear_through(place)
     @stacks.release(ticket)
-    @flights[ticket].leg = Leg.fanning(flight.hold, flight.approach, lands_at, @line.now)
+    @flights[ticket].leg = Leg.fanning(flight.hold, flight.approach, lands_at, second)
   }
 }
 

@@ -80,7 +80,8 @@ fn streaks_of(leg: Leg, origin: Int) -> List<Streak> {
 fn color_of(leg: Leg, second: Int) -> Rgb {
   progress = leg.progress(F64(second))
   match leg.stage {
-    :inbound(_) => route_blue.mix(high_violet, progress.powi(3)) * (smoothstep(0, 0.3, progress) * 0.6)
+    :inbound(_) =>
+      route_blue.mix(high_violet, progress.powi(3)) * (smoothstep(0, 0.3, progress) * 0.6)
     :holding(level) => low_rose.mix(high_violet, F32(level) / F32(level_count - 1)) * 0.75
     :fanning => {
       fan_coral.mix(final_gold, smoothstep(0, 0.7, progress)) * mix(1, 0.25, progress.powi(5))

@@ -10,12 +10,25 @@ import ./wake { Weight }
 // `waiting` is in first-come order. `places_moved` adds up how far everyone in `order` has moved.
 type Draft { order: List<Arrival> = [], waiting: List<Arrival>, last: Slot?, places_moved: Int = 0 }
 
+spec fn Draft.has(self, arrival: Arrival) -> Bool { @order.has(arrival) or @waiting.has(arrival) }
+
+spec fn comes_from(next: Draft, draft: Draft) -> Bool {
+  every arrival: Arrival { not next.has(arrival) or draft.has(arrival) }
+}
+
 // `arrivals` are the line's open aircraft, with the times at which they're now ready.
 pub fn best_order(line: Line, arrivals: [Arrival]) -> List<Arrival> {
+  // The line lets a plan say when each aircraft is ready, so the search mustn't change that.
+  claim every arrival in result { arrivals.has(arrival) }
+
   var drafts: List<Draft> = [
     Draft { waiting: first_come_order(arrivals), last: line.leader_of(line.cleared) },
   ]
   for k in 0..arrivals.size {
+    invariant every draft in drafts {
+      every arrival: Arrival { not draft.has(arrival) or arrivals.has(arrival) }
+    }
+
     drafts = fill_place(drafts, line.landings + line.cleared + k, line.now)
   }
 
@@ -28,9 +41,21 @@ pub fn first_come_order(arrivals: [Arrival]) -> List<Arrival> {
 }
 
 fn fill_place(drafts: [Draft], place: Int, now: Int) -> List<Draft> {
+  claim every next in result {
+    any draft in drafts { comes_from(next, draft) }
+  }
+
   var best = Map<(List<Int>, Weight), Draft>()
   for draft in drafts {
+    invariant every _, kept in best {
+      any earlier in drafts { comes_from(kept, earlier) }
+    }
+
     for choice in 0..draft.choices(place) {
+      invariant every _, kept in best {
+        any earlier in drafts { comes_from(kept, earlier) }
+      }
+
       next = draft.placing(choice, place, now)
       future = (next.first_tickets(), draft.waiting[choice].weight)
       if best.get(future) is some(rival) and rival.cost() <= next.cost() { continue }
@@ -48,6 +73,8 @@ fn Draft.choices(self, place: Int) -> Int {
 }
 
 fn Draft.placing(self, choice: Size, place: Int, now: Int) -> Draft {
+  claim comes_from(result, self)
+
   arrival = @waiting[choice]
   Draft {
     order: @order + [arrival],
