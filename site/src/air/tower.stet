@@ -5,10 +5,11 @@ import shading { Vec2, vec2 }
 import ../rules/line { Arrival, Line, Slot }
 import ../rules/savings { Savings }
 import ../rules/sequencer
-import ../rules/stacks { Berth, Stacks }
+import ../rules/stacks { Berth, Level, Stacks }
 import ../rules/wake { Weight }
 import ./flight { Flight, Leg }
 import ./hold { Hold }
+import ./logbook { Touchdown, keeps_gaps, keeps_places, touchdown_of }
 import ./path { Path }
 import ./runway { Approach, final_seconds }
 import ./wind { Wind }
@@ -16,7 +17,7 @@ import ./wind { Wind }
 // After a change of runway, nobody lands for this long, so that the two strings don't meet.
 const changeover_seconds = 200
 
-// `flights` is keyed by ticket.
+// `flights` is keyed by ticket. `log` has every touchdown that there has been.
 pub type Tower {
   pub readonly line: Line = Line(),
   pub readonly stacks: Stacks = Stacks(),
@@ -25,7 +26,14 @@ pub type Tower {
   pub readonly is_reordering: Bool = true,
   pub readonly savings: Savings = Savings(),
   rng: random.Rng = random.new(1),
+  log: ProofOnly<List<Touchdown>> = proof_only([]),
 }
+  // Every aircraft that's on the ground is in the log, and the log keeps the rules.
+  claim every _, flight in @flights {
+    flight.leg.stage != :landed or @log.has(touchdown_of(flight))
+  }
+  claim keeps_gaps(@log) and keeps_places(@log)
+  claim @log.size == @line.landings and is_same_landing(@log.last(), @line.latest)
   claim every ticket, flight in @flights {
     flight.ticket == ticket < @line.next_ticket() and flight.leg.ends_at > @line.now
   }
@@ -59,6 +67,33 @@ spec fn flies_to(flight: Flight, slot: Slot, is_cleared: Bool) -> Bool {
   }
 }
 
+spec fn is_same_landing(seen: Touchdown?, booked: Slot?) -> Bool {
+  seen?.second == booked?.lands_at and seen?.weight == booked?.arrival.weight
+}
+
+// Nobody in the air has vanished, or changed their size or their loop.
+spec fn keeps_everyone(before: Tower, after: Tower) -> Bool {
+  every ticket, was in before.flights {
+    was.leg.stage == :landed
+      or (after.flights.get(ticket) is some(flight)
+        and flight.weight == was.weight
+        and identical(flight.hold, was.hold))
+  }
+}
+
+// Nobody has left the leg that they're on, and those who are cleared keep their runway and time.
+spec fn disturbs_nobody(before: Tower, after: Tower) -> Bool {
+  cleared = before.line.cleared
+  keeps_everyone(before, after)
+    and (every ticket, was in before.flights { identical(after.flights.get(ticket)?.leg, was.leg) })
+    and after.line.now == before.line.now
+    and after.line.cleared == cleared
+    and after.line.slots[..cleared] == before.line.slots[..cleared]
+    and every slot in before.line.slots[..cleared] {
+      identical(after.flights.get(slot.arrival.ticket), before.flights.get(slot.arrival.ticket))
+    }
+}
+
 // This doesn't mention the books: two aircraft never fly one level of loops that overlap.
 pub proof fn levels_are_never_shared(tower: Tower, ticket: Int, other_ticket: Int) {
   require ticket != other_ticket and tower.flights.has(ticket) and tower.flights.has(other_ticket)
@@ -74,6 +109,15 @@ pub fn Tower.new(approach: Approach) -> Tower { Tower { approach } }
 
 // Lets an aircraft in, or returns false if its loop has no level to spare.
 pub fn Tower.admit(edit self, weight: Weight, route: Path, hold: Hold, wind: Wind) -> Bool {
+  claim result == any level: Level { not (old @stacks).is_taken(hold.core(), level) }
+  claim disturbs_nobody(old self, self)
+  claim @line.next_ticket() == (old @line).next_ticket() + (if result { 1 } else { 0 })
+  claim if result {
+    @flights.get((old @line).next_ticket()) is some(flight)
+      and flight.weight == weight
+      and identical(flight.hold, hold)
+  }
+
   ticket = @line.next_ticket()
   if not @stacks.admit(ticket, hold.core()) { return false }
   leg = Leg.inbound(route, hold, @stacks.berths[ticket].level, stray(edit @rng, wind), @line.now)
@@ -87,17 +131,23 @@ pub fn Tower.admit(edit self, weight: Weight, route: Path, hold: Hold, wind: Win
 
 // Aircraft that have been cleared still land on the old runway.
 pub fn Tower.use_approach(edit self, approach: Approach) {
+  claim disturbs_nobody(old self, self)
+
   if approach == @approach { return }
   @approach = approach
   @replan()
 }
 
 pub fn Tower.set_reordering(edit self, is_reordering: Bool) {
+  claim disturbs_nobody(old self, self)
+
   @is_reordering = is_reordering
   @replan()
 }
 
 fn Tower.replan(edit self) {
+  claim disturbs_nobody(old self, self) and @line.next_ticket() == (old @line).next_ticket()
+
   opens_at = @opens_at()
   arrivals = redirect(edit @flights, @line.open_arrivals(), @approach, opens_at)
 
@@ -193,10 +243,33 @@ fn Tower.opens_at(self) -> Int {
 
 // Moves on by one second. The line's clock moves last, so the flights agree with it throughout.
 pub fn Tower.tick(edit self, wind: Wind) {
+  claim @line.now == old @line.now + 1 and keeps_everyone(old self, self)
+
+  // An aircraft touches down in the second of its slot, and in no other.
+  claim every slot in old @line.slots {
+    flight = @flights[slot.arrival.ticket]
+    if slot.lands_at == @line.now {
+      flight.leg.stage == :landed and flight.leg.starts_at == @line.now
+    } else {
+      flight.leg.stage != :landed and @line.slots.has(slot)
+    }
+  }
+
+  // Time passing changes nobody's runway.
+  claim every slot in old @line.slots {
+    identical(@flights[slot.arrival.ticket].approach, (old @flights)[slot.arrival.ticket].approach)
+  }
+
   second = @line.now + 1
   ending = @flights.filter((_, flight) => flight.leg.ends_at == second).keys()
   for k, ticket in ending {
-    invariant @line.now == old @line.now
+    invariant @line.now == old @line.now and @line.slots == old @line.slots
+    invariant every other, was in old @flights {
+      was.leg.stage == :landed
+        or (@flights.get(other) is some(flight)
+          and identical(flight, Flight { ..was, leg: flight.leg }))
+    }
+
     invariant every later in ending[k..] { @flights.get(later)?.leg.ends_at == second }
     invariant every other, flight in @flights {
       flight.leg.ends_at > second or flight.leg.stage == :on_final or ending[k..].has(other)
@@ -209,13 +282,18 @@ pub fn Tower.tick(edit self, wind: Wind) {
     @savings.note_landing(slot.arrival.weight)
     edit flight = @flights[slot.arrival.ticket]
     flight.leg = Leg.rolling(flight.approach, second)
+    @log = proof_only(@log + [touchdown_of(flight)])
   }
 }
 
 // Sends an aircraft on from a leg that ends in the coming second.
 fn Tower.end_leg(edit self, ticket: Int, wind: Wind) {
   proved require @flights.get(ticket)?.leg.ends_at == @line.now + 1
-  claim @line.now == old @line.now
+  claim @line.now == old @line.now and @line.slots == old @line.slots
+  spec was = (old @flights)[ticket]
+  claim was.leg.stage == :landed
+    or (@flights.get(ticket) is some(flight)
+      and identical(flight, Flight { ..was, leg: flight.leg }))
   claim if @flights.get(ticket) is some(flight) {
     flight.leg.ends_at > @line.now + 1 or flight.leg.stage == :on_final
   }
