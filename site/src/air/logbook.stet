@@ -2,12 +2,18 @@
 // touch down, and not of the line. Only proofs keep this log, so it costs nothing.
 import ../rules/wake { Weight, gap }
 import ./flight { Flight }
+import ./runway { Approach }
 
-pub spec data Touchdown { ticket: Int, weight: Weight, second: Int }
+pub spec data Touchdown { ticket: Int, weight: Weight, second: Int, approach: Approach }
 
 // This is for an aircraft that's rolling out.
 pub spec fn touchdown_of(flight: Flight) -> Touchdown {
-  Touchdown { ticket: flight.ticket, weight: flight.weight, second: flight.leg.starts_at }
+  Touchdown {
+    ticket: flight.ticket,
+    weight: flight.weight,
+    second: flight.leg.starts_at,
+    approach: flight.approach,
+  }
 }
 
 // Each aircraft keeps its gap from every one that landed before it.
@@ -22,4 +28,22 @@ pub spec fn keeps_gaps(log: [Touchdown]) -> Bool {
 // A ticket counts the aircraft that came in before it.
 pub spec fn keeps_places(log: [Touchdown]) -> Bool {
   every place, touchdown in log { (touchdown.ticket - place).abs() <= 3 }
+}
+
+// Two landings in a row are on the same runway, or at least 200 seconds apart.
+pub spec fn keeps_pauses(log: [Touchdown]) -> Bool {
+  every k in 1..log.size { keeps_pause(log[k - 1], log[k]) }
+}
+
+pub spec fn keeps_pause(leader: Touchdown, follower: Touchdown) -> Bool {
+  is_same_runway(leader.approach, follower.approach) or follower.second - leader.second >= 200
+}
+
+// A proof can't rule out a NaN, which isn't equal to itself.
+pub spec fn is_same_runway(a: Approach, b: Approach) -> Bool {
+  opaque
+
+  claim if identical(a, b) { result }
+
+  a == b or identical(a, b)
 }

@@ -9,7 +9,9 @@ import ../rules/stacks { Berth, Level, Stacks }
 import ../rules/wake { Weight }
 import ./flight { Flight, Leg }
 import ./hold { Hold }
-import ./logbook { Touchdown, keeps_gaps, keeps_places, touchdown_of }
+import ./logbook {
+  Touchdown, is_same_runway, keeps_gaps, keeps_pause, keeps_pauses, keeps_places, touchdown_of,
+}
 import ./path { Path }
 import ./runway { Approach, final_seconds }
 import ./wind { Wind }
@@ -30,9 +32,9 @@ pub type Tower {
 }
   // Every aircraft that's on the ground is in the log, and the log keeps the rules.
   claim every _, flight in @flights {
-    flight.leg.stage != :landed or @log.has(touchdown_of(flight))
+    flight.leg.stage != :landed or any entry in @log { identical(entry, touchdown_of(flight)) }
   }
-  claim keeps_gaps(@log) and keeps_places(@log)
+  claim keeps_gaps(@log) and keeps_places(@log) and keeps_pauses(@log)
   claim @log.size == @line.landings and is_same_landing(@log.last(), @line.latest)
   claim every ticket, flight in @flights {
     flight.ticket == ticket < @line.next_ticket() and flight.leg.ends_at > @line.now
@@ -44,6 +46,18 @@ pub type Tower {
   }
   claim every ticket, flight in @flights {
     flight.leg.stage == :landed or any slot in @line.slots { slot.arrival.ticket == ticket }
+  }
+  // Everyone who has yet to be cleared is bound for the runway that's in use.
+  claim every place, slot in @line.slots {
+    place < @line.cleared or identical(@flights.get(slot.arrival.ticket)?.approach, @approach)
+  }
+  // The line leaves room for each change of runway.
+  claim every place in 1..@line.slots.size {
+    keeps_pause(foreseen(@flights, @line.slots[place - 1]), foreseen(@flights, @line.slots[place]))
+  }
+  claim if @log.last() is some(last) {
+    last.second <= @line.now
+      and (@line.slots.is_empty() or keeps_pause(last, foreseen(@flights, @line.slots[0])))
   }
   // No level is kept for an aircraft that has left its loop.
   claim every ticket, _ in @stacks.berths {
@@ -65,6 +79,13 @@ spec fn flies_to(flight: Flight, slot: Slot, is_cleared: Bool) -> Bool {
     :on_final => is_cleared and flight.leg.ends_at == slot.lands_at
     :landed => false
   }
+}
+
+// The touchdown that a slot will lead to.
+spec fn foreseen(flights: Map<Int, Flight>, slot: Slot) -> Touchdown {
+  require flights.has(slot.arrival.ticket)
+
+  Touchdown { ..touchdown_of(flights[slot.arrival.ticket]), second: slot.lands_at }
 }
 
 spec fn is_same_landing(seen: Touchdown?, booked: Slot?) -> Bool {
@@ -118,14 +139,25 @@ pub fn Tower.admit(edit self, weight: Weight, route: Path, hold: Hold, wind: Win
       and identical(flight.hold, hold)
   }
 
-  ticket = @line.next_ticket()
+  (ticket, opens_at) = (@line.next_ticket(), @opens_at(@approach))
   if not @stacks.admit(ticket, hold.core()) { return false }
   leg = Leg.inbound(route, hold, @stacks.berths[ticket].level, stray(edit @rng, wind), @line.now)
   flight = Flight { ticket, weight, hold, approach: @approach, leg }
-  @line.join(weight, flight.ready_at())
+  @line.join(weight, max(flight.ready_at(), opens_at))
   @savings.note_arrival(weight)
   @flights[ticket] = flight
-  @replan()
+  spec last = (old @line).slots.size
+  prove every place in 0..last {
+    identical(
+      foreseen(@flights, @line.slots[place]),
+      foreseen(old @flights, (old @line).slots[place]),
+    )
+  }
+
+  prove @line.slots[last].arrival.ticket == ticket and @line.slots[last].lands_at >= opens_at
+  prove last == 0
+    or keeps_pause(foreseen(@flights, @line.slots[last - 1]), foreseen(@flights, @line.slots[last]))
+  @replan(@approach)
   true
 }
 
@@ -133,23 +165,22 @@ pub fn Tower.admit(edit self, weight: Weight, route: Path, hold: Hold, wind: Win
 pub fn Tower.use_approach(edit self, approach: Approach) {
   claim disturbs_nobody(old self, self)
 
-  if approach == @approach { return }
-  @approach = approach
-  @replan()
+  if approach != @approach { @replan(approach) }
 }
 
 pub fn Tower.set_reordering(edit self, is_reordering: Bool) {
   claim disturbs_nobody(old self, self)
 
   @is_reordering = is_reordering
-  @replan()
+  @replan(@approach)
 }
 
-fn Tower.replan(edit self) {
+fn Tower.replan(edit self, approach: Approach) {
   claim disturbs_nobody(old self, self) and @line.next_ticket() == (old @line).next_ticket()
 
-  opens_at = @opens_at()
-  arrivals = redirect(edit @flights, @line.open_arrivals(), @approach, opens_at)
+  opens_at = @opens_at(approach)
+  @approach = approach
+  arrivals = redirect(edit @flights, @line.open_arrivals(), approach, opens_at)
 
   plan = if @is_reordering {
     sequencer.best_order(@line, arrivals)
@@ -180,6 +211,28 @@ fn Tower.replan(edit self) {
   }
 
   prove every place in 0..@line.cleared { @line.slots[place] == (old @line).slots[place] }
+  prove every place in @line.cleared..@line.slots.size {
+    slot = @line.slots[place]
+    slot.lands_at >= opens_at and identical(@flights[slot.arrival.ticket].approach, approach)
+  }
+
+  prove every place in 0..@line.cleared {
+    identical(
+      foreseen(@flights, @line.slots[place]),
+      foreseen(old @flights, (old @line).slots[place]),
+    )
+  }
+}
+
+spec fn allows_changeover(
+  flights: Map<Int, Flight>,
+  leader: Slot,
+  approach: Approach,
+  second: Int,
+) -> Bool {
+  flights.get(leader.arrival.ticket) is some(flight)
+    and (is_same_runway(flight.approach, approach)
+      or second >= leader.lands_at + changeover_seconds)
 }
 
 spec fn is_open(line: Line, arrival: Arrival) -> Bool {
@@ -235,9 +288,12 @@ fn redirect(
 
 // Those who have yet to be cleared wait for the changeover, if the last one who has been is bound
 // for another runway. If nobody has been, the final approach alone takes longer than that.
-fn Tower.opens_at(self) -> Int {
-  last = @line.slots[..@line.cleared].last() else return 0
-  if @flights[last.arrival.ticket].approach == @approach { return 0 }
+fn Tower.opens_at(self, approach: Approach) -> Int {
+  claim @line.cleared == 0
+    or allows_changeover(@flights, @line.slots[@line.cleared - 1], approach, result)
+
+  last = @line.slots[..@line.cleared].last() else return @line.now
+  if @flights[last.arrival.ticket].approach == approach { return @line.now }
   last.lands_at + changeover_seconds
 }
 
