@@ -178,6 +178,15 @@ pub fn Tower.set_reordering(edit self, is_reordering: Bool) {
 fn Tower.replan(edit self, approach: Approach) {
   claim disturbs_nobody(old self, self) and @line.next_ticket() == (old @line).next_ticket()
 
+  // Nobody is held back for a change of runway unless there is one.
+  claim if @line.cleared == 0
+      or @flights[@line.slots[@line.cleared - 1].arrival.ticket].approach == approach {
+    every place in @line.cleared..@line.slots.size {
+      arrival = @line.slots[place].arrival
+      if @flights[arrival.ticket].ready_at() returns ready_at { arrival.ready_at == ready_at }
+    }
+  }
+
   opens_at = @opens_at(approach)
   @approach = approach
   arrivals = redirect(edit @flights, @line.open_arrivals(), approach, opens_at)
@@ -268,6 +277,12 @@ fn redirect(
       and arrival.weight == open[k].weight
       and arrival.ready_at >= opens_at
       and arrival.ready_at > flights[arrival.ticket].leg.ends_at + final_seconds
+  }
+
+  claim every arrival in result {
+    if flights[arrival.ticket].ready_at() returns ready_at {
+      arrival.ready_at == max(ready_at, opens_at)
+    }
   }
 
   for k, arrival in open {
