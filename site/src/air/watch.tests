@@ -19,7 +19,9 @@ pub data Notebook { came: List<Int> = [], touchdowns: List<Touchdown> = [], laps
 
 pub fn Notebook.watch(edit self, edit world: World, layout: Layout, seconds: Int) {
   for _ in 0..seconds {
+    diverted = world.diverted
     world.tick(layout)
+    if world.diverted > diverted { expect_to_be_full(layout, world) }
     for _, flight in world.tower.flights {
       if flight.leg.starts_at == world.now() { @note_new_leg(flight, world) }
       if flight.leg.ends_at == world.now() + 1 { expect_to_lead_on(flight) }
@@ -28,6 +30,7 @@ pub fn Notebook.watch(edit self, edit world: World, layout: Layout, seconds: Int
 }
 
 fn Notebook.note_new_leg(edit self, flight: Flight, world: World) {
+  expect_to_follow_on(flight)
   match flight.leg.stage {
     :inbound(level) => {
       @came.push(flight.ticket)
@@ -95,6 +98,28 @@ pub fn Notebook.changeovers(self) -> List<Int> {
   }
 
   pauses
+}
+
+// Nobody is diverted while a loop that a route leads to has a level to spare.
+fn expect_to_be_full(layout: Layout, world: World) {
+  for hold in layout.routes.flat_map(route => layout.holds_fed_by(route)) {
+    near = world.tower.flights.values().filter(flight => {
+      (flight.hold.center() - hold.center()).length() < (flight.hold.length + hold.length) * 0.37
+    })
+
+    expect Set.of(near.filter_map(flight => flight.leg.stage.level())).size == 8
+  }
+}
+
+fn expect_to_follow_on(flight: Flight) {
+  start = match flight.leg.stage {
+    :inbound(_) => return
+    :holding(_) | :fanning => flight.hold.fix
+    :on_final => flight.approach.gate().at
+    :landed => flight.approach.threshold.at
+  }
+
+  expect (flight.leg.pose_at(F64(flight.leg.starts_at)).at - start).length() < 0.05
 }
 
 // Each leg ends where the next one starts, so no aircraft jumps.

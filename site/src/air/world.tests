@@ -1,5 +1,6 @@
 import shading { vec2 }
 import ./parts
+import ./path { Path }
 import ./sketch
 import ./watch { Notebook }
 
@@ -120,4 +121,24 @@ test "nor does it at any other moment, however far it's swung" (minutes: u8, tur
   for turn in turns { swing_wind(edit world, F32(turn) / 256 * 360) }
   swing_wind(edit world, 240)
   expect end_of_line(world) == end
+}
+
+test "a route that feeds two loops fills them both before anyone is diverted" {
+  var layout = Layout.blank(Layout.first().runways[0]), world = busy_world(80)
+  var notebook = Notebook {}
+  for x in [F32(-9), 9] { sketch.add_hold(edit layout, [vec2(x, 30), vec2(x, 49)]) }
+  layout.routes = [Path([vec2(0, 90), vec2(0, 52)])]
+  notebook.watch(edit world, layout, hour)
+  expect world.diverted > 0 and world.tower.stacks.berths.size > 12
+}
+
+test "a runway that's favored stays in use, even beside one that faces the wind as well" {
+  var layout = Layout.first(), world = World.first(), notebook = Notebook {}
+  world.wind.is_veering = false
+  for y in [F32(10), 14] { sketch.add_runway(edit layout, [vec2(4, y), vec2(-4, y)]) }
+  for runway in layout.runways[3..] {
+    world.favor(runway.approaches()[0])
+    notebook.watch(edit world, layout, 60)
+    expect world.tower.approach == runway.approaches()[0] and world.wind.degrees() == 270
+  }
 }
