@@ -16,6 +16,8 @@ import ./path { Path }
 import ./runway { Approach, final_seconds }
 import ./wind { Wind }
 
+part tower_terms
+
 // After a change of runway, nobody lands for this long, so that the two strings don't meet.
 const changeover_seconds = 200
 
@@ -35,6 +37,7 @@ pub type Tower {
     flight.leg.stage != :landed or any entry in @log { identical(entry, touchdown_of(flight)) }
   }
   claim keeps_gaps(@log) and keeps_places(@log) and keeps_pauses(@log)
+  // The log and the line agree on who has landed, and no leg has run out.
   claim @log.size == @line.landings and is_same_landing(@log.last(), @line.latest)
   claim every ticket, flight in @flights {
     flight.ticket == ticket < @line.next_ticket() and flight.leg.ends_at > @line.now
@@ -70,51 +73,6 @@ pub type Tower {
     }
   }
 
-// An aircraft that's in its loop will be back at the fix before it's due at the gate. One that has
-// left is cleared, and will reach the runway in the very second of its slot.
-spec fn flies_to(flight: Flight, slot: Slot, is_cleared: Bool) -> Bool {
-  flight.weight == slot.arrival.weight and match flight.leg.stage {
-    :inbound(_) | :holding(_) => flight.leg.ends_at + final_seconds < slot.lands_at
-    :fanning => is_cleared and flight.leg.ends_at + final_seconds == slot.lands_at
-    :on_final => is_cleared and flight.leg.ends_at == slot.lands_at
-    :landed => false
-  }
-}
-
-// The touchdown that a slot will lead to.
-spec fn foreseen(flights: Map<Int, Flight>, slot: Slot) -> Touchdown {
-  require flights.has(slot.arrival.ticket)
-
-  Touchdown { ..touchdown_of(flights[slot.arrival.ticket]), second: slot.lands_at }
-}
-
-spec fn is_same_landing(seen: Touchdown?, booked: Slot?) -> Bool {
-  seen?.second == booked?.lands_at and seen?.weight == booked?.arrival.weight
-}
-
-// Nobody in the air has vanished, or changed their size or their loop.
-spec fn keeps_everyone(before: Tower, after: Tower) -> Bool {
-  every ticket, was in before.flights {
-    was.leg.stage == :landed
-      or (after.flights.get(ticket) is some(flight)
-        and flight.weight == was.weight
-        and identical(flight.hold, was.hold))
-  }
-}
-
-// Nobody has left the leg that they're on, and those who are cleared keep their runway and time.
-spec fn disturbs_nobody(before: Tower, after: Tower) -> Bool {
-  cleared = before.line.cleared
-  keeps_everyone(before, after)
-    and (every ticket, was in before.flights { identical(after.flights.get(ticket)?.leg, was.leg) })
-    and after.line.now == before.line.now
-    and after.line.cleared == cleared
-    and after.line.slots[..cleared] == before.line.slots[..cleared]
-    and every slot in before.line.slots[..cleared] {
-      identical(after.flights.get(slot.arrival.ticket), before.flights.get(slot.arrival.ticket))
-    }
-}
-
 // This doesn't mention the books: two aircraft never fly one level of loops that overlap.
 pub proof fn levels_are_never_shared(tower: Tower, ticket: Int, other_ticket: Int) {
   require ticket != other_ticket and tower.flights.has(ticket) and tower.flights.has(other_ticket)
@@ -146,17 +104,25 @@ pub fn Tower.admit(edit self, weight: Weight, route: Path, hold: Hold, wind: Win
   @line.join(weight, max(flight.ready_at(), opens_at))
   @savings.note_arrival(weight)
   @flights[ticket] = flight
-  spec last = (old @line).slots.size
-  prove every place in 0..last {
-    identical(
-      foreseen(@flights, @line.slots[place]),
-      foreseen(old @flights, (old @line).slots[place]),
-    )
+
+  // The newcomer keeps the pause behind the last in line, and nobody else's landing has changed.
+  proof {
+    last = (old @line).slots.size
+    prove every place in 0..last {
+      identical(
+        foreseen(@flights, @line.slots[place]),
+        foreseen(old @flights, (old @line).slots[place]),
+      )
+    }
+
+    prove @line.slots[last].arrival.ticket == ticket and @line.slots[last].lands_at >= opens_at
+    prove last == 0
+      or keeps_pause(
+        foreseen(@flights, @line.slots[last - 1]),
+        foreseen(@flights, @line.slots[last]),
+      )
   }
 
-  prove @line.slots[last].arrival.ticket == ticket and @line.slots[last].lands_at >= opens_at
-  prove last == 0
-    or keeps_pause(foreseen(@flights, @line.slots[last - 1]), foreseen(@flights, @line.slots[last]))
   @replan(@approach)
   true
 }
@@ -190,72 +156,48 @@ fn Tower.replan(edit self, approach: Approach) {
   opens_at = @opens_at(approach)
   @approach = approach
   arrivals = redirect(edit @flights, @line.open_arrivals(), approach, opens_at)
-
   plan = if @is_reordering {
     sequencer.best_order(@line, arrivals)
   } else {
     sequencer.first_come_order(arrivals)
   }
 
-  prove every arrival in arrivals { is_open(old @line, arrival) }
-  prove every arrival in arrivals { is_due(@flights, arrival) }
-  prove every arrival in plan { arrivals.has(arrival) }
-  prove every arrival in plan { is_due(@flights, arrival) }
-  prove every place in 0..@line.cleared {
-    ticket = @line.slots[place].arrival.ticket
-    identical(@flights.get(ticket), (old @flights).get(ticket))
+  // The plan has only open aircraft, each of which can make its time, and the rest are untouched.
+  proof {
+    prove every arrival in arrivals { is_open(old @line, arrival) }
+    prove every arrival in arrivals { is_due(@flights, arrival) }
+    prove every arrival in plan { arrivals.has(arrival) }
+    prove every arrival in plan { is_due(@flights, arrival) }
+    prove every place in 0..@line.cleared {
+      ticket = @line.slots[place].arrival.ticket
+      identical(@flights.get(ticket), (old @flights).get(ticket))
+    }
   }
 
   if not @line.replan(plan) {
     panic("the sequencer proposed an order that breaks the rules")
   }
 
-  prove plan.size == @line.slots.size - @line.cleared
-  prove every place in @line.cleared..@line.slots.size {
-    @line.slots[place].arrival == plan[place - @line.cleared]
+  // So those who are cleared will land as before, and the others on this approach once it's open.
+  proof {
+    prove plan.size == @line.slots.size - @line.cleared
+    prove every place in @line.cleared..@line.slots.size {
+      @line.slots[place].arrival == plan[place - @line.cleared]
+    }
+
+    prove every place in @line.cleared..@line.slots.size {
+      slot = @line.slots[place]
+      is_due(@flights, slot.arrival)
+        and slot.lands_at >= opens_at
+        and identical(@flights[slot.arrival.ticket].approach, approach)
+    }
+
+    prove every place in 0..@line.cleared {
+      slot = (old @line).slots[place]
+      @line.slots[place] == slot
+        and identical(foreseen(@flights, slot), foreseen(old @flights, slot))
+    }
   }
-
-  prove every place in @line.cleared..@line.slots.size {
-    is_due(@flights, @line.slots[place].arrival)
-  }
-
-  prove every place in 0..@line.cleared { @line.slots[place] == (old @line).slots[place] }
-  prove every place in @line.cleared..@line.slots.size {
-    slot = @line.slots[place]
-    slot.lands_at >= opens_at and identical(@flights[slot.arrival.ticket].approach, approach)
-  }
-
-  prove every place in 0..@line.cleared {
-    identical(
-      foreseen(@flights, @line.slots[place]),
-      foreseen(old @flights, (old @line).slots[place]),
-    )
-  }
-}
-
-spec fn allows_changeover(
-  flights: Map<Int, Flight>,
-  leader: Slot,
-  approach: Approach,
-  second: Int,
-) -> Bool {
-  flights.get(leader.arrival.ticket) is some(flight)
-    and (is_same_runway(flight.approach, approach)
-      or second >= leader.lands_at + changeover_seconds)
-}
-
-spec fn is_open(line: Line, arrival: Arrival) -> Bool {
-  any place in line.cleared..line.slots.size {
-    line.slots[place].arrival.ticket == arrival.ticket
-      and line.slots[place].arrival.weight == arrival.weight
-  }
-}
-
-spec fn is_due(flights: Map<Int, Flight>, arrival: Arrival) -> Bool {
-  flights.get(arrival.ticket) is some(flight)
-    and flight.weight == arrival.weight
-    and flight.leg.stage.level() is not none
-    and flight.leg.ends_at + final_seconds < arrival.ready_at
 }
 
 // Sends these aircraft to an approach, and returns them with the times at which they could land.
@@ -267,8 +209,8 @@ fn redirect(
 ) -> List<Arrival> {
   claim every ticket: Int { flights.has(ticket) == (old flights).has(ticket) }
   claim every ticket, before in old flights {
-    is_open = any arrival in open { arrival.ticket == ticket }
-    identical(flights[ticket], if is_open { Flight { ..before, approach } } else { before })
+    is_sent = any arrival in open { arrival.ticket == ticket }
+    identical(flights[ticket], if is_sent { Flight { ..before, approach } } else { before })
   }
 
   claim result.size == open.size
@@ -398,6 +340,9 @@ fn Tower.cross_fix(edit self, ticket: Int, wind: Wind) {
     @stacks.release(ticket)
     @flights[ticket].leg = Leg.fanning(flight.hold, flight.approach, lands_at, second)
   }
+
+  // Nobody has been given a level who didn't have one.
+  prove every other, _ in @stacks.berths { (old @stacks).berths.has(other) }
 }
 
 // The approach that's in use, and any earlier ones that aircraft have yet to finish with.

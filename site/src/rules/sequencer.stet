@@ -52,10 +52,6 @@ fn fill_place(drafts: [Draft], place: Int, now: Int) -> List<Draft> {
     }
 
     for choice in 0..draft.choices(place) {
-      invariant every _, kept in best {
-        any earlier in drafts { comes_from(kept, earlier) }
-      }
-
       next = draft.placing(choice, place, now)
       future = (next.first_tickets(), draft.waiting[choice].weight)
       if best.get(future) is some(rival) and rival.cost() <= next.cost() { continue }

@@ -1,0 +1,74 @@
+// The words that the tower's claims use. None of this runs.
+part of tower
+
+// An aircraft that's in its loop will be back at the fix before it's due at the gate. One that has
+// left is cleared, and will reach the runway in the very second of its slot.
+spec fn flies_to(flight: Flight, slot: Slot, is_cleared: Bool) -> Bool {
+  flight.weight == slot.arrival.weight and match flight.leg.stage {
+    :inbound(_) | :holding(_) => flight.leg.ends_at + final_seconds < slot.lands_at
+    :fanning => is_cleared and flight.leg.ends_at + final_seconds == slot.lands_at
+    :on_final => is_cleared and flight.leg.ends_at == slot.lands_at
+    :landed => false
+  }
+}
+
+// The touchdown that a slot will lead to.
+spec fn foreseen(flights: Map<Int, Flight>, slot: Slot) -> Touchdown {
+  require flights.has(slot.arrival.ticket)
+
+  Touchdown { ..touchdown_of(flights[slot.arrival.ticket]), second: slot.lands_at }
+}
+
+spec fn is_same_landing(seen: Touchdown?, booked: Slot?) -> Bool {
+  seen?.second == booked?.lands_at and seen?.weight == booked?.arrival.weight
+}
+
+// Nobody in the air has vanished, or changed their size or their loop.
+spec fn keeps_everyone(before: Tower, after: Tower) -> Bool {
+  every ticket, was in before.flights {
+    was.leg.stage == :landed
+      or (after.flights.get(ticket) is some(flight)
+        and flight.weight == was.weight
+        and identical(flight.hold, was.hold))
+  }
+}
+
+// Nobody has left the leg that they're on, and those who are cleared keep their runway and time.
+spec fn disturbs_nobody(before: Tower, after: Tower) -> Bool {
+  cleared = before.line.cleared
+  keeps_everyone(before, after)
+    and (every ticket, was in before.flights { identical(after.flights.get(ticket)?.leg, was.leg) })
+    and after.line.now == before.line.now
+    and after.line.cleared == cleared
+    and after.line.slots[..cleared] == before.line.slots[..cleared]
+    and every slot in before.line.slots[..cleared] {
+      identical(after.flights.get(slot.arrival.ticket), before.flights.get(slot.arrival.ticket))
+    }
+}
+
+// Whoever lands on this approach from this second on has left the leader room for any changeover.
+spec fn allows_changeover(
+  flights: Map<Int, Flight>,
+  leader: Slot,
+  approach: Approach,
+  second: Int,
+) -> Bool {
+  flights.get(leader.arrival.ticket) is some(flight)
+    and (is_same_runway(flight.approach, approach)
+      or second >= leader.lands_at + changeover_seconds)
+}
+
+spec fn is_open(line: Line, arrival: Arrival) -> Bool {
+  any place in line.cleared..line.slots.size {
+    line.slots[place].arrival.ticket == arrival.ticket
+      and line.slots[place].arrival.weight == arrival.weight
+  }
+}
+
+// The aircraft is still in its loop, and isn't expected before it could leave that.
+spec fn is_due(flights: Map<Int, Flight>, arrival: Arrival) -> Bool {
+  flights.get(arrival.ticket) is some(flight)
+    and flight.weight == arrival.weight
+    and flight.leg.stage.level() is not none
+    and flight.leg.ends_at + final_seconds < arrival.ready_at
+}
