@@ -23,6 +23,8 @@ pub fn Notebook.watch(edit self, edit world: World, layout: Layout, seconds: Int
     world.tick(layout)
     if world.diverted > diverted { expect_to_be_full(layout, world) }
     for _, flight in world.tower.flights {
+      // Nobody hangs in the air at the end of a leg.
+      expect flight.leg.ends_at > world.now()
       if flight.leg.starts_at == world.now() { @note_new_leg(flight, world) }
       if flight.leg.ends_at == world.now() + 1 { expect_to_lead_on(flight) }
     }
