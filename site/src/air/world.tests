@@ -83,6 +83,32 @@ test "so does a loop that's drawn on an old one's place in a blank sky" {
   expect_to_go_on(after_two_hours(47), layout)
 }
 
+// The nearest that two aircraft are to each other while they lap on the same level, in miles.
+fn nearest_on_a_level(world: World) -> F32 {
+  legs = world.tower.flights.map((_, flight) => flight.leg).filter(leg => leg.stage is :holding(_))
+  var nearest = F32.infinity()
+  for k, leg in legs {
+    for other in legs[..k].filter(other => other.stage == leg.stage) {
+      apart = leg.pose_at(F64(world.now())).at - other.pose_at(F64(world.now())).at
+      nearest = min(nearest, apart.length())
+    }
+  }
+
+  nearest
+}
+
+test "aircraft on one level never meet, though a loop is drawn across another" {
+  var layout = Layout { runways: Layout.first().runways }, world = busy_world(80)
+  for x in [F32(25), 39] {
+    sketch.add_hold(edit layout, [vec2(x, 0), vec2(x + 21, 0)]) catch :holds_overlap {}
+  }
+
+  for _ in 0..4 * hour {
+    world.tick(layout)
+    expect nearest_on_a_level(world) > 0.9
+  }
+}
+
 test "a loop that's drawn somewhere new has all eight of its levels" {
   var (world, _) = after_two_hours(80)
   var layout = Layout { runways: Layout.first().runways }
