@@ -61,7 +61,7 @@ fn Notebook.note_lap(edit self, flight: Flight, level: Int, world: World) {
 fn expect_to_be_alone(flight: Flight, level: Int, world: World) {
   oval = oval_on(level, flight) else panic("it's on another level")
   ovals = world.tower.flights.values().filter_map(other => oval_on(level, other))
-  expect ovals.count(other => look_like_one_oval(other, oval)) == 1
+  expect ovals.count(other => look_like_one_oval(other, oval) or come_close(other, oval)) == 1
 }
 
 // The lap that an aircraft is flying on this level, or the one that it's about to join.
@@ -76,6 +76,13 @@ fn oval_on(level: Int, flight: Flight) -> Path? {
 // Two laps pass for one oval if their middles are apart by less than two thirds of its width.
 fn look_like_one_oval(a: Path, b: Path) -> Bool {
   (middle_of(a) - middle_of(b)).length() < (a.length() + b.length()) * 0.07
+}
+
+// Whether aircraft on these two laps could ever be within 0.9 miles of each other.
+pub fn come_close(a: Path, b: Path) -> Bool {
+  if (middle_of(a) - middle_of(b)).length() > (a.length() + b.length()) / 4 { return false }
+  others = b.resampled(0.35)
+  a.resampled(0.35).any(at => others.any(other => (at - other).length() < 0.9))
 }
 
 fn middle_of(lap: Path) -> Vec2 { lap.start().at.mix(lap.pose_at(lap.length() / 2).at, 0.5) }
