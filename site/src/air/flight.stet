@@ -4,7 +4,7 @@ import shading { Vec2, saturate, sin }
 import ../rules/stacks { Level }
 import ../rules/wake { Weight }
 import ./fan
-import ./hold { Hold, cruise_speed }
+import ./hold { Hold, cruise_speed, most_stray }
 import ./layout { link_to_hold }
 import ./path { Path, Pose }
 import ./runway { Approach, final_seconds, final_speed }
@@ -50,7 +50,7 @@ pub fn Leg.lap(hold: Hold, level: Level, stray: Vec2, now: Int) -> Leg {
   claim result.stage == :holding(level) and result.starts_at == now < result.ends_at
   claim result.ends_at == now + hold.lap_seconds()
 
-  path = Path(strayed(hold.oval(level), stray))
+  path = Path(strayed(hold.oval(level), stray * (most_stray / max(stray.length(), most_stray))))
   Leg { stage: :holding(level), path, starts_at: now, ends_at: now + hold.lap_seconds() }
 }
 

@@ -3,8 +3,8 @@
 // in the thin air higher up.
 import math { pi, tau }
 import shading { Vec2, direction }
-import ../rules/core { Core, farthest }
-import ../rules/stacks { Level }
+import ../rules/footprint { Disc, Footprint, farthest }
+import ../rules/stacks { Level, level_count }
 import ./path { Path, Pose }
 
 // In miles a second.
@@ -12,21 +12,29 @@ pub const cruise_speed: F32 = 0.1
 
 const steps_per_quarter = 11
 
-// The radius of a loop's core, as a share of its length.
-const core_share: F32 = 0.36
+// In miles. The wind pushes a lap no farther than this from its oval, and a footprint reaches half
+// a mile farther still.
+pub const most_stray: F32 = 1
+const footprint_margin: F32 = most_stray + 0.5
 
 // The loop reaches `length` miles from its fix, toward the heading `outward`.
 pub data Hold { fix: Vec2, outward: F32, length: F32 }
 
 pub fn Hold.center(self) -> Vec2 { @fix + direction(@outward) * (@length / 2) }
 
-// Where the loop lies, in the whole numbers that the books keep.
-pub fn Hold.core(self) -> Core {
-  center = @center() * 100
-  Core {
-    x: center.x.to_int_clamped(-farthest, farthest),
-    y: center.y.to_int_clamped(-farthest, farthest),
-    radius: (@length * core_share * 100).to_int_clamped(0, farthest),
+// Where the loop lies, in the whole numbers that the books keep. Discs at the thirds of the top
+// oval just cover it, and it surrounds all the others.
+pub fn Hold.footprint(self) -> Footprint {
+  third = @oval_length(level_count - 1) / 3
+  (step, radius) = (direction(@outward) * third, third + footprint_margin)
+  Footprint { near: disc_around(@fix + step, radius), far: disc_around(@fix + step * 2, radius) }
+}
+
+fn disc_around(center: Vec2, radius: F32) -> Disc {
+  Disc {
+    x: (center.x * 100).to_int_clamped(-farthest, farthest),
+    y: (center.y * 100).to_int_clamped(-farthest, farthest),
+    radius: (radius * 100).to_int_clamped(0, farthest),
   }
 }
 
@@ -53,8 +61,10 @@ pub fn Hold.way_in(self, level: Level) -> Path {
   Path([@quarter_turn(level, 2)[steps_per_quarter]] + @quarter_turn(level, 3))
 }
 
+fn Hold.oval_length(self, level: Level) -> F32 { @length * (0.72 + F32(level) * 0.06) }
+
 fn Hold.quarter_turn(self, level: Level, quarter: Int) -> List<Vec2> {
-  length = @length * (0.72 + F32(level) * 0.06)
+  length = @oval_length(level)
   radius = length * 0.28
   is_at_far_end = quarter is 1 | 2
   center = @fix + direction(@outward) * (if is_at_far_end { length - radius } else { radius })

@@ -16,6 +16,8 @@ test "each level reaches farther than the one below it" {
   for level in 1..8 { expect (tips[level] - tips[level - 1]).is_near(0.9, 0.01) }
 }
 
-test "a loop's core is in its middle, in hundredths of a mile" {
-  expect hold.core() == Core { x: 2750, y: 500, radius: 540 }
+test "a loop's footprint lies along it, in hundredths of a mile" {
+  Footprint { near, far } = hold.footprint()
+  expect near == Disc { x: 2570, y: 500, radius: 720 }
+  expect far == Disc { x: 3140, y: 500, radius: 720 }
 }

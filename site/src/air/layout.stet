@@ -65,10 +65,9 @@ pub fn Layout.airport(self) -> Vec2 {
   sum / F32(@runways.size)
 }
 
-// Whether a loop keeps clear of the middle of every one that's there, so that it has its own
-// levels.
+// Whether a loop keeps clear of every one that's there, so that it has its own levels.
 pub fn Layout.has_room_for(self, hold: Hold) -> Bool {
-  not @holds.any(other => other.core().overlaps(hold.core()))
+  not @holds.any(other => other.footprint().overlaps(hold.footprint()))
 }
 
 // The loops within reach of a route's end, or else just the nearest.

@@ -48,3 +48,12 @@ test "loops that have their own levels keep their laps apart, in any gust" (
   stray = (other.center() - one.center()).normalize_or_zero() * (F32(gust) / 50)
   expect not come_close(Leg.lap(one, level, stray, 0).path, Leg.lap(other, level, -stray, 0).path)
 }
+
+test "a loop needs no more than a few miles between it and the next" (
+  shapes: (Shape, Shape),
+  toward: u8,
+) {
+  (one, other) = neighbors(shapes.0, shapes.1, toward)
+  oval = Path(one.oval(7).resampled(0.35))
+  expect other.oval(7).resampled(0.35).any(at => oval.distance_to(at) < 6.5)
+}

@@ -117,7 +117,7 @@ fn meddled_evening(steps: [(Meddling, Int)]) -> Notebook {
 // Only a loop that has gone can share its levels with one that's there.
 fn expect_own_levels(holds: [Hold]) {
   for k, hold in holds {
-    expect holds[..k].all(other => not other.core().overlaps(hold.core()))
+    expect holds[..k].all(other => not other.footprint().overlaps(hold.footprint()))
   }
 }
 

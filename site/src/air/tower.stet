@@ -69,7 +69,7 @@ pub type Tower {
   // An aircraft joins its loop, and laps it, only on the level that it was given there.
   claim every ticket, flight in @flights {
     if flight.leg.stage.level() is some(level) {
-      @stacks.berths.get(ticket) == Berth { core: flight.hold.core(), level }
+      @stacks.berths.get(ticket) == Berth { footprint: flight.hold.footprint(), level }
     }
   }
 
@@ -80,7 +80,7 @@ pub proof fn levels_are_never_shared(tower: Tower, ticket: Int, other_ticket: In
   spec one = tower.flights[ticket]
   spec other = tower.flights[other_ticket]
   claim if one.leg.stage.level() is some(level) and other.leg.stage.level() == level {
-    not one.hold.core().overlaps(other.hold.core())
+    not one.hold.footprint().overlaps(other.hold.footprint())
   }
 }
 
@@ -88,7 +88,7 @@ pub fn Tower.new(approach: Approach) -> Tower { Tower { approach } }
 
 // Lets an aircraft in, or returns false if its loop has no level to spare.
 pub fn Tower.admit(edit self, weight: Weight, route: Path, hold: Hold, wind: Wind) -> Bool {
-  claim result == any level: Level { not (old @stacks).is_taken(hold.core(), level) }
+  claim result == any level: Level { not (old @stacks).is_taken(hold.footprint(), level) }
   claim disturbs_nobody(old self, self)
   claim @line.next_ticket() == (old @line).next_ticket() + (if result { 1 } else { 0 })
   claim if result {
@@ -98,7 +98,7 @@ pub fn Tower.admit(edit self, weight: Weight, route: Path, hold: Hold, wind: Win
   }
 
   (ticket, opens_at) = (@line.next_ticket(), @opens_at(@approach))
-  if not @stacks.admit(ticket, hold.core()) { return false }
+  if not @stacks.admit(ticket, hold.footprint()) { return false }
   leg = Leg.inbound(route, hold, @stacks.berths[ticket].level, stray(edit @rng, wind), @line.now)
   flight = Flight { ticket, weight, hold, approach: @approach, leg }
   @line.join(weight, max(flight.ready_at(), opens_at))

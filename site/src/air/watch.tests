@@ -1,8 +1,9 @@
 // A spotter with a notebook. It checks the rules against where the aircraft really are, and doesn't
 // look at the line, the stacks or their table of gaps.
-import shading { Vec2 }
+import shading { Vec2, direction }
 import ../rules/wake { Weight }
 import ./flight { Flight }
+import ./hold { Hold }
 import ./layout { Layout }
 import ./path { Path }
 import ./world { World }
@@ -112,12 +113,19 @@ pub fn Notebook.changeovers(self) -> List<Int> {
 // Nobody is diverted while a loop that a route leads to has a level to spare.
 fn expect_to_be_full(layout: Layout, world: World) {
   for hold in layout.routes.flat_map(route => layout.holds_fed_by(route)) {
-    near = world.tower.flights.values().filter(flight => {
-      (flight.hold.center() - hold.center()).length() < (flight.hold.length + hold.length) * 0.37
-    })
-
+    near = world.tower.flights.values().filter(flight => may_share_levels(flight.hold, hold))
     expect Set.of(near.filter_map(flight => flight.leg.stage.level())).size == 8
   }
+}
+
+// Two loops share their levels only if a turn of one is within a few miles of a turn of the other.
+fn may_share_levels(a: Hold, b: Hold) -> Bool {
+  reach = (a.length + b.length) * 0.44 + 3.1
+  middles_of_turns(a).any(at => middles_of_turns(b).any(other => (at - other).length() < reach))
+}
+
+fn middles_of_turns(hold: Hold) -> List<Vec2> {
+  [F32(0.32), 0.82].map(share => hold.fix + direction(hold.outward) * (hold.length * share))
 }
 
 fn expect_to_follow_on(flight: Flight) {

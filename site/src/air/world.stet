@@ -58,7 +58,7 @@ fn World.send_arrival(edit self, layout: Layout) {
   weight = random_weight(edit @rng)
   for route in @rng.sample(layout.routes, layout.routes.size) {
     holds = layout.holds_fed_by(route)
-    hold = holds.min_by(hold => @tower.stacks.levels_taken(hold.core())) else break
+    hold = holds.min_by(hold => @tower.stacks.levels_taken(hold.footprint())) else break
     if @tower.admit(weight, route, hold, @wind) { return }
   }
 

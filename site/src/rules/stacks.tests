@@ -1,7 +1,13 @@
+import ./footprint { Disc }
+
+fn north_from(x: i16) -> Footprint {
+  Footprint { near: Disc { x, y: 0, radius: 600 }, far: Disc { x, y: -500, radius: 600 } }
+}
+
 // The middle one overlaps both of the others, which are clear of each other.
-const west = Core { x: -1000, y: 0, radius: 600 }
-const middle = Core { x: 0, y: 0, radius: 600 }
-const east = Core { x: 1000, y: 0, radius: 600 }
+const west = north_from(-1000)
+const middle = north_from(0)
+const east = north_from(1000)
 
 fn levels(stacks: Stacks) -> List<Level> { stacks.berths.values().map(berth => berth.level) }
 
@@ -25,7 +31,7 @@ test "an aircraft steps down once the one below it has left" {
 
 test "a loop shares its levels with each one that it overlaps" {
   var stacks = Stacks()
-  for ticket, core in [west, east, middle] { expect stacks.admit(ticket, core) }
+  for ticket, footprint in [west, east, middle] { expect stacks.admit(ticket, footprint) }
   expect levels(stacks) == [7, 7, 6] and stacks.levels_taken(middle) == 2
   expect stacks.descend(2) == 0 and stacks.descend(0) == 1 and stacks.descend(1) == 1
 }
