@@ -1,0 +1,39 @@
+// When an edit takes effect, and that nothing which has been drawn is lost.
+import shading { Vec2, vec2 }
+import test_tabs { BrowserTab, css, wait }
+import ./app
+import ./looking { open_world, play_for, point_on_map, start_stroke, world_shown }
+import ./page/strips { strips }
+
+with test_tabs
+
+// The board shows the same aircraft, with the same gaps, as in a world that nobody has touched.
+fn expect_untouched(tab: BrowserTab) {
+  untouched = strips(world_shown(tab).tower, 24)
+  expect tab.texts(css(".callsign")) == untouched.map(strip => strip.callsign)
+  expect tab.texts(css(".gap")) == untouched.filter_map(strip => strip.gap).map(gap => "{gap} s")
+  expect tab.is_disabled("Undo")
+}
+
+// Holds the pointer down while time passes, and then gives up by choosing a tool.
+fn drag_and_give_up(tab: BrowserTab, tool: Str, from: Vec2) {
+  tab.click(tool)
+  start_stroke(tab, [from])
+  tab.press("p")
+  for miles in [F32(3), 6, 9] {
+    point_on_map(tab, from + vec2(0, miles))
+    wait(100ms)
+  }
+
+  tab.press("p")
+  tab.press("1")
+  tab.pointer_up()
+}
+
+test "nobody is sent to a place that a runway was only carried over" {
+  set_time_limit(8m)
+  tab = open_world()
+  play_for(tab, 300ms)
+  drag_and_give_up(tab, "Shape", vec2(2.6, 1.5))
+  expect_untouched(tab)
+}
