@@ -2,7 +2,8 @@
 import shading { Vec2, vec2 }
 import test_tabs { BrowserTab, css, wait }
 import ./app
-import ./looking { open_world, play_for, point_on_map, start_stroke, world_shown }
+import ./air/layout { Layout }
+import ./looking { open_world, play_for, point_on_map, start_stroke, stroke, world_shown }
 import ./page/strips { strips }
 
 with test_tabs
@@ -36,4 +37,26 @@ test "nobody is sent to a place that a runway was only carried over" {
   play_for(tab, 300ms)
   drag_and_give_up(tab, "Shape", vec2(2.6, 1.5))
   expect_untouched(tab)
+}
+
+// These are on a runway, a loop and a route.
+const places = [vec2(2.6, 1.5), vec2(-37, 0), Layout.first().routes[3].end().at]
+
+test "whatever the tool, the sky knows nothing of a drag until it's let go" {
+  set_time_limit(8m)
+  tab = open_world()
+  for tool in ["Route", "Loop", "Runway", "Shape", "Erase"] {
+    // A drag with the eraser moves the map, so that comes last.
+    for from in if tool == "Erase" { places[..1] } else { places[..] } {
+      drag_and_give_up(tab, tool, from)
+      expect_untouched(tab)
+    }
+  }
+}
+
+test "a click that trembles moves nothing" {
+  set_time_limit(8m)
+  tab = open_world()
+  for at in places { stroke(tab, "Shape", [at, at + vec2(0.15, 0)]) }
+  expect tab.is_disabled("Undo")
 }
