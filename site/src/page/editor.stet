@@ -27,7 +27,8 @@ const stroke_spacing: F32 = 0.4
 
 type Gesture = idle | drawing(List<Vec2>) | pulling(Pull) | panning
 
-type Pull { part: Part, from: Vec2, before: Layout }
+// `layout` has the part in the last place where it fitted.
+type Pull { part: Part, from: Vec2, layout: Layout }
 
 pub var layout = Layout.first()
 pub var lens = Lens {}
@@ -40,16 +41,17 @@ pub var pointer: Vec2? = none
 var gesture = Gesture.idle
 var pointers = gestures.Pointers.new()
 
-// The layout as it would be if the pen were lifted now.
+// The layout as it would be if the pen were lifted now. It's shown, but aircraft don't fly it.
 pub live previewed = match @gesture {
   :drawing(stroke) => with_stroke(@layout, @tool, stroke) catch Refusal(_) { @layout }
+  :pulling(pull) => pull.layout
   else => @layout
 }
 
 // The stroke that's being drawn, or the part that a press would act on.
 pub live highlighted: Path? = match @gesture {
   :drawing(stroke) => Path(stroke)
-  :pulling(pull) => parts.outline(@layout, pull.part)
+  :pulling(pull) => parts.outline(pull.layout, pull.part)
   :idle | :panning if @tool is :shape | :erase =>
     part_under_pointer().map(part => parts.outline(@layout, part))
   else => none
@@ -74,7 +76,6 @@ fn with_stroke(take layout: Layout, tool: Tool, stroke: [Vec2]) -> Layout {
 
 // A second finger, or any button but the main one, moves the map whatever the tool.
 pub fn press(event: PointerEvent) {
-  abandon_gesture()
   @pointers.press(event)
   at = follow_pointer(event)
   if event.button != 0 or @pointers.count() > 1 {
@@ -84,18 +85,21 @@ pub fn press(event: PointerEvent) {
 
   @gesture = match (@tool, part_under_pointer()) {
     (:route | :hold | :runway, _) => :drawing([at])
-    (:shape, some(part)) => :pulling(Pull { part, from: at, before: @layout })
+    (:shape, some(part)) => :pulling(Pull { part, from: at, layout: @layout })
     else => :panning
   }
 }
 
 pub fn move(event: PointerEvent) {
-  motion = @pointers.move(event)
   at = follow_pointer(event)
+  motion = @pointers.move(event) else return
   match @gesture {
     :drawing(stroke) => @gesture = :drawing(extended(stroke, at))
-    :pulling(pull) => @layout = parts.dragged(pull.before, pull.part, pull.from, at) else return
-    :panning => look_around(motion else return)
+    :pulling(pull) => {
+      pulled = parts.dragged(@layout, pull.part, pull.from, at) else return
+      @gesture = :pulling(Pull { ..pull, layout: pulled })
+    }
+    :panning => look_around(motion)
     :idle => {}
   }
 }
@@ -104,7 +108,7 @@ pub fn lift(event: PointerEvent) {
   is_tap = @pointers.lift(event)
   match replace(edit @gesture, :idle) {
     :drawing(stroke) => finish_stroke(stroke)
-    :pulling(pull) => if pull.before != @layout { @history.record(pull.before) }
+    :pulling(pull) => if pull.layout != @layout { change_to(pull.layout) }
     :panning if is_tap and @tool == :erase and event.button == 0 =>
       erase(part_under_pointer() else return)
     :panning | :idle => {}
@@ -158,9 +162,7 @@ pub fn change_to(take next: Layout) {
 }
 
 // Anything else that changes the layout or the tool first calls this, so no gesture outlives them.
-fn abandon_gesture() {
-  if replace(edit @gesture, :idle) is :pulling(pull) { @layout = pull.before }
-}
+fn abandon_gesture() { @gesture = :idle }
 
 pub fn choose(next: Tool) {
   abandon_gesture()
