@@ -168,3 +168,13 @@ test "a runway that's favored stays in use, even beside one that faces the wind 
     expect world.tower.approach == runway.approaches()[0] and world.wind.degrees() == 270
   }
 }
+
+test "so does one that's then pulled aside" {
+  var layout = Layout.first(), world = World.first()
+  for y in [F32(-12), 12] { sketch.add_runway(edit layout, [vec2(4, y), vec2(-4, y)]) }
+  world.favor(layout.runways[4].approaches()[0])
+  world.choose_runway(layout)
+  pulled = parts.dragged(layout, :runway(4), vec2(0, 12), vec2(0, 14)) else panic("it didn't fit")
+  world.choose_runway(pulled)
+  expect world.tower.approach == pulled.runways[4].approaches()[0]
+}
