@@ -178,3 +178,28 @@ test "so does one that's then pulled aside" {
   world.choose_runway(pulled)
   expect world.tower.approach == pulled.runways[4].approaches()[0]
 }
+
+// Which runway is in use, and which end of it.
+fn end_in_use(world: World, layout: Layout) -> Size? {
+  layout.runways.flat_map(runway => runway.approaches()).find(world.tower.approach)
+}
+
+test "pulling a runway, or undoing that, never changes which is in use" (
+  flower: u8,
+  runway: u8,
+  pull: (i8, i8),
+) {
+  layout = Layout.random_flower(flower)
+  (part, to) = (parts.Part.runway(runway % layout.runways.size), vec2(F32(pull.0), F32(pull.1)))
+  pulled = parts.dragged(layout, part, vec2(0, 0), to) else panic("it didn't fit")
+  var world = World(layout, Wind { bearing: 0 }, 1)
+  for bearing in 0..360 {
+    world.wind.bearing = F32(bearing) + 0.25
+    world.choose_runway(layout)
+    in_use = end_in_use(world, layout)
+    for shown in [pulled, layout] {
+      world.choose_runway(shown)
+      expect end_in_use(world, shown) == in_use
+    }
+  }
+}
