@@ -44,6 +44,14 @@ pub fn Approach.name(self) -> Text {
   (if tens == 0 { 36 } else { tens }).zero_pad(2)
 }
 
+// What has become of an approach when the runways change, if its own has only been pulled aside.
+pub fn Approach.moved(self, before: [Runway], after: [Runway]) -> Approach? {
+  if after.has(@runway) or after.size != before.size { return none }
+  after[try before.find(@runway)].approaches().first_where(approach => {
+    approach.threshold.forward().dot(@threshold.forward()) > 0.9999
+  })
+}
+
 // The approach that faces the wind best. The one in use is kept until it's clearly worse.
 pub fn best_approach(runways: [Runway], wind: Wind, in_use: Approach? = none) -> Approach {
   require runways.size > 0

@@ -3,7 +3,7 @@ import math { tau }
 import random
 import ../rules/wake { Weight }
 import ./layout { Layout }
-import ./runway { Approach, best_approach }
+import ./runway { Approach, Runway, best_approach }
 import ./tower { Tower }
 import ./wind { Wind, bearing_of }
 
@@ -12,17 +12,20 @@ const wave_seconds = 5400.0
 const wave_height = 0.3
 
 // `demand` is in arrivals an hour. The next one comes when `until_arrival` has run down to 0.
+// `runways` are those that there were when one was last chosen.
 pub type World {
   pub tower: Tower,
   pub wind: Wind,
   pub demand: Int = 47,
   pub readonly diverted: Int = 0,
   until_arrival: F64 = 0.0,
+  runways: List<Runway>,
   rng: random.Rng,
 }
 
 pub fn World.new(layout: Layout, wind: Wind, seed: Int) -> World {
-  World { tower: Tower(best_approach(layout.runways, wind)), wind, rng: random.new(seed) }
+  tower = Tower(best_approach(layout.runways, wind))
+  World { tower, wind, runways: layout.runways, rng: random.new(seed) }
 }
 
 // The world that the page opens with, before any time has passed.
@@ -44,7 +47,9 @@ pub fn World.tick(edit self, layout: Layout) {
 }
 
 pub fn World.choose_runway(edit self, layout: Layout) {
-  @tower.use_approach(best_approach(layout.runways, @wind, in_use: @tower.approach))
+  in_use = @tower.approach.moved(@runways, layout.runways) else @tower.approach
+  @tower.use_approach(best_approach(layout.runways, @wind, in_use))
+  @runways = layout.runways
 }
 
 // Turns the wind to blow straight down a runway, and starts to use it.
