@@ -1,6 +1,6 @@
 // When an edit takes effect, and that nothing which has been drawn is lost.
 import shading { Vec2, vec2 }
-import test_tabs { BrowserTab, css, wait }
+import test_tabs { BrowserTab, css, open_tab, wait }
 import ./app
 import ./air/layout { Layout }
 import ./looking { open_world, play_for, point_on_map, start_stroke, stroke, world_shown }
@@ -59,4 +59,30 @@ test "a click that trembles moves nothing" {
   tab = open_world()
   for at in places { stroke(tab, "Shape", [at, at + vec2(0.15, 0)]) }
   expect tab.is_disabled("Undo")
+}
+
+fn runway_count(tab: BrowserTab) -> Int { tab.count(css("#dial .runway")) }
+
+// The opening airspace has three runways, and no flower has more than four.
+fn open_with_five_runways() -> BrowserTab {
+  tab = open_tab("/")
+  for y in [F32(-12), 12] { stroke(tab, "Runway", [vec2(15, y), vec2(7, y)]) }
+  expect runway_count(tab) == 5
+  tab
+}
+
+fn hold_down(tab: BrowserTab, key: Str, repeats: Int) {
+  tab.key_down(key)
+  for _ in 0..repeats { tab.key_repeat(key) }
+  tab.key_up(key)
+}
+
+test "a drawing can be had back after a key is held down for a few seconds" {
+  set_time_limit(8m)
+  tab = open_with_five_runways()
+  hold_down(tab, "n", 101)
+  while runway_count(tab) != 5 {
+    expect tab.is_enabled("Undo")
+    tab.press("control+z")
+  }
 }
