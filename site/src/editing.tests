@@ -4,6 +4,7 @@ import test_tabs { BrowserTab, css, open_tab, wait }
 import ./app
 import ./air/layout { Layout }
 import ./looking { open_world, play_for, point_on_map, start_stroke, stroke, world_shown }
+import ./page/commands
 import ./page/strips { strips }
 
 with test_tabs
@@ -85,4 +86,31 @@ test "a drawing can be had back after a key is held down for a few seconds" {
     expect tab.is_enabled("Undo")
     tab.press("control+z")
   }
+}
+
+// Undoes everything, and returns how many steps that took.
+fn undo_all(tab: BrowserTab) -> Int {
+  var steps = 0
+  while tab.is_enabled("Undo") {
+    tab.press("control+z")
+    steps += 1
+  }
+
+  steps
+}
+
+test "a key that's held down does no more than one that's pressed, but for Undo and Redo" {
+  for command in commands.all.filter(command => command.id is not :undo | :redo | :help) {
+    pressed = open_tab("/", browser: "pressed {command.keys}")
+    held = open_tab("/", browser: "held {command.keys}")
+    pressed.press(command.keys)
+    hold_down(held, command.keys, 1)
+    expect held.screen() == pressed.screen() and undo_all(held) == undo_all(pressed)
+  }
+}
+
+test "what changes nothing isn't a step, and leaves Redo alone" {
+  tab = open_tab("/")
+  for key in ["b", "n", "control+z", "b"] { tab.press(key) }
+  expect tab.is_enabled("Redo") and undo_all(tab) == 1
 }
