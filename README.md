@@ -7,7 +7,7 @@ A busy airport at dusk, drawn in the browser by WebGPU. Aircraft come down blue 
     stet test    # the page's tests draw in software, and take a few minutes
 
 ## What you can do
-- **Draw** routes, loops and runways, pull them about, erase them, and undo. A route with no loop in reach gets one, and a loop gets a route. The wind swings to favor a new runway. Aircraft take no notice of a change until you let go.
+- **Draw** routes, loops and runways, pull them about, erase them, and undo the last hundred changes. A route with no loop in reach gets one, and a loop gets a route. The wind swings to favor a new runway. Aircraft take no notice of a change until you let go.
 - **Swing the wind** on its dial. Aircraft land into it, so the string moves to another runway and the fans follow. The one in use is kept until it's clearly worse, even if it's pulled elsewhere.
 - **Turn up the traffic,** or turn reordering off and watch the loops fill.
 - Change the pace, skip ahead, grow a new flower or start from a blank sky. Scroll or pinch to zoom. `?` lists the keys.

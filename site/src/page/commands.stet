@@ -42,8 +42,10 @@ pub var shows_panels = true
 pub var shows_help = false
 var listener = shortcuts.Listener()
 
+// A key that's held down acts once, or it could soon push a drawing out of Undo's reach.
 pub fn press(event: KeyEvent) {
-  if @listener.press(event, all) is some(id) { run(id) }
+  id = @listener.press(event, all) else return
+  if not event.repeat or id is :undo | :redo { run(id) }
 }
 
 pub fn run(id: Action) {

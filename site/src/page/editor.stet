@@ -108,7 +108,7 @@ pub fn lift(event: PointerEvent) {
   is_tap = @pointers.lift(event)
   match replace(edit @gesture, :idle) {
     :drawing(stroke) => finish_stroke(stroke)
-    :pulling(pull) => if pull.layout != @layout { change_to(pull.layout) }
+    :pulling(pull) => change_to(pull.layout)
     :panning if is_tap and @tool == :erase and event.button == 0 =>
       erase(part_under_pointer() else return)
     :panning | :idle => {}
@@ -158,7 +158,7 @@ fn explain(refusal: Refusal) { toasts.show(refusal.message) }
 
 pub fn change_to(take next: Layout) {
   abandon_gesture()
-  @history.record(replace(edit @layout, next))
+  if next != @layout { @history.record(replace(edit @layout, next)) }
 }
 
 // Anything else that changes the layout or the tool first calls this, so no gesture outlives them.
