@@ -114,3 +114,10 @@ test "what changes nothing isn't a step, and leaves Redo alone" {
   for key in ["b", "n", "control+z", "b"] { tab.press(key) }
   expect tab.is_enabled("Redo") and undo_all(tab) == 1
 }
+
+test "what has been drawn is still there after a reload" {
+  set_time_limit(8m)
+  tab = open_with_five_runways()
+  tab.reload()
+  expect runway_count(tab) == 5
+}
