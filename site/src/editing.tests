@@ -121,3 +121,22 @@ test "what has been drawn is still there after a reload" {
   tab.reload()
   expect runway_count(tab) == 5
 }
+
+// The dial shows the heading of each runway.
+fn runways_shown(tab: BrowserTab) -> List<Text?> {
+  List.filled_by(runway_count(tab), k => {
+    tab.attribute(css("#dial line:nth-of-type({k + 1})"), "transform")
+  })
+}
+
+test "a new visit finds the airspace as it was left, whatever the last change was" {
+  set_time_limit(8m)
+  tab = open_with_five_runways()
+  for change in ["Erase", "control+z", "control+shift+z", "n", "b"] {
+    before = runways_shown(tab)
+    if change == "Erase" { stroke(tab, "Erase", [vec2(11, 12)]) } else { tab.press(change) }
+    visit = open_tab("/")
+    expect runways_shown(tab) != before and runways_shown(visit) == runways_shown(tab)
+    visit.close()
+  }
+}
