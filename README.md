@@ -12,6 +12,8 @@ A busy airport at dusk, drawn in the browser by WebGPU. Aircraft come down blue 
 - **Turn up the traffic,** or turn reordering off and watch the loops fill.
 - Change the pace, skip ahead, grow a new flower or start from a blank sky. Scroll or pinch to zoom. `?` lists the keys.
 
+The airspace is saved in the browser, and its tabs share it. It comes back as a step, so Undo after a reload gives the opening flower. The wind, the traffic, the trails and the earlier steps aren't saved.
+
 ## Its rules
 1. **Landings keep their gap,** in whole seconds. There's one line for the whole airport, so this holds across a change of runway too.
 

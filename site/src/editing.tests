@@ -1,6 +1,6 @@
 // When an edit takes effect, and that nothing which has been drawn is lost.
 import shading { Vec2, vec2 }
-import test_tabs { BrowserTab, css, open_tab, wait }
+import test_tabs { BrowserTab, css, open_blank_tab, open_tab, wait }
 import ./app
 import ./air/layout { Layout }
 import ./looking { open_world, play_for, point_on_map, start_stroke, stroke, world_shown }
@@ -139,4 +139,31 @@ test "a new visit finds the airspace as it was left, whatever the last change wa
     expect runways_shown(tab) != before and runways_shown(visit) == runways_shown(tab)
     visit.close()
   }
+}
+
+test "two tabs share the airspace, and each can undo what the other did" {
+  set_time_limit(8m)
+  (first, second) = (open_with_five_runways(), open_tab("/"))
+  second.press("b")
+  expect runway_count(first) == 1
+  first.press("control+z")
+  expect runway_count(first) == 5 and runway_count(second) == 5
+}
+
+test "after a reload, Undo goes back to the opening airspace" {
+  tab = open_tab("/")
+  tab.press("b")
+  tab.reload()
+  expect runway_count(tab) == 1 and undo_all(tab) == 1 and runway_count(tab) == 3
+}
+
+test "the page still works if what was saved is damaged, or nothing can be saved" {
+  tab = open_blank_tab()
+  tab.store(:local, "airspace", `{"routes":[],"holds":[],"runways":[]}`)
+  tab.visit("/")
+  expect runway_count(tab) == 3 and tab.is_disabled("Undo")
+  tab.set_storage_full(true)
+  tab.press("b")
+  expect runway_count(tab) == 1
+  expect tab.is_visible("This browser won't save the airspace, so it will be lost when you leave.")
 }

@@ -1,9 +1,11 @@
 // Whatever someone does with the page's tools while aircraft are in the air, the rules hold.
+import json
 import shading { Vec2, direction, vec2 }
 import extra/undo
 import ./hold { Hold }
 import ./layout { Layout }
 import ./parts
+import ./saved { SavedLayout }
 import ./sketch
 import ./watch { Notebook }
 import ./world { World }
@@ -104,6 +106,7 @@ fn meddled_evening(steps: [(Meddling, Int)]) -> Notebook {
   for (meddling, seconds) in steps {
     evening.meddle(meddling)
     expect_own_levels(evening.layout.holds)
+    expect_to_read_back(evening.layout)
     evening.watch(seconds)
   }
 
@@ -119,6 +122,10 @@ fn expect_own_levels(holds: [Hold]) {
   for k, hold in holds {
     expect holds[..k].all(other => not other.footprint().overlaps(hold.footprint()))
   }
+}
+
+fn expect_to_read_back(layout: Layout) {
+  expect json.decode<SavedLayout>(json.encode(SavedLayout(layout))).layout() == layout
 }
 
 test "meddling breaks no rule, and strands nobody" (steps: [(Meddling, u8); 12]) {

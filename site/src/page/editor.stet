@@ -1,11 +1,13 @@
 // The airspace as the viewer shapes it, and what the pointer is doing to it.
 import shading { Vec2, vec2 }
+import storage
 import extra/gestures
 import extra/undo
 import widgets/toasts
 import ../air/layout { Layout }
 import ../air/parts { Part }
 import ../air/path { Path }
+import ../air/saved { SavedLayout }
 import ../air/sketch { Refusal }
 import ../picture/lens { Lens }
 import ./state
@@ -157,6 +159,11 @@ fn erase(part: Part) {
 fn explain(refusal: Refusal) { toasts.show(refusal.message) }
 
 pub fn change_to(take next: Layout) {
+  step_to(next)
+  save()
+}
+
+fn step_to(take next: Layout) {
   abandon_gesture()
   if next != @layout { @history.record(replace(edit @layout, next)) }
 }
@@ -171,10 +178,28 @@ pub fn choose(next: Tool) {
 
 pub fn step_back() {
   abandon_gesture()
-  @history.undo(edit @layout)
+  if @history.undo(edit @layout) { save() }
 }
 
 pub fn step_forward() {
   abandon_gesture()
-  @history.redo(edit @layout)
+  if @history.redo(edit @layout) { save() }
+}
+
+// ## Saving
+
+live slot = storage.slot("airspace", SavedLayout(Layout.first()), shows_notice: false, on.outside_change: take_saved())
+
+fn save() { @slot.set(SavedLayout(@layout)) }
+
+// What an earlier visit or another tab has saved comes as a step, so Undo still has what was here.
+fn take_saved() { step_to(@slot.value.layout()) }
+
+task open_saved { take_saved() }
+
+// The slot's own notice would cover the toolbar after every change.
+task warn_of_failure {
+  run while @slot.has_failed
+
+  toasts.show("This browser won't save the airspace, so it will be lost when you leave.")
 }
