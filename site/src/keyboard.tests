@@ -13,3 +13,57 @@ test "a runway can be drawn with the keyboard alone" {
   press_all(tab, ["3", "tab", "enter", "right", "right", "right", "right", "enter"])
   expect tab.texts(css("#runway")) == ["09"]
 }
+
+// The pen starts in the middle of the window, and an arrow moves it this many pixels.
+const step_pixels = 12.0
+
+// A place in the window, in steps from its middle.
+type Steps = (Int, Int)
+
+fn move_pen(tab: BrowserTab, from: Steps, to: Steps) {
+  for _ in 0..(to.0 - from.0).abs() {
+    tab.press(if to.0 > from.0 { "right" } else { "left" })
+  }
+
+  for _ in 0..(to.1 - from.1).abs() {
+    tab.press(if to.1 > from.1 { "down" } else { "up" })
+  }
+}
+
+fn point_at(tab: BrowserTab, at: Steps) {
+  tab.point_at(css("#map"), 640 + F64(at.0) * step_pixels, 400 + F64(at.1) * step_pixels)
+}
+
+// Each is a tool's key, a place to press, and how many steps to go down from there.
+const edits: List<(Text, Steps, Int)> = [
+  ("1", (0, -30), 6),
+  ("3", (8, -4), 5),
+  ("4", (0, -2), 5),
+  ("5", (-24, 0), 0),
+  ("2", (-24, -5), 9),
+]
+
+test "each tool does the same for the keyboard as for a mouse" {
+  set_time_limit(8m)
+  (keys, mouse) = (open_tab("/", browser: "keys"), open_tab("/", browser: "mouse"))
+  keys.press("tab")
+  var pen: Steps = (0, 0)
+  for (tool, from, down) in edits {
+    before = mouse.stored(:local, "airspace")
+    mouse.press(tool)
+    point_at(mouse, from)
+    mouse.pointer_down()
+    for k in 1..=down { point_at(mouse, (from.0, from.1 + k)) }
+    mouse.pointer_up()
+
+    keys.press(tool)
+    move_pen(keys, pen, from)
+    keys.press("enter")
+    pen = (from.0, from.1 + down)
+    move_pen(keys, from, pen)
+    if down > 0 { keys.press("enter") }
+
+    expect mouse.stored(:local, "airspace") != before
+    expect keys.stored(:local, "airspace") == mouse.stored(:local, "airspace")
+  }
+}
