@@ -10,7 +10,8 @@ A busy airport at dusk, drawn in the browser by WebGPU. Aircraft come down blue 
 - **Draw** routes, loops and runways, pull them about, erase them, and undo the last hundred changes. A route with no loop in reach gets one, and a loop gets a route. The wind swings to favor a new runway. Aircraft take no notice of a change until you let go.
 - **Swing the wind** on its dial. Aircraft land into it, so the string moves to another runway and the fans follow. The one in use is kept until it's clearly worse, even if it's pulled elsewhere.
 - **Turn up the traffic,** or turn reordering off and watch the loops fill.
-- Change the pace, skip ahead, grow a new flower or start from a blank sky. Scroll or pinch to zoom. `?` lists the keys.
+- Change the pace, skip ahead, grow a new flower or start from a blank sky. Scroll or pinch to zoom.
+- **Use the keyboard.** Tab to the map, move a pen with the arrows, and put it down or lift it with Enter. `?` lists the keys.
 
 The airspace is saved in the browser, and its tabs share it. It comes back as a step, so Undo after a reload gives the opening flower. The wind, the traffic, the trails and the earlier steps aren't saved.
 

@@ -13,7 +13,10 @@ html, body { height: 100%; overflow: hidden; background: #05060f; }
 .glass { background: rgb(9 10 26 / 0.8); border: 1px solid rgb(180 170 255 / 0.14); border-radius: 14px; }
 
 .dock { position: fixed; bottom: 14px; left: 50%; translate: -50%; display: grid; gap: 6px; justify-items: center; width: max-content; max-width: calc(100vw - 16px); pointer-events: none; }
-#hint { margin: 0; padding: 2px 12px; border-radius: 12px; background: rgb(9 10 26 / 0.7); color: #cfc8ea; text-align: center; }
+#hint, #pen-hint { margin: 0; padding: 2px 12px; border-radius: 12px; background: rgb(9 10 26 / 0.7); color: #cfc8ea; text-align: center; }
+main:not(:has(#map:focus-visible)) :is(#pen, #pen-hint) { display: none; }
+#pen-hint { max-width: 380px; }
+#pen { position: fixed; top: 50%; left: 50%; z-index: 2; width: 16px; height: 16px; translate: -50% -50%; border: 2px solid #8ff5cd; border-radius: 50%; box-shadow: 0 0 0 2px #05060f; pointer-events: none; }
 .bars { display: flex; flex-wrap: wrap; justify-content: center; gap: 6px; }
 .bar { display: flex; align-items: center; gap: 2px; padding: 4px; pointer-events: auto; }
 .bar .tool { padding-inline: 9px; }

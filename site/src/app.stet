@@ -13,6 +13,7 @@ import ./page/editor
 import ./page/fence { Fence }
 import ./page/heading { Heading }
 import ./page/help { Help }
+import ./page/pen { Pen }
 import ./page/state
 import ./page/toolbar { Toolbar }
 import ./picture/breeze { Breeze }
@@ -74,6 +75,7 @@ fn draw(canvas: HTMLCanvasElement, breeze: Breeze, seconds: F32) {
 view Page() {
   <main class="dark" on.keydown={commands.press(event)}>
     <MapCanvas/>
+    <Pen/>
     if commands.shows_panels {
       <Heading/>
       <Fence/>
@@ -93,9 +95,12 @@ view MapCanvas() {
   <canvas
     id="map"
     class="tool-{editor.tool.name}"
-    role="img"
+    role="application"
+    tabindex="0"
+    aria-describedby="pen-hint"
     aria-label="A city at dusk, from above. Aircraft circle over it and merge into one line to land, and their trails make a flower."
     on.mount={@map_canvas = element}
+    on.keydown={pen.press(event)}
     on.pointerdown={editor.press(event)}
     on.pointermove={editor.move(event)}
     on.pointerup={editor.lift(event)}

@@ -1,5 +1,8 @@
 // The map can be worked without a pointer.
+import json
+import shading { Vec2, vec2 }
 import test_tabs { BrowserTab, css, open_tab }
+import ./air/saved { SavedLayout }
 import ./app
 
 with test_tabs
@@ -38,7 +41,7 @@ fn point_at(tab: BrowserTab, at: Steps) {
 const edits: List<(Text, Steps, Int)> = [
   ("1", (0, -30), 6),
   ("3", (8, -4), 5),
-  ("4", (0, -2), 5),
+  ("4", (24, 0), 2),
   ("5", (-24, 0), 0),
   ("2", (-24, -5), 9),
 ]
@@ -66,4 +69,38 @@ test "each tool does the same for the keyboard as for a mouse" {
     expect mouse.stored(:local, "airspace") != before
     expect keys.stored(:local, "airspace") == mouse.stored(:local, "airspace")
   }
+}
+
+// Draws a runway southward from the middle of the window, after these keys, and says where it lies.
+fn runway_drawn_after(keys: [Str]) -> Vec2 {
+  tab = open_tab("/", browser: "after {keys.join(" ")}")
+  press_all(tab, ["3", "tab"] + keys + ["enter"] + List.filled(8, "down") + ["enter"])
+  saved = json.decode<SavedLayout>(tab.stored(:local, "airspace") else panic("nothing was drawn"))
+  saved.layout().runways[3].center()
+}
+
+test "the keys move the map and zoom it, and the pen can't leave the window" {
+  expect runway_drawn_after([]) == vec2(0, 6)
+  expect runway_drawn_after(["shift+right"]) == vec2(16, 6)
+  expect runway_drawn_after(["+"]).y < 5.5 and runway_drawn_after(["-"]).y > 6.5
+  expect runway_drawn_after(List.filled(40, "up")) == vec2(0, -44)
+}
+
+test "Escape gives up a stroke, and a part that's picked up and put straight down isn't moved" {
+  tab = open_tab("/")
+  press_all(tab, ["3", "tab", "enter", "down", "down", "down", "escape", "enter", "4"])
+  press_all(tab, ["up", "enter", "enter"])
+  expect tab.is_disabled("Undo")
+}
+
+test "the pen and its hint show only while the keyboard is on the map" {
+  set_time_limit(8m)
+  tab = open_tab("/")
+  expect not tab.is_visible(css("#pen")) and not tab.is_visible(css("#pen-hint"))
+  press_all(tab, ["tab", "right", "up", "up"])
+  pen = tab.bounding_box(css("#pen"))
+  expect (pen.x + pen.width / 2, pen.y + pen.height / 2) == (652.0, 376.0)
+  expect tab.is_visible(css("#pen-hint"))
+  tab.press("tab")
+  expect not tab.is_visible(css("#pen"))
 }

@@ -79,43 +79,17 @@ fn with_stroke(take layout: Layout, tool: Tool, stroke: [Vec2]) -> Layout {
 // A second finger, or any button but the main one, moves the map whatever the tool.
 pub fn press(event: PointerEvent) {
   @pointers.press(event)
-  at = follow_pointer(event)
-  if event.button != 0 or @pointers.count() > 1 {
-    @gesture = :panning
-    return
-  }
-
-  @gesture = match (@tool, part_under_pointer()) {
-    (:route | :hold | :runway, _) => :drawing([at])
-    (:shape, some(part)) => :pulling(Pull { part, from: at, layout: @layout })
-    else => :panning
-  }
+  at = point_at(place_of(event))
+  @gesture = if event.button != 0 or @pointers.count() > 1 { :panning } else { gesture_from(at) }
 }
 
 pub fn move(event: PointerEvent) {
-  at = follow_pointer(event)
+  _ = point_at(place_of(event))
   motion = @pointers.move(event) else return
-  match @gesture {
-    :drawing(stroke) => @gesture = :drawing(extended(stroke, at))
-    :pulling(pull) => {
-      pulled = parts.dragged(@layout, pull.part, pull.from, at) else return
-      @gesture = :pulling(Pull { ..pull, layout: pulled })
-    }
-    :panning => look_around(motion)
-    :idle => {}
-  }
+  if @gesture is :panning { look_around(motion) } else { move_to(place_of(event)) }
 }
 
-pub fn lift(event: PointerEvent) {
-  is_tap = @pointers.lift(event)
-  match replace(edit @gesture, :idle) {
-    :drawing(stroke) => finish_stroke(stroke)
-    :pulling(pull) => change_to(pull.layout)
-    :panning if is_tap and @tool == :erase and event.button == 0 =>
-      erase(part_under_pointer() else return)
-    :panning | :idle => {}
-  }
-}
+pub fn lift(event: PointerEvent) { finish_gesture(@pointers.lift(event) and event.button == 0) }
 
 pub fn cancel(event: PointerEvent) {
   @pointers.cancel(event)
@@ -131,8 +105,52 @@ pub fn look_around(motion: gestures.Motion) {
 
 pub fn resize(window: Vec2) { @lens.window = window }
 
-fn follow_pointer(event: PointerEvent) -> Vec2 {
-  at = @lens.to_map(vec2(F32(event.x), F32(event.y)))
+fn place_of(event: PointerEvent) -> Vec2 { vec2(F32(event.x), F32(event.y)) }
+
+// ## Gestures, by a pointer or by the keyboard's pen
+
+// Where there's nothing to draw or pull, the pen taps.
+pub fn put_down_or_lift(in_window: Vec2) {
+  if @gesture is :idle {
+    @gesture = gesture_from(point_at(in_window))
+    if @gesture is not :panning { return }
+  }
+
+  finish_gesture(true)
+}
+
+fn gesture_from(at: Vec2) -> Gesture {
+  match (@tool, part_under_pointer()) {
+    (:route | :hold | :runway, _) => :drawing([at])
+    (:shape, some(part)) => :pulling(Pull { part, from: at, layout: @layout })
+    else => :panning
+  }
+}
+
+pub fn move_to(in_window: Vec2) {
+  at = point_at(in_window)
+  match @gesture {
+    :drawing(stroke) => @gesture = :drawing(extended(stroke, at))
+    :pulling(pull) => {
+      pulled = parts.dragged(@layout, pull.part, pull.from, at) else return
+      @gesture = :pulling(Pull { ..pull, layout: pulled })
+    }
+    :panning | :idle => {}
+  }
+}
+
+fn finish_gesture(is_tap: Bool) {
+  match replace(edit @gesture, :idle) {
+    :drawing(stroke) => finish_stroke(stroke)
+    :pulling(pull) => change_to(pull.layout)
+    :panning if is_tap and @tool == :erase => erase(part_under_pointer() else return)
+    :panning | :idle => {}
+  }
+}
+
+// Returns the place on the map that's now pointed at.
+fn point_at(in_window: Vec2) -> Vec2 {
+  at = @lens.to_map(in_window)
   @pointer = at
   at
 }
@@ -169,7 +187,7 @@ fn step_to(take next: Layout) {
 }
 
 // Anything else that changes the layout or the tool first calls this, so no gesture outlives them.
-fn abandon_gesture() { @gesture = :idle }
+pub fn abandon_gesture() { @gesture = :idle }
 
 pub fn choose(next: Tool) {
   abandon_gesture()

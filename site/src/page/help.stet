@@ -4,6 +4,7 @@ import widgets/dialog
 import widgets/shortcuts
 import ../rules/wake { Weight, gap }
 import ./commands
+import ./pen
 
 data GapRow { leader: Text, light: Int, medium: Int, heavy: Int }
 GapRow is fields.Fields
@@ -37,7 +38,7 @@ pub view Help() {
       "So the sequencer swaps neighbors to waste less runway time, but never moves anyone more than three places from where they came."
     </p>
     <data_table.Table table={@gaps} label="The gap behind each leader" cards={false}/>
-    <p>"Scroll or pinch to zoom."</p>
+    <p>"Scroll or pinch to zoom. With a keyboard, Tab to the map. {pen.hint}"</p>
     <shortcuts.Sheet commands={commands.all}/>
   </dialog.Dialog>
 }

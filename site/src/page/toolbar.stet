@@ -4,6 +4,7 @@ import widgets/menus
 import widgets/shortcuts
 import ./commands
 import ./editor { Tool }
+import ./pen
 import ./state { Pace }
 
 table icon_of(tool: Tool) -> icons.Drawing {
@@ -16,6 +17,7 @@ table icon_of(tool: Tool) -> icons.Drawing {
 
 pub view Toolbar() {
   <div class="dock">
+    <p id="pen-hint">{pen.hint}</p>
     <p id="hint">{editor.tool.hint}</p>
     <div class="bars">
       <Tools/>
