@@ -44,3 +44,9 @@ test "a runway slides without turning" {
   expect (moved.from - vec2(10, -3.5)).length() < 0.01
     and (moved.to - vec2(10, 3.5)).length() < 0.01
 }
+
+test "a runway that lies inside a loop can be picked" {
+  var layout = Layout.first()
+  layout.runways.push(Runway { from: vec2(33, 0), to: vec2(40, 0) })
+  expect part_near(layout, vec2(36, 0.1), 2) == :runway(3)
+}
