@@ -1,5 +1,7 @@
 import shading { vec2 }
 
+const far_runway = Runway { from: vec2(90, 90), to: vec2(97, 90) }
+
 fn after_drag(part: Part, from: Vec2, to: Vec2) -> Layout {
   dragged(Layout.first(), part, from, to) else panic("it didn't fit")
 }
@@ -49,4 +51,21 @@ test "a runway that lies inside a loop can be picked" {
   var layout = Layout.first()
   layout.runways.push(Runway { from: vec2(33, 0), to: vec2(40, 0) })
   expect part_near(layout, vec2(36, 0.1), 2) == :runway(3)
+}
+
+test "wherever a runway or a route lies, a click right beside it picks it" (
+  at: (i8, i8),
+  aside: i8,
+  is_runway: Bool,
+) {
+  (from, to) = (vec2(F32(at.0), F32(at.1)) / 3, vec2(F32(at.0) + 18, F32(at.1)) / 3)
+  var layout = Layout { holds: Layout.first().holds, runways: [far_runway] }
+  if is_runway {
+    layout.runways.push(Runway { from, to })
+  } else {
+    layout.routes.push(smoothed([from, to]))
+  }
+
+  picked = part_near(layout, from.mix(to, 0.5) + vec2(0, F32(aside) / 128), 2)
+  expect picked == (if is_runway { Part.runway(1) } else { Part.route(0) })
 }
