@@ -9,6 +9,9 @@ import ./sketch { Refusal, smoothed }
 // A route bends along about this many miles to each side of where it's pulled.
 const bend_miles: F32 = 16
 
+// A runway or a route that passes within this many miles is picked before a loop that's around it.
+const line_miles: F32 = 1.5
+
 // Each case holds a position in one of a layout's lists.
 pub type Part = route(Size) | hold(Size) | runway(Size)
 
@@ -24,7 +27,10 @@ pub fn outline(layout: Layout, part: Part) -> Path {
 pub fn part_near(layout: Layout, at: Vec2, reach: F32) -> Part? {
   var distances = List<(Part, F32)>()
   for k, runway in layout.runways { distances.push((:runway(k), runway.distance_to(at))) }
-  for k, hold in layout.holds { distances.push((:hold(k), hold.distance_to(at))) }
+  for k, hold in layout.holds {
+    distances.push((:hold(k), max(hold.distance_to(at), min(reach, line_miles))))
+  }
+
   for k, route in layout.routes { distances.push((:route(k), route.distance_to(at))) }
   (part, distance) = try distances.min_by(((_, miles)) => miles)
   if distance <= reach { part } else { none }
