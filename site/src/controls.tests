@@ -116,7 +116,9 @@ test "keys choose a tool, hide the panels and open the help" {
 test "the panels fit a phone, a tablet and a laptop without touching" {
   set_time_limit(8m)
   tab = open_tab("/")
-  for (width, height) in [(390, 800), (800, 390), (900, 700), (1280, 720), (1440, 900)] {
+  for (width, height) in [
+    (360, 740), (390, 800), (800, 390), (900, 700), (1280, 720), (1440, 900),
+  ] {
     tab.resize(width, height)
     boxes = tab.bounding_boxes(css(".glass"))
     expect boxes.size >= 4
