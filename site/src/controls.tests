@@ -116,9 +116,9 @@ test "keys choose a tool, hide the panels and open the help" {
 test "the panels fit a phone, a tablet and a laptop without touching" {
   set_time_limit(8m)
   tab = open_tab("/")
-  for (width, height) in [
-    (360, 740), (390, 800), (800, 390), (900, 700), (1280, 720), (1440, 900),
-  ] {
+  widths = [320, 340, 360, 375, 390, 600, 800, 860, 861, 900, 1280, 1420, 1421, 1440, 1920]
+  heights = [390, 540, 541, 700, 720, 739, 740, 800, 900]
+  for (width, height) in widths.flat_map(across => heights.map(down => (across, down))) {
     tab.resize(width, height)
     boxes = tab.bounding_boxes(css(".glass"))
     expect boxes.size >= 4
