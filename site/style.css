@@ -90,9 +90,9 @@ h1 { margin: 0; font: italic 400 27px/1.1 Georgia, "Times New Roman", serif; let
 /* A small window keeps only what's needed to play. */
 @media (max-width: 860px), (max-height: 540px) {
   .board, .figures, .spotter, .bar .tool svg { display: none; }
-  main > header { top: 8px; left: 8px; gap: 6px; padding: 8px 10px; }
+  main > header { top: 8px; left: 8px; max-width: calc(100vw - 198px); gap: 6px; padding: 8px 10px; }
   h1 { font-size: 18px; }
-  .legend { gap: 8px; font-size: 11px; }
+  .legend { flex-wrap: wrap; gap: 2px 8px; font-size: 11px; }
   aside { top: 8px; right: 8px; width: 176px; }
   .controls { gap: 4px; padding: 8px 10px; font-size: 12px; }
   #dial { width: 70px; height: 70px; }
@@ -105,4 +105,9 @@ h1 { margin: 0; font: italic 400 27px/1.1 Georgia, "Times New Roman", serif; let
 @media (max-width: 860px) and (min-height: 740px) {
   .spotter { display: block; top: 72px; bottom: auto; left: 8px; width: min(100vw - 200px, 300px); }
   .spotter.large { bottom: auto; width: calc(100vw - 16px); z-index: 1; }
+}
+
+/* On a narrow one the title wraps. */
+@media (max-width: 383px) {
+  .spotter { top: 132px; }
 }
