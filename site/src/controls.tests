@@ -151,3 +151,11 @@ test "undoing, redoing and starting afresh strand nobody who is in the air" {
   wait(3s)
   expect tab.is_visible(empty_sky) and tab.texts(css("#landed")) != landed
 }
+
+test "a right click on the dial doesn't swing the wind" {
+  set_time_limit(8m)
+  tab = open_tab("/")
+  tab.point_at(css("#dial"), 40.0, 0.0)
+  tab.right_click(css("#dial"))
+  expect wind_and_runway(tab) == ["240°", "24"]
+}
