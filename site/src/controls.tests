@@ -159,3 +159,17 @@ test "a right click on the dial doesn't swing the wind" {
   tab.right_click(css("#dial"))
   expect wind_and_runway(tab) == ["240°", "24"]
 }
+
+test "a right click changes nothing that can be dragged, whatever the tool" {
+  set_time_limit(8m)
+  tab = open_tab("/")
+  for tool in ["Route", "Loop", "Runway", "Shape", "Erase"] {
+    tab.click(tool)
+    before = tab.screen()
+    for (target, x, y) in [(css("#map"), 930.0, 400.0), (css("#dial"), 0.0, 40.0)] {
+      tab.point_at(target, x, y)
+      tab.right_click(target)
+      expect tab.screen() == before
+    }
+  }
+}
