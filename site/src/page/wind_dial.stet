@@ -27,7 +27,7 @@ pub view WindDial() {
     aria-valuemax="359"
     aria-valuenow={@bearing}
     on.pointerdown={
-      @is_held = true
+      @is_held = event.button == 0
       point(event)
     }
     on.pointermove={point(event)}
