@@ -206,7 +206,12 @@ pub fn step_forward() {
 
 // ## Saving
 
-live slot = storage.slot("airspace", SavedLayout(Layout.first()), shows_notice: false, on.outside_change: take_saved())
+live slot = storage.slot(
+  "airspace",
+  SavedLayout(Layout.first()),
+  shows_notice: false,
+  on.outside_change: take_saved(),
+)
 
 fn save() { @slot.set(SavedLayout(@layout)) }
 

@@ -3,8 +3,7 @@ import shading { Vec2, vec2 }
 import extra/gestures
 import ./editor
 
-pub const hint =
-  "Arrows move the pen, and Enter puts it down or lifts it. Shift and an arrow move the map, and + and − zoom."
+pub const hint = "Arrows move the pen, and Enter puts it down or lifts it. Shift and an arrow move the map, and + and − zoom."
 
 const step_pixels: F32 = 12
 
