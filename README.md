@@ -31,13 +31,13 @@ The airspace is saved in the browser, and its tabs share it. It comes back as a 
 An aircraft keeps the route and the loop that it entered with, even if they're then moved or erased. Once it, or one behind it in the line, has left its loop, its runway and time are fixed. So a change takes a while to work through. Aircraft are taken to be at different heights until the final approach, and except for their laps, nothing keeps them apart on the map.
 
 ## What's proved
-These hold for the aircraft that the tower flies, whatever the page asks of it, since no other code can write to its flights or its books.
+These hold for the aircraft that the tower flies, whatever the page asks of it, since no other code can write to its flights or its books. That the page keeps one tower, and never swaps it for an empty one, is only tested.
 - **Gaps.** Each touchdown is at least its gap after every earlier one. A second claim, which doesn't use the table, says that landings are at least a minute apart, and a light aircraft lands at least three minutes after a heavy one that's just ahead of it.
 - **Places.** Each aircraft lands within three places of the order in which it was let in.
 - **Levels.** An aircraft joins and laps its loop only on the level that it has been given. No two have the same level of one loop, or of two whose footprints overlap. A footprint is a pair of discs that covers a loop. A loop refuses an aircraft only when all eight levels are taken, and nobody keeps a level after leaving.
 - **Changes of runway.** Two landings in a row on different runways are at least 200 seconds apart. Whenever the line is planned, nobody is held back for that unless the last aircraft that's cleared is bound for another runway.
 - **Slots.** Every aircraft in the air has a slot, with its own size in it. Its final approach ends in the second of that slot, and it touches down then and at no other time.
-- **Changes of plan.** Nobody in the air vanishes, or changes size or loop. Those who are cleared keep their runway and time, and anyone who has left their loop is cleared. Each of the others gets the earliest second that the new order allows, once the tower says that it can be ready.
+- **Changes of plan.** Nobody in the air vanishes, or changes size or loop. Those who are cleared keep their runway and time, and anyone who has left their loop is cleared. Nobody is cleared before they, or someone behind them, has left a loop, and everyone else is bound for the runway that the tower was last told to use. Each of the others gets the earliest second that the new order allows, once the tower says that it can be ready.
 
 The proofs stop in three places:
 - **They speak of whole seconds, and of the stage, level and runway that each flight names.** They don't cover where its path lies, that a footprint covers its loop's laps, or how long an arc needs. Those are worked out in floats, and only tested.

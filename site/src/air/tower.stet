@@ -50,6 +50,10 @@ pub type Tower {
   claim every ticket, flight in @flights {
     flight.leg.stage == :landed or any slot in @line.slots { slot.arrival.ticket == ticket }
   }
+  // Nobody is cleared until they, or someone behind them, has left a loop.
+  claim @line.cleared == 0
+    or (@flights.get(@line.slots[@line.cleared - 1].arrival.ticket) is some(flight)
+      and flight.leg.stage.level() is none)
   // Everyone who has yet to be cleared is bound for the runway that's in use.
   claim every place, slot in @line.slots {
     place < @line.cleared or identical(@flights.get(slot.arrival.ticket)?.approach, @approach)
@@ -89,7 +93,7 @@ pub fn Tower.new(approach: Approach) -> Tower { Tower { approach } }
 // Lets an aircraft in, or returns false if its loop has no level to spare.
 pub fn Tower.admit(edit self, weight: Weight, route: Path, hold: Hold, wind: Wind) -> Bool {
   claim result == any level: Level { not (old @stacks).is_taken(hold.footprint(), level) }
-  claim disturbs_nobody(old self, self)
+  claim disturbs_nobody(old self, self) and identical(@approach, old @approach)
   claim @line.next_ticket() == (old @line).next_ticket() + (if result { 1 } else { 0 })
   claim if result {
     @flights.get((old @line).next_ticket()) is some(flight)
@@ -129,13 +133,13 @@ pub fn Tower.admit(edit self, weight: Weight, route: Path, hold: Hold, wind: Win
 
 // Aircraft that have been cleared still land on the old runway.
 pub fn Tower.use_approach(edit self, approach: Approach) {
-  claim disturbs_nobody(old self, self)
+  claim disturbs_nobody(old self, self) and is_same_runway(@approach, approach)
 
   if approach != @approach { @replan(approach) }
 }
 
 pub fn Tower.set_reordering(edit self, is_reordering: Bool) {
-  claim disturbs_nobody(old self, self)
+  claim disturbs_nobody(old self, self) and identical(@approach, old @approach)
 
   @is_reordering = is_reordering
   @replan(@approach)
@@ -143,6 +147,7 @@ pub fn Tower.set_reordering(edit self, is_reordering: Bool) {
 
 fn Tower.replan(edit self, approach: Approach) {
   claim disturbs_nobody(old self, self) and @line.next_ticket() == (old @line).next_ticket()
+  claim identical(@approach, approach)
 
   // Nobody is held back for a change of runway unless there is one.
   claim if @line.cleared == 0
@@ -291,11 +296,42 @@ pub fn Tower.tick(edit self, wind: Wind) {
     @end_leg(ticket, wind)
   }
 
+  // The only leg that can still end in this second is the final approach of the first in line.
+  prove every ticket, flight in @flights {
+    flight.leg.ends_at > second
+      or (@line.slots.first()?.arrival.ticket == ticket and @line.slots.first()?.lands_at == second)
+  }
+
+  spec line_before = @line
+  spec flights_before = @flights
   if @line.tick() is some(slot) {
     @savings.note_landing(slot.arrival.weight)
     edit flight = @flights[slot.arrival.ticket]
     flight.leg = Leg.rolling(flight.approach, second)
     @log = proof_only(@log + [touchdown_of(flight)])
+
+    // Everyone else has moved up a place, and will land as before.
+    proof {
+      prove every place, behind in @line.slots {
+        ticket = behind.arrival.ticket
+        behind == line_before.slots[place + 1]
+          and identical(@flights.get(ticket), flights_before.get(ticket))
+      }
+
+      prove every place in 1..@line.slots.size {
+        keeps_pause(
+          foreseen(flights_before, line_before.slots[place]),
+          foreseen(flights_before, line_before.slots[place + 1]),
+        )
+      }
+
+      prove every place in 0..@line.slots.size {
+        identical(
+          foreseen(@flights, @line.slots[place]),
+          foreseen(flights_before, line_before.slots[place + 1]),
+        )
+      }
+    }
   }
 }
 
