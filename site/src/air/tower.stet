@@ -18,7 +18,7 @@ import ./wind { Wind }
 
 part tower_terms
 
-// After a change of runway, nobody lands for this long, so that the two strings don't meet.
+// After a change of runway, nobody lands for this long, so the last on the old one has rolled out.
 const changeover_seconds = 200
 
 // `flights` is keyed by ticket. `log` has every touchdown that there has been.
@@ -281,6 +281,7 @@ pub fn Tower.tick(edit self, wind: Wind) {
   second = @line.now + 1
   ending = @flights.filter((_, flight) => flight.leg.ends_at == second).keys()
   for k, ticket in ending {
+    // Ending a leg moves nobody's slot.
     invariant @line.now == old @line.now and @line.slots == old @line.slots
     invariant every other, was in old @flights {
       was.leg.stage == :landed
