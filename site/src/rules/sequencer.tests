@@ -58,6 +58,23 @@ test "no order ends sooner" (aircraft: [(Weight, u8); 6], count: UpToSix) {
   expect end_of(line) == soonest
 }
 
+test "nor does one behind aircraft that have been reordered, and have then been cleared or landed" (
+  aircraft: [(Weight, u8); 12],
+  seconds: u8,
+) {
+  var line = line_of(aircraft[..8])
+  sequence(edit line)
+  line.clear_through(5)
+  for _ in 0..Int(seconds) * 3 {
+    if line.cleared > 0 { _ = line.tick() }
+  }
+
+  for (weight, delay) in aircraft[8..] { line.join(weight, line.now + Int(delay) * 3) }
+  soonest = soonest_end(line, [], line.open_arrivals())
+  sequence(edit line)
+  expect end_of(line) == soonest
+}
+
 type Step = join(Weight, u8) | clear(u8) | wait(u8)
 
 test "the line takes every plan, whoever has been cleared or has landed" (steps: List<Step>) {
