@@ -273,7 +273,8 @@ pub fn Tower.tick(edit self, wind: Wind) {
     }
   }
 
-  // Time passing changes nobody's runway.
+  // Time passing changes neither the runway that's in use nor anybody's own.
+  claim identical(@approach, old @approach)
   claim every slot in old @line.slots {
     identical(@flights[slot.arrival.ticket].approach, (old @flights)[slot.arrival.ticket].approach)
   }
