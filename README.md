@@ -6,8 +6,15 @@ A busy airport at dusk, drawn in the browser by WebGPU. Aircraft come down blue 
     stet prove
     stet test    # the page's tests draw in software, and take a few minutes
 
+## Open questions
+The spec doesn't settle these, and no claim rules them out.
+- **May an aircraft drop through a level that's in use?** At its loop's fix it goes straight to the lowest free level, and it leaves from any level, since heights aren't modeled. About one drop in seven passes an aircraft that's lapping. Stepping down only into a free level would keep more aircraft on the outer ovals.
+- **Should two final approaches be kept apart?** Only their touchdowns are. If the runway in use is pulled eight miles ahead, the last of the old string and the first of the new fly on top of each other. A pause of a whole final approach would stop that, but takes 520 seconds in place of 200.
+- **Should the line have a greatest length?** A loop that's put well clear of its old place has eight fresh levels. Moving one every five minutes at top traffic builds a line of about 250, who wait for hours. A limit would divert aircraft while levels are free.
+- **Should "Runway time saved" go below zero?** It counts gaps alone, so in light traffic it can show a loss of a few minutes, when an aircraft that's near is let past one that's far away.
+
 ## What you can do
-- **Draw** routes, loops and runways, pull them about, erase them, and undo the last hundred changes. A route with no loop in reach gets one, and a loop gets a route. The wind swings to favor a new runway. Aircraft take no notice of a change until you let go.
+- **Draw** routes, loops and runways, pull them about, erase them, and undo the last hundred changes. There can be twelve routes, ten loops and six runways. If there's room, a route with no loop in reach gets one, and a loop gets a route. The wind swings to favor a new runway. Aircraft take no notice of a change until you let go.
 - **Swing the wind** on its dial. Aircraft land into it, so the string moves to another runway and the fans follow. The one in use is kept until it's clearly worse, even if it's pulled elsewhere.
 - **Turn up the traffic,** or turn reordering off and watch the loops fill.
 - Change the pace, skip ahead, grow a new flower or start from a blank sky. Scroll or pinch to zoom.
@@ -37,7 +44,7 @@ These hold for the aircraft that the tower flies, whatever the page asks of it, 
 - **Levels.** An aircraft joins and laps its loop only on the level that it has been given. No two have the same level of one loop, or of two whose footprints overlap. A footprint is a pair of discs that covers a loop. A loop refuses an aircraft only when all eight levels are taken, and nobody keeps a level after leaving.
 - **Changes of runway.** Two landings in a row on different runways are at least 200 seconds apart. Whenever the line is planned, nobody is held back for that unless the last aircraft that's cleared is bound for another runway.
 - **Slots.** Every aircraft in the air has a slot, with its own size in it. Its final approach ends in the second of that slot, and it touches down then and at no other time.
-- **Changes of plan.** Nobody in the air vanishes, or changes size or loop. Those who are cleared keep their runway and time, and anyone who has left their loop is cleared. Nobody is cleared before they, or someone behind them, has left a loop, and everyone else is bound for the runway that the tower was last told to use. Each of the others gets the earliest second that the new order allows, once the tower says that it can be ready.
+- **Changes of plan.** Nobody in the air vanishes, or changes size or loop. Those who are cleared keep their runway and time, and anyone who has left their loop is cleared. Nobody is cleared before they, or someone behind them, has left a loop. Each of the others is bound for the runway that the tower was last told to use, and gets the earliest second that the new order allows, once the tower says that it can be ready.
 
 The proofs stop in three places:
 - **They speak of whole seconds, and of the stage, level and runway that each flight names.** They don't cover where its path lies, that a footprint covers its loop's laps, or how long an arc needs. Those are worked out in floats, and only tested.
@@ -45,11 +52,12 @@ The proofs stop in three places:
 - **They cover calls that return.** Nothing is proved never to panic, and that includes the line's check of an order, which `stet prove` lists as assumed to return.
 
 ## What's only tested
-- The search finds the order that ends soonest, as compared with trying every order of up to six aircraft, and the line accepts what it finds.
+- The search finds the order that ends soonest, as compared with trying every order of up to six aircraft, with others ahead of them or not, and the line accepts what it finds.
 - The paths are where the flights say. A watcher checks all four rules against the laps and touchdowns that are flown, without the books or the footprints. It does so through busy evenings, and random drawing, dragging, erasing, undoing, redoing, blank skies, new flowers, new runways and wind, and loops put where others were.
 - The watcher also checks that each leg starts where the last one ended, that nobody has to dash or dawdle on an arc, that an aircraft is diverted only when every loop with a route is full, and that everyone lands in the end.
 - Two laps on one level never come within 0.9 miles of each other, in any gust. Loops that are on the map together don't share levels. The pause at a change of runway is no longer than it has to be, and swinging the wind away and straight back doesn't make the line end later.
 - The numbers in the table of gaps, the shapes of the paths, the choice of runway and the time saved.
+- That the airspace is saved and read back, that a drag changes nothing until it's let go, and that the keyboard's pen does what a mouse does.
 - The picture and the panels. Tests look for the city, runways, routes, loops, fans, aircraft, wakes, wisps and the view from the fence, and read the figures. It has only been run on Chromium's software GPU, so its frame rate on a real one hasn't been measured.
 
 ## The code
