@@ -6,13 +6,6 @@ A busy airport at dusk, drawn in the browser by WebGPU. Aircraft come down blue 
     stet prove
     stet test    # the page's tests draw in software, and take a few minutes
 
-## Open questions
-The spec doesn't settle these, and no claim rules them out.
-- **May an aircraft drop through a level that's in use?** At its loop's fix it goes straight to the lowest free level, and it leaves from any level, since heights aren't modeled. About one drop in seven passes an aircraft that's lapping. Stepping down only into a free level would keep more aircraft on the outer ovals.
-- **Should two final approaches be kept apart?** Only their touchdowns are. If the runway in use is pulled eight miles ahead, the last of the old string and the first of the new fly on top of each other. A pause of a whole final approach would stop that, but takes 520 seconds in place of 200.
-- **Should the line have a greatest length?** A loop that's put well clear of its old place has eight fresh levels. Moving one every five minutes at top traffic builds a line of about 250, who wait for hours. A limit would divert aircraft while levels are free.
-- **Should "Runway time saved" go below zero?** It counts gaps alone, so in light traffic it can show a loss of a few minutes, when an aircraft that's near is let past one that's far away.
-
 ## What you can do
 - **Draw** routes, loops and runways, pull them about, erase them, and undo the last hundred changes. There can be twelve routes, ten loops and six runways. If there's room, a route with no loop in reach gets one, and a loop gets a route. The wind swings to favor a new runway. Aircraft take no notice of a change until you let go.
 - **Swing the wind** on its dial. Aircraft land into it, so the string moves to another runway and the fans follow. The one in use is kept until it's clearly worse, even if it's pulled elsewhere.
@@ -36,6 +29,11 @@ The airspace is saved in the browser, and its tabs share it. It comes back as a 
 4. **A change of runway takes 200 seconds,** from the last landing on one to the first on the next. The other end of a runway counts as another, and so does one that has been moved. If the wind swings back before anyone is cleared for the new one, there's no pause.
 
 An aircraft keeps the route and the loop that it entered with, even if they're then moved or erased. Once it, or one behind it in the line, has left its loop, its runway and time are fixed. So a change takes a while to work through. Aircraft are taken to be at different heights until the final approach, and except for their laps, nothing keeps them apart on the map.
+
+## Its limits
+- An aircraft changes level at its loop's fix, in an instant, and may pass levels that are in use. It's only ever in the level that it has been given.
+- The line has no greatest length. An aircraft is diverted only when no level is free for it.
+- A loop that's put well clear of its old place has eight fresh levels. So moving loops again and again can build a line that waits for hours.
 
 ## What's proved
 These hold for the aircraft that the tower flies, whatever the page asks of it, since no other code can write to its flights or its books. That the page keeps one tower, and never swaps it for an empty one, is only tested.
