@@ -203,3 +203,32 @@ test "pulling a runway, or undoing that, never changes which is in use" (
     }
   }
 }
+
+// How many land in eight hours, and a checksum of who landed, on which runway and in which second.
+fn landings_in(layout: Layout, demand: Int) -> (Int, Int) {
+  var world = World(layout, Wind { bearing: 240 }, 1), checksum = 0
+  world.demand = demand
+  for _ in 0..8 * hour {
+    world.tick(layout)
+    landing = world.tower.line.latest else continue
+    if landing.lands_at != world.now() { continue }
+    flight = world.tower.flights[landing.arrival.ticket]
+    runway = flight.approach.name().to_int() else panic("a runway's name is a number")
+    for number in [flight.ticket, runway, landing.lands_at] {
+      checksum = (checksum * 30_011 + number) % 1_000_000_007
+    }
+  }
+
+  (world.tower.line.landings, checksum)
+}
+
+// The wind veers through a whole circle, so every runway is used from both ends.
+test "an evening in which nothing is edited has the landings that it always had" {
+  set_time_limit(2m)
+  expect landings_in(Layout.first(), 15) == (116, 131_054_585)
+  expect landings_in(Layout.first(), 47) == (350, 535_476_839)
+  expect landings_in(Layout.first(), 80) == (360, 589_589_897)
+
+  // This flower has four runways, and no other has them closer together.
+  expect landings_in(Layout.random_flower(0), 47) == (349, 750_621_230)
+}
