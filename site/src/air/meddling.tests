@@ -14,6 +14,7 @@ type Spot = (i8, i8)
 
 // A spot picked at random is seldom where a loop has been, so `redraw_hold` and `pull_hold` aim at
 // the loop of an aircraft that's in the air, and miss it by up to eight miles each way.
+// `pull_runway` takes the one that's in use, by up to sixteen.
 type Meddling =
   | draw_route(Spot, Spot, Spot)
   | draw_hold(Spot, Spot)
@@ -22,6 +23,7 @@ type Meddling =
   | erase(Spot)
   | redraw_hold(aircraft: u8, miss: Spot)
   | pull_hold(aircraft: u8, miss: Spot)
+  | pull_runway(Spot)
   | undo
   | redo
   | blank_sky
@@ -79,6 +81,10 @@ fn edited(take layout: Layout, meddling: Meddling, world: World) -> Layout? {
       from = (try layout.holds.first()).center()
       return parts.dragged(layout, :hold(0), from, flown.center() + on_map(miss) / 8)
     }
+    :pull_runway(pull) => {
+      in_use = layout.runways.find(world.tower.approach.runway) else panic("it's not on the map")
+      return parts.dragged(layout, :runway(in_use), Vec2.zero(), on_map(pull) / 4)
+    }
     :blank_sky => return Layout.blank(world.tower.approach.runway)
     :new_flower(seed) => return Layout.random_flower(seed)
     :undo | :redo | :swing_wind(_) | :reorder(_) => panic("this isn't an edit")
@@ -129,6 +135,14 @@ fn expect_to_read_back(layout: Layout) {
 }
 
 test "meddling breaks no rule, and strands nobody" (steps: [(Meddling, u8); 12]) {
+  set_time_limit(3m)
+  _ = meddled_evening(steps.map(((meddling, wait)) => (meddling, Int(wait) * 2)))
+}
+
+type AboutRunways = Meddling
+  where it is :draw_runway(_, _) | :pull_runway(_) | :undo | :swing_wind(_)
+
+test "nor does meddling with the runways alone" (steps: [(AboutRunways, u8); 12]) {
   set_time_limit(3m)
   _ = meddled_evening(steps.map(((meddling, wait)) => (meddling, Int(wait) * 2)))
 }

@@ -6,14 +6,16 @@ import ./flight { Flight }
 import ./hold { Hold }
 import ./layout { Layout }
 import ./path { Path }
+import ./runway { Approach }
 import ./world { World }
 
 // By leader and then by follower, from light to heavy.
 const required_gaps = [[60, 60, 60], [110, 60, 60], [180, 120, 80]]
 const required_pause = 200
+const required_pause_if_close = 520
 
-// `roll` is the way that it ran along the ground.
-pub data Touchdown { second: Int, weight: Weight, roll: Path }
+// `final` is the line that it came down, and `roll` is the way that it ran along the ground.
+pub data Touchdown { second: Int, weight: Weight, final: Path, roll: Path }
 
 // `came` has every ticket, in the order that its aircraft was first seen.
 pub data Notebook { came: List<Int> = [], touchdowns: List<Touchdown> = [], laps: Int = 0 }
@@ -23,6 +25,7 @@ pub fn Notebook.watch(edit self, edit world: World, layout: Layout, seconds: Int
     diverted = world.diverted
     world.tick(layout)
     if world.diverted > diverted { expect_to_be_full(layout, world) }
+    expect_room_on_final(world)
     for _, flight in world.tower.flights {
       // Nobody hangs in the air at the end of a leg.
       expect flight.leg.ends_at > world.now()
@@ -88,15 +91,46 @@ pub fn come_close(a: Path, b: Path) -> Bool {
 
 fn middle_of(lap: Path) -> Vec2 { lap.start().at.mix(lap.pose_at(lap.length() / 2).at, 0.5) }
 
+// No two aircraft on final are within two miles of each other, whichever runways they're bound for.
+fn expect_room_on_final(world: World) {
+  var places = List<Vec2>()
+  for _, flight in world.tower.flights {
+    if flight.leg.stage != :on_final { continue }
+    at = flight.leg.pose_at(F64(world.now())).at
+    for other in places { expect (at - other).length() >= 2 }
+    places.push(at)
+  }
+}
+
+pub fn final_of(approach: Approach) -> Path { Path([approach.gate().at, approach.threshold.at]) }
+
+// This tries points all along both. It can be 0.08 too high where they cross, but at two miles it's
+// within `measuring_error`.
+pub fn miles_between(a: Path, b: Path) -> F32 {
+  others = b.resampled(0.1)
+  var nearest = F32.infinity()
+  for at in a.resampled(0.1) {
+    for other in others { nearest = min(nearest, (at - other).length()) }
+  }
+
+  nearest
+}
+
+pub const measuring_error: F32 = 0.001
+
 fn Notebook.note_touchdown(edit self, flight: Flight, second: Int) {
+  (final, roll) = (final_of(flight.approach), flight.leg.path)
   for earlier in @touchdowns {
     expect second - earlier.second >= required_gaps[Int(earlier.weight)][Int(flight.weight)]
-    if earlier.roll != flight.leg.path { expect second - earlier.second >= required_pause }
+    if earlier.roll == roll { continue }
+    expect second - earlier.second >= required_pause
+    expect second - earlier.second >= required_pause_if_close
+      or miles_between(earlier.final, final) > 2 - measuring_error
   }
 
   first_come = @came.find(flight.ticket) else panic("an aircraft landed without having come")
   expect (first_come - @touchdowns.size).abs() <= 3
-  @touchdowns.push(Touchdown { second, weight: flight.weight, roll: flight.leg.path })
+  @touchdowns.push(Touchdown { second, weight: flight.weight, final, roll })
 }
 
 // The seconds between each two landings in a row that were on different runways.
