@@ -10,6 +10,9 @@ pub const final_miles: F32 = 21
 pub const final_seconds = 520
 pub const final_speed: F32 = final_miles / F32(final_seconds)
 
+// Two finals that come within this many miles of each other can't both be flown at once.
+const close_miles: F32 = 2
+
 // Another runway has to be this much better before the tower changes to it.
 const reluctance: F32 = 0.08
 
@@ -19,9 +22,11 @@ pub fn Runway.center(self) -> Vec2 { @from.mix(@to, 0.5) }
 
 pub fn Runway.path(self) -> Path { Path(Path([@from, @to]).resampled(0.5)) }
 
-pub fn Runway.distance_to(self, place: Vec2) -> F32 {
-  along = saturate((place - @from).dot(@to - @from) / (@to - @from).length_squared())
-  (place - @from.mix(@to, along)).length()
+pub fn Runway.distance_to(self, place: Vec2) -> F32 { distance_to_line(place, @from, @to) }
+
+fn distance_to_line(place: Vec2, from: Vec2, to: Vec2) -> F32 {
+  along = saturate((place - from).dot(to - from) / (to - from).length_squared())
+  (place - from.mix(to, along)).length()
 }
 
 // One of the two ways to land on a runway. Aircraft touch down at `threshold`.
@@ -37,6 +42,27 @@ pub fn Runway.approaches(self) -> List<Approach> {
 
 // Where all the arrivals merge into one line.
 pub fn Approach.gate(self) -> Pose { @threshold.ahead(-final_miles) }
+
+// Whether the two finals cross, or come less than two miles from each other anywhere.
+pub fn Approach.is_close_to(self, other: Approach) -> Bool {
+  @reaches_near(other) or other.reaches_near(self)
+}
+
+// Two lines are nearest at an end of one of them, or else where they cross. The crossing is
+// measured like the ends, since rounding can put it anywhere on finals that are in line with each
+// other.
+fn Approach.reaches_near(self, other: Approach) -> Bool {
+  (gate, threshold, across) = (@gate().at, @threshold.at, other.threshold.forward().perpendicular())
+  gate_aside = (gate - other.threshold.at).dot(across)
+  threshold_aside = (threshold - other.threshold.at).dot(across)
+  if other.passes_near(gate) or other.passes_near(threshold) { return true }
+  gate_aside * threshold_aside < 0
+    and other.passes_near(gate.mix(threshold, gate_aside / (gate_aside - threshold_aside)))
+}
+
+fn Approach.passes_near(self, place: Vec2) -> Bool {
+  distance_to_line(place, @gate().at, @threshold.at) < close_miles
+}
 
 // A runway is named for its bearing in tens of degrees, from 01 to 36.
 pub fn Approach.name(self) -> Text {

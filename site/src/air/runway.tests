@@ -1,4 +1,5 @@
-import shading { vec2 }
+import shading { random, vec2 }
+import ./watch { final_of, measuring_error, miles_between }
 
 const crossed = [
   Runway { from: vec2(-3, 0), to: vec2(3, 0) },
@@ -31,4 +32,57 @@ test "the wind veers clockwise, unless it's held" {
   }
 
   expect free.bearing.is_near(10, 0.1) and held.bearing == 350
+}
+
+fn landing_at(threshold: Pose) -> Approach {
+  Runway { from: threshold.at, to: threshold.ahead(7).at }.approaches()[0]
+}
+
+// This is compared with a final that runs east, from (-21, 0) to (0, 0).
+fn is_close_from(x: F32, y: F32, degrees: F32) -> Bool {
+  landing_at(Pose { at: vec2(x, y), heading: degrees.to_radians() })
+    .is_close_to(landing_at(Pose { at: vec2(0, 0), heading: 0 }))
+}
+
+test is_close_from {
+  // Side by side.
+  8, 1.99, 0     => true
+  8, 2, 0        => false
+  // One behind the other, and head on.
+  22.99, 0, 0    => true
+  23, 0, 0       => false
+  -22.99, 0, 0   => true
+  1.99, 0, 180   => true
+  2.01, 0, 180   => false
+  // Across its middle, with all four ends far away.
+  -10, 10, 90    => true
+  // Ending just short of its middle, and starting just past it.
+  -10, -1.99, 90 => true
+  -10, -2.01, 90 => false
+  -10, 22.99, 90 => true
+  -10, 23.01, 90 => false
+}
+
+test "finals are close just when some point of one is within two miles of a point of the other" {
+  set_time_limit(2m)
+  finals = List.filled_by(40, k => {
+    at = vec2(random(k * 3), random(k * 3 + 1)) * 24
+    landing_at(Pose { at, heading: random(k * 3 + 2) * 2 * pi })
+  })
+
+  for k, one in finals {
+    for other in finals[..k] {
+      miles = miles_between(final_of(one), final_of(other))
+      if one.is_close_to(other) { expect miles < 2 + measuring_error } else { expect miles >= 2 }
+    }
+  }
+}
+
+test "finals that are in line are close only if their ends are, whatever their heading" {
+  for degrees in 0..360 {
+    threshold = Pose { at: vec2(3, -2), heading: F32(degrees).to_radians() }
+    for miles in [F32(0.1), 8, 21, 22.9, 23.1, 24, 60] {
+      expect landing_at(threshold).is_close_to(landing_at(threshold.ahead(miles))) == (miles < 23)
+    }
+  }
 }
