@@ -30,13 +30,25 @@ pub spec fn keeps_places(log: [Touchdown]) -> Bool {
   every place, touchdown in log { (touchdown.ticket - place).abs() <= 3 }
 }
 
-// Two landings in a row are on the same runway, or at least 200 seconds apart.
+// Each aircraft keeps the pause after every one that landed before it on another runway.
 pub spec fn keeps_pauses(log: [Touchdown]) -> Bool {
-  every k in 1..log.size { keeps_pause(log[k - 1], log[k]) }
+  every later, follower in log {
+    every earlier in 0..later { keeps_pause(log[earlier], follower) }
+  }
 }
 
 pub spec fn keeps_pause(leader: Touchdown, follower: Touchdown) -> Bool {
-  is_same_runway(leader.approach, follower.approach) or follower.second - leader.second >= 200
+  is_same_runway(leader.approach, follower.approach)
+    or follower.second - leader.second >= pause_between(leader.approach, follower.approach)
+}
+
+// This is for two different runways.
+pub spec fn pause_between(a: Approach, b: Approach) -> Int {
+  opaque
+
+  claim 200 <= result <= 520
+
+  if a.is_close_to(b) { 520 } else { 200 }
 }
 
 // A proof can't rule out a NaN, which isn't equal to itself.

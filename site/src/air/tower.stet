@@ -10,7 +10,8 @@ import ../rules/wake { Weight }
 import ./flight { Flight, Leg }
 import ./hold { Hold }
 import ./logbook {
-  Touchdown, is_same_runway, keeps_gaps, keeps_pause, keeps_pauses, keeps_places, touchdown_of,
+  Touchdown, is_same_runway, keeps_gaps, keeps_pause, keeps_pauses, keeps_places, pause_between,
+  touchdown_of,
 }
 import ./path { Path }
 import ./runway { Approach, final_seconds }
@@ -58,13 +59,15 @@ pub type Tower {
   claim every place, slot in @line.slots {
     place < @line.cleared or identical(@flights.get(slot.arrival.ticket)?.approach, @approach)
   }
-  // The line leaves room for each change of runway.
-  claim every place in 1..@line.slots.size {
-    keeps_pause(foreseen(@flights, @line.slots[place - 1]), foreseen(@flights, @line.slots[place]))
+  // Each slot keeps the pause after everyone who is ahead of it, or has landed.
+  claim every place, slot in @line.slots {
+    every ahead in 0..place {
+      keeps_pause(foreseen(@flights, @line.slots[ahead]), foreseen(@flights, slot))
+    }
   }
-  claim if @log.last() is some(last) {
-    last.second <= @line.now
-      and (@line.slots.is_empty() or keeps_pause(last, foreseen(@flights, @line.slots[0])))
+  claim every entry in @log { entry.second <= @line.now }
+  claim every entry in @log {
+    every slot in @line.slots { keeps_pause(entry, foreseen(@flights, slot)) }
   }
   // No level is kept for an aircraft that has left its loop.
   claim every ticket, _ in @stacks.berths {
@@ -85,6 +88,20 @@ pub proof fn levels_are_never_shared(tower: Tower, ticket: Int, other_ticket: In
   spec other = tower.flights[other_ticket]
   claim if one.leg.stage.level() is some(level) and other.leg.stage.level() == level {
     not one.hold.footprint().overlaps(other.hold.footprint())
+  }
+}
+
+// Nor does this mention a pause: two aircraft that are on final at once are a minute apart on the
+// same one, or else on two that aren't close.
+pub proof fn strings_never_meet(tower: Tower, ticket: Int, other_ticket: Int, second: Int) {
+  require ticket != other_ticket and tower.flights.has(ticket) and tower.flights.has(other_ticket)
+
+  spec one = tower.flights[ticket]
+  spec other = tower.flights[other_ticket]
+  claim if is_on_final_in(one, second) and is_on_final_in(other, second) {
+    (one.leg.ends_at - other.leg.ends_at).abs() >= 60
+      and (is_same_runway(one.approach, other.approach)
+        or not one.approach.is_close_to(other.approach))
   }
 }
 

@@ -7,9 +7,14 @@ spec fn flies_to(flight: Flight, slot: Slot, is_cleared: Bool) -> Bool {
   flight.weight == slot.arrival.weight and match flight.leg.stage {
     :inbound(_) | :holding(_) => flight.leg.ends_at + final_seconds < slot.lands_at
     :fanning => is_cleared and flight.leg.ends_at + final_seconds == slot.lands_at
-    :on_final => is_cleared and flight.leg.ends_at == slot.lands_at
+    :on_final =>
+      is_cleared and flight.leg.starts_at + final_seconds == flight.leg.ends_at == slot.lands_at
     :landed => false
   }
+}
+
+spec fn is_on_final_in(flight: Flight, second: Int) -> Bool {
+  flight.leg.stage == :on_final and flight.leg.starts_at <= second < flight.leg.ends_at
 }
 
 // The touchdown that a slot will lead to.
