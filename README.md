@@ -26,7 +26,8 @@ The airspace is saved in the browser, and its tabs share it. It comes back as a 
 
 2. **No aircraft moves more than three places** from its first-come position, which is the order in which it entered the airspace.
 3. **Each holding level has at most one aircraft.** A loop has eight, and is known by where it lies. Loops can't be drawn across each other, and need three to six miles between them. If one is put where another was moved or erased, or too close to that for both to have been drawn, it shares its levels with the aircraft that are still there. An aircraft is given a level before it enters, and is diverted if none is free.
-4. **A change of runway takes 200 seconds,** from the last landing on one to the first on the next. The other end of a runway counts as another, and so does one that has been moved. If the wind swings back before anyone is cleared for the new one, there's no pause.
+4. **A change of runway takes 200 seconds,** from the last landing on one to the first on the next. The other end of a runway counts as another, and so does one that has been moved. If the change is taken back before anyone is cleared for the new one, there's no pause, though a lap that was begun meanwhile is finished.
+5. **Aircraft on final approach stay two miles apart.** A final is the straight line from its gate to its threshold, and two are *close* if they cross, or come less than two miles from each other anywhere. Landings on different runways whose finals are close are at least 520 seconds apart, so one final is empty before the other is entered. That holds whether or not they're neighbors in the line, and whether the old runway is still there, moved or erased. Nobody waits longer than the rules need.
 
 An aircraft keeps the route and the loop that it entered with, even if they're then moved or erased. Once it, or one behind it in the line, has left its loop, its runway and time are fixed. So a change takes a while to work through. Aircraft are taken to be at different heights until the final approach, and except for their laps, nothing keeps them apart on the map.
 
@@ -40,20 +41,22 @@ These hold for the aircraft that the tower flies, whatever the page asks of it, 
 - **Gaps.** Each touchdown is at least its gap after every earlier one. A second claim, which doesn't use the table, says that landings are at least a minute apart, and a light aircraft lands at least three minutes after a heavy one that's just ahead of it.
 - **Places.** Each aircraft lands within three places of the order in which it was let in.
 - **Levels.** An aircraft joins and laps its loop only on the level that it has been given. No two have the same level of one loop, or of two whose footprints overlap. A footprint is a pair of discs that covers a loop. A loop refuses an aircraft only when all eight levels are taken, and nobody keeps a level after leaving.
-- **Changes of runway.** Two landings in a row on different runways are at least 200 seconds apart. Whenever the line is planned, nobody is held back for that unless the last aircraft that's cleared is bound for another runway.
+- **Changes of runway.** Any two landings on different runways are at least 200 seconds apart, or 520 if their finals are found to be close. Whenever the line is planned, nobody is held back for that, except to the very second in which the pause ends after someone who's cleared for another runway.
+- **Finals.** Two aircraft that are on final at once are at least a minute apart on the same one, or else on two that weren't found to be close. Finding that is only tested.
 - **Slots.** Every aircraft in the air has a slot, with its own size in it. Its final approach ends in the second of that slot, and it touches down then and at no other time.
 - **Changes of plan.** Nobody in the air vanishes, or changes size or loop. Those who are cleared keep their runway and time, and anyone who has left their loop is cleared. Nobody is cleared before they, or someone behind them, has left a loop. Each of the others is bound for the runway that the tower was last told to use, and gets the earliest second that the new order allows, once the tower says that it can be ready.
 
 The proofs stop in three places:
-- **They speak of whole seconds, and of the stage, level and runway that each flight names.** They don't cover where its path lies, that a footprint covers its loop's laps, or how long an arc needs. Those are worked out in floats, and only tested.
+- **They speak of whole seconds, and of the stage, level and runway that each flight names.** They don't cover where its path lies, that a footprint covers its loop's laps, which finals are close, that a minute on final is over two miles, or how long an arc needs. Those are worked out in floats, and only tested.
 - **The sequencer's search is only proved not to invent or alter an aircraft.** Its order is checked at run time, on every call, and the tower panics if that would drop someone or move them too far.
 - **They cover calls that return.** Nothing is proved never to panic, and that includes the line's check of an order, which `stet prove` lists as assumed to return.
 
 ## What's only tested
 - The search finds the order that ends soonest, as compared with trying every order of up to six aircraft, with others ahead of them or not, and the line accepts what it finds.
-- The paths are where the flights say. A watcher checks all four rules against the laps and touchdowns that are flown, without the books or the footprints. It does so through busy evenings, and random drawing, dragging, erasing, undoing, redoing, blank skies, new flowers, new runways and wind, and loops put where others were.
+- The paths are where the flights say. A watcher checks the gaps, places, levels, pauses and two miles against the laps, finals and touchdowns that are flown, without the books or the footprints. It does so through busy evenings, and random drawing, dragging, erasing, undoing, redoing, blank skies, new flowers, new runways and wind, and loops put where others were.
 - The watcher also checks that each leg starts where the last one ended, that nobody has to dash or dawdle on an arc, that an aircraft is diverted only when every loop with a route is full, and that everyone lands in the end.
 - Two laps on one level never come within 0.9 miles of each other, in any gust. Loops that are on the map together don't share levels. The pause at a change of runway is no longer than it has to be, and swinging the wind away and straight back doesn't make the line end later.
+- Which finals are close, as compared with measuring between points all along them. Rounding can put two that are exactly two miles apart on either side.
 - The numbers in the table of gaps, the shapes of the paths, the choice of runway and the time saved.
 - That the airspace is saved and read back, that a drag changes nothing until it's let go, and that the keyboard's pen does what a mouse does.
 - The picture and the panels. Tests look for the city, runways, routes, loops, fans, aircraft, wakes, wisps and the view from the fence, and read the figures. It has only been run on Chromium's software GPU, so its frame rate on a real one hasn't been measured.

@@ -48,9 +48,8 @@ pub fn Approach.is_close_to(self, other: Approach) -> Bool {
   @reaches_near(other) or other.reaches_near(self)
 }
 
-// Two lines are nearest at an end of one of them, or else where they cross. The crossing is
-// measured like the ends, since rounding can put it anywhere on finals that are in line with each
-// other.
+// Two finals are nearest at an end of one, or else where they cross. The crossing is measured like
+// the ends, since rounding can put it anywhere if they're in line with each other.
 fn Approach.reaches_near(self, other: Approach) -> Bool {
   (gate, threshold, across) = (@gate().at, @threshold.at, other.threshold.forward().perpendicular())
   gate_aside = (gate - other.threshold.at).dot(across)

@@ -19,9 +19,6 @@ import ./wind { Wind }
 
 part tower_terms
 
-// After a change of runway, nobody lands for this long, so the last on the old one has rolled out.
-const changeover_seconds = 200
-
 // `flights` is keyed by ticket. `log` has every touchdown that there has been.
 pub type Tower {
   pub readonly line: Line = Line(),
@@ -126,7 +123,7 @@ pub fn Tower.admit(edit self, weight: Weight, route: Path, hold: Hold, wind: Win
   @savings.note_arrival(weight)
   @flights[ticket] = flight
 
-  // The newcomer keeps the pause behind the last in line, and nobody else's landing has changed.
+  // The newcomer keeps the pause behind everyone in line, and nobody else's landing has changed.
   proof {
     last = (old @line).slots.size
     prove every place in 0..last {
@@ -137,11 +134,9 @@ pub fn Tower.admit(edit self, weight: Weight, route: Path, hold: Hold, wind: Win
     }
 
     prove @line.slots[last].arrival.ticket == ticket and @line.slots[last].lands_at >= opens_at
-    prove last == 0
-      or keeps_pause(
-        foreseen(@flights, @line.slots[last - 1]),
-        foreseen(@flights, @line.slots[last]),
-      )
+    prove every place in 0..last {
+      keeps_pause(foreseen(@flights, @line.slots[place]), foreseen(@flights, @line.slots[last]))
+    }
   }
 
   @replan(@approach)
@@ -166,12 +161,11 @@ fn Tower.replan(edit self, approach: Approach) {
   claim disturbs_nobody(old self, self) and @line.next_ticket() == (old @line).next_ticket()
   claim identical(@approach, approach)
 
-  // Nobody is held back for a change of runway unless there is one.
-  claim if @line.cleared == 0
-      or @flights[@line.slots[@line.cleared - 1].arrival.ticket].approach == approach {
-    every place in @line.cleared..@line.slots.size {
-      arrival = @line.slots[place].arrival
-      if @flights[arrival.ticket].ready_at() returns ready_at { arrival.ready_at == ready_at }
+  // Nobody is held back, but to the end of a pause after someone who's cleared for another runway.
+  claim every place in @line.cleared..@line.slots.size {
+    arrival = @line.slots[place].arrival
+    if @flights[arrival.ticket].ready_at() returns ready_at {
+      arrival.ready_at == ready_at or ends_a_changeover(old self, approach, arrival.ready_at)
     }
   }
 
@@ -265,15 +259,31 @@ fn redirect(
   })
 }
 
-// Those who have yet to be cleared wait for the changeover, if the last one who has been is bound
-// for another runway. If nobody has been, the final approach alone takes longer than that.
+// Those who have yet to be cleared wait for the changeover after everyone who's cleared for another
+// runway. Those who have landed hold nobody up, since the final approach alone takes as long.
 fn Tower.opens_at(self, approach: Approach) -> Int {
-  claim @line.cleared == 0
-    or allows_changeover(@flights, @line.slots[@line.cleared - 1], approach, result)
+  claim every place in 0..@line.cleared {
+    allows_changeover(@flights, @line.slots[place], approach, result)
+  }
 
-  last = @line.slots[..@line.cleared].last() else return @line.now
-  if @flights[last.arrival.ticket].approach == approach { return @line.now }
-  last.lands_at + changeover_seconds
+  claim result == @line.now or ends_a_changeover(self, approach, result)
+
+  var second = @line.now
+  for slot in @line.slots[..@line.cleared] {
+    earlier = @flights[slot.arrival.ticket].approach
+    if earlier == approach { continue }
+    second = max(second, slot.lands_at + changeover_seconds(earlier, approach))
+  }
+
+  second
+}
+
+// The last on the old runway has time to roll out before the first lands on the new. If their
+// finals are close, it has to land before that one even reaches its gate.
+fn changeover_seconds(from: Approach, to: Approach) -> Int {
+  claim result == pause_between(from, to)
+
+  if from.is_close_to(to) { final_seconds } else { 200 }
 }
 
 // Moves on by one second. The line's clock moves last, so the flights agree with it throughout.

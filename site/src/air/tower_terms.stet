@@ -60,7 +60,16 @@ spec fn allows_changeover(
 ) -> Bool {
   flights.get(leader.arrival.ticket) is some(flight)
     and (is_same_runway(flight.approach, approach)
-      or second >= leader.lands_at + changeover_seconds)
+      or second >= leader.lands_at + pause_between(flight.approach, approach))
+}
+
+// This is the very second in which the pause ends after someone who's cleared for another runway.
+spec fn ends_a_changeover(tower: Tower, approach: Approach, second: Int) -> Bool {
+  any slot in tower.line.slots[..tower.line.cleared] {
+    tower.flights.get(slot.arrival.ticket) is some(flight)
+      and flight.approach != approach
+      and second == slot.lands_at + pause_between(flight.approach, approach)
+  }
 }
 
 spec fn is_open(line: Line, arrival: Arrival) -> Bool {
