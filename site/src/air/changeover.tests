@@ -1,8 +1,12 @@
 // How long the string pauses when it moves from one runway to another.
+import math { tau }
 import shading { Vec2 }
 import ./layout { Layout }
 import ./parts
+import ./path { Path, Pose }
 import ./runway { Approach }
+import ./sketch
+import ./watch { Notebook, final_of, miles_between }
 import ./world { World }
 
 const hour = 3600
@@ -27,4 +31,131 @@ test "when runway 24 is pulled eight miles ahead, its two finals are never flown
   }
 
   expect world.tower.live_approaches() == [pulled.runways[2].approaches()[0]]
+}
+
+// The opening flower after an hour with the wind held, and a spotter who has watched it.
+fn after_an_hour() -> (World, Notebook) {
+  var world = World.first(), notebook = Notebook {}
+  world.wind.is_veering = false
+  notebook.watch(edit world, Layout.first(), hour)
+  (world, notebook)
+}
+
+fn pauses_after_pull(ahead: F32, aside: F32) -> List<Int> {
+  var (world, notebook) = after_an_hour()
+  notebook.watch(edit world, with_24_pulled(ahead, aside), hour)
+  notebook.changeovers()
+}
+
+test pauses_after_pull {
+  8, 0  => [520]
+  8, 1  => [520]
+  8, -1 => [520]
+  8, 3  => [200]
+  8, -3 => [200]
+  24, 0 => [200]
+}
+
+fn pauses_after_swing(bearing: F32) -> List<Int> {
+  var (world, notebook) = after_an_hour()
+  world.wind.bearing = bearing
+  notebook.watch(edit world, Layout.first(), hour)
+  notebook.changeovers()
+}
+
+test pauses_after_swing {
+  60  => [200]
+  300 => [200]
+}
+
+// Draws and favors a runway whose final crosses the middle of 24's at a right angle, this far from
+// its own threshold. It comes from the side that's away from runway 30's.
+fn draw_across_24(edit world: World, miles_to_go: F32) -> Layout {
+  middle = runway_24().threshold.ahead(-10.5)
+  threshold = Pose { ..middle, heading: middle.heading - tau / 4 }.ahead(miles_to_go)
+  var layout = Layout.first()
+  sketch.add_runway(edit layout, [threshold.at, threshold.ahead(7).at])
+  world.favor(layout.runways[3].approaches()[0])
+  layout
+}
+
+test "a final that crosses the old one waits for that to empty" {
+  var (world, notebook) = after_an_hour()
+  layout = draw_across_24(edit world, 10.5)
+  notebook.watch(edit world, layout, hour)
+  expect notebook.changeovers() == [520]
+}
+
+test "a pull that's undone while paused costs nothing" {
+  var (world, notebook) = after_an_hour()
+  end = world.tower.line.slots.last()?.lands_at
+  world.choose_runway(with_24_pulled(8, 0))
+  expect world.tower.line.slots.last()?.lands_at != end
+  world.choose_runway(Layout.first())
+  expect world.tower.line.slots.last()?.lands_at == end
+  notebook.watch(edit world, Layout.first(), hour)
+  expect notebook.changeovers().is_empty()
+}
+
+test "nor does any other, even while an earlier pull is working through" (
+  pulls: [(i8, i8); 2],
+  wait: u8,
+) {
+  [kept, undone] = pulls.map(((ahead, aside)) => with_24_pulled(F32(ahead) / 4, F32(aside) / 16))
+    else panic("there are two pulls")
+  var world = World.first()
+  world.wind.is_veering = false
+  first = Layout.first()
+  for second in 0..=hour + Int(wait) * 5 {
+    world.tick(if second < hour { first } else { kept })
+  }
+
+  end = world.tower.line.slots.last()?.lands_at
+  for layout in [undone, kept] { world.choose_runway(layout) }
+  expect world.tower.line.slots.last()?.lands_at == end
+}
+
+test "a final is kept clear even once its runway has been erased" {
+  var (world, notebook) = after_an_hour()
+  var layout = draw_across_24(edit world, 10.5)
+  parts.erase(edit layout, :runway(2))
+  notebook.watch(edit world, layout, hour)
+  expect notebook.changeovers() == [520]
+}
+
+fn cleared_for_runway_in_use(world: World) -> Int {
+  tower = world.tower
+  cleared = tower.line.slots[..tower.line.cleared]
+  cleared.count(slot => tower.flights[slot.arrival.ticket].approach == tower.approach)
+}
+
+// After a delay, this changes to runway 30 until someone is cleared for it, and then to one whose
+// final is close only to 24's. It returns how many were cleared, the seconds from the last landing
+// on 24 to the first on the new runway, and those from the last on 30.
+fn by_way_of_30(delay: Int) -> (Int, Int, Int) {
+  var (world, notebook) = after_an_hour()
+  notebook.watch(edit world, Layout.first(), delay)
+  world.wind.bearing = 300
+  world.choose_runway(Layout.first())
+  while cleared_for_runway_in_use(world) == 0 { notebook.watch(edit world, Layout.first(), 1) }
+  (cleared, final_30) = (cleared_for_runway_in_use(world), final_of(world.tower.approach))
+
+  layout = draw_across_24(edit world, 1)
+  (final_24, final) = (final_of(runway_24()), final_of(world.tower.approach))
+  expect miles_between(final, final_24) < 2 < miles_between(final, final_30)
+  notebook.watch(edit world, layout, hour)
+  first = notebook.touchdowns.first_where(seen => seen.final == final) else panic("none landed")
+  (cleared, first.second - last_on(final_24, notebook), first.second - last_on(final_30, notebook))
+}
+
+fn last_on(final: Path, notebook: Notebook) -> Int {
+  notebook.touchdowns.last_where(seen => seen.final == final)?.second else panic("none landed")
+}
+
+// An aircraft that leaves its loop clears all who are ahead of it, so the delay decides how many.
+test by_way_of_30 {
+  60  => (1, 520, 320)
+  900 => (2, 520, 260)
+  420 => (3, 560, 200)
+  0   => (4, 630, 200)
 }
