@@ -59,6 +59,22 @@ test "the figures and the board tell what's happening in the sky" {
   expect tab.texts(css(".doing"))[0] == "final"
 }
 
+fn runway_time(tab: BrowserTab) -> List<Text> { tab.texts(css(".figures .both > *")) }
+
+test "runway time that's lost in light traffic is shown as spent, while it's a minute or more" {
+  set_time_limit(8m)
+  tab = open_world()
+  tab.type("Traffic", "15")
+
+  // The count is -90 seconds between these two times, and -50 between the next two.
+  play_for(tab, 1500ms)
+  expect 9809 < clock_seconds(tab) < 13_539
+  expect runway_time(tab) == ["Runway time spent", "1 min"]
+  play_for(tab, 2200ms)
+  expect 21_304 < clock_seconds(tab) < 24_823
+  expect runway_time(tab) == ["Runway time saved", "0 min"]
+}
+
 test "traffic can be stopped, and reordering turned off" {
   set_time_limit(8m)
   tab = open_world()
