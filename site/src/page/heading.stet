@@ -7,7 +7,7 @@ pub view Heading() {
   live clock = words.clock(state.world.now())
   live landings = state.world.tower.line.landings
   live holding = state.world.tower.flights.count((_, flight) => flight.leg.stage is :holding(_))
-  live saved_minutes = state.world.tower.savings.seconds / 60
+  live runway_time = words.runway_time(state.world.tower.savings.seconds)
   live diverted = state.world.diverted
 
   <header class="glass">
@@ -21,7 +21,10 @@ pub view Heading() {
       <div><dt>"Elapsed"</dt><dd id="clock">{@clock}</dd></div>
       <div><dt>"Landed"</dt><dd id="landed">{@landings.with_commas()}</dd></div>
       <div><dt>"Holding"</dt><dd id="holding">"{@holding}"</dd></div>
-      <div class="both"><dt>"Runway time saved"</dt><dd id="saved">"{@saved_minutes} min"</dd></div>
+      <div class="both">
+        <dt>{@runway_time.label}</dt>
+        <dd id="saved">"{@runway_time.minutes} min"</dd>
+      </div>
       <div><dt>"Diverted"</dt><dd id="diverted">{@diverted.with_commas()}</dd></div>
     </dl>
   </header>

@@ -6,3 +6,13 @@ pub fn clock(seconds: Int) -> Text {
 }
 
 expect clock(8 * 3600 + 5 * 60 + 9) == "8:05:09"
+
+pub data Figure { label: Text, minutes: Int }
+
+// `saved` is the count of seconds that reordering has saved, which may be below zero.
+pub fn runway_time(saved: Int) -> Figure {
+  claim result.label == (if saved <= -60 { "Runway time spent" } else { "Runway time saved" })
+  claim 0 <= result.minutes * 60 <= saved.abs() < (result.minutes + 1) * 60
+
+  Figure { label: "Runway time saved", minutes: saved / 60 }
+}
