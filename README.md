@@ -31,6 +31,8 @@ The airspace is saved in the browser, and its tabs share it. It comes back as a 
 
 An aircraft keeps the route and the loop that it entered with, even if they're then moved or erased. Once it, or one behind it in the line, has left its loop, its runway and time are fixed. So a change takes a while to work through. Aircraft are taken to be at different heights until the final approach, and except for their laps, nothing keeps them apart on the map.
 
+"Runway time saved" counts the gaps that the landings would have needed in first-come order, less those that they did need. At 60 seconds or more below zero it reads "Runway time spent", which happens when a near aircraft is let past a far one, using runway time that would have been idle.
+
 ## Its limits
 - An aircraft changes level at its loop's fix, in an instant, and may pass levels that are in use. It's only ever in the level that it has been given.
 - The line has no greatest length. An aircraft is diverted only when no level is free for it.
@@ -45,6 +47,7 @@ These hold for the aircraft that the tower flies, whatever the page asks of it, 
 - **Finals.** Two aircraft that are on final at once are at least a minute apart on the same one, or else on two that weren't found to be close. Finding that is only tested.
 - **Slots.** Every aircraft in the air has a slot, with its own size in it. Its final approach ends in the second of that slot, and it touches down then and at no other time.
 - **Changes of plan.** Nobody in the air vanishes, or changes size or loop. Those who are cleared keep their runway and time, and anyone who has left their loop is cleared. Nobody is cleared before they, or someone behind them, has left a loop. Each of the others is bound for the runway that the tower was last told to use, and gets the earliest second that the new order allows, once the tower says that it can be ready.
+- **Runway time.** Any count is worded in whole minutes, rounded toward zero and with no sign, and as "spent" just when it's 60 seconds or more below zero. Counting it, and putting it on the page, are only tested.
 
 The proofs stop in three places:
 - **They speak of whole seconds, and of the stage, level and runway that each flight names.** They don't cover where its path lies, that a footprint covers its loop's laps, which finals are close, that a minute on final is over two miles, or how long an arc needs. Those are worked out in floats, and only tested.
@@ -55,7 +58,7 @@ The proofs stop in three places:
 - The search finds the order that ends soonest, as compared with trying every order of up to six aircraft, with others ahead of them or not, and the line accepts what it finds.
 - The paths are where the flights say. A watcher checks the gaps, places, levels, pauses and two miles against the laps, finals and touchdowns that are flown, without the books or the footprints. It does so through busy evenings, and random drawing, dragging, erasing, undoing, redoing, blank skies, new flowers, new runways and wind, and loops put where others were.
 - The watcher also checks that each leg starts where the last one ended, that nobody has to dash or dawdle on an arc, that an aircraft is diverted only when every loop with a route is full, and that everyone lands in the end.
-- Two laps on one level never come within 0.9 miles of each other, in any gust. Loops that are on the map together don't share levels. The pause at a change of runway is no longer than it has to be, and swinging the wind away and straight back doesn't make the line end later.
+- Two laps on one level never come within 0.9 miles of each other, in any gust. Loops that are on the map together don't share levels. The pause at a change of runway is no longer than it has to be, and swinging the wind or pulling a runway away and straight back doesn't make the line end later. Four evenings in which nothing is edited have the landings that were recorded for them, to the second.
 - Which finals are close, as compared with measuring between points all along them. Rounding can put two that are exactly two miles apart on either side.
 - The numbers in the table of gaps, the shapes of the paths, the choice of runway and the time saved.
 - That the airspace is saved and read back, that a drag changes nothing until it's let go, and that the keyboard's pen does what a mouse does.

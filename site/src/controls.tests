@@ -127,6 +127,7 @@ test "keys choose a tool, hide the panels and open the help" {
   tab.press("?")
   expect tab.texts(css(".help td")).join(", ")
     == "Behind a light, 60, 60, 60, Behind a medium, 110, 60, 60, Behind a heavy, 180, 120, 80"
+  expect tab.texts(css(".help p")).any(text => text.contains("“Runway time spent” when a near"))
 }
 
 test "the panels fit a phone, a tablet and a laptop without touching" {

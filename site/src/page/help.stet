@@ -38,6 +38,9 @@ pub view Help() {
       "So the sequencer swaps neighbors to waste less runway time, but never moves anyone more than three places from where they came."
     </p>
     <data_table.Table table={@gaps} label="The gap behind each leader" cards={false}/>
+    <p>
+      "“Runway time saved” can turn into “Runway time spent” when a near aircraft is let past a far one, using runway time that would have been idle."
+    </p>
     <p>"Scroll or pinch to zoom. With a keyboard, Tab to the map. {pen.hint}"</p>
     <shortcuts.Sheet commands={commands.all}/>
   </dialog.Dialog>

@@ -14,5 +14,14 @@ pub fn runway_time(saved: Int) -> Figure {
   claim result.label == (if saved <= -60 { "Runway time spent" } else { "Runway time saved" })
   claim 0 <= result.minutes * 60 <= saved.abs() < (result.minutes + 1) * 60
 
-  Figure { label: "Runway time saved", minutes: saved / 60 }
+  minutes = saved / 60
+  label = if minutes < 0 { "Runway time spent" } else { "Runway time saved" }
+  Figure { label, minutes: minutes.abs() }
+}
+
+test runway_time {
+  -150 => Figure { label: "Runway time spent", minutes: 2 }
+  -60  => Figure { label: "Runway time spent", minutes: 1 }
+  -59  => Figure { label: "Runway time saved", minutes: 0 }
+  220  => Figure { label: "Runway time saved", minutes: 3 }
 }
