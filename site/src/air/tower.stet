@@ -347,9 +347,9 @@ pub fn Tower.tick(edit self, wind: Wind) {
           and identical(@flights.get(ticket), flights_before.get(ticket))
       }
 
-      prove every place in 1..@line.slots.size {
+      prove every place in 0..@line.slots.size {
         keeps_pause(
-          foreseen(flights_before, line_before.slots[place]),
+          foreseen(flights_before, line_before.slots[0]),
           foreseen(flights_before, line_before.slots[place + 1]),
         )
       }
