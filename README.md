@@ -26,7 +26,7 @@ The airspace is saved in the browser, and its tabs share it. It comes back as a 
 
 2. **No aircraft moves more than three places** from its first-come position, which is the order in which it entered the airspace.
 3. **Each holding level has at most one aircraft.** A loop has eight, and is known by where it lies. Loops can't be drawn across each other, and need three to six miles between them. If one is put where another was moved or erased, or too close to that for both to have been drawn, it shares its levels with the aircraft that are still there. An aircraft is given a level before it enters, and is diverted if none is free.
-4. **A change of runway takes 200 seconds,** from the last landing on one to the first on the next. The other end of a runway counts as another, and so does one that has been moved. If the change is taken back before anyone is cleared for the new one, there's no pause, though a lap that was begun meanwhile is finished.
+4. **A change of runway takes 200 seconds,** from the last landing on one to the first on the next, unless their finals are close. The other end of a runway counts as another, and so does one that has been moved. If the change is taken back before anyone is cleared for the new one, it adds no pause, though a lap that was begun meanwhile is finished.
 5. **Aircraft on final approach stay two miles apart.** A final is the straight line from its gate to its threshold, and two are *close* if they cross, or come less than two miles from each other anywhere. Landings on different runways whose finals are close are at least 520 seconds apart, so one final is empty before the other is entered. That holds whether or not they're neighbors in the line, and whether the old runway is still there, moved or erased. Nobody waits longer than the rules need.
 
 An aircraft keeps the route and the loop that it entered with, even if they're then moved or erased. Once it, or one behind it in the line, has left its loop, its runway and time are fixed. So a change takes a while to work through. Aircraft are taken to be at different heights until the final approach, and except for their laps, nothing keeps them apart on the map.
@@ -37,6 +37,7 @@ An aircraft keeps the route and the loop that it entered with, even if they're t
 - An aircraft changes level at its loop's fix, in an instant, and may pass levels that are in use. It's only ever in the level that it has been given.
 - The line has no greatest length. An aircraft is diverted only when no level is free for it.
 - A loop that's put well clear of its old place has eight fresh levels. So moving loops again and again can build a line that waits for hours.
+- Undo puts back the airspace, and not the wind. So after a new runway is undone, the string goes to whichever one faces the wind that it left.
 
 ## What's proved
 These hold for the aircraft that the tower flies, whatever the page asks of it, since no other code can write to its flights or its books. That the page keeps one tower, and never swaps it for an empty one, is only tested.
