@@ -10,10 +10,12 @@ A busy airport at dusk, drawn in the browser by WebGPU. Aircraft come down blue 
 - **Draw** routes, loops and runways, pull them about, erase them, and undo the last hundred changes. There can be twelve routes, ten loops and six runways. If there's room, a route with no loop in reach gets one, and a loop gets a route. The wind swings to favor a new runway. Aircraft take no notice of a change until you let go.
 - **Swing the wind** on its dial. Aircraft land into it, so the string moves to another runway and the fans follow. The one in use is kept until it's clearly worse, even if it's pulled elsewhere.
 - **Turn up the traffic,** or turn reordering off and watch the loops fill.
+- **Follow an aircraft.** Click it on the map or the board, or step along the line with `]` and `[`. It's ringed, its way ahead is drawn, and its card says when it lands, how long it waits and whose queue it's in. Escape lets go.
+- **Call it in,** from its card, to land it as soon as the rules allow.
 - Change the pace, skip ahead, grow a new flower or start from a blank sky. Scroll or pinch to zoom.
 - **Use the keyboard.** Tab to the map, move a pen with the arrows, and put it down or lift it with Enter. `?` lists the keys.
 
-The airspace is saved in the browser, and its tabs share it. It comes back as a step, so Undo after a reload gives the opening flower. The wind, the traffic, the trails and the earlier steps aren't saved.
+The airspace is saved in the browser, and its tabs share it. It comes back as a step, so Undo after a reload gives the opening flower. The wind, the traffic, the trails, the earlier steps, and who is picked or called aren't saved.
 
 ## Its rules
 1. **Landings keep their gap,** in whole seconds. There's one line for the whole airport, so this holds across a change of runway too.
@@ -28,10 +30,22 @@ The airspace is saved in the browser, and its tabs share it. It comes back as a 
 3. **Each holding level has at most one aircraft.** A loop has eight, and is known by where it lies. Loops can't be drawn across each other, and need three to six miles between them. If one is put where another was moved or erased, or too close to that for both to have been drawn, it shares its levels with the aircraft that are still there. An aircraft is given a level before it enters, and is diverted if none is free.
 4. **A change of runway takes 200 seconds,** from the last landing on one to the first on the next, unless their finals are close. The other end of a runway counts as another, and so does one that has been moved. If the change is taken back before anyone is cleared for the new one, it adds no pause, though a lap that was begun meanwhile is finished.
 5. **Aircraft on final approach stay two miles apart.** A final is the straight line from its gate to its threshold, and two are *close* if they cross, or come less than two miles from each other anywhere. Landings on different runways whose finals are close are at least 520 seconds apart, so one final is empty before the other is entered. That holds whether or not they're neighbors in the line, and whether the old runway is still there, moved or erased. Nobody waits longer than the rules need.
+6. **A called aircraft gets the earliest second that any order allows,** under the rules above, and among those orders the sequencer takes one that ends the line soonest. That holds at every later plan, so its landing never gets later unless the runway in use changes. One aircraft is called at a time. The call ends when it's cleared, or is withdrawn by its button, by calling another or by turning reordering off. One that's cleared can't be called, and nobody can while reordering is off.
+7. **The card tells the truth.** Unless the plan changes, the aircraft flies just the laps that it gives and the arc that's drawn, and lands in that second.
+8. **Looking changes nothing.** With no call, picking an aircraft moves no landing.
 
 An aircraft keeps the route and the loop that it entered with, even if they're then moved or erased. Once it, or one behind it in the line, has left its loop, its runway and time are fixed. So a change takes a while to work through. Aircraft are taken to be at different heights until the final approach, and except for their laps, nothing keeps them apart on the map.
 
 "Runway time saved" counts the gaps that the landings would have needed in first-come order, less those that they did need. At 60 seconds or more below zero it reads "Runway time spent", which happens when a near aircraft is let past a far one, using runway time that would have been idle.
+
+An aircraft's *wait* is its landing time, less the soonest that it could have landed on that same runway by the way it came in, with no laps and the tightest arc. "Mean wait" is that of the last 20 landings, rounded down to the second. Its *queue* goes forward along those in the air for as long as each lands exactly its gap behind the one before, and the *leader* is where that stops. "Changing over" counts to the last landing on any runway but the one in use, in minutes, rounded up.
+
+The ticket left these open:
+- How much sooner a call made an aircraft land is measured once, against the time that its card gave just before. A later change of runway doesn't alter that figure.
+- An aircraft that has landed keeps its card while it rolls out, but is in no queue. From there `]` picks the first in line, and `[` stays.
+- The keyboard's pen picks an aircraft if it's put down and lifted without moving.
+- A picked or called aircraft that's too far off for the board waits at the top of it.
+- The card is one of the panels, so `h` hides it. The ring and the way ahead stay.
 
 ## Its limits
 - An aircraft changes level at its loop's fix, in an instant, and may pass levels that are in use. It's only ever in the level that it has been given.
