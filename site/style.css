@@ -47,7 +47,7 @@ dd { margin: 0; font-size: 20px; line-height: 1.2; font-variant-numeric: tabular
 
 main > header { position: fixed; top: 14px; left: 14px; display: grid; gap: 10px; padding: 12px 16px; pointer-events: none; }
 h1 { margin: 0; font: italic 400 27px/1.1 Georgia, "Times New Roman", serif; letter-spacing: 0; color: #fff1dc; }
-.figures { display: grid; grid-template-columns: 100px 70px auto; gap: 8px 0; margin: 4px 0 0; }
+.figures { display: grid; grid-template-columns: 100px 70px 74px auto; gap: 8px 0; margin: 4px 0 0; }
 .figures .both { grid-column: span 2; }
 .legend { display: flex; gap: 16px; margin: 0; padding: 0; list-style: none; font-size: 13px; }
 .legend li { display: flex; align-items: center; gap: 7px; margin: 0; }

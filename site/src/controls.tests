@@ -1,7 +1,7 @@
 // What the controls do, as told by the page's own words.
 import test_tabs { BrowserTab, css, open_tab, wait }
 import ./app
-import ./looking { clock_seconds, open_world, play_for, world_shown }
+import ./looking { clock_seconds, open_world, play_for, play_until_hour, world_shown }
 
 with test_tabs
 
@@ -47,16 +47,26 @@ test "the figures and the board tell what's happening in the sky" {
   world = world_shown(tab)
   line = world.tower.line
   holding = world.tower.flights.count((_, flight) => flight.leg.stage is :holding(_))
+  mean_wait = world.tower.waits.mean() else panic("nobody has landed")
   expect line.landings > 100 and holding > 0 and world.tower.savings.seconds > 600
   expect tab.texts(css(".figures dd"))[1..] == [
     "{line.landings}",
     "{holding}",
+    "{mean_wait / 60}:{(mean_wait % 60).zero_pad(2)}",
     "{world.tower.savings.seconds / 60} min",
     "{world.diverted}",
   ]
   expect tab.texts(css(".gap"))[1] == "{line.slots[1].lands_at - line.slots[0].lands_at} s"
   expect tab.texts(css(".callsign"))[0].ends_with(" {line.slots[0].arrival.ticket + 1}")
   expect tab.texts(css(".doing"))[0] == "final"
+}
+
+test "the mean wait is a dash until someone has landed" {
+  set_time_limit(8m)
+  tab = open_world()
+  expect tab.texts(css("#mean-wait")) == ["–"]
+  play_until_hour(tab, 1)
+  expect tab.texts(css("#mean-wait")) == ["2:52"]
 }
 
 fn runway_time(tab: BrowserTab) -> List<Text> { tab.texts(css(".figures .both > *")) }

@@ -25,6 +25,20 @@ pub fn play_for(tab: BrowserTab, time: Duration) {
   tab.click("Pause")
 }
 
+// Holds the wind at 240, and pauses at 1:00:00 or 2:00:00 exactly. The page opens with a time-lapse
+// of eight seconds to the millisecond, so a spell at the fast pace makes up the odd ones.
+pub fn play_until_hour(tab: BrowserTab, hour: Int) {
+  (fast, normal) = if hour == 1 { (15ms, 427ms) } else { (32ms, 884ms) }
+  tab.click("Wind veers by itself")
+  for (pace, time) in [("×240", fast), ("×40", normal)] {
+    tab.click(pace)
+    wait(time)
+  }
+
+  tab.click("Pause")
+  expect clock_seconds(tab) == hour * 3600
+}
+
 pub fn take_picture(tab: BrowserTab) {
   tab.set_gpu_drawing(true)
   wait(100ms)

@@ -23,8 +23,16 @@ pub fn Stage.level(self) -> Level? {
 pub data Leg { stage: Stage, path: Path, starts_at: Int, ends_at: Int, slowing: F32 = 0 }
 
 // `approach` follows the wind until the aircraft is cleared. It has its own copy of that and of its
-// loop, so it can still finish if they're moved or erased.
-pub data Flight { ticket: Int, weight: Weight, hold: Hold, approach: Approach, leg: Leg }
+// loop, so it can still finish if they're moved or erased. `joins_at` is the second in which it
+// first reaches the fix.
+pub data Flight {
+  ticket: Int,
+  weight: Weight,
+  hold: Hold,
+  joins_at: Int,
+  approach: Approach,
+  leg: Leg,
+}
 
 // How far through its time the leg is, from 0 to 1.
 pub fn Leg.progress(self, time: F64) -> F32 {
@@ -95,4 +103,10 @@ pub fn Flight.ready_at(self) -> Int {
   claim result > @leg.ends_at + final_seconds
 
   @leg.ends_at + fan.direct_seconds(@hold, @approach) + final_seconds
+}
+
+// How much later this is than it could have landed on its runway, with no laps and the tightest
+// arc.
+pub fn Flight.wait_until(self, lands_at: Int) -> Int {
+  lands_at - (@joins_at + fan.direct_seconds(@hold, @approach) + final_seconds)
 }

@@ -6,6 +6,7 @@ import ../rules/line { Arrival, Line, Slot }
 import ../rules/savings { Savings }
 import ../rules/sequencer
 import ../rules/stacks { Berth, Level, Stacks }
+import ../rules/waits { Waits }
 import ../rules/wake { Weight }
 import ./flight { Flight, Leg }
 import ./hold { Hold }
@@ -27,6 +28,7 @@ pub type Tower {
   pub readonly approach: Approach,
   pub readonly is_reordering: Bool = true,
   pub readonly savings: Savings = Savings(),
+  pub readonly waits: Waits = Waits(),
   rng: random.Rng = random.new(1),
   log: ProofOnly<List<Touchdown>> = proof_only([]),
 }
@@ -118,7 +120,7 @@ pub fn Tower.admit(edit self, weight: Weight, route: Path, hold: Hold, wind: Win
   (ticket, opens_at) = (@line.next_ticket(), @opens_at(@approach))
   if not @stacks.admit(ticket, hold.footprint()) { return false }
   leg = Leg.inbound(route, hold, @stacks.berths[ticket].level, stray(edit @rng, wind), @line.now)
-  flight = Flight { ticket, weight, hold, approach: @approach, leg }
+  flight = Flight { ticket, weight, hold, joins_at: leg.ends_at, approach: @approach, leg }
   @line.join(weight, max(flight.ready_at(), opens_at))
   @savings.note_arrival(weight)
   @flights[ticket] = flight
@@ -336,6 +338,7 @@ pub fn Tower.tick(edit self, wind: Wind) {
   if @line.tick() is some(slot) {
     @savings.note_landing(slot.arrival.weight)
     edit flight = @flights[slot.arrival.ticket]
+    @waits.note_landing(flight.wait_until(second))
     flight.leg = Leg.rolling(flight.approach, second)
     @log = proof_only(@log + [touchdown_of(flight)])
 

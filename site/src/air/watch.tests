@@ -2,6 +2,7 @@
 // look at the line, the stacks or their table of gaps.
 import shading { Vec2, direction }
 import ../rules/wake { Weight }
+import ./fan
 import ./flight { Flight }
 import ./hold { Hold }
 import ./layout { Layout }
@@ -15,10 +16,16 @@ const required_pause = 200
 const required_pause_if_close = 520
 
 // `final` is the line that it came down, and `roll` is the way that it ran along the ground.
-pub data Touchdown { second: Int, weight: Weight, final: Path, roll: Path }
+pub data Touchdown { second: Int, weight: Weight, final: Path, roll: Path, wait: Int }
 
-// `came` has every ticket, in the order that its aircraft was first seen.
-pub data Notebook { came: List<Int> = [], touchdowns: List<Touchdown> = [], laps: Int = 0 }
+// `came` has every ticket, in the order that its aircraft was first seen. `first_at_fix` is keyed
+// by ticket.
+pub data Notebook {
+  came: List<Int> = [],
+  touchdowns: List<Touchdown> = [],
+  laps: Int = 0,
+  first_at_fix: Map<Int, Int> = Map(),
+}
 
 pub fn Notebook.watch(edit self, edit world: World, layout: Layout, seconds: Int) {
   for _ in 0..seconds {
@@ -40,6 +47,7 @@ fn Notebook.note_new_leg(edit self, flight: Flight, world: World) {
   match flight.leg.stage {
     :inbound(level) => {
       @came.push(flight.ticket)
+      @first_at_fix[flight.ticket] = flight.leg.ends_at
       expect_to_be_alone(flight, level, world)
     }
     :holding(level) => @note_lap(flight, level, world)
@@ -49,7 +57,11 @@ fn Notebook.note_new_leg(edit self, flight: Flight, world: World) {
       expect 0.04 < speed < 0.1
     }
     :on_final => {}
-    :landed => @note_touchdown(flight, world.now())
+    :landed => {
+      @note_touchdown(flight, world.now())
+      latest = @touchdowns[max(@touchdowns.size - 20, 0)..]
+      expect world.tower.waits.mean() == latest.sum(seen => seen.wait) / latest.size
+    }
   }
 }
 
@@ -130,7 +142,9 @@ fn Notebook.note_touchdown(edit self, flight: Flight, second: Int) {
 
   first_come = @came.find(flight.ticket) else panic("an aircraft landed without having come")
   expect (first_come - @touchdowns.size).abs() <= 3
-  @touchdowns.push(Touchdown { second, weight: flight.weight, final, roll })
+  soonest = @first_at_fix[flight.ticket] + fan.direct_seconds(flight.hold, flight.approach) + 520
+  expect second >= soonest
+  @touchdowns.push(Touchdown { second, weight: flight.weight, final, roll, wait: second - soonest })
 }
 
 // The seconds between each two landings in a row that were on different runways.

@@ -9,6 +9,7 @@ pub view Heading() {
   live holding = state.world.tower.flights.count((_, flight) => flight.leg.stage is :holding(_))
   live runway_time = words.runway_time(state.world.tower.savings.seconds)
   live diverted = state.world.diverted
+  live mean_wait = state.world.tower.waits.mean().map(words.minutes_and_seconds) else "–"
 
   <header class="glass">
     <h1>"The String of Pearls"</h1>
@@ -21,6 +22,7 @@ pub view Heading() {
       <div><dt>"Elapsed"</dt><dd id="clock">{@clock}</dd></div>
       <div><dt>"Landed"</dt><dd id="landed">{@landings.with_commas()}</dd></div>
       <div><dt>"Holding"</dt><dd id="holding">"{@holding}"</dd></div>
+      <div><dt>"Mean wait"</dt><dd id="mean-wait">{@mean_wait}</dd></div>
       <div class="both">
         <dt>{@runway_time.label}</dt>
         <dd id="saved">"{@runway_time.minutes} min"</dd>

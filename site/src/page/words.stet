@@ -7,6 +7,15 @@ pub fn clock(seconds: Int) -> Text {
 
 expect clock(8 * 3600 + 5 * 60 + 9) == "8:05:09"
 
+// As in 2:52, or 75:00 for an hour and a quarter.
+pub fn minutes_and_seconds(seconds: Int) -> Text { "{seconds / 60}:{(seconds % 60).zero_pad(2)}" }
+
+test minutes_and_seconds {
+  0    => "0:00"
+  172  => "2:52"
+  4500 => "75:00"
+}
+
 pub data Figure { label: Text, minutes: Int }
 
 // `saved` is the count of seconds that reordering has saved, which may be below zero.
