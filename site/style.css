@@ -34,6 +34,7 @@ dd { margin: 0; font-size: 20px; line-height: 1.2; font-variant-numeric: tabular
 .weather { display: flex; align-items: center; gap: 12px; }
 .weather dl { display: block; margin: 0; white-space: nowrap; }
 .weather dd + dt { margin-top: 8px; }
+#changing-over { margin: 0; color: #ffd596; font-variant-numeric: tabular-nums; }
 .controls label { font-size: inherit; font-weight: 400; }
 .traffic { gap: 2px; }
 

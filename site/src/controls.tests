@@ -26,6 +26,17 @@ test "swinging the wind changes the runway" {
   expect wind_and_runway(tab) == ["130°", "12"]
 }
 
+test "the panel says how long the string will take to change over" {
+  set_time_limit(8m)
+  tab = open_world()
+  play_until_hour(tab, 1)
+  expect tab.count(css("#changing-over")) == 0
+  for _ in 0..18 { tab.press_in(css("#dial"), "left") }
+  expect wind_and_runway(tab) == ["060°", "06"] and tab.is_visible("Changing over: 23 min")
+  play_for(tab, 200ms)
+  expect tab.count(css("#changing-over")) == 0
+}
+
 test "the wind veers only while it's allowed to" {
   set_time_limit(8m)
   tab = open_world()

@@ -159,3 +159,21 @@ test by_way_of_30 {
   420 => (3, 560, 200)
   0   => (4, 630, 200)
 }
+
+test "a changeover is counted down to the last landing on the old runway" {
+  var (world, notebook) = after_an_hour()
+  expect world.tower.minutes_changing_over() is none
+  world.wind.bearing = 60
+  world.choose_runway(Layout.first())
+
+  // Tern 41 lands on 24 at 1:22:52.
+  countdown: List<(Int, Int?)> = [(0, 23), (51, 23), (1, 22), (1319, 1), (1, none)]
+  for (seconds, minutes) in countdown {
+    notebook.watch(edit world, Layout.first(), seconds)
+    expect world.tower.minutes_changing_over() == minutes
+  }
+
+  expect world.now() == hour + 22 * 60 + 52 and world.tower.line.latest?.lands_at == world.now()
+  expect world.tower.flights[40].leg.stage == :landed
+  expect world.tower.flights[40].approach == runway_24()
+}

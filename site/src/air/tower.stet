@@ -423,6 +423,19 @@ pub fn Tower.live_approaches(self) -> List<Approach> {
   approaches
 }
 
+// The minutes, rounded up, until the last landing on any runway but the one that's in use.
+pub fn Tower.minutes_changing_over(self) -> Int? {
+  spec elsewhere = @line.slots.filter(slot => @flights[slot.arrival.ticket].approach != @approach)
+  claim (result is none) == elsewhere.is_empty()
+  claim if result is some(minutes) {
+    (every slot in elsewhere { slot.lands_at <= @line.now + minutes * 60 })
+      and any slot in elsewhere { slot.lands_at > @line.now + (minutes - 1) * 60 }
+  }
+
+  last = try @line.slots.last_where(slot => @flights[slot.arrival.ticket].approach != @approach)
+  (last.lands_at - @line.now).ceil_div(60)
+}
+
 // How many aircraft will land before this one, or none if it has landed.
 pub fn Tower.place_of(self, ticket: Int) -> Size? {
   @line.slots.find_where(slot => slot.arrival.ticket == ticket)

@@ -5,6 +5,7 @@ import ./wind_dial { WindDial }
 pub view Controls() {
   live wind = state.world.wind.degrees()
   live runway = state.world.tower.approach.name()
+  live changing_over = state.world.tower.minutes_changing_over()
   live is_veering = state.world.wind.is_veering
   live demand = state.world.demand
   live is_reordering = state.world.tower.is_reordering
@@ -19,6 +20,7 @@ pub view Controls() {
         <dd id="runway">{@runway}</dd>
       </dl>
     </div>
+    if @changing_over is some(minutes) { <p id="changing-over">"Changing over: {minutes} min"</p> }
     <Switch label="Wind veers by itself" is_on={@is_veering} on.flip={state.set_veering(value)}/>
     <Switch label="Reorder arrivals" is_on={@is_reordering} on.flip={state.set_reordering(value)}/>
     <label class="traffic">
