@@ -110,3 +110,24 @@ pub fn Flight.ready_at(self) -> Int {
 pub fn Flight.wait_until(self, lands_at: Int) -> Int {
   lands_at - (@joins_at + fan.direct_seconds(@hold, @approach) + final_seconds)
 }
+
+// How many laps it has yet to begin, if it's to land in this second.
+pub fn Flight.laps_before(self, lands_at: Int) -> Int {
+  if @leg.stage.level() is none { return 0 }
+  (lands_at - @ready_at()) / @hold.lap_seconds()
+}
+
+// What it will fly after its present leg, if it's to land in this second. Which level a lap is on
+// isn't settled until it begins, so the loop is given at the level that the aircraft has now.
+pub fn Flight.way_ahead(self, lands_at: Int) -> List<Path> {
+  final = Leg.on_final(@approach, lands_at - final_seconds)
+  match @leg.stage {
+    :inbound(level) | :holding(level) => {
+      laps = @laps_before(lands_at)
+      arc = Leg.fanning(@hold, @approach, lands_at, @leg.ends_at + laps * @hold.lap_seconds())
+      if laps > 0 { [@hold.oval(level), arc.path, final.path] } else { [arc.path, final.path] }
+    }
+    :fanning => [final.path]
+    :on_final | :landed => []
+  }
+}

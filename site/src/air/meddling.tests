@@ -2,6 +2,7 @@
 import json
 import shading { Vec2, direction, vec2 }
 import extra/undo
+import ./foresight { expect_to_fly_as_foreseen }
 import ./hold { Hold }
 import ./layout { Layout }
 import ./parts
@@ -116,6 +117,7 @@ fn meddled_evening(steps: [(Meddling, Int)]) -> Notebook {
     evening.watch(seconds)
   }
 
+  expect_to_fly_as_foreseen(evening.world.tower)
   evening.world.demand = 0
   evening.watch(4 * 3600)
   expect evening.notebook.touchdowns.size == evening.notebook.came.size
