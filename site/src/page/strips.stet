@@ -3,6 +3,7 @@ import shading { random }
 import ../air/flight { Stage }
 import ../air/tower { Tower }
 import ../rules/wake { Weight }
+import ./words
 
 // `moved_up` is how many places ahead of its first-come position it is. `gap` is the seconds from
 // the landing before it, if there has been one.
@@ -33,7 +34,7 @@ pub fn strips(tower: Tower, count: Size) -> List<Strip> {
   })
 }
 
-fn doing(stage: Stage) -> Text {
+pub fn doing(stage: Stage) -> Text {
   match stage {
     :inbound(_) => "inbound"
     :holding(level) => "level {level + 1}"
@@ -50,11 +51,10 @@ table airlines(weight: Weight) -> [Str; 3] {
   :heavy  => ["Condor", "Swan", "Crane"]
 }
 
-fn callsign(ticket: Int, weight: Weight) -> Text {
+pub fn callsign(ticket: Int, weight: Weight) -> Text {
   "{airlines(weight)[(random(ticket) * 3).to_int_clamped(0, 2)]} {ticket % 999 + 1}"
 }
 
-// As in "+2" for an aircraft that has been moved up two places.
 pub fn Strip.move_text(self) -> Text {
-  if @moved_up > 0 { "+{@moved_up}" } else if @moved_up < 0 { "−{-@moved_up}" } else { "" }
+  if @moved_up == 0 { "" } else { words.signed(@moved_up) }
 }

@@ -1,4 +1,4 @@
-// How times are written.
+// How times and figures are written.
 
 // As in 8:05:09.
 pub fn clock(seconds: Int) -> Text {
@@ -14,6 +14,11 @@ test minutes_and_seconds {
   0    => "0:00"
   172  => "2:52"
   4500 => "75:00"
+}
+
+// As in "+2" for an aircraft that has been moved up two places.
+pub fn signed(places: Int) -> Text {
+  if places > 0 { "+{places}" } else if places < 0 { "−{-places}" } else { "0" }
 }
 
 pub data Figure { label: Text, minutes: Int }

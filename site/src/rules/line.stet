@@ -39,6 +39,10 @@ spec fn are_spaced(leader: Slot, follower: Slot) -> Bool {
   follower.lands_at - leader.lands_at >= gap(leader.arrival.weight, follower.arrival.weight)
 }
 
+spec fn is_on_its_gap(leader: Slot, follower: Slot) -> Bool {
+  follower.lands_at - leader.lands_at == gap(leader.arrival.weight, follower.arrival.weight)
+}
+
 spec fn is_prompt(line: Line, place: Int) -> Bool {
   slot = line.slots[place]
   if slot.lands_at == max(slot.arrival.ready_at, line.now + 1) { return true }
@@ -63,6 +67,21 @@ pub fn Line.leader_of(self, place: Size) -> Slot? {
   require place <= @slots.size
 
   if place == 0 { @latest } else { @slots[place - 1] }
+}
+
+// The place at the head of this one's queue, in which each lands exactly its gap behind the last.
+pub fn Line.head_of_queue(self, place: Size) -> Size {
+  require place < @slots.size
+  claim result <= place
+    and every i in result + 1..=place { is_on_its_gap(@slots[i - 1], @slots[i]) }
+  claim result == 0 or not is_on_its_gap(@slots[result - 1], @slots[result])
+
+  for i in reverse 1..=place {
+    (ahead, slot) = (@slots[i - 1], @slots[i])
+    if slot.lands_at > ahead.lands_at + gap(ahead.arrival.weight, slot.arrival.weight) { return i }
+  }
+
+  0
 }
 
 pub fn Line.next_ticket(self) -> Int { @landings + @slots.size }

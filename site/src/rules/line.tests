@@ -18,6 +18,16 @@ test "an aircraft that's still far away lands when it can get there" {
   expect times(line) == [100, 1000]
 }
 
+test "a queue is broken by a second to spare, and has nobody in it who has landed" {
+  var line = line_of([:heavy, :light, :medium])
+  line.join(:medium, 401)
+  line.join(:light, 0)
+  expect times(line) == [100, 280, 340, 401, 511]
+  expect List.filled_by(5, place => line.head_of_queue(place)) == [0, 0, 0, 3, 3]
+  for _ in 0..100 { _ = line.tick() }
+  expect List.filled_by(4, place => line.head_of_queue(place)) == [0, 0, 2, 2]
+}
+
 test "an aircraft lands in the very second of its slot" {
   var line = line_of([:medium])
   for _ in 0..99 { expect line.tick() is none }

@@ -1,0 +1,58 @@
+import shading { vec2 }
+import ../air/layout { Layout }
+import ../air/sketch
+import ../air/world { World }
+
+fn with_wind_held(layout: Layout, hours: Int) -> World {
+  var world = World.first()
+  world.wind.is_veering = false
+  for _ in 0..hours * 3600 { world.tick(layout) }
+  world
+}
+
+// A callsign's number is one more than its ticket.
+fn details(world: World, number: Int) -> Details {
+  details_of(world.tower.flights[number - 1], world.tower)
+}
+
+test "the details say when an aircraft lands, how long it waits, and whose queue it's in" {
+  world = with_wind_held(Layout.first(), 1)
+  expect details(world, 24).queue == Queue { ahead: 0, leader: 23, leader_callsign: "Gull 24" }
+  expect details(world, 45) == Details {
+    ticket: 44,
+    callsign: "Condor 45",
+    weight: :heavy,
+    doing: "inbound",
+    moved_up: -3,
+    runway: "24",
+    lands_at: 3600 + 30 * 60 + 42,
+    laps: 2,
+    wait: 13 * 60 + 33,
+    queue: Queue { ahead: 26, leader: 23, leader_callsign: "Gull 24" },
+  }
+}
+
+test "one long route makes a queue, whose leader doesn't wait at all" {
+  var layout = Layout.first()
+  sketch.add_route(edit layout, [vec2(-80, -48), vec2(20, -48), vec2(60, -30), vec2(48, -6)])
+  world = with_wind_held(layout, 2)
+  expect world.tower.waits.mean() == 10 * 60 + 21
+  (swan, condor) = (details(world, 99), details(world, 71))
+  expect swan.callsign == "Swan 99" and swan.laps == 4 and swan.wait == 21 * 60 + 53
+  expect swan.queue == Queue { ahead: 26, leader: 70, leader_callsign: "Condor 71" }
+  expect condor.wait == 0 and condor.queue?.ahead == 0
+}
+
+test "an aircraft keeps its details while it rolls out, though others land behind it" {
+  layout = Layout.first()
+  var world = with_wind_held(layout, 1)
+  on_final = details(world, 24)
+  expect on_final.moved_up == 2
+  while world.now() < on_final.lands_at { world.tick(layout) }
+  while world.tower.flights.has(on_final.ticket) {
+    expect details(world, 24) == Details { ..on_final, doing: "landed", queue: none }
+    world.tick(layout)
+  }
+
+  expect world.tower.line.latest?.arrival.ticket != on_final.ticket
+}
