@@ -46,7 +46,8 @@ dd { margin: 0; font-size: 20px; line-height: 1.2; font-variant-numeric: tabular
 #dial .vane path { stroke: #8fe3ff; stroke-width: 2.5; }
 #dial .vane circle { fill: #d9f6ff; }
 
-main > header { position: fixed; top: 14px; left: 14px; display: grid; gap: 10px; padding: 12px 16px; pointer-events: none; }
+.left { position: fixed; top: 14px; left: 14px; display: flex; flex-direction: column; gap: 10px; pointer-events: none; }
+.left > header { display: grid; gap: 10px; padding: 12px 16px; }
 h1 { margin: 0; font: italic 400 27px/1.1 Georgia, "Times New Roman", serif; letter-spacing: 0; color: #fff1dc; }
 .figures { display: grid; grid-template-columns: 100px 70px 74px auto; gap: 8px 0; margin: 4px 0 0; }
 .figures .both { grid-column: span 2; }
@@ -58,6 +59,14 @@ h1 { margin: 0; font: italic 400 27px/1.1 Georgia, "Times New Roman", serif; let
 .weight-medium { --pearl: #fff4ee; --pearl-size: 10px; }
 .weight-heavy { --pearl: #ffbb5c; --pearl-size: 14px; }
 .pearl { flex: none; width: var(--pearl-size); height: var(--pearl-size); border-radius: 50%; background: radial-gradient(circle at 35% 30%, #fff, var(--pearl) 60%); box-shadow: 0 0 8px var(--pearl); }
+
+#card { display: grid; gap: 6px; padding: 4px 6px 12px 16px; font-size: 13px; pointer-events: auto; }
+#card header { display: flex; align-items: center; gap: 8px; }
+#card h2 { flex: 1; margin: 0; font-size: 18px; color: var(--pearl); }
+#card dl { display: grid; grid-template-columns: repeat(4, 1fr); gap: 4px 0; margin: 0; }
+#card .both { grid-column: span 2; }
+#card dd { font-size: 15px; }
+#card p { margin: 0; color: #cfc8ea; }
 
 .board { flex: 1; min-height: 0; max-height: 620px; position: relative; display: flex; flex-direction: column; padding: 10px 12px 14px; overflow: hidden; font-size: 13px; }
 .board h2 small { font-size: inherit; letter-spacing: 0; text-transform: none; color: #ff9fd0; }
@@ -91,7 +100,8 @@ h1 { margin: 0; font: italic 400 27px/1.1 Georgia, "Times New Roman", serif; let
 /* A small window keeps only what's needed to play. */
 @media (max-width: 860px), (max-height: 540px) {
   .board, .figures, .spotter, .bar .tool svg { display: none; }
-  main > header { top: 8px; left: 8px; max-width: calc(100vw - 198px); gap: 6px; padding: 8px 10px; }
+  .left { top: 8px; left: 8px; }
+  .left > header { max-width: calc(100vw - 198px); gap: 6px; padding: 8px 10px; }
   h1 { font-size: 18px; }
   .legend { flex-wrap: wrap; gap: 2px 8px; font-size: 11px; }
   aside { top: 8px; right: 8px; width: 176px; }

@@ -7,6 +7,7 @@ import extra/gestures
 import widgets/toasts
 import widgets/tooltips
 import ./page/board { Board }
+import ./page/card { Card }
 import ./page/commands
 import ./page/controls { Controls }
 import ./page/editor
@@ -14,6 +15,7 @@ import ./page/fence { Fence }
 import ./page/heading { Heading }
 import ./page/help { Help }
 import ./page/pen { Pen }
+import ./page/picking
 import ./page/state
 import ./page/toolbar { Toolbar }
 import ./picture/breeze { Breeze }
@@ -77,7 +79,10 @@ view Page() {
     <MapCanvas/>
     <Pen/>
     if commands.shows_panels {
-      <Heading/>
+      <div class="left">
+        <Heading/>
+        if picking.details is some(details) { <Card shown={details}/> }
+      </div>
       <Fence/>
       <aside><Controls/><Board/></aside>
     }

@@ -82,3 +82,16 @@ pub fn stroke(tab: BrowserTab, tool: Str, points: [Vec2]) {
   start_stroke(tab, points)
   tab.pointer_up()
 }
+
+// Size, stage, places moved, runway, landing time, wait and laps.
+pub fn card(tab: BrowserTab) -> List<Text> { tab.texts(css("#card dd")) }
+
+pub fn pick_in_line(tab: BrowserTab, callsign: Str) {
+  tab.press("escape")
+  for _ in 0..60 {
+    tab.press("]")
+    if tab.has_text(css("#card h2"), callsign) { return }
+  }
+
+  panic("{callsign} isn't in the line")
+}

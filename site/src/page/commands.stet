@@ -2,6 +2,7 @@
 import widgets/shortcuts
 import ../air/layout { Layout }
 import ./editor { Tool }
+import ./picking
 import ./state
 
 pub type Action =
@@ -9,6 +10,9 @@ pub type Action =
   | undo
   | redo
   | pause
+  | pick_next
+  | pick_previous
+  | let_go
   | skip_ahead
   | new_flower
   | blank_sky
@@ -36,6 +40,9 @@ pub const all: List<Command> = [
   Command { id: :undo, label: "Undo", keys: "mod+z" },
   Command { id: :redo, label: "Redo", keys: "mod+shift+z" },
   Command { id: :pause, label: "Pause or play", keys: "p" },
+  Command { id: :pick_next, label: "Pick the next in line", keys: "]" },
+  Command { id: :pick_previous, label: "Pick the one before", keys: "[" },
+  Command { id: :let_go, label: "Let go of the aircraft", keys: "escape" },
 ] + in_menu
 
 pub var shows_panels = true
@@ -54,6 +61,9 @@ pub fn run(id: Action) {
     :undo => editor.step_back()
     :redo => editor.step_forward()
     :pause => state.toggle_pause()
+    :pick_next => picking.step(1)
+    :pick_previous => picking.step(-1)
+    :let_go => picking.let_go()
     :skip_ahead => state.skip_ahead(4 * 3600)
     :new_flower => grow_new_flower()
     :blank_sky => {

@@ -1,0 +1,83 @@
+// Picking an aircraft, and what its card says.
+import shading { vec2 }
+import test_tabs { BrowserTab, css, wait }
+import ./app
+import ./looking { card, clock_seconds, open_world, pick_in_line, play_until_hour, stroke }
+
+with test_tabs
+
+fn picked(tab: BrowserTab) -> List<Text> { tab.texts(css("#card h2")) }
+
+test "the keys step along the line and stop at its ends, and the card tells of each aircraft" {
+  set_time_limit(8m)
+  tab = open_world()
+  tab.press("]")
+  expect picked(tab) == []
+  play_until_hour(tab, 1)
+  for key in ["]", "["] {
+    tab.press(key)
+    expect picked(tab) == ["Gull 24"] and tab.is_visible("Leads its queue")
+  }
+
+  pick_in_line(tab, "Condor 45")
+  expect card(tab) == ["heavy", "inbound", "−3", "24", "1:30:42", "13:33", "2"]
+  expect tab.texts(css("#queue")) == ["26 ahead in a queue led by Gull 24"]
+  tab.press("[")
+  expect tab.texts(css("#queue")) == ["25 ahead in a queue led by Gull 24"]
+  for _ in 0..10 { tab.press("]") }
+  expect card(tab)[4] == "1:36:02"
+
+  tab.press("escape")
+  expect picked(tab) == []
+  tab.press("[")
+  expect picked(tab) == ["Gull 24"]
+  tab.click("Close")
+  expect picked(tab) == []
+  expect tab.is_disabled("Undo") and tab.stored(:local, "airspace") is none
+}
+
+test "a long route shows in the mean wait, and the card leads to the aircraft at its root" {
+  set_time_limit(8m)
+  tab = open_world()
+  stroke(tab, "Route", [vec2(-80, -48), vec2(20, -48), vec2(60, -30), vec2(48, -6)])
+  play_until_hour(tab, 2)
+  expect tab.texts(css("#mean-wait")) == ["10:21"]
+  pick_in_line(tab, "Swan 99")
+  expect card(tab)[5..] == ["21:53", "4"]
+  expect tab.texts(css("#queue")) == ["26 ahead in a queue led by Condor 71"]
+  tab.click(css("#queue button"))
+  expect picked(tab) == ["Condor 71"] and card(tab)[5] == "0:00"
+  expect tab.is_visible("Leads its queue")
+}
+
+test "an aircraft keeps its card as it rolls out, and is let go when it leaves the map" {
+  set_time_limit(8m)
+  tab = open_world()
+  play_until_hour(tab, 1)
+  tab.press("]")
+  before = card(tab)
+  tab.press("p")
+  wait(10ms)
+  tab.press("[")
+  expect picked(tab) == ["Gull 24"] and card(tab)[1] == "landed" and card(tab)[2..] == before[2..]
+  wait(20ms)
+  expect clock_seconds(tab) > 3600 + 210 and picked(tab) == []
+}
+
+test "Escape closes the menu or the help, and only then lets go" {
+  set_time_limit(8m)
+  tab = open_world()
+  play_until_hour(tab, 1)
+  tab.press("]")
+  tab.click("More")
+  expect tab.is_visible("Clear the trails")
+  tab.press("escape")
+  expect not tab.is_visible("Clear the trails") and picked(tab) == ["Gull 24"]
+  tab.press("?")
+  tab.press("escape")
+  expect not tab.is_visible(css(".help")) and picked(tab) == ["Gull 24"]
+
+  // The pen has its own use for the key.
+  tab.press_in(css("#map"), "escape")
+  expect picked(tab) == []
+}
