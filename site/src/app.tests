@@ -1,17 +1,14 @@
 import shading { Vec2, vec2 }
 import test_tabs { BrowserTab, TestColor, css, open_tab, wait }
-import ./air/flight { Flight }
 import ./air/layout { Layout }
 import ./air/path { Path }
 import ./air/world { World }
-import ./looking { clock_seconds, color_on_map, open_world, play_for, take_picture, world_shown }
+import ./looking { clock_seconds, color_on_map, open_world, place_of, play_for, take_picture, world_shown }
 import ./picture/aircraft
 import ./picture/spotter
 import ./rules/wake { Weight }
 
 with test_tabs
-
-fn place_of(flight: Flight, world: World) -> Vec2 { flight.leg.pose_at(F64(world.now()) + 0.5).at }
 
 // An aircraft that's in plain view, and whose landing light doesn't yet outshine it.
 fn distant(world: World, weight: Weight) -> Vec2 {

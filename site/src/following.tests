@@ -1,8 +1,12 @@
 // Picking an aircraft, and what its card says.
-import shading { vec2 }
+import shading { Vec2, vec2 }
 import test_tabs { BrowserTab, css, wait }
 import ./app
-import ./looking { card, clock_seconds, open_world, pick_in_line, play_until_hour, stroke }
+import ./air/world { World }
+import ./looking {
+  card, clock_seconds, held_world_shown, open_world, pick_in_line, place_of, start_stroke,
+  play_until_hour, stroke,
+}
 
 with test_tabs
 
@@ -80,4 +84,68 @@ test "Escape closes the menu or the help, and only then lets go" {
   // The pen has its own use for the key.
   tab.press_in(css("#map"), "escape")
   expect picked(tab) == []
+}
+
+// A callsign's number is one more than its ticket.
+fn place_of_number(number: Int, world: World) -> Vec2 {
+  place_of(world.tower.flights[number - 1], world)
+}
+
+const too_short = "Press and drag to draw."
+
+test "a click picks the nearest aircraft with any tool but Erase, and does nothing else" {
+  set_time_limit(8m)
+  tab = open_world()
+  play_until_hour(tab, 1)
+  world = held_world_shown(tab)
+
+  // These two are 17 pixels apart on final.
+  (first, second) = (place_of_number(24, world), place_of_number(25, world))
+  for tool in ["Route", "Loop", "Runway", "Shape"] {
+    for (share, callsign) in [(F32(0.4), "Gull 24"), (0.6, "Gull 25")] {
+      stroke(tab, tool, [first.mix(second, share)])
+      expect picked(tab) == [callsign]
+    }
+  }
+
+  expect not tab.is_visible(too_short) and tab.is_disabled("Undo")
+  expect tab.stored(:local, "airspace") is none
+
+  // Gull 39 is in its loop.
+  tab.press("escape")
+  stroke(tab, "Erase", [place_of_number(39, world)])
+  expect picked(tab) == [] and tab.is_enabled("Undo")
+}
+
+test "a click that misses by over 20 pixels, or a drag, acts as it would in an empty sky" {
+  set_time_limit(8m)
+  tab = open_world()
+  play_until_hour(tab, 1)
+  world = held_world_shown(tab)
+  tern = place_of_number(46, world)
+  stroke(tab, "Route", [tern + vec2(19, 0) / 7])
+  expect picked(tab) == ["Tern 46"] and not tab.is_visible(too_short)
+  tab.press("escape")
+  stroke(tab, "Route", [tern + vec2(21, 0) / 7])
+  expect picked(tab) == [] and tab.is_visible(too_short)
+
+  // A press that's given up is no click, and nor is a drag that comes back.
+  start_stroke(tab, [tern])
+  tab.press("escape")
+  tab.pointer_up()
+  stroke(tab, "Route", [tern, tern * 0.5, tern])
+  expect picked(tab) == [] and tab.is_enabled("Undo")
+}
+
+test "the keyboard's pen picks only if it's lifted where it was put down" {
+  set_time_limit(8m)
+  tab = open_world()
+  play_until_hour(tab, 1)
+
+  // The pen goes to the threshold, which Gull 24 has nearly reached.
+  tab.focus(css("#map"))
+  for key in ["right", "right", "up", "enter", "enter"] { tab.press(key) }
+  expect picked(tab) == ["Gull 24"] and tab.is_disabled("Undo")
+  for key in "escape enter down down down up up up enter".words() { tab.press(key) }
+  expect picked(tab) == [] and tab.is_enabled("Undo")
 }

@@ -1,6 +1,7 @@
 // Helpers for tests that open the page and look at it.
 import shading { Vec2 }
 import test_tabs { BrowserTab, TestColor, css, open_blank_tab, wait }
+import ./air/flight { Flight }
 import ./air/layout { Layout }
 import ./air/world { World }
 
@@ -64,6 +65,19 @@ pub fn world_shown(tab: BrowserTab) -> World {
   layout = Layout.first()
   for _ in 0..clock_seconds(tab) { world.tick(layout) }
   world
+}
+
+// The same, for a page on which the wind has been held from the start.
+pub fn held_world_shown(tab: BrowserTab) -> World {
+  var world = World.first()
+  layout = Layout.first()
+  world.wind.is_veering = false
+  for _ in 0..clock_seconds(tab) { world.tick(layout) }
+  world
+}
+
+pub fn place_of(flight: Flight, world: World) -> Vec2 {
+  flight.leg.pose_at(F64(world.now()) + 0.5).at
 }
 
 pub fn point_on_map(tab: BrowserTab, at: Vec2) {

@@ -436,6 +436,16 @@ pub fn Tower.minutes_changing_over(self) -> Int? {
   (last.lands_at - @line.now).ceil_div(60)
 }
 
+// The ticket of the nearest aircraft in the air, if any is within this many miles of a place.
+pub fn Tower.nearest_to(self, place: Vec2, miles: F32, time: F64) -> Int? {
+  distances = @line.slots.map(slot => {
+    (slot.arrival.ticket, (@flights[slot.arrival.ticket].leg.pose_at(time).at - place).length())
+  })
+
+  (ticket, nearest) = try distances.min_by(((_, distance)) => distance)
+  if nearest <= miles { ticket } else { none }
+}
+
 // How many aircraft will land before this one, or none if it has landed.
 pub fn Tower.place_of(self, ticket: Int) -> Size? {
   @line.slots.find_where(slot => slot.arrival.ticket == ticket)

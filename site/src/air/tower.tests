@@ -106,3 +106,10 @@ test "the pause outlasts a new arrival, and a change to the reordering" {
   tower.set_reordering(false)
   expect first_gap(tower) == 200
 }
+
+test "an aircraft that has landed is never the nearest" {
+  var tower = tower_with([:medium])
+  while tower.line.landings == 0 { tower.tick(westerly) }
+  (threshold, now) = (tower.approach.threshold.at, F64(tower.line.now))
+  expect tower.flights.has(0) and tower.nearest_to(threshold, 1, now) is none
+}

@@ -10,6 +10,7 @@ import ../air/path { Path }
 import ../air/saved { SavedLayout }
 import ../air/sketch { Refusal }
 import ../picture/lens { Lens }
+import ./picking
 import ./state
 
 pub table Tool | label: Str | hint: Str {
@@ -20,8 +21,9 @@ pub table Tool | label: Str | hint: Str {
   erase        | "Erase"    | "Click a route, a loop or a runway."
 }
 
-// A part can be picked from this many pixels away.
+// A part, or an aircraft, can be picked from this many pixels away.
 const reach_pixels: F32 = 14
+const aircraft_reach_pixels: F32 = 20
 
 // A stroke keeps this many points, which are at least this many miles apart.
 const most_stroke_points = 500
@@ -43,6 +45,9 @@ pub var pointer: Vec2? = none
 var gesture = Gesture.idle
 var pointers = gestures.Pointers.new()
 
+// `pointers` tells a pointer's tap from a drag, and this does so for the keyboard's pen.
+var has_pen_moved = false
+
 // The layout as it would be if the pen were lifted now. It's shown, but aircraft don't fly it.
 pub live previewed = match @gesture {
   :drawing(stroke) => with_stroke(@layout, @tool, stroke) catch Refusal(_) { @layout }
@@ -61,6 +66,10 @@ pub live highlighted: Path? = match @gesture {
 
 fn part_under_pointer() -> Part? {
   parts.part_near(@layout, try @pointer, reach_pixels * @lens.pixel())
+}
+
+fn aircraft_under_pointer() -> Int? {
+  state.world.tower.nearest_to(try @pointer, aircraft_reach_pixels * @lens.pixel(), state.time())
 }
 
 fn with_stroke(take layout: Layout, tool: Tool, stroke: [Vec2]) -> Layout {
@@ -111,12 +120,13 @@ fn place_of(event: PointerEvent) -> Vec2 { vec2(F32(event.x), F32(event.y)) }
 
 // Where there's nothing to draw or pull, the pen taps.
 pub fn put_down_or_lift(in_window: Vec2) {
+  at = point_at(in_window)
   if @gesture is :idle {
-    @gesture = gesture_from(point_at(in_window))
+    (@gesture, @has_pen_moved) = (gesture_from(at), false)
     if @gesture is not :panning { return }
   }
 
-  finish_gesture(true)
+  finish_gesture(not @has_pen_moved)
 }
 
 fn gesture_from(at: Vec2) -> Gesture {
@@ -129,6 +139,7 @@ fn gesture_from(at: Vec2) -> Gesture {
 
 pub fn move_to(in_window: Vec2) {
   at = point_at(in_window)
+  @has_pen_moved = true
   match @gesture {
     :drawing(stroke) => @gesture = :drawing(extended(stroke, at))
     :pulling(pull) => {
@@ -140,7 +151,10 @@ pub fn move_to(in_window: Vec2) {
 }
 
 fn finish_gesture(is_tap: Bool) {
-  match replace(edit @gesture, :idle) {
+  finished = replace(edit @gesture, :idle)
+  may_pick = is_tap and finished is not :idle and @tool != :erase
+  if may_pick and aircraft_under_pointer() is some(ticket) { return picking.pick(ticket) }
+  match finished {
     :drawing(stroke) => finish_stroke(stroke)
     :pulling(pull) => change_to(pull.layout)
     :panning if is_tap and @tool == :erase => erase(part_under_pointer() else return)
