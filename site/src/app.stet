@@ -64,6 +64,8 @@ fn draw(canvas: HTMLCanvasElement, breeze: Breeze, seconds: F32) {
     world: state.world,
     layout: editor.previewed,
     highlighted: editor.highlighted,
+    picked: picking.picked,
+    way_ahead: picking.way_ahead,
     breeze,
     lens: editor.lens,
     time: state.time(),

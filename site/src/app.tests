@@ -3,7 +3,9 @@ import test_tabs { BrowserTab, TestColor, css, open_tab, wait }
 import ./air/layout { Layout }
 import ./air/path { Path }
 import ./air/world { World }
-import ./looking { clock_seconds, color_on_map, open_world, place_of, play_for, take_picture, world_shown }
+import ./looking {
+  clock_seconds, color_on_map, open_world, place_of, play_for, take_picture, world_shown,
+}
 import ./picture/aircraft
 import ./picture/spotter
 import ./rules/wake { Weight }

@@ -2,10 +2,12 @@
 import shading { Vec2, vec2 }
 import test_tabs { BrowserTab, css, wait }
 import ./app
+import ./air/layout { Layout }
+import ./air/path { Path }
 import ./air/world { World }
 import ./looking {
-  card, clock_seconds, held_world_shown, open_world, pick_in_line, place_of, start_stroke,
-  play_until_hour, stroke,
+  card, clock_seconds, color_on_map, held_world_shown, open_world, pick_in_line, place_of,
+  start_stroke, play_until_hour, stroke, take_picture,
 }
 
 with test_tabs
@@ -148,4 +150,49 @@ test "the keyboard's pen picks only if it's lifted where it was put down" {
   expect picked(tab) == ["Gull 24"] and tab.is_disabled("Undo")
   for key in "escape enter down down down up up up enter".words() { tab.press(key) }
   expect picked(tab) == [] and tab.is_enabled("Undo")
+}
+
+fn is_green(tab: BrowserTab, at: Vec2) -> Bool {
+  color = color_on_map(tab, at)
+  color.g > 200 and color.g > color.r + 40 and color.g > color.b + 40
+}
+
+// Another aircraft may hide a point or two.
+fn is_drawn(tab: BrowserTab, path: Path) -> Bool {
+  points = path.resampled(path.length() / 10)
+  points.count(at => is_green(tab, at)) >= 8
+}
+
+fn way_of(number: Int, world: World) -> List<Path> {
+  place = world.tower.place_of(number - 1) else panic("it has landed")
+  world.tower.flights[number - 1].way_ahead(world.tower.line.slots[place].lands_at)
+}
+
+test "the picked aircraft is ringed, and its way ahead follows the plan and outlasts the chart" {
+  set_time_limit(15m)
+  tab = open_world()
+  play_until_hour(tab, 1)
+  var world = held_world_shown(tab)
+  pick_in_line(tab, "Tern 46")
+  take_picture(tab)
+  (tern, leg) = (place_of_number(46, world), world.tower.flights[45].leg)
+  ring = [vec2(2.2, 0), vec2(-2.2, 0), vec2(0, 2.2), vec2(0, -2.2)].map(offset => tern + offset)
+  [loop_flown, arc_to_24, _] = way_of(46, world) else panic("it has a lap to come")
+  expect ring.all(at => is_green(tab, at))
+  expect [leg.rest_from(3600.5), loop_flown, arc_to_24].all(path => is_drawn(tab, path))
+  expect not is_green(tab, leg.pose_at(3550.0).at)
+
+  // Runway 06 is the far end of 24, which is all that a blank sky keeps.
+  for _ in 0..18 { tab.press_in(css("#dial"), "left") }
+  tab.press("b")
+  take_picture(tab)
+  world.wind.bearing = 60
+  world.choose_runway(Layout.first())
+  expect card(tab)[3] == "06" and not is_drawn(tab, arc_to_24)
+  expect way_of(46, world).all(path => is_drawn(tab, path)) and is_drawn(tab, leg.rest_from(3600.5))
+
+  tab.press("escape")
+  take_picture(tab)
+  expect not ring.any(at => is_green(tab, at))
+  expect not way_of(46, world).any(path => is_drawn(tab, path))
 }

@@ -39,10 +39,14 @@ pub fn Leg.progress(self, time: F64) -> F32 {
   saturate(F32((time - F64(@starts_at)) / F64(@ends_at - @starts_at)))
 }
 
-pub fn Leg.pose_at(self, time: F64) -> Pose {
+fn Leg.miles_flown(self, time: F64) -> F32 {
   progress = @progress(time)
-  @path.pose_at(@path.length() * progress * (1 + @slowing * (1 - progress)))
+  @path.length() * progress * (1 + @slowing * (1 - progress))
 }
+
+pub fn Leg.pose_at(self, time: F64) -> Pose { @path.pose_at(@miles_flown(time)) }
+
+pub fn Leg.rest_from(self, time: F64) -> Path { @path.part(@miles_flown(time), @path.length()) }
 
 // `stray` is how far the wind and the pilot take the aircraft from the line on the chart.
 pub fn Leg.inbound(route: Path, hold: Hold, level: Level, stray: Vec2, now: Int) -> Leg {

@@ -1,5 +1,6 @@
 // Which aircraft the viewer is following. This only looks at the world, and never changes it.
 import ../air/flight { Flight }
+import ../air/path { Path }
 import ./details { Details, details_of }
 import ./state
 
@@ -8,6 +9,13 @@ var chosen: Int? = none
 // No ticket is used twice, so an aircraft is let go for good when it leaves the map.
 pub live picked: Flight? = state.world.tower.flights.get(try @chosen)
 pub live details: Details? = details_of(try @picked, state.world.tower)
+live lands_at = @details?.lands_at
+
+// Finding an arc is slow, so this reads only what changes with a new leg or a new plan.
+pub live way_ahead: List<Path> = match (@picked, @lands_at) {
+  (some(flight), some(second)) => flight.way_ahead(second)
+  else => []
+}
 
 pub fn pick(ticket: Int) { @chosen = ticket }
 
