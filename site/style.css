@@ -72,13 +72,20 @@ h1 { margin: 0; font: italic 400 27px/1.1 Georgia, "Times New Roman", serif; let
 .board h2 small { font-size: inherit; letter-spacing: 0; text-transform: none; color: #ff9fd0; }
 .board h2 { display: flex; justify-content: space-between; margin: 0; font-size: 11px; font-weight: 400; letter-spacing: 0.06em; text-transform: uppercase; color: #a29cc4; }
 .board p { position: absolute; top: 40px; margin: 0 12px 0 0; color: #cfc8ea; }
-.board ol { flex: 1; position: relative; margin: 0; padding: 0; list-style: none; overflow: hidden; border-bottom: 2px solid #5df0a0; mask-image: linear-gradient(transparent, #000 36px); }
-.board li { position: absolute; left: 46px; right: 0; height: 0; margin: 0; display: flex; align-items: center; gap: 6px; white-space: nowrap; }
-.board .pearl { position: absolute; translate: -50%; }
-.board .gap { position: absolute; top: 0; right: 100%; display: flex; align-items: center; padding-right: 9px; border-right: 1px solid rgb(255 220 170 / 0.35); font-size: 11px; color: #a29cc4; }
-.board .callsign { margin-left: 14px; color: var(--pearl); }
+.board ol { flex: 1; position: relative; margin: 0; padding: 0; list-style: none; overflow: clip; border-bottom: 2px solid #5df0a0; }
+.board ol::after { content: ""; position: absolute; inset: 0 0 auto; height: calc(var(--kept, 0px) + 36px); background: linear-gradient(#0c0c20 var(--kept, 0px), transparent); pointer-events: none; }
+.board li { position: absolute; inset: 0 0 0 46px; margin: 0; white-space: nowrap; pointer-events: none; }
+.board button { position: absolute; bottom: var(--height); left: -11px; width: calc(100% + 11px); height: 24px; min-height: 0; translate: 0 50%; display: flex; align-items: center; gap: 6px; padding: 0 4px 0 11px; border-radius: 12px; font-size: inherit; cursor: pointer; pointer-events: auto; }
+.board .pearl { position: absolute; left: 11px; translate: -50%; }
+.board .gap { position: absolute; top: calc(100% - var(--height)); right: 100%; display: flex; align-items: center; padding-right: 9px; border-right: 1px solid rgb(255 220 170 / 0.35); font-size: 11px; color: #a29cc4; }
+.board .callsign { margin-left: 12px; color: var(--pearl); }
 .board .moved { font-size: 11px; color: #ff9fd0; }
 .board .doing { margin-left: auto; font-size: 11px; color: #a29cc4; }
+
+/* A marked row that's too far off for the board waits in a band at the top of it. */
+.board ol:has(.marked) { --kept: 30px; }
+.board .marked button { z-index: 1; bottom: min(var(--height), 100% - 16px); background: #1a1c38; }
+.board button[aria-pressed="true"] { box-shadow: inset 0 0 0 1.5px #8cf57f; }
 
 .spotter { position: fixed; left: 14px; bottom: 14px; width: min(24vw, 480px); margin: 0; overflow: hidden; }
 .spotter.large { width: min(60vw, 100vh); bottom: 100px; }

@@ -152,6 +152,20 @@ test "the keyboard's pen picks only if it's lifted where it was put down" {
   expect picked(tab) == [] and tab.is_enabled("Undo")
 }
 
+test "a row of the board picks its aircraft, which is marked there however far off it is" {
+  set_time_limit(8m)
+  tab = open_world()
+  play_until_hour(tab, 1)
+  marked = css(".board [aria-pressed=true] .callsign")
+  expect tab.texts(marked) == []
+  tab.click(css(".callsign", text: "Swan 22"))
+  expect picked(tab) == ["Swan 22"] and tab.texts(marked) == ["Swan 22"]
+
+  pick_in_line(tab, "Condor 45")
+  (row, board) = (tab.bounding_box(marked), tab.bounding_box(css(".board ol")))
+  expect tab.texts(marked) == ["Condor 45"] and board.y < row.y < board.y + 20
+}
+
 fn is_green(tab: BrowserTab, at: Vec2) -> Bool {
   color = color_on_map(tab, at)
   color.g > 200 and color.g > color.r + 40 and color.g > color.b + 40

@@ -1,4 +1,5 @@
 // The next landings, threaded on a line of time that slides down to the runway.
+import ./picking
 import ./state
 import ./strips { Strip, strips }
 
@@ -6,7 +7,8 @@ const pixels_a_second = 0.45
 
 pub view Board() {
   live now = state.world.now()
-  live upcoming = strips(state.world.tower, 24)
+  live picked = picking.picked?.ticket
+  live upcoming = strips(state.world.tower, 24, marked: [@picked])
 
   <section class="glass board" aria-label="Next to land">
     <h2>"Next to land" <small>"± places moved"</small></h2>
@@ -14,9 +16,10 @@ pub view Board() {
       for strip in @upcoming {
         <li
           class="weight-{strip.weight.name}"
-          style.bottom="{F64(strip.lands_at - @now) * pixels_a_second}px"
+          class.marked={strip.ticket == @picked}
+          style.--height="{F64(strip.lands_at - @now) * pixels_a_second}px"
         >
-          <Pearl strip={strip}/>
+          <Pearl strip={strip} is_picked={strip.ticket == @picked}/>
         </li>
       }
     </ol>
@@ -26,12 +29,15 @@ pub view Board() {
   </section>
 }
 
-view Pearl(strip: Strip) {
+// Tab skips the rows, since most are out of sight and the keyboard has ] and [.
+view Pearl(strip: Strip, is_picked: Bool) {
   if strip.gap is some(gap) {
     <span class="gap" style.height="{F64(gap) * pixels_a_second}px">"{gap} s"</span>
   }
-  <span class="pearl" role="img" aria-label={strip.weight.label}></span>
-  <span class="callsign">{strip.callsign}</span>
-  <span class="moved">{strip.move_text()}</span>
-  <span class="doing">{strip.doing}</span>
+  <button class="plain" tabindex="-1" aria-pressed={is_picked} on.click={picking.pick(strip.ticket)}>
+    <span class="pearl" role="img" aria-label={strip.weight.label}></span>
+    <span class="callsign">{strip.callsign}</span>
+    <span class="moved">{strip.move_text()}</span>
+    <span class="doing">{strip.doing}</span>
+  </button>
 }

@@ -17,12 +17,14 @@ pub data Strip {
   lands_at: Int,
 }
 
-pub fn strips(tower: Tower, count: Size) -> List<Strip> {
+// The first `count` in the line, and any later ones whose tickets are in `marked`.
+pub fn strips(tower: Tower, count: Size, marked: [Int?] = []) -> List<Strip> {
   line = tower.line
-  List.filled_by(min(count, line.slots.size), place => {
-    slot = line.slots[place]
+  var shown = List<Strip>()
+  for place, slot in line.slots {
     (ticket, weight) = (slot.arrival.ticket, slot.arrival.weight)
-    Strip {
+    if place >= count and not marked.has(ticket) { continue }
+    shown.push(Strip {
       ticket,
       callsign: callsign(ticket, weight),
       weight,
@@ -30,8 +32,10 @@ pub fn strips(tower: Tower, count: Size) -> List<Strip> {
       moved_up: ticket - (line.landings + place),
       gap: line.leader_of(place).map(leader => slot.lands_at - leader.lands_at),
       lands_at: slot.lands_at,
-    }
-  })
+    })
+  }
+
+  shown
 }
 
 pub fn doing(stage: Stage) -> Text {

@@ -13,4 +13,5 @@ test "the strips say who was moved, and the gap that each keeps" {
   expect shown.map(strip => strip.gap) == [none, 60, 60]
   expect shown[2].weight == :heavy and shown[2].doing == "inbound"
   expect strips(world.tower, 2).size == 2
+  expect strips(world.tower, 1, marked: [0, none]) == [shown[0], shown[2]]
 }
