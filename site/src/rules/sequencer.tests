@@ -75,6 +75,59 @@ test "nor does one behind aircraft that have been reordered, and have then been 
   expect end_of(line) == soonest
 }
 
+// When the aircraft with this ticket lands, and when the line ends.
+fn outcome(line: Line, called: Int) -> (Int, Int) {
+  slot = line.slots.first_where(slot => slot.arrival.ticket == called) else panic("it was dropped")
+  (slot.lands_at, end_of(line))
+}
+
+// The outcome of every order that starts with `placed`, and that the line takes.
+fn outcomes(line: Line, called: Int, placed: [Arrival], rest: [Arrival]) -> List<(Int, Int)> {
+  if rest.is_empty() {
+    var trial = copy line
+    return if trial.replan(placed) { [outcome(trial, called)] } else { [] }
+  }
+
+  var all = List<(Int, Int)>()
+  for i, arrival in rest {
+    all += outcomes(line, called, placed + [arrival], rest[..i] + rest[i + 1..])
+  }
+
+  all
+}
+
+fn expect_best_for_each_call(line: Line) {
+  open = line.open_arrivals()
+  for called in open.map(arrival => arrival.ticket) {
+    var planned = copy line
+    expect planned.replan(best_order(line, open, called))
+    expect outcome(planned, called) == outcomes(line, called, [], open).min()
+  }
+}
+
+test "a called aircraft goes first, though that makes the line end later" {
+  var line = line_of([(:heavy, 10), (:light, 10), (:heavy, 10), (:light, 10)])
+  expect line.replan(best_order(line, line.open_arrivals(), called: 2))
+  expect tickets(line) == [2, 1, 3, 0] and outcome(line, 2) == (30, 330)
+}
+
+test "no order lands a called aircraft sooner, or as soon with an earlier end" (
+  aircraft: [(Weight, u8); 6],
+) {
+  set_time_limit(3m)
+  expect_best_for_each_call(line_of(aircraft))
+}
+
+test "nor does one behind aircraft that were reordered and then cleared" (
+  aircraft: [(Weight, u8); 10],
+) {
+  set_time_limit(3m)
+  var line = line_of(aircraft)
+  sequence(edit line)
+  line.clear_through(3)
+  expect_best_for_each_call(line)
+}
+
 type Step = join(Weight, u8) | clear(u8) | wait(u8)
 
 test "the line takes every plan, whoever has been cleared or has landed" (steps: List<Step>) {
