@@ -31,6 +31,8 @@ type Meddling =
   | new_flower(u8)
   | swing_wind(u8)
   | reorder(Bool)
+  | call_in(aircraft: u8)
+  | withdraw_call
 
 // The world and the airspace, as the page holds them, and a spotter who watches.
 type Evening {
@@ -48,6 +50,13 @@ fn Evening.meddle(edit self, meddling: Meddling) {
     :redo => @history.redo(edit @layout)
     :swing_wind(turn) => @world.wind.bearing = F32(turn) / 256 * 360
     :reorder(is_on) => @world.tower.set_reordering(is_on)
+    :call_in(aircraft) => {
+      open = @world.tower.line.open_arrivals()
+      if open.is_empty() { return }
+      ticket = open[aircraft % open.size].ticket
+      expect @world.tower.call_in(ticket) == @world.tower.is_reordering
+    }
+    :withdraw_call => @world.tower.withdraw_call()
     else => {
       // An edit that's refused changes nothing, and the evening goes on.
       next = edited(@layout, meddling, @world) catch sketch.Refusal(_) { return }
@@ -88,7 +97,8 @@ fn edited(take layout: Layout, meddling: Meddling, world: World) -> Layout? {
     }
     :blank_sky => return Layout.blank(world.tower.approach.runway)
     :new_flower(seed) => return Layout.random_flower(seed)
-    :undo | :redo | :swing_wind(_) | :reorder(_) => panic("this isn't an edit")
+    :undo | :redo | :swing_wind(_) | :reorder(_) | :call_in(_) | :withdraw_call =>
+      panic("this isn't an edit")
   }
 
   layout
@@ -147,6 +157,13 @@ type AboutRunways = Meddling
 test "nor does meddling with the runways alone" (steps: [(AboutRunways, u8); 12]) {
   set_time_limit(3m)
   _ = meddled_evening(steps.map(((meddling, wait)) => (meddling, Int(wait) * 2)))
+}
+
+test "nor does calling aircraft in between the changes" (steps: [(u8, Meddling, u8); 6]) {
+  set_time_limit(3m)
+  _ = meddled_evening(steps.flat_map(((aircraft, meddling, wait)) => {
+    [(Meddling.call_in(aircraft), Int(wait)), (meddling, Int(wait) * 2)]
+  }))
 }
 
 test "nor does a long evening of it, in which each change has time to work through" {

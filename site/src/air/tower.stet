@@ -20,6 +20,9 @@ import ./wind { Wind }
 
 part tower_terms
 
+// `sooner` is how many seconds the call took off the aircraft's landing time, when it was made.
+pub data Call { ticket: Int, sooner: Int }
+
 // `flights` is keyed by ticket. `log` has every touchdown that there has been.
 pub type Tower {
   pub readonly line: Line = Line(),
@@ -27,6 +30,7 @@ pub type Tower {
   pub readonly flights: Map<Int, Flight> = Map(),
   pub readonly approach: Approach,
   pub readonly is_reordering: Bool = true,
+  pub readonly call: Call? = none,
   pub readonly savings: Savings = Savings(),
   pub readonly waits: Waits = Waits(),
   rng: random.Rng = random.new(1),
@@ -68,6 +72,8 @@ pub type Tower {
   claim every entry in @log {
     every slot in @line.slots { keeps_pause(entry, foreseen(@flights, slot)) }
   }
+  // A call stands only while reordering is on, and its aircraft has yet to be cleared.
+  claim if @call is some(call) { @is_reordering and is_open_ticket(@line, call.ticket) }
   // No level is kept for an aircraft that has left its loop.
   claim every ticket, _ in @stacks.berths {
     @flights.get(ticket) is some(flight) and flight.leg.stage.level() is not none
@@ -110,6 +116,7 @@ pub fn Tower.new(approach: Approach) -> Tower { Tower { approach } }
 pub fn Tower.admit(edit self, weight: Weight, route: Path, hold: Hold, wind: Wind) -> Bool {
   claim result == any level: Level { not (old @stacks).is_taken(hold.footprint(), level) }
   claim disturbs_nobody(old self, self) and identical(@approach, old @approach)
+  claim honors_call(old self, self)
   claim @line.next_ticket() == (old @line).next_ticket() + (if result { 1 } else { 0 })
   claim if result {
     @flights.get((old @line).next_ticket()) is some(flight)
@@ -148,20 +155,51 @@ pub fn Tower.admit(edit self, weight: Weight, route: Path, hold: Hold, wind: Win
 // Aircraft that have been cleared still land on the old runway.
 pub fn Tower.use_approach(edit self, approach: Approach) {
   claim disturbs_nobody(old self, self) and is_same_runway(@approach, approach)
+  claim honors_call(old self, self)
 
   if approach != @approach { @replan(approach) }
 }
 
 pub fn Tower.set_reordering(edit self, is_reordering: Bool) {
   claim disturbs_nobody(old self, self) and identical(@approach, old @approach)
+  claim if is_reordering { honors_call(old self, self) } else { @call is none }
 
   @is_reordering = is_reordering
+  if not is_reordering { @call = none }
   @replan(@approach)
+}
+
+// Lands an aircraft as soon as any order can, and withdraws any other call. This returns false, and
+// changes nothing, if it can't be called.
+pub fn Tower.call_in(edit self, ticket: Int) -> Bool {
+  claim result == (old @is_reordering and is_open_ticket(old @line, ticket))
+  claim disturbs_nobody(old self, self) and identical(@approach, old @approach)
+  claim if not result { identical(self, old self) }
+  claim if result {
+    @call is some(call)
+      and call.ticket == ticket
+      and call.sooner >= 0
+      and lands_sooner_by(old @line, @line, ticket, call.sooner)
+  }
+
+  if not @is_reordering or not @line.is_open(ticket) { return false }
+  before = @line.lands_at(ticket)
+  @call = Call { ticket, sooner: 0 }
+  @replan(@approach)
+  @call = Call { ticket, sooner: before - @line.lands_at(ticket) }
+  true
+}
+
+pub fn Tower.withdraw_call(edit self) {
+  claim disturbs_nobody(old self, self) and identical(@approach, old @approach)
+  claim @call is none and (old @call is not none or identical(self, old self))
+
+  if @call.take() is not none { @replan(@approach) }
 }
 
 fn Tower.replan(edit self, approach: Approach) {
   claim disturbs_nobody(old self, self) and @line.next_ticket() == (old @line).next_ticket()
-  claim identical(@approach, approach)
+  claim identical(@approach, approach) and honors_call(old self, self)
 
   // Nobody is held back, but to the end of a pause after someone who's cleared for another runway.
   claim every place in @line.cleared..@line.slots.size {
@@ -171,11 +209,13 @@ fn Tower.replan(edit self, approach: Approach) {
     }
   }
 
+  called = @call?.ticket
+  promised = if approach == @approach { called.map(ticket => @line.lands_at(ticket)) } else { none }
   opens_at = @opens_at(approach)
   @approach = approach
   arrivals = redirect(edit @flights, @line.open_arrivals(), approach, opens_at)
   plan = if @is_reordering {
-    sequencer.best_order(@line, arrivals)
+    sequencer.best_order(@line, arrivals, called)
   } else {
     sequencer.first_come_order(arrivals)
   }
@@ -194,6 +234,11 @@ fn Tower.replan(edit self, approach: Approach) {
 
   if not @line.replan(plan) {
     panic("the sequencer proposed an order that breaks the rules")
+  }
+
+  // The old order is still allowed, so the best one can't be worse for a called aircraft.
+  if (called, promised) is (some(ticket), some(second)) and @line.lands_at(ticket) > second {
+    panic("the sequencer proposed an order that delays a called aircraft")
   }
 
   // So those who are cleared will land as before, and the others on this approach once it's open.
@@ -302,6 +347,10 @@ pub fn Tower.tick(edit self, wind: Wind) {
     }
   }
 
+  // A call stands until its aircraft is cleared.
+  claim @call == old @call
+    or (@call is none and old @call is some(call) and not is_open_ticket(@line, call.ticket))
+
   // Time passing changes neither the runway that's in use nor anybody's own.
   claim identical(@approach, old @approach)
   claim every slot in old @line.slots {
@@ -405,6 +454,7 @@ fn Tower.cross_fix(edit self, ticket: Int, wind: Wind) {
     @flights[ticket].leg = Leg.lap(flight.hold, level, stray(edit @rng, wind), second)
   } else {
     @line.clear_through(place)
+    if @call is some(call) and not @line.is_open(call.ticket) { @call = none }
     @stacks.release(ticket)
     @flights[ticket].leg = Leg.fanning(flight.hold, flight.approach, lands_at, second)
   }

@@ -86,3 +86,25 @@ spec fn is_due(flights: Map<Int, Flight>, arrival: Arrival) -> Bool {
     and flight.leg.stage.level() is not none
     and flight.leg.ends_at + final_seconds < arrival.ready_at
 }
+
+spec fn is_open_ticket(line: Line, ticket: Int) -> Bool {
+  any place in line.cleared..line.slots.size { line.slots[place].arrival.ticket == ticket }
+}
+
+// Any call still stands, and its aircraft lands no later unless the runway in use has changed.
+spec fn honors_call(before: Tower, after: Tower) -> Bool {
+  after.call == before.call
+    and (after.approach != before.approach or every was in before.line.slots {
+      was.arrival.ticket != before.call?.ticket or every slot in after.line.slots {
+        slot.arrival.ticket != was.arrival.ticket or slot.lands_at <= was.lands_at
+      }
+    })
+}
+
+spec fn lands_sooner_by(before: Line, after: Line, ticket: Int, seconds: Int) -> Bool {
+  every was in before.slots {
+    was.arrival.ticket != ticket or every slot in after.slots {
+      slot.arrival.ticket != ticket or slot.lands_at == was.lands_at - seconds
+    }
+  }
+}

@@ -30,7 +30,9 @@ pub data Notebook {
 pub fn Notebook.watch(edit self, edit world: World, layout: Layout, seconds: Int) {
   for _ in 0..seconds {
     diverted = world.diverted
+    called = called_landing(world)
     world.tick(layout)
+    expect_no_later(called, world)
     if world.diverted > diverted { expect_to_be_full(layout, world) }
     expect_room_on_final(world)
     for _, flight in world.tower.flights {
@@ -40,6 +42,18 @@ pub fn Notebook.watch(edit self, edit world: World, layout: Layout, seconds: Int
       if flight.leg.ends_at == world.now() + 1 { expect_to_lead_on(flight) }
     }
   }
+}
+
+// The called aircraft's ticket, its landing time, and the runway that's in use.
+fn called_landing(world: World) -> (Int, Int, Approach)? {
+  ticket = try world.tower.call?.ticket
+  (ticket, world.tower.line.lands_at(ticket), world.tower.approach)
+}
+
+// This is the one thing that can only be seen on the board, and not in the sky.
+fn expect_no_later(called: (Int, Int, Approach)?, world: World) {
+  (ticket, second, approach) = called else return
+  expect world.tower.approach != approach or world.tower.line.lands_at(ticket) <= second
 }
 
 fn Notebook.note_new_leg(edit self, flight: Flight, world: World) {

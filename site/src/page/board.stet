@@ -34,7 +34,12 @@ view Pearl(strip: Strip, is_picked: Bool) {
   if strip.gap is some(gap) {
     <span class="gap" style.height="{F64(gap) * pixels_a_second}px">"{gap} s"</span>
   }
-  <button class="plain" tabindex="-1" aria-pressed={is_picked} on.click={picking.pick(strip.ticket)}>
+  <button
+    class="plain"
+    tabindex="-1"
+    aria-pressed={is_picked}
+    on.click={picking.pick(strip.ticket)}
+  >
     <span class="pearl" role="img" aria-label={strip.weight.label}></span>
     <span class="callsign">{strip.callsign}</span>
     <span class="moved">{strip.move_text()}</span>

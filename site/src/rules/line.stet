@@ -84,6 +84,21 @@ pub fn Line.head_of_queue(self, place: Size) -> Size {
   0
 }
 
+// Whether the aircraft with this ticket is in the line, and has yet to be cleared.
+pub fn Line.is_open(self, ticket: Int) -> Bool {
+  claim result == any place in @cleared..@slots.size { @slots[place].arrival.ticket == ticket }
+
+  @slots[@cleared..].any(slot => slot.arrival.ticket == ticket)
+}
+
+// This is for an aircraft that's in the line.
+pub fn Line.lands_at(self, ticket: Int) -> Int {
+  claim every slot in @slots { slot.arrival.ticket != ticket or slot.lands_at == result }
+
+  found = @slots.first_where(slot => slot.arrival.ticket == ticket)
+  found?.lands_at else panic("that aircraft isn't in the line")
+}
+
 pub fn Line.next_ticket(self) -> Int { @landings + @slots.size }
 
 // Adds an aircraft at the back, with the next ticket.
