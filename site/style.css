@@ -60,10 +60,10 @@ h1 { margin: 0; font: italic 400 27px/1.1 Georgia, "Times New Roman", serif; let
 .weight-heavy { --pearl: #ffbb5c; --pearl-size: 14px; }
 .pearl { flex: none; width: var(--pearl-size); height: var(--pearl-size); border-radius: 50%; background: radial-gradient(circle at 35% 30%, #fff, var(--pearl) 60%); box-shadow: 0 0 8px var(--pearl); }
 
-#card { display: grid; gap: 6px; padding: 4px 6px 12px 16px; font-size: 13px; pointer-events: auto; }
+#card { display: grid; gap: 2px; padding: 4px 6px 10px 16px; font-size: 13px; pointer-events: auto; }
 #card header { display: flex; align-items: center; gap: 8px; }
 #card h2 { flex: 1; margin: 0; font-size: 18px; color: var(--pearl); }
-#card dl { display: grid; grid-template-columns: repeat(4, 1fr); gap: 4px 0; margin: 0; }
+#card dl { display: grid; grid-template-columns: repeat(4, 1fr); gap: 4px 0; margin: 0 0 4px; }
 #card .both { grid-column: span 2; }
 #card dd { font-size: 15px; }
 #card p { margin: 0; color: #cfc8ea; }
@@ -85,6 +85,9 @@ h1 { margin: 0; font: italic 400 27px/1.1 Georgia, "Times New Roman", serif; let
 /* A marked row that's too far off for the board waits in a band at the top of it. */
 .board ol:has(.marked) { --kept: 30px; }
 .board .marked button { z-index: 1; bottom: min(var(--height), 100% - 16px); background: #1a1c38; }
+.board ol:has(.marked ~ .marked) { --kept: 56px; }
+.board .marked:has(~ .marked) button { bottom: min(var(--height), 100% - 42px); }
+.board .called { position: absolute; right: 100%; padding: 0 3px; border-radius: 4px; font-size: 10px; color: #12132b; background: #ffd596; }
 .board button[aria-pressed="true"] { box-shadow: inset 0 0 0 1.5px #8cf57f; }
 
 .spotter { position: fixed; left: 14px; bottom: 14px; width: min(24vw, 480px); margin: 0; overflow: hidden; }

@@ -1,7 +1,8 @@
 // The card of the aircraft that's picked.
 import icons
-import ./details { Details, Queue }
+import ./details { Calling, Details, Queue }
 import ./picking
+import ./state
 import ./toolbar { IconButton }
 import ./words
 
@@ -10,6 +11,7 @@ pub view Card(shown: Details) {
     <header>
       <span class="pearl"></span>
       <h2 aria-live="polite">{shown.callsign}</h2>
+      <CallButton ticket={shown.ticket} calling={shown.calling}/>
       <IconButton label="Close" icon={icons.x} on.click={picking.let_go()}/>
     </header>
     <dl>
@@ -22,6 +24,7 @@ pub view Card(shown: Details) {
       <div class="both"><dt>"Laps to begin"</dt><dd>"{shown.laps}"</dd></div>
     </dl>
     if shown.queue is some(queue) { <QueueLine queue={queue}/> }
+    <p id="call-note" role="status">{note_on(shown.calling)}</p>
   </section>
 }
 
@@ -34,4 +37,26 @@ view QueueLine(queue: Queue) {
       <button class="link" on.click={picking.pick(queue.leader)}>{queue.leader_callsign}</button>
     }
   </p>
+}
+
+view CallButton(ticket: Int, calling: Calling) {
+  live is_called = calling is :called(_)
+
+  <button
+    class="small"
+    aria-describedby="call-note"
+    disabled={calling is :is_cleared | :is_not_reordering}
+    on.click={if @is_called { state.withdraw_call() } else { state.call_in(ticket) }}
+  >
+    if @is_called { "Withdraw" } else { "Call in" }
+  </button>
+}
+
+fn note_on(calling: Calling) -> Text {
+  match calling {
+    :called(sooner) => "The call made it land {words.minutes_and_seconds(sooner)} sooner."
+    :may_be_called => "A call lands it as soon as the rules allow."
+    :is_cleared => "It's cleared, so it can't be called."
+    :is_not_reordering => "Reordering is off, so nobody can be called."
+  }
 }

@@ -7,6 +7,9 @@ import ./strips
 // `ahead` counts the leader, so it's 0 for the leader itself.
 pub data Queue { ahead: Int, leader: Int, leader_callsign: Text }
 
+// Whether it has been called in, may be, or else why it can't be.
+pub type Calling = called(sooner: Int) | may_be_called | is_cleared | is_not_reordering
+
 // `laps` are those that it has yet to begin. One that has landed is in no queue.
 pub data Details {
   ticket: Int,
@@ -19,6 +22,7 @@ pub data Details {
   laps: Int,
   wait: Int,
   queue: Queue?,
+  calling: Calling,
 }
 
 pub fn details_of(flight: Flight, tower: Tower) -> Details {
@@ -39,7 +43,14 @@ pub fn details_of(flight: Flight, tower: Tower) -> Details {
     laps: flight.laps_before(lands_at),
     wait: flight.wait_until(lands_at),
     queue: place.map(ahead => queue_at(ahead, tower)),
+    calling: calling_of(flight.ticket, tower),
   }
+}
+
+fn calling_of(ticket: Int, tower: Tower) -> Calling {
+  if tower.call is some(call) and call.ticket == ticket { return :called(call.sooner) }
+  if not tower.line.is_open(ticket) { return :is_cleared }
+  if tower.is_reordering { :may_be_called } else { :is_not_reordering }
 }
 
 // Every roll takes as long, so whoever has landed since this one is still on the map too.

@@ -71,3 +71,10 @@ pub fn set_veering(is_veering: Bool) { @world.wind.is_veering = is_veering }
 pub fn set_reordering(is_reordering: Bool) { @world.tower.set_reordering(is_reordering) }
 
 pub fn set_demand(arrivals_an_hour: Int) { @world.demand = arrivals_an_hour }
+
+// ## Calling in
+
+// The card's button is disabled for an aircraft that the tower would refuse.
+pub fn call_in(ticket: Int) { _ = @world.tower.call_in(ticket) }
+
+pub fn withdraw_call() { @world.tower.withdraw_call() }
