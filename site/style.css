@@ -34,7 +34,8 @@ dd { margin: 0; font-size: 20px; line-height: 1.2; font-variant-numeric: tabular
 .weather { display: flex; align-items: center; gap: 12px; }
 .weather dl { display: block; margin: 0; white-space: nowrap; }
 .weather dd + dt { margin-top: 8px; }
-#changing-over { margin: 0; color: #ffd596; font-variant-numeric: tabular-nums; }
+/* This keeps its room while it's empty, so the switches don't jump. */
+#changing-over { height: 1lh; margin: -4px 0; color: #ffd596; font-variant-numeric: tabular-nums; }
 .controls label { font-size: inherit; font-weight: 400; }
 .traffic { gap: 2px; }
 
@@ -50,7 +51,10 @@ dd { margin: 0; font-size: 20px; line-height: 1.2; font-variant-numeric: tabular
 .left > header { display: grid; gap: 10px; padding: 12px 16px; }
 h1 { margin: 0; font: italic 400 27px/1.1 Georgia, "Times New Roman", serif; letter-spacing: 0; color: #fff1dc; }
 .figures { display: grid; grid-template-columns: 100px 70px 74px auto; gap: 8px 0; margin: 4px 0 0; }
-.figures .both { grid-column: span 2; }
+.show-figures { display: none; }
+.figures-panel { --popover-width: 260px; }
+.figures-panel .figures { grid-template-columns: 1fr auto; }
+header > .figures .both { grid-column: span 2; }
 .legend { display: flex; gap: 16px; margin: 0; padding: 0; list-style: none; font-size: 13px; }
 .legend li { display: flex; align-items: center; gap: 7px; margin: 0; }
 
@@ -61,6 +65,7 @@ h1 { margin: 0; font: italic 400 27px/1.1 Georgia, "Times New Roman", serif; let
 .pearl { flex: none; width: var(--pearl-size); height: var(--pearl-size); border-radius: 50%; background: radial-gradient(circle at 35% 30%, #fff, var(--pearl) 60%); box-shadow: 0 0 8px var(--pearl); }
 
 #card { display: grid; gap: 2px; padding: 4px 6px 10px 16px; font-size: 13px; pointer-events: auto; }
+.left:has(#card) { z-index: 1; }
 #card header { display: flex; align-items: center; gap: 8px; }
 #card h2 { flex: 1; margin: 0; font-size: 18px; color: var(--pearl); }
 #card dl { display: grid; grid-template-columns: repeat(4, 1fr); gap: 4px 0; margin: 0 0 4px; }
@@ -107,11 +112,18 @@ h1 { margin: 0; font: italic 400 27px/1.1 Georgia, "Times New Roman", serif; let
   aside { bottom: 92px; }
 }
 
-/* A small window keeps only what's needed to play. */
+/* There isn't room for both the card and the inset. */
+@media (max-height: 699px), (min-width: 1421px) and (max-height: 719px), (max-width: 860px) and (orientation: landscape) {
+  main:has(#card) .spotter { display: none; }
+}
+
+/* A small window keeps only what's needed to play. `--bars` is the room that the toolbar takes. */
 @media (max-width: 860px), (max-height: 540px) {
-  .board, .figures, .spotter, .bar .tool svg { display: none; }
-  .left { top: 8px; left: 8px; }
-  .left > header { max-width: calc(100vw - 198px); gap: 6px; padding: 8px 10px; }
+  .board, header > .figures, .spotter, .bar .tool svg, main:has(#card) .dock > p { display: none; }
+  .left { --bars: 74px; top: 8px; left: 8px; bottom: var(--bars); align-items: start; gap: 6px; }
+  .left > header { max-width: calc(100vw - 198px); grid-template-columns: auto auto; gap: 6px 10px; padding: 8px 10px; }
+  .show-figures { display: inline-flex; grid-area: 1 / 2 / 3; align-self: center; pointer-events: auto; }
+  #card { width: min(340px, 50vw - 40px); padding-left: 12px; overflow: auto; }
   h1 { font-size: 18px; }
   .legend { flex-wrap: wrap; gap: 2px 8px; font-size: 11px; }
   aside { top: 8px; right: 8px; width: 176px; }
@@ -119,7 +131,20 @@ h1 { margin: 0; font: italic 400 27px/1.1 Georgia, "Times New Roman", serif; let
   #dial { width: 70px; height: 70px; }
   dd { font-size: 15px; }
   .weather { gap: 8px; }
+  #changing-over { margin: -2px 0 0; }
   .weather dd + dt { margin-top: 2px; }
+}
+
+/* The toolbar has two rows, and the button for the figures goes under the legend. */
+@media (max-width: 659px) {
+  .left { --bars: 134px; }
+  .left > header { grid-template-columns: auto; }
+  .show-figures { grid-area: auto; }
+}
+
+/* In an upright window the card goes between the airport and the toolbar. */
+@media (max-width: 860px) and (orientation: portrait) {
+  #card { position: fixed; inset: auto 8px var(--bars); width: auto; max-width: 420px; max-height: calc(50% - 24px - var(--bars)); margin-inline: auto; }
 }
 
 /* A phone that's upright has room for the inset under the title. */
@@ -128,7 +153,11 @@ h1 { margin: 0; font: italic 400 27px/1.1 Georgia, "Times New Roman", serif; let
   .spotter.large { bottom: auto; width: calc(100vw - 16px); z-index: 1; }
 }
 
+@media (max-width: 659px) {
+  .spotter { top: 114px; }
+}
+
 /* On a narrow one the title wraps. */
 @media (max-width: 383px) {
-  .spotter { top: 132px; }
+  .spotter { top: 174px; }
 }

@@ -98,6 +98,8 @@ view Page() {
   </main>
 }
 
+// A browser sends a tap's click to whatever is there by then, which may be a button on the card that
+// the tap brought up. Preventing `touchend` stops that.
 view MapCanvas() {
   <canvas
     id="map"
@@ -113,6 +115,7 @@ view MapCanvas() {
     on.pointerup={editor.lift(event)}
     on.pointercancel={editor.cancel(event)}
     on.pointerleave={editor.leave()}
+    on.touchend.prevent={}
     on.contextmenu.prevent={}
     on.wheel.prevent={editor.look_around(gestures.wheel(event, always_zooms: true))}
   ></canvas>

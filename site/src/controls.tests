@@ -30,11 +30,11 @@ test "the panel says how long the string will take to change over" {
   set_time_limit(8m)
   tab = open_world()
   play_until_hour(tab, 1)
-  expect tab.count(css("#changing-over")) == 0
+  expect not tab.screen().contains("Changing over")
   for _ in 0..18 { tab.press_in(css("#dial"), "left") }
   expect wind_and_runway(tab) == ["060°", "06"] and tab.is_visible("Changing over: 23 min")
   play_for(tab, 200ms)
-  expect tab.count(css("#changing-over")) == 0
+  expect not tab.screen().contains("Changing over")
 }
 
 test "the wind veers only while it's allowed to" {

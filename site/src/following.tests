@@ -6,7 +6,7 @@ import ./air/layout { Layout }
 import ./air/path { Path }
 import ./air/world { World }
 import ./looking {
-  card, clock_seconds, color_on_map, held_world_shown, open_world, pick_in_line, place_of,
+  card, clock_seconds, color_on_map, held_world, open_world, pick_in_line, place_of,
   start_stroke, play_until_hour, stroke, take_picture,
 }
 
@@ -99,7 +99,7 @@ test "a click picks the nearest aircraft with any tool but Erase, and does nothi
   set_time_limit(8m)
   tab = open_world()
   play_until_hour(tab, 1)
-  world = held_world_shown(tab)
+  world = held_world(1)
 
   // These two are 17 pixels apart on final.
   (first, second) = (place_of_number(24, world), place_of_number(25, world))
@@ -123,7 +123,7 @@ test "a click that misses by over 20 pixels, or a drag, acts as it would in an e
   set_time_limit(8m)
   tab = open_world()
   play_until_hour(tab, 1)
-  world = held_world_shown(tab)
+  world = held_world(1)
   tern = place_of_number(46, world)
   stroke(tab, "Route", [tern + vec2(19, 0) / 7])
   expect picked(tab) == ["Tern 46"] and not tab.is_visible(too_short)
@@ -186,7 +186,7 @@ test "the picked aircraft is ringed, and its way ahead follows the plan and outl
   set_time_limit(15m)
   tab = open_world()
   play_until_hour(tab, 1)
-  var world = held_world_shown(tab)
+  var world = held_world(1)
   pick_in_line(tab, "Tern 46")
   take_picture(tab)
   (tern, leg) = (place_of_number(46, world), world.tower.flights[45].leg)

@@ -67,12 +67,12 @@ pub fn world_shown(tab: BrowserTab) -> World {
   world
 }
 
-// The same, for a page on which the wind has been held from the start.
-pub fn held_world_shown(tab: BrowserTab) -> World {
+// The world as `play_until_hour` leaves it.
+pub fn held_world(hour: Int) -> World {
   var world = World.first()
   layout = Layout.first()
   world.wind.is_veering = false
-  for _ in 0..clock_seconds(tab) { world.tick(layout) }
+  for _ in 0..hour * 3600 { world.tick(layout) }
   world
 }
 

@@ -20,7 +20,11 @@ pub view Board() {
           class.marked={strip.ticket == @picked or strip.ticket == @called}
           style.--height="{F64(strip.lands_at - @now) * pixels_a_second}px"
         >
-          <Pearl strip={strip} is_picked={strip.ticket == @picked} is_called={strip.ticket == @called}/>
+          <Pearl
+            strip={strip}
+            is_picked={strip.ticket == @picked}
+            is_called={strip.ticket == @called}
+          />
         </li>
       }
     </ol>

@@ -20,7 +20,9 @@ pub view Controls() {
         <dd id="runway">{@runway}</dd>
       </dl>
     </div>
-    if @changing_over is some(minutes) { <p id="changing-over">"Changing over: {minutes} min"</p> }
+    <p id="changing-over">
+      if @changing_over is some(minutes) { "Changing over: {minutes} min" }
+    </p>
     <Switch label="Wind veers by itself" is_on={@is_veering} on.flip={state.set_veering(value)}/>
     <Switch label="Reorder arrivals" is_on={@is_reordering} on.flip={state.set_reordering(value)}/>
     <label class="traffic">

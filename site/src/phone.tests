@@ -1,0 +1,104 @@
+// Following an aircraft in a small window.
+import test_tabs { BoundingBox, BrowserTab, css, wait }
+import ./app
+import ./looking { card, held_world, open_world, pick_in_line, place_of, play_until_hour }
+
+with test_tabs
+
+// The window's width spans 100 miles, and the airport is in the middle of it.
+fn open_phone() -> BrowserTab {
+  tab = open_world()
+  play_until_hour(tab, 1)
+  tab.resize(390, 800)
+  wait(100ms)
+  tab
+}
+
+test "a tap on an aircraft shows its card, and a drag that starts on one draws a route" {
+  set_time_limit(8m)
+  tab = open_phone()
+  world = held_world(1)
+  at = place_of(world.tower.flights[44], world)
+  (x, y) = (195 + F64(at.x) * 3.9, 400 + F64(at.y) * 3.9)
+  tab.finger_down(css("#map"), x, y)
+  tab.finger_up()
+  expect tab.texts(css("#card h2")) == ["Condor 45"] and card(tab)[4] == "1:30:42"
+  expect not tab.screen().contains("draw") and tab.is_disabled("Undo")
+
+  // All of the card shows, with no scrolling.
+  (whole, last_line) = (tab.bounding_box(css("#card")), tab.bounding_box(css("#call-note")))
+  expect last_line.y + last_line.height < whole.y + whole.height
+
+  tab.tap("Close")
+  tab.finger_down(css("#map"), x, y)
+  for step in 1..=4 { tab.finger_move(css("#map"), x, y + F64(step) * 30) }
+  tab.finger_up()
+  expect card(tab) == [] and tab.is_enabled("Undo")
+}
+
+test "the tap that brings up the card doesn't press the button that appears under it" {
+  set_time_limit(8m)
+  tab = open_phone()
+  world = held_world(1)
+  at = place_of(world.tower.flights[44], world)
+  pick_in_line(tab, "Condor 45")
+  button = tab.bounding_box("Call in")
+  (x, y) = (button.x + button.width / 2, button.y + button.height / 2)
+  tab.tap("Close")
+
+  // The eraser drags the ground, until the aircraft is where the button will be.
+  tab.tap("Erase")
+  tab.finger_down(css("#map"), 195 + F64(at.x) * 3.9, 400 + F64(at.y) * 3.9)
+  tab.finger_move(css("#map"), x, y)
+  tab.finger_up()
+  tab.tap("Route")
+  tab.finger_down(css("#map"), x, y)
+  tab.finger_up()
+  wait(500ms)
+  expect tab.texts(css("#card h2")) == ["Condor 45"] and tab.is_visible("Call in")
+}
+
+test "the figures are a tap away" {
+  set_time_limit(8m)
+  tab = open_phone()
+  expect not tab.is_visible("Mean wait")
+  tab.tap("Figures")
+  expect tab.is_visible("Mean wait")
+  expect tab.texts(css(".figures-panel dd")) == ["1:00:00", "21", "2", "2:52", "2 min", "0"]
+  panel = tab.bounding_box(css(".figures-panel"))
+  expect panel.x >= 0 and panel.x + panel.width <= 390
+
+  tab.finger_down(css("#map"), 40.0, 560.0)
+  tab.finger_up()
+  expect not tab.is_visible("Mean wait")
+}
+
+test "the card leaves the airport, the toolbar and the other panels uncovered, in any window" {
+  set_time_limit(8m)
+  tab = open_phone()
+  pick_in_line(tab, "Condor 45")
+  tab.click("Reorder arrivals")
+  widths = [320, 360, 390, 600, 659, 660, 860, 861, 1280, 1420, 1421, 1920]
+  heights = [390, 540, 541, 699, 700, 720, 740, 800, 900]
+  for (width, height) in widths.flat_map(across => heights.map(down => (across, down))) {
+    // No phone is this small both ways.
+    if max(width, height) < 540 { continue }
+    tab.resize(width, height)
+    runway = F64(min(width, height)) * 0.07
+    airport = BoundingBox {
+      x: (F64(width) - runway) / 2,
+      y: (F64(height) - runway) / 2,
+      width: runway,
+      height: runway,
+    }
+
+    box = tab.bounding_box(css("#card"))
+    expect box.x >= 0 and box.x + box.width <= F64(width) and box.height > 100
+    expect not box.overlaps(airport)
+    expect tab.bounding_boxes(css(".glass:not(#card)")).all(other => not other.overlaps(box))
+
+    // On a touch screen, the button for the figures makes the heading taller.
+    heading = tab.bounding_box(css(".left > header"))
+    expect tab.bounding_boxes(css(".glass:not(header)")).all(other => not other.overlaps(heading))
+  }
+}
