@@ -149,6 +149,11 @@ test "keys choose a tool, hide the panels and open the help" {
   expect tab.texts(css(".help td")).join(", ")
     == "Behind a light, 60, 60, 60, Behind a medium, 110, 60, 60, Behind a heavy, 180, 120, 80"
   expect tab.texts(css(".help p")).any(text => text.contains("“Runway time spent” when a near"))
+  for topic in ["its wait", "a queue", "“Call in”", "“Mean wait”", "“Changing over”", "“Figures”"] {
+    expect tab.has_text(css(".help"), topic)
+  }
+
+  expect tab.is_visible("Pick the next in line")
 }
 
 test "the panels fit a phone, a tablet and a laptop without touching" {

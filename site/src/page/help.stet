@@ -38,9 +38,30 @@ pub view Help() {
       "So the sequencer swaps neighbors to waste less runway time, but never moves anyone more than three places from where they came."
     </p>
     <data_table.Table table={@gaps} label="The gap behind each leader" cards={false}/>
+    <h3>"Following an aircraft"</h3>
+    <p>
+      "With any tool but Erase, click or tap an aircraft to pick it. A row of the board picks one too, and ] and [ step along the line. "
+      "It's ringed, and its way ahead is drawn in green. Escape or the card's Close button lets go."
+    </p>
+    <p>
+      "Its card gives its wait: how much later it lands than it could have by the way it came in, with no laps and the tightest arc. "
+      "In a queue, each aircraft lands exactly its gap behind the one before. "
+      "Click the leader's name to see who is holding everyone up, and which way it came."
+    </p>
+    <p>
+      "“Call in” lands it as soon as the rules allow, though others may then land later. "
+      "One aircraft is called at a time, until you withdraw the call or it's cleared, which is when it or one behind it leaves its loop. "
+      "One that's cleared can't be called. Nor can anyone while reordering is off, and turning that off withdraws the call."
+    </p>
+    <h3>"The whole airport"</h3>
+    <p>
+      "“Mean wait” is that of the last 20 landings, so it shows how well you've shaped the sky. On a phone, tap “Figures” to see it. "
+      "When the runway changes, those who are cleared still land on the old one, and “Changing over” counts down to the last of them."
+    </p>
     <p>
       "“Runway time saved” can turn into “Runway time spent” when a near aircraft is let past a far one, using runway time that would have been idle."
     </p>
+    <h3>"The map and the keys"</h3>
     <p>"Scroll or pinch to zoom. With a keyboard, Tab to the map. {pen.hint}"</p>
     <shortcuts.Sheet commands={commands.all}/>
   </dialog.Dialog>
