@@ -98,8 +98,8 @@ view Page() {
   </main>
 }
 
-// A browser sends a tap's click to whatever is there by then, which may be a button on the card that
-// the tap brought up. Preventing `touchend` stops that.
+// A browser sends a tap's click to whatever is there by then, which may be a button on the card
+// that the tap brought up. Preventing `touchend` stops that.
 view MapCanvas() {
   <canvas
     id="map"

@@ -6,8 +6,8 @@ import ./air/layout { Layout }
 import ./air/path { Path }
 import ./air/world { World }
 import ./looking {
-  card, clock_seconds, color_on_map, held_world, open_world, pick_in_line, place_of,
-  start_stroke, play_until_hour, stroke, take_picture,
+  card, clock_seconds, color_on_map, held_world, open_world, pick_in_line, place_of, start_stroke,
+  play_until_hour, stroke, take_picture,
 }
 
 with test_tabs

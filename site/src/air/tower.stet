@@ -108,6 +108,18 @@ pub proof fn strings_never_meet(tower: Tower, ticket: Int, other_ticket: Int, se
       and (is_same_runway(one.approach, other.approach)
         or not one.approach.is_close_to(other.approach))
   }
+
+  // Each is in the line, so the later one keeps its gap and its pause behind the earlier.
+  if is_on_final_in(one, second) and is_on_final_in(other, second) {
+    spec slots = tower.line.slots
+    place = tower.place_of(ticket) else return
+    other_place = tower.place_of(other_ticket) else return
+    prove slots[place].lands_at == one.leg.ends_at
+      and slots[other_place].lands_at == other.leg.ends_at
+    spec (ahead, behind) = (min(place, other_place), max(place, other_place))
+    prove slots[behind].lands_at - slots[ahead].lands_at >= 60
+    prove keeps_pause(foreseen(tower.flights, slots[ahead]), foreseen(tower.flights, slots[behind]))
+  }
 }
 
 pub fn Tower.new(approach: Approach) -> Tower { Tower { approach } }
@@ -148,14 +160,14 @@ pub fn Tower.admit(edit self, weight: Weight, route: Path, hold: Hold, wind: Win
     }
   }
 
-  @replan(@approach)
+  @reconsider()
   true
 }
 
 // Aircraft that have been cleared still land on the old runway.
 pub fn Tower.use_approach(edit self, approach: Approach) {
   claim disturbs_nobody(old self, self) and is_same_runway(@approach, approach)
-  claim honors_call(old self, self)
+  claim @call == old @call and (approach != old @approach or identical(self, old self))
 
   if approach != @approach { @replan(approach) }
 }
@@ -166,7 +178,7 @@ pub fn Tower.set_reordering(edit self, is_reordering: Bool) {
 
   @is_reordering = is_reordering
   if not is_reordering { @call = none }
-  @replan(@approach)
+  @reconsider()
 }
 
 // Lands an aircraft as soon as any order can, and withdraws any other call. This returns false, and
@@ -185,7 +197,7 @@ pub fn Tower.call_in(edit self, ticket: Int) -> Bool {
   if not @is_reordering or not @line.is_open(ticket) { return false }
   before = @line.lands_at(ticket)
   @call = Call { ticket, sooner: 0 }
-  @replan(@approach)
+  @reconsider()
   @call = Call { ticket, sooner: before - @line.lands_at(ticket) }
   true
 }
@@ -194,12 +206,27 @@ pub fn Tower.withdraw_call(edit self) {
   claim disturbs_nobody(old self, self) and identical(@approach, old @approach)
   claim @call is none and (old @call is not none or identical(self, old self))
 
-  if @call.take() is not none { @replan(@approach) }
+  if @call.take() is not none { @reconsider() }
 }
+
+// Plans again for the runway that's in use. The old order is still allowed, so the best one can't
+// be worse for a called aircraft.
+fn Tower.reconsider(edit self) {
+  claim disturbs_nobody(old self, self) and @line.next_ticket() == (old @line).next_ticket()
+  claim identical(@approach, old @approach) and honors_call(old self, self)
+
+  promised = @called_landing()
+  @replan(@approach)
+  if (promised, @called_landing()) is (some(before), some(after)) and after > before {
+    panic("the sequencer proposed an order that delays a called aircraft")
+  }
+}
+
+fn Tower.called_landing(self) -> Int? { @line.lands_at(try @call?.ticket) }
 
 fn Tower.replan(edit self, approach: Approach) {
   claim disturbs_nobody(old self, self) and @line.next_ticket() == (old @line).next_ticket()
-  claim identical(@approach, approach) and honors_call(old self, self)
+  claim identical(@approach, approach) and @call == old @call
 
   // Nobody is held back, but to the end of a pause after someone who's cleared for another runway.
   claim every place in @line.cleared..@line.slots.size {
@@ -209,13 +236,11 @@ fn Tower.replan(edit self, approach: Approach) {
     }
   }
 
-  called = @call?.ticket
-  promised = if approach == @approach { called.map(ticket => @line.lands_at(ticket)) } else { none }
   opens_at = @opens_at(approach)
   @approach = approach
   arrivals = redirect(edit @flights, @line.open_arrivals(), approach, opens_at)
   plan = if @is_reordering {
-    sequencer.best_order(@line, arrivals, called)
+    sequencer.best_order(@line, arrivals, @call?.ticket)
   } else {
     sequencer.first_come_order(arrivals)
   }
@@ -234,11 +259,6 @@ fn Tower.replan(edit self, approach: Approach) {
 
   if not @line.replan(plan) {
     panic("the sequencer proposed an order that breaks the rules")
-  }
-
-  // The old order is still allowed, so the best one can't be worse for a called aircraft.
-  if (called, promised) is (some(ticket), some(second)) and @line.lands_at(ticket) > second {
-    panic("the sequencer proposed an order that delays a called aircraft")
   }
 
   // So those who are cleared will land as before, and the others on this approach once it's open.
@@ -482,7 +502,8 @@ pub fn Tower.minutes_changing_over(self) -> Int? {
       and any slot in elsewhere { slot.lands_at > @line.now + (minutes - 1) * 60 }
   }
 
-  last = try @line.slots.last_where(slot => @flights[slot.arrival.ticket].approach != @approach)
+  leaving = @line.slots.filter(slot => @flights[slot.arrival.ticket].approach != @approach)
+  last = try leaving.max_by(slot => slot.lands_at)
   (last.lands_at - @line.now).ceil_div(60)
 }
 

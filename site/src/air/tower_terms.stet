@@ -91,14 +91,13 @@ spec fn is_open_ticket(line: Line, ticket: Int) -> Bool {
   any place in line.cleared..line.slots.size { line.slots[place].arrival.ticket == ticket }
 }
 
-// Any call still stands, and its aircraft lands no later unless the runway in use has changed.
+// Any call still stands, and its aircraft lands no later.
 spec fn honors_call(before: Tower, after: Tower) -> Bool {
-  after.call == before.call
-    and (after.approach != before.approach or every was in before.line.slots {
-      was.arrival.ticket != before.call?.ticket or every slot in after.line.slots {
-        slot.arrival.ticket != was.arrival.ticket or slot.lands_at <= was.lands_at
-      }
-    })
+  after.call == before.call and every was in before.line.slots {
+    was.arrival.ticket != before.call?.ticket or every slot in after.line.slots {
+      slot.arrival.ticket != was.arrival.ticket or slot.lands_at <= was.lands_at
+    }
+  }
 }
 
 spec fn lands_sooner_by(before: Line, after: Line, ticket: Int, seconds: Int) -> Bool {
