@@ -51,6 +51,7 @@ pub type Tower {
     @flights.get(slot.arrival.ticket) is some(flight)
       and flies_to(flight, slot, place < @line.cleared)
   }
+  claim every slot in @line.slots { can_make(@flights[slot.arrival.ticket], slot.lands_at) }
   claim every ticket, flight in @flights {
     flight.leg.stage == :landed or any slot in @line.slots { slot.arrival.ticket == ticket }
   }
@@ -367,9 +368,17 @@ pub fn Tower.tick(edit self, wind: Wind) {
     }
   }
 
+  // An aircraft flies just the laps that its card gives.
+  claim every slot in old @line.slots {
+    flies_its_laps(
+      (old @flights)[slot.arrival.ticket],
+      @flights[slot.arrival.ticket],
+      slot.lands_at,
+    )
+  }
+
   // A call stands until its aircraft is cleared.
-  claim @call == old @call
-    or (@call is none and old @call is some(call) and not is_open_ticket(@line, call.ticket))
+  claim ends_call_only_by_clearing(old self, self)
 
   // Time passing changes neither the runway that's in use nor anybody's own.
   claim identical(@approach, old @approach)
@@ -382,6 +391,7 @@ pub fn Tower.tick(edit self, wind: Wind) {
   for k, ticket in ending {
     // Ending a leg moves nobody's slot.
     invariant @line.now == old @line.now and @line.slots == old @line.slots
+    invariant ends_call_only_by_clearing(old self, self)
     invariant every other, was in old @flights {
       was.leg.stage == :landed
         or (@flights.get(other) is some(flight)
@@ -389,6 +399,18 @@ pub fn Tower.tick(edit self, wind: Wind) {
     }
 
     invariant every later in ending[k..] { @flights.get(later)?.leg.ends_at == second }
+    invariant every later in ending[k..] {
+      identical(@flights.get(later), (old @flights).get(later))
+    }
+
+    invariant every slot in @line.slots {
+      flies_its_laps(
+        (old @flights)[slot.arrival.ticket],
+        @flights[slot.arrival.ticket],
+        slot.lands_at,
+      )
+    }
+
     invariant every other, flight in @flights {
       flight.leg.ends_at > second or flight.leg.stage == :on_final or ending[k..].has(other)
     }
@@ -452,6 +474,12 @@ fn Tower.end_leg(edit self, ticket: Int, wind: Wind) {
     other == ticket or identical(@flights.get(other), (old @flights).get(other))
   }
 
+  claim ends_call_only_by_clearing(old self, self) and @line.cleared >= old @line.cleared
+  claim every slot in @line.slots {
+    slot.arrival.ticket != ticket
+      or flies_its_laps((old @flights)[ticket], @flights[ticket], slot.lands_at)
+  }
+
   flight = @flights[ticket]
   match flight.leg.stage {
     :inbound(_) | :holding(_) => @cross_fix(ticket, wind)
@@ -465,6 +493,11 @@ fn Tower.end_leg(edit self, ticket: Int, wind: Wind) {
 // and from then on its slot can't move.
 fn Tower.cross_fix(edit self, ticket: Int, wind: Wind) {
   proved require @flights.get(ticket) is some(flight) and flight.leg.stage.level() is not none
+  claim ends_call_only_by_clearing(old self, self) and @line.cleared >= old @line.cleared
+  claim every slot in @line.slots {
+    slot.arrival.ticket != ticket
+      or flies_its_laps((old @flights)[ticket], @flights[ticket], slot.lands_at)
+  }
 
   flight = @flights[ticket]
   place = @place_of(ticket) else panic("every aircraft in the air is in the line")
@@ -472,11 +505,13 @@ fn Tower.cross_fix(edit self, ticket: Int, wind: Wind) {
   if lands_at - flight.ready_at() >= flight.hold.lap_seconds() {
     level = @stacks.descend(ticket)
     @flights[ticket].leg = Leg.lap(flight.hold, level, stray(edit @rng, wind), second)
+    proof lap_is_counted((old @flights)[ticket], @flights[ticket], lands_at)
   } else {
     @line.clear_through(place)
     if @call is some(call) and not @line.is_open(call.ticket) { @call = none }
     @stacks.release(ticket)
     @flights[ticket].leg = Leg.fanning(flight.hold, flight.approach, lands_at, second)
+    prove flies_its_laps((old @flights)[ticket], @flights[ticket], lands_at)
   }
 
   // Nobody has been given a level who didn't have one.

@@ -107,3 +107,35 @@ spec fn lands_sooner_by(before: Line, after: Line, ticket: Int, seconds: Int) ->
     }
   }
 }
+
+// The laps that were foreseen are those that still are, and the one that it has just begun, if it
+// has.
+spec fn flies_its_laps(before: Flight, after: Flight, lands_at: Int) -> Bool {
+  has_begun_one = after.leg.stage is :holding(_) and after.leg.ends_at != before.leg.ends_at
+  if before.laps_before(lands_at) returns foreseen_laps
+      and after.laps_before(lands_at) returns left {
+    foreseen_laps == left + (if has_begun_one { 1 } else { 0 })
+  }
+}
+
+// An aircraft that's in its loop has time for the tightest arc.
+spec fn can_make(flight: Flight, lands_at: Int) -> Bool {
+  if flight.leg.stage.level() is not none and flight.ready_at() returns ready_at {
+    ready_at <= lands_at
+  }
+}
+
+spec fn ends_call_only_by_clearing(before: Tower, after: Tower) -> Bool {
+  after.call == before.call
+    or (after.call is none
+      and before.call is some(call)
+      and not is_open_ticket(after.line, call.ticket))
+}
+
+proof fn lap_is_counted(before: Flight, after: Flight, lands_at: Int) {
+  require identical(after, Flight { ..before, leg: after.leg })
+  require before.leg.stage.level() is not none and after.leg.stage is :holding(_)
+  require after.leg.ends_at == before.leg.ends_at + before.hold.lap_seconds()
+  require if before.ready_at() returns ready_at { lands_at - ready_at >= before.hold.lap_seconds() }
+  claim flies_its_laps(before, after, lands_at)
+}
