@@ -55,6 +55,20 @@ test "whatever the tool, the sky knows nothing of a drag until it's let go" {
   }
 }
 
+test "following one aircraft after another moves nobody" {
+  set_time_limit(8m)
+  tab = open_world()
+  tab.press("p")
+  for key in ["]", "]", "]", "[", "escape", "["] {
+    wait(100ms)
+    for _ in 0..10 { tab.press(key) }
+  }
+
+  tab.press("p")
+  expect tab.is_visible(css("#card"))
+  expect_untouched(tab)
+}
+
 test "a click that trembles moves nothing" {
   set_time_limit(8m)
   tab = open_world()

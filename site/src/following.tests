@@ -70,6 +70,20 @@ test "an aircraft keeps its card as it rolls out, and is let go when it leaves t
   expect clock_seconds(tab) > 3600 + 210 and picked(tab) == []
 }
 
+test "the next after one that has landed is the first in line, and the card hides with the panels" {
+  set_time_limit(8m)
+  tab = open_world()
+  play_until_hour(tab, 1)
+  for key in ["]", "p"] { tab.press(key) }
+  wait(10ms)
+  for key in ["p", "]"] { tab.press(key) }
+  expect picked(tab) == ["Petrel 26"]
+  tab.press("h")
+  expect picked(tab) == []
+  tab.press("h")
+  expect picked(tab) == ["Petrel 26"]
+}
+
 test "Escape closes the menu or the help, and only then lets go" {
   set_time_limit(8m)
   tab = open_world()

@@ -46,7 +46,7 @@ pub view Help() {
     <p>
       "Its card gives its wait: how much later it lands than it could have by the way it came in, with no laps and the tightest arc. "
       "In a queue, each aircraft lands exactly its gap behind the one before. "
-      "Click the leader's name to see who is holding everyone up, and which way it came."
+      "Click the leader's name to see who is holding everyone up."
     </p>
     <p>
       "“Call in” lands it as soon as the rules allow, though others may then land later. "

@@ -69,7 +69,8 @@ pub fn Line.leader_of(self, place: Size) -> Slot? {
   if place == 0 { @latest } else { @slots[place - 1] }
 }
 
-// The place at the head of this one's queue, in which each lands exactly its gap behind the last.
+// The place at the head of this one's queue, where each lands exactly its gap behind the one
+// before.
 pub fn Line.head_of_queue(self, place: Size) -> Size {
   require place < @slots.size
   claim result <= place
