@@ -10,8 +10,9 @@ A busy airport at dusk, drawn in the browser by WebGPU. Aircraft come down blue 
 - **Draw** routes, loops and runways, pull them about, erase them, and undo the last hundred changes. There can be twelve routes, ten loops and six runways. If there's room, a route with no loop in reach gets one, and a loop gets a route. The wind swings to favor a new runway. Aircraft take no notice of a change until you let go.
 - **Swing the wind** on its dial. Aircraft land into it, so the string moves to another runway and the fans follow. The one in use is kept until it's clearly worse, even if it's pulled elsewhere.
 - **Turn up the traffic,** or turn reordering off and watch the loops fill.
-- **Follow an aircraft.** Click it on the map or the board, or step along the line with `]` and `[`. It's ringed, its way ahead is drawn, and its card says when it lands, how long it waits and whose queue it's in. Escape lets go.
+- **Follow an aircraft.** Click it on the map or the board, or step along the line with `]` and `[`. It's ringed, its way ahead is drawn in green, and its card says when it lands, how long it waits and whose queue it's in. Escape lets go.
 - **Call it in,** from its card, to land it as soon as the rules allow.
+- **Read the figures,** such as the mean wait. On a phone they're behind the Figures button.
 - Change the pace, skip ahead, grow a new flower or start from a blank sky. Scroll or pinch to zoom.
 - **Use the keyboard.** Tab to the map, move a pen with the arrows, and put it down or lift it with Enter. `?` lists the keys.
 
@@ -40,7 +41,7 @@ An aircraft keeps the route and the loop that it entered with, even if they're t
 
 An aircraft's *wait* is its landing time, less the soonest that it could have landed on that same runway by the way it came in, with no laps and the tightest arc. "Mean wait" is that of the last 20 landings, rounded down to the second. Its *queue* goes forward along those in the air for as long as each lands exactly its gap behind the one before, and the *leader* is where that stops. "Changing over" counts to the last landing on any runway but the one in use, in minutes, rounded up.
 
-The ticket left these open:
+These were left open, and were settled so:
 - How much sooner a call made an aircraft land is measured once, against the time that its card gave just before. A later change of runway doesn't alter that figure.
 - An aircraft that has landed keeps its card while it rolls out, but is in no queue. From there `]` picks the first in line, and `[` stays.
 - The keyboard's pen picks an aircraft if it's put down and lifted without moving.
@@ -51,6 +52,8 @@ The ticket left these open:
 - An aircraft changes level at its loop's fix, in an instant, and may pass levels that are in use. It's only ever in the level that it has been given.
 - The line has no greatest length. An aircraft is diverted only when no level is free for it.
 - A loop that's put well clear of its old place has eight fresh levels. So moving loops again and again can build a line that waits for hours.
+- The loop in an aircraft's way ahead is drawn at its present level. A lap may be flown on a lower one, inside that oval, since its level isn't settled until it begins.
+- On a phone that's under about 680 pixels high, the card scrolls. In a short window it takes the inset's place.
 - Undo puts back the airspace, and not the wind. So after a new runway is undone, the string goes to whichever one faces the wind that it left.
 
 ## What's proved
@@ -62,24 +65,31 @@ These hold for the aircraft that the tower flies, whatever the page asks of it, 
 - **Finals.** Two aircraft that are on final at once are at least a minute apart on the same one, or else on two that weren't found to be close. Finding that is only tested.
 - **Slots.** Every aircraft in the air has a slot, with its own size in it. Its final approach ends in the second of that slot, and it touches down then and at no other time.
 - **Changes of plan.** Nobody in the air vanishes, or changes size or loop. Those who are cleared keep their runway and time, and anyone who has left their loop is cleared. Nobody is cleared before they, or someone behind them, has left a loop. Each of the others is bound for the runway that the tower was last told to use, and gets the earliest second that the new order allows, once the tower says that it can be ready.
+- **Laps.** As time passes, the laps that an aircraft has yet to begin go down by one when it begins a lap, and in no other way, and it has none left when it leaves its loop.
+- **Calls.** An aircraft can be called just when reordering is on and it has yet to be cleared. The call stands until it's cleared, the call is withdrawn, another is called or reordering is turned off, and no longer. Calling and withdrawing leave those who are cleared alone, and withdrawing when there's no call changes nothing. How much sooner a call made it land is the very difference in its landing time. That this is never below zero, and that it never lands later unless the runway changes, is checked at every plan, and the tower would panic otherwise. That no order lands it sooner is only tested.
+- **Queues.** From the leader that's found back to the aircraft, each lands exactly its gap behind the one before, and the leader is first in line or has time to spare.
+- **Mean wait.** It's the mean of the last 20 waits that were noted, rounded down. Working out each wait, and noting it, are only tested.
+- **Changing over.** There's a count just when someone in the air is bound for another runway, and it's the minutes to the last such landing, rounded up.
 - **Runway time.** Any count is worded in whole minutes, rounded toward zero and with no sign, and as "spent" just when it's 60 seconds or more below zero. Counting it, and putting it on the page, are only tested.
 
 The proofs stop in three places:
-- **They speak of whole seconds, and of the stage, level and runway that each flight names.** They don't cover where its path lies, that a footprint covers its loop's laps, which finals are close, that a minute on final is over two miles, or how long an arc needs. Those are worked out in floats, and only tested.
-- **The sequencer's search is only proved not to invent or alter an aircraft.** Its order is checked at run time, on every call, and the tower panics if that would drop someone or move them too far.
-- **They cover calls that return.** Nothing is proved never to panic, and that includes the line's check of an order, which `stet prove` lists as assumed to return.
+- **They speak of whole seconds, and of the stage, level and runway that each flight names.** They don't cover where its path lies, that a footprint covers its loop's laps, which finals are close, that a minute on final is over two miles, or how long an arc needs. Those are worked out in floats, and only tested. Putting the numbers on the card, the board and the panels is only tested too.
+- **The sequencer's search is only proved not to invent or alter an aircraft.** Its order is checked at run time, on every call, and the tower panics if that would drop someone, move them too far or delay a called aircraft.
+- **They cover calls that return.** Nothing is proved never to panic, and that includes the line's check of an order and the working out of when an aircraft is ready, which `stet prove` lists as assumed to return.
 
 ## What's only tested
-- The search finds the order that ends soonest, as compared with trying every order of up to six aircraft, with others ahead of them or not, and the line accepts what it finds.
-- The paths are where the flights say. A watcher checks the gaps, places, levels, pauses and two miles against the laps, finals and touchdowns that are flown, without the books or the footprints. It does so through busy evenings, and random drawing, dragging, erasing, undoing, redoing, blank skies, new flowers, new runways and wind, and loops put where others were.
-- The watcher also checks that each leg starts where the last one ended, that nobody has to dash or dawdle on an arc, that an aircraft is diverted only when every loop with a route is full, and that everyone lands in the end.
+- The search finds the order that ends soonest, as compared with trying every order of up to six aircraft, with others ahead of them or not, and the line accepts what it finds. With a call, no order lands that aircraft sooner, or as soon with an earlier end, and a call holds across a change of runway.
+- The paths are where the flights say. A watcher checks the gaps, places, levels, pauses and two miles against the laps, finals and touchdowns that are flown, without the books or the footprints. It does so through busy evenings, and random drawing, dragging, erasing, undoing, redoing, blank skies, new flowers, new runways and wind, calls, and loops put where others were.
+- The watcher also checks that each leg starts where the last one ended, that nobody has to dash or dawdle on an arc, that an aircraft is diverted only when every loop with a route is full, that the mean wait is that of the landings it saw, and that everyone lands in the end.
+- With the plan left alone, each aircraft flies the very arc and final that are drawn ahead of it.
 - Two laps on one level never come within 0.9 miles of each other, in any gust. Loops that are on the map together don't share levels. The pause at a change of runway is no longer than it has to be, and swinging the wind or pulling a runway away and straight back doesn't make the line end later. Four evenings in which nothing is edited have the landings that were recorded for them, to the second.
 - Which finals are close, as compared with measuring between points all along them. Rounding can put two that are exactly two miles apart on either side.
 - The numbers in the table of gaps, the shapes of the paths, the choice of runway and the time saved.
 - That the airspace is saved and read back, that a drag changes nothing until it's let go, and that the keyboard's pen does what a mouse does.
-- The picture and the panels. Tests look for the city, runways, routes, loops, fans, aircraft, wakes, wisps and the view from the fence, and read the figures. It has only been run on Chromium's software GPU, so its frame rate on a real one hasn't been measured.
+- Picking by the pointer, the keys, the pen and the board, that it moves no landing, and that the card leaves the airport and the other panels uncovered, in windows from a phone's up.
+- The picture and the panels. Tests look for the city, runways, routes, loops, fans, aircraft, wakes, wisps, the ring, the way ahead and the view from the fence, and read the figures and the card. It has only been run on Chromium's software GPU, so its frame rate on a real one hasn't been measured.
 
 ## The code
 It's all in site/src. rules/ keeps the books in whole numbers, air/ flies the aircraft, picture/ draws them, and page/ has the controls. Start with rules/line.stet, and then air/tower.stet, whose claims tie the flights to the books. air/logbook.stet states the rules of landing.
 
-It uses Stet's look, icons, dialog, menus, toasts, tooltips, shortcuts, data_table, undo and gestures. It leaves extra/zoomable, which scales finished markup, since the map is redrawn sharp at each zoom and a drag on it has to draw. The board isn't a data_table, since it's a line of time on which each aircraft is placed by its second.
+It uses Stet's look, icons, dialog, menus, toasts, tooltips, shortcuts, data_table, undo and gestures. It leaves extra/zoomable, which scales finished markup, since the map is redrawn sharp at each zoom and a drag on it has to draw. It leaves the dialog's Sheet for the card, since that's modal, and the map has to stay in use. The board isn't a data_table, since it's a line of time on which each aircraft is placed by its second.
