@@ -12,11 +12,12 @@ A busy airport at dusk, drawn in the browser by WebGPU. Aircraft come down blue 
 - **Turn up the traffic,** or turn reordering off and watch the loops fill.
 - **Follow an aircraft.** Click it on the map or the board, or step along the line with `]` and `[`. It's ringed, its way ahead is drawn in green, and its card says when it lands, how long it waits and whose queue it's in. Escape lets go.
 - **Call it in,** from its card, to land it as soon as the rules allow.
+- **Give it one more lap,** from its card, to keep it up a little longer.
 - **Read the figures,** such as the mean wait. On a phone they're behind the Figures button.
 - Change the pace, skip ahead, grow a new flower or start from a blank sky. Scroll or pinch to zoom.
 - **Use the keyboard.** Tab to the map, move a pen with the arrows, and put it down or lift it with Enter. `?` lists the keys.
 
-The airspace is saved in the browser, and its tabs share it. It comes back as a step, so Undo after a reload gives the opening flower. The wind, the traffic, the trails, the earlier steps, and who is picked or called aren't saved.
+The airspace is saved in the browser, and its tabs share it. It comes back as a step, so Undo after a reload gives the opening flower. The wind, the traffic, the trails, the earlier steps, and who is picked, called or given a lap aren't saved.
 
 ## Its rules
 1. **Landings keep their gap,** in whole seconds. There's one line for the whole airport, so this holds across a change of runway too.
@@ -34,6 +35,7 @@ The airspace is saved in the browser, and its tabs share it. It comes back as a 
 6. **A called aircraft gets the earliest second that any order allows,** under the rules above, and among those orders the sequencer takes one that ends the line soonest. That holds at every later plan, so its landing never gets later unless the runway in use changes. One aircraft is called at a time. The call ends when it's cleared, or is withdrawn by its button, by calling another or by turning reordering off. One that's cleared can't be called, and nobody can while reordering is off.
 7. **The card tells the truth.** Unless the plan changes, the aircraft flies just the laps that it gives and the arc that's drawn, and lands in that second.
 8. **Looking changes nothing.** With no call, picking an aircraft moves no landing.
+9. **An aircraft that's given one more lap really flies it.** If its card gave N laps to begin, it begins at least N + 1, at every later plan, with reordering on or off, across a change of runway, and even if it's then called in. The line is planned again at once, and the lap counts in its wait. Each aircraft can be given one, and its card says so for as long as it's on the map. It can't be taken back, and isn't a step of Undo. One that's cleared can't be given a lap. Whenever a lap can't be given, the button is disabled and the card says why.
 
 An aircraft keeps the route and the loop that it entered with, even if they're then moved or erased. Once it, or one behind it in the line, has left its loop, its runway and time are fixed. So a change takes a while to work through. Aircraft are taken to be at different heights until the final approach, and except for their laps, nothing keeps them apart on the map.
 
@@ -42,6 +44,7 @@ An aircraft keeps the route and the loop that it entered with, even if they're t
 An aircraft's *wait* is its landing time, less the soonest that it could have landed on that same runway by the way it came in, with no laps and the tightest arc. "Mean wait" is that of the last 20 landings, rounded down to the second. Its *queue* goes forward along those in the air for as long as each lands exactly its gap behind the one before, and the *leader* is where that stops. "Changing over" counts to the last landing on any runway but the one in use, in minutes, rounded up.
 
 These were left open, and were settled so:
+- A lap never makes a called aircraft land later, since rule 6 comes first. So the called aircraft can't be given one, and nor can another whose lap would hold it up in every order. Withdraw the call, give the lap and call again to have both.
 - How much sooner a call made an aircraft land is measured once, against the time that its card gave just before. A later change of runway doesn't alter that figure.
 - An aircraft that has landed keeps its card while it rolls out, but is in no queue. From there `]` picks the first in line, and `[` stays.
 - The keyboard's pen picks an aircraft if it's put down and lifted without moving.
