@@ -5,19 +5,19 @@ import ./tower { Call }
 import ./watch { Notebook }
 import ./world { World }
 
-fn at(hours: Int, minutes: Int, seconds: Int) -> Int { hours * 3600 + minutes * 60 + seconds }
+pub fn at(hours: Int, minutes: Int, seconds: Int) -> Int { hours * 3600 + minutes * 60 + seconds }
 
 // The opening flower with the wind held, and a spotter who has watched it.
-fn after_hours(hours: Int) -> (World, Notebook) {
+pub fn after_hours(hours: Int) -> (World, Notebook) {
   var world = World.first(), notebook = Notebook {}
   world.wind.is_veering = false
   notebook.watch(edit world, Layout.first(), hours * 3600)
   (world, notebook)
 }
 
-fn landing_of(number: Int, world: World) -> Int { world.tower.line.lands_at(number - 1) }
+pub fn landing_of(number: Int, world: World) -> Int { world.tower.line.lands_at(number - 1) }
 
-fn end_of_line(world: World) -> Int? { world.tower.line.slots.last()?.lands_at }
+pub fn end_of_line(world: World) -> Int? { world.tower.line.slots.last()?.lands_at }
 
 test "a call moves an aircraft up and leaves the cleared alone, and can be withdrawn" {
   var (world, _) = after_hours(1)
@@ -69,7 +69,7 @@ test "a call holds through a rush of traffic, and ends in the second that its ai
   expect world.now() == at(2, 33, 15) and world.tower.flights[96].leg.stage == :landed
 }
 
-fn swing_wind(edit world: World, bearing: F32) {
+pub fn swing_wind(edit world: World, bearing: F32) {
   world.wind.bearing = bearing
   world.choose_runway(Layout.first())
 }

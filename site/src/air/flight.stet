@@ -24,7 +24,8 @@ pub data Leg { stage: Stage, path: Path, starts_at: Int, ends_at: Int, slowing: 
 
 // `approach` follows the wind until the aircraft is cleared. It has its own copy of that and of its
 // loop, so it can still finish if they're moved or erased. `joins_at` is the second in which it
-// first reaches the fix.
+// first reaches the fix. `laps_owed` are those that it must still begin, whatever the plan, because
+// it was given one more.
 pub data Flight {
   ticket: Int,
   weight: Weight,
@@ -32,6 +33,8 @@ pub data Flight {
   joins_at: Int,
   approach: Approach,
   leg: Leg,
+  was_given_lap: Bool = false,
+  laps_owed: Size = 0,
 }
 
 // How far through its time the leg is, from 0 to 1.
@@ -102,11 +105,13 @@ fn strayed(path: Path, stray: Vec2) -> List<Vec2> {
   })
 }
 
-// The soonest that an aircraft which is on its way to the fix could land.
+// The soonest that an aircraft which is on its way to the fix could land, after the laps that it
+// owes.
 pub fn Flight.ready_at(self) -> Int {
   claim result > @leg.ends_at + final_seconds
 
-  @leg.ends_at + fan.direct_seconds(@hold, @approach) + final_seconds
+  leaves_at = @leg.ends_at + @laps_owed * @hold.lap_seconds()
+  leaves_at + fan.direct_seconds(@hold, @approach) + final_seconds
 }
 
 // How much later this is than it could have landed on its runway, with no laps and the tightest
@@ -118,7 +123,19 @@ pub fn Flight.wait_until(self, lands_at: Int) -> Int {
 // How many laps it has yet to begin, if it's to land in this second.
 pub fn Flight.laps_before(self, lands_at: Int) -> Int {
   if @leg.stage.level() is none { return 0 }
-  (lands_at - @ready_at()) / @hold.lap_seconds()
+  @laps_owed + (lands_at - @ready_at()) / @hold.lap_seconds()
+}
+
+// Holds it to one lap more than it would begin if it landed in this second.
+pub fn Flight.give_lap(edit self, lands_at: Int) {
+  @laps_owed = @laps_before(lands_at) + 1
+  @was_given_lap = true
+}
+
+// Goes round again from the fix. Any lap pays off one that's owed.
+pub fn Flight.begin_lap(edit self, level: Level, stray: Vec2) {
+  @leg = Leg.lap(@hold, level, stray, @leg.ends_at)
+  if @laps_owed > 0 { @laps_owed -= 1 }
 }
 
 // What it will fly after its present leg, if it's to land in this second. Which level a lap is on

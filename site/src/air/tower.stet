@@ -23,6 +23,10 @@ part tower_terms
 // `sooner` is how many seconds the call took off the aircraft's landing time, when it was made.
 pub data Call { ticket: Int, sooner: Int }
 
+// Why an aircraft can't be given one more lap. `delays_call` is for one that would hold up the
+// called aircraft.
+pub type LapRefusal = has_had_one | is_cleared | is_called | delays_call
+
 // `flights` is keyed by ticket. `log` has every touchdown that there has been.
 pub type Tower {
   pub readonly line: Line = Line(),
@@ -210,6 +214,30 @@ pub fn Tower.withdraw_call(edit self) {
   if @call.take() is not none { @reconsider() }
 }
 
+// Has an aircraft begin at least one lap more than it was going to. This returns false, and changes
+// nothing, if it can't be given one.
+pub fn Tower.give_lap(edit self, ticket: Int) -> Bool {
+  if @lap_refusal(ticket) is not none { return false }
+  self = @with_lap(ticket)
+  true
+}
+
+// A called aircraft never lands later, so a lap is refused if even the best order would delay one.
+pub fn Tower.lap_refusal(self, ticket: Int) -> LapRefusal? {
+  if @flights.get(ticket)?.was_given_lap == true { return :has_had_one }
+  if not @line.is_open(ticket) { return :is_cleared }
+  called = try @call?.ticket
+  if called == ticket { return :is_called }
+  if @with_lap(ticket).line.lands_at(called) > @line.lands_at(called) { return :delays_call }
+  none
+}
+
+// The tower as it would be if this aircraft were given a lap.
+fn Tower.with_lap(take self, ticket: Int) -> Tower {
+  @replan(@approach, given_lap: ticket)
+  self
+}
+
 // Plans again for the runway that's in use. The old order is still allowed, so the best one can't
 // be worse for a called aircraft.
 fn Tower.reconsider(edit self) {
@@ -225,7 +253,8 @@ fn Tower.reconsider(edit self) {
 
 fn Tower.called_landing(self) -> Int? { @line.lands_at(try @call?.ticket) }
 
-fn Tower.replan(edit self, approach: Approach) {
+// `given_lap` is the ticket of an aircraft that gets one more lap in the new plan.
+fn Tower.replan(edit self, approach: Approach, given_lap: Int? = none) {
   claim disturbs_nobody(old self, self) and @line.next_ticket() == (old @line).next_ticket()
   claim identical(@approach, approach) and @call == old @call
 
@@ -238,6 +267,7 @@ fn Tower.replan(edit self, approach: Approach) {
   }
 
   opens_at = @opens_at(approach)
+  if given_lap is some(ticket) { @flights[ticket].give_lap(@line.lands_at(ticket)) }
   @approach = approach
   arrivals = redirect(edit @flights, @line.open_arrivals(), approach, opens_at)
   plan = if @is_reordering {
@@ -489,8 +519,8 @@ fn Tower.end_leg(edit self, ticket: Int, wind: Wind) {
   }
 }
 
-// An aircraft goes round again if it has a whole lap to spare. Otherwise it leaves for the runway,
-// and from then on its slot can't move.
+// An aircraft goes round again if it owes a lap, or has a whole one to spare. Otherwise it leaves
+// for the runway, and from then on its slot can't move.
 fn Tower.cross_fix(edit self, ticket: Int, wind: Wind) {
   proved require @flights.get(ticket) is some(flight) and flight.leg.stage.level() is not none
   claim ends_call_only_by_clearing(old self, self) and @line.cleared >= old @line.cleared
@@ -502,9 +532,9 @@ fn Tower.cross_fix(edit self, ticket: Int, wind: Wind) {
   flight = @flights[ticket]
   place = @place_of(ticket) else panic("every aircraft in the air is in the line")
   (second, lands_at) = (flight.leg.ends_at, @line.slots[place].lands_at)
-  if lands_at - flight.ready_at() >= flight.hold.lap_seconds() {
+  if flight.laps_before(lands_at) > 0 {
     level = @stacks.descend(ticket)
-    @flights[ticket].leg = Leg.lap(flight.hold, level, stray(edit @rng, wind), second)
+    @flights[ticket].begin_lap(level, stray(edit @rng, wind))
     proof lap_is_counted((old @flights)[ticket], @flights[ticket], lands_at)
   } else {
     @line.clear_through(place)

@@ -82,7 +82,7 @@ fn outcome(line: Line, called: Int) -> (Int, Int) {
 }
 
 // The outcome of every order that starts with `placed`, and that the line takes.
-fn outcomes(line: Line, called: Int, placed: [Arrival], rest: [Arrival]) -> List<(Int, Int)> {
+pub fn outcomes(line: Line, called: Int, placed: [Arrival], rest: [Arrival]) -> List<(Int, Int)> {
   if rest.is_empty() {
     var trial = copy line
     return if trial.replan(placed) { [outcome(trial, called)] } else { [] }

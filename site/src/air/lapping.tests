@@ -1,0 +1,136 @@
+// Giving an aircraft one more lap. A callsign's number is one more than its ticket.
+import ../rules/line { Arrival }
+import ../rules/sequencer { outcomes }
+import ../rules/wake { Weight }
+import ./calling { after_hours, at, end_of_line, landing_of, swing_wind }
+import ./foresight { expect_to_fly_as_foreseen }
+import ./layout { Layout }
+import ./tower { Tower }
+import ./watch { Notebook }
+import ./world { World }
+
+// The laps, the landing time and the wait that its card gives.
+fn plan_for(number: Int, world: World) -> (Int, Int, Int) {
+  (flight, lands_at) = (world.tower.flights[number - 1], landing_of(number, world))
+  (flight.laps_before(lands_at), lands_at, flight.wait_until(lands_at))
+}
+
+// Plays until this aircraft lands, and counts the laps that it begins.
+fn laps_until_landing(number: Int, edit world: World, edit notebook: Notebook) -> Int {
+  layout = Layout.first()
+  var laps = 0
+  loop {
+    notebook.watch(edit world, layout, 1)
+    leg = world.tower.flights[number - 1].leg
+    if leg.stage == :landed { return laps }
+    if leg.stage is :holding(_) and leg.starts_at == world.now() { laps += 1 }
+  }
+}
+
+test "a lap moves an aircraft back and leaves the cleared alone, and it can't have a second" {
+  var (world, _) = after_hours(1)
+  before = copy world.tower.line
+  expect plan_for(44, world) == (0, at(1, 25, 52), at(0, 2, 14))
+  expect world.tower.give_lap(43)
+  expect plan_for(44, world) == (1, at(1, 29, 42), at(0, 6, 4))
+  expect end_of_line(world) == at(1, 36, 2) and world.tower.line.slots[..20] == before.slots[..20]
+  expect_to_fly_as_foreseen(world.tower)
+
+  expect world.tower.lap_refusal(43) == :has_had_one and not world.tower.give_lap(43)
+  expect landing_of(44, world) == at(1, 29, 42)
+}
+
+test "a lap can put an aircraft last in line" {
+  var (world, _) = after_hours(1)
+  expect landing_of(52, world) == at(1, 35, 2) and world.tower.give_lap(51)
+  expect plan_for(52, world) == (1, at(1, 40, 24), at(0, 5, 23))
+  expect end_of_line(world) == at(1, 40, 24)
+}
+
+test "nobody who is cleared can be given a lap, and everyone else can have theirs" {
+  var (world, _) = after_hours(1)
+  expect world.tower.flights[38].leg.stage is :holding(_)
+  for place, slot in copy world.tower.line.slots {
+    expect (world.tower.lap_refusal(slot.arrival.ticket) == :is_cleared) == (place < 20)
+    expect world.tower.give_lap(slot.arrival.ticket) == (place >= 20)
+  }
+
+  expect_to_fly_as_foreseen(world.tower)
+}
+
+test "a lap stands as more aircraft come" {
+  var (world, notebook) = after_hours(2)
+  expect landing_of(87, world) == at(2, 27, 25) and world.tower.give_lap(86)
+  expect landing_of(87, world) == at(2, 28, 37) and end_of_line(world) == at(2, 40, 27)
+  expect laps_until_landing(87, edit world, edit notebook) >= 1 and world.now() >= at(2, 28, 37)
+  expect world.tower.lap_refusal(86) == :has_had_one
+}
+
+test "with reordering off, a lap holds up those behind" {
+  var (world, _) = after_hours(1)
+  world.tower.set_reordering(false)
+  expect end_of_line(world) == at(1, 37, 2) and world.tower.give_lap(43)
+  expect plan_for(44, world) == (1, at(1, 29, 1), at(0, 5, 23))
+  expect end_of_line(world) == at(1, 40, 11)
+}
+
+test "a lap stands across a change of runway" {
+  var (world, notebook) = after_hours(1)
+  expect plan_for(49, world).0 == 1 and world.tower.give_lap(48)
+  expect plan_for(49, world).0 == 2 and landing_of(49, world) == at(1, 38, 17)
+  swing_wind(edit world, 60)
+  expect world.tower.flights[48].approach.name() == "06" and plan_for(49, world).0 >= 2
+  expect laps_until_landing(49, edit world, edit notebook) >= 2
+}
+
+test "a call takes away none of the laps that an aircraft owes" {
+  var (world, notebook) = after_hours(1)
+  expect plan_for(45, world).0 == 2 and world.tower.give_lap(44) and world.tower.call_in(44)
+  expect laps_until_landing(45, edit world, edit notebook) == 3
+}
+
+test "a lap is refused for the called aircraft, and for one that would hold it up" {
+  var (world, _) = after_hours(1)
+  expect world.tower.call_in(51)
+  (call, promised) = (world.tower.call, landing_of(52, world))
+  expect world.tower.lap_refusal(51) == :is_called and not world.tower.give_lap(51)
+  expect world.tower.lap_refusal(44) == :delays_call and not world.tower.give_lap(44)
+  expect world.tower.give_lap(43) and world.tower.call == call and landing_of(52, world) == promised
+
+  world.tower.withdraw_call()
+  expect world.tower.give_lap(51) and world.tower.give_lap(44)
+}
+
+// The soonest that any order lands the called aircraft, if the other flies one more lap.
+fn soonest_despite_lap(tower: Tower, called: Int, lapping: Int) -> Int? {
+  arrivals = tower.line.open_arrivals().map(arrival => {
+    flight = tower.flights[arrival.ticket]
+    if arrival.ticket != lapping { return arrival }
+    laps = flight.laps_before(tower.line.lands_at(lapping)) + 1
+    Arrival { ..arrival, ready_at: arrival.ready_at + laps * flight.hold.lap_seconds() }
+  })
+
+  outcomes(tower.line, called, [], arrivals).min()?.0
+}
+
+test "a lap is refused for a call's sake only if every order would delay the called aircraft" (
+  aircraft: [(Weight, u8, u8); 6],
+  choice: u8,
+) {
+  set_time_limit(3m)
+  (layout, world) = (Layout.first(), World.first())
+  var tower = copy world.tower
+  for (weight, petal, wait) in aircraft {
+    expect tower.admit(weight, layout.routes[petal % 6], layout.holds[petal % 6], world.wind)
+    for _ in 0..wait % 60 { tower.tick(world.wind) }
+  }
+
+  called = Int(choice % 6)
+  expect tower.call_in(called)
+  promised = tower.line.lands_at(called)
+  for ticket in 0..6 {
+    var asked = copy tower
+    expect asked.give_lap(ticket) == (soonest_despite_lap(tower, called, ticket) == promised)
+    expect asked.call == tower.call and asked.line.lands_at(called) == promised
+  }
+}
