@@ -33,6 +33,7 @@ type Meddling =
   | reorder(Bool)
   | call_in(aircraft: u8)
   | withdraw_call
+  | give_lap(aircraft: u8)
 
 // The world and the airspace, as the page holds them, and a spotter who watches.
 type Evening {
@@ -57,6 +58,12 @@ fn Evening.meddle(edit self, meddling: Meddling) {
       expect @world.tower.call_in(ticket) == @world.tower.is_reordering
     }
     :withdraw_call => @world.tower.withdraw_call()
+    :give_lap(aircraft) => {
+      open = @world.tower.line.open_arrivals()
+      if open.is_empty() { return }
+      ticket = open[aircraft % open.size].ticket
+      @notebook.ask_for_lap(edit @world, ticket)
+    }
     else => {
       // An edit that's refused changes nothing, and the evening goes on.
       next = edited(@layout, meddling, @world) catch sketch.Refusal(_) { return }
@@ -97,7 +104,7 @@ fn edited(take layout: Layout, meddling: Meddling, world: World) -> Layout? {
     }
     :blank_sky => return Layout.blank(world.tower.approach.runway)
     :new_flower(seed) => return Layout.random_flower(seed)
-    :undo | :redo | :swing_wind(_) | :reorder(_) | :call_in(_) | :withdraw_call =>
+    :undo | :redo | :swing_wind(_) | :reorder(_) | :call_in(_) | :withdraw_call | :give_lap(_) =>
       panic("this isn't an edit")
   }
 
@@ -164,6 +171,36 @@ test "nor does calling aircraft in between the changes" (steps: [(u8, Meddling, 
   _ = meddled_evening(steps.flat_map(((aircraft, meddling, wait)) => {
     [(Meddling.call_in(aircraft), Int(wait)), (meddling, Int(wait) * 2)]
   }))
+}
+
+type AboutPlans = Meddling
+  where it is :swing_wind(_) | :pull_runway(_) | :reorder(_) | :call_in(_) | :withdraw_call
+
+test "nor does giving laps, which are flown however the plan changes" (
+  steps: [(u8, AboutPlans, u8); 8],
+) {
+  set_time_limit(3m)
+  _ = meddled_evening(steps.flat_map(((aircraft, meddling, wait)) => {
+    [(Meddling.give_lap(aircraft), Int(wait % 2) * wait), (meddling, Int(wait))]
+  }))
+}
+
+test "nor does giving a lap to everyone who comes, in the heaviest traffic" {
+  set_time_limit(3m)
+  var evening = Evening {}
+  evening.world.demand = 80
+  for _ in 0..3 * 60 {
+    evening.watch(60)
+    for arrival in evening.world.tower.line.open_arrivals() {
+      evening.notebook.ask_for_lap(edit evening.world, arrival.ticket)
+    }
+  }
+
+  evening.world.demand = 0
+  evening.watch(8 * 3600)
+  notebook = evening.notebook
+  expect notebook.laps_due.size == notebook.touchdowns.size == notebook.came.size
+  expect notebook.came.size > 60
 }
 
 test "nor does a long evening of it, in which each change has time to work through" {

@@ -18,13 +18,14 @@ const required_pause_if_close = 520
 // `final` is the line that it came down, and `roll` is the way that it ran along the ground.
 pub data Touchdown { second: Int, weight: Weight, final: Path, roll: Path, wait: Int }
 
-// `came` has every ticket, in the order that its aircraft was first seen. `first_at_fix` is keyed
-// by ticket.
+// `came` has every ticket, in the order that its aircraft was first seen. The maps are keyed by
+// ticket. `laps_due` counts down from what each aircraft that was given a lap has to begin.
 pub data Notebook {
   came: List<Int> = [],
   touchdowns: List<Touchdown> = [],
   laps: Int = 0,
   first_at_fix: Map<Int, Int> = Map(),
+  laps_due: Map<Int, Int> = Map(),
 }
 
 pub fn Notebook.watch(edit self, edit world: World, layout: Layout, seconds: Int) {
@@ -42,6 +43,21 @@ pub fn Notebook.watch(edit self, edit world: World, layout: Layout, seconds: Int
       if flight.leg.ends_at == world.now() + 1 { expect_to_lead_on(flight) }
     }
   }
+}
+
+// Asks for one more lap for an aircraft in the air, and notes what its card gave.
+pub fn Notebook.ask_for_lap(edit self, edit world: World, ticket: Int) {
+  laps = world.tower.flights[ticket].laps_before(world.tower.line.lands_at(ticket))
+  may_have_one = world.tower.line.is_open(ticket) and not @laps_due.has(ticket)
+  called = called_landing(world)
+  if world.tower.give_lap(ticket) {
+    expect may_have_one
+    @laps_due[ticket] = laps + 1
+  } else {
+    expect not may_have_one or called is not none
+  }
+
+  expect called_landing(world) == called
 }
 
 // The called aircraft's ticket, its landing time, and the runway that's in use.
@@ -66,12 +82,15 @@ fn Notebook.note_new_leg(edit self, flight: Flight, world: World) {
     }
     :holding(level) => @note_lap(flight, level, world)
     :fanning => {
+      if @laps_due.get(flight.ticket) is some(laps) { expect laps <= 0 }
+
       // Nobody has to dash or dawdle to make a slot.
       speed = flight.leg.path.length() / F32(flight.leg.ends_at - flight.leg.starts_at)
       expect 0.04 < speed < 0.1
     }
     :on_final => {}
     :landed => {
+      expect flight.was_given_lap == @laps_due.has(flight.ticket)
       @note_touchdown(flight, world.now())
       latest = @touchdowns[max(@touchdowns.size - 20, 0)..]
       expect world.tower.waits.mean() == latest.sum(seen => seen.wait) / latest.size
@@ -82,6 +101,7 @@ fn Notebook.note_new_leg(edit self, flight: Flight, world: World) {
 // The aircraft is alone on its level, and flies that level's oval, give or take the wind.
 fn Notebook.note_lap(edit self, flight: Flight, level: Int, world: World) {
   @laps += 1
+  if edit @laps_due.get(flight.ticket) is some(laps) { laps -= 1 }
   expect_to_be_alone(flight, level, world)
 
   (flown, oval) = (flight.leg.path, flight.hold.oval(level))
