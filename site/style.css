@@ -64,14 +64,22 @@ header > .figures .both { grid-column: span 2; }
 .weight-heavy { --pearl: #ffbb5c; --pearl-size: 14px; }
 .pearl { flex: none; width: var(--pearl-size); height: var(--pearl-size); border-radius: 50%; background: radial-gradient(circle at 35% 30%, #fff, var(--pearl) 60%); box-shadow: 0 0 8px var(--pearl); }
 
-#card { display: grid; gap: 2px; padding: 4px 6px 10px 16px; font-size: 13px; pointer-events: auto; }
+#card { container-type: inline-size; display: grid; gap: 1px; padding: 2px 6px 6px 16px; font-size: 13px; pointer-events: auto; }
 .left:has(#card) { z-index: 1; }
 #card header { display: flex; align-items: center; gap: 8px; }
 #card h2 { flex: 1; margin: 0; font-size: 18px; color: var(--pearl); }
-#card dl { display: grid; grid-template-columns: repeat(4, 1fr); gap: 4px 0; margin: 0 0 4px; }
+#card dl { display: grid; grid-template-columns: repeat(4, 1fr); gap: 4px 0; margin: 0 0 3px; }
 #card .both { grid-column: span 2; }
 #card dd { font-size: 15px; }
-#card p { margin: 0; color: #cfc8ea; }
+#card p { margin: 0; line-height: 1.25; color: #cfc8ea; }
+#give-lap { justify-self: start; font-size: inherit; }
+
+/* Where there's room, the button sits beside the laps, so it adds nothing to the card's height. */
+@container (min-width: 305px) {
+  #card dl { grid-area: 2 / 1; grid-template-columns: 20% 20% 30% 30%; }
+  #card .both { grid-column: auto; }
+  #give-lap { grid-area: 2 / 1; place-self: end; min-width: 30%; padding-inline: 0; }
+}
 
 .board { flex: 1; min-height: 0; max-height: 620px; position: relative; display: flex; flex-direction: column; padding: 10px 12px 14px; overflow: hidden; font-size: 13px; }
 .board h2 small { font-size: inherit; letter-spacing: 0; text-transform: none; color: #ff9fd0; }

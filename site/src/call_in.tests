@@ -5,18 +5,20 @@ import ./looking { card, open_world, pick_in_line, play_until_hour }
 
 with test_tabs
 
-fn open_at_hour(hour: Int) -> BrowserTab {
+pub fn open_at_hour(hour: Int) -> BrowserTab {
   tab = open_world()
   play_until_hour(tab, hour)
   tab
 }
 
-fn called(tab: BrowserTab) -> List<Text> { tab.texts(css(".board button:has(.called) .callsign")) }
+pub fn called(tab: BrowserTab) -> List<Text> {
+  tab.texts(css(".board button:has(.called) .callsign"))
+}
 
-fn landing_time(tab: BrowserTab) -> Text { card(tab)[4] }
+pub fn landing_time(tab: BrowserTab) -> Text { card(tab)[4] }
 
 // This leaves the last in line picked.
-fn end_of_line(tab: BrowserTab) -> Text {
+pub fn end_of_line(tab: BrowserTab) -> Text {
   for _ in 0..15 { tab.press("]") }
   landing_time(tab)
 }

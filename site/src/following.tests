@@ -12,7 +12,7 @@ import ./looking {
 
 with test_tabs
 
-fn picked(tab: BrowserTab) -> List<Text> { tab.texts(css("#card h2")) }
+pub fn picked(tab: BrowserTab) -> List<Text> { tab.texts(css("#card h2")) }
 
 test "the keys step along the line and stop at its ends, and the card tells of each aircraft" {
   set_time_limit(8m)
@@ -186,12 +186,12 @@ fn is_green(tab: BrowserTab, at: Vec2) -> Bool {
 }
 
 // Another aircraft may hide a point or two.
-fn is_drawn(tab: BrowserTab, path: Path) -> Bool {
+pub fn is_drawn(tab: BrowserTab, path: Path) -> Bool {
   points = path.resampled(path.length() / 10)
   points.count(at => is_green(tab, at)) >= 8
 }
 
-fn way_of(number: Int, world: World) -> List<Path> {
+pub fn way_of(number: Int, world: World) -> List<Path> {
   place = world.tower.place_of(number - 1) else panic("it has landed")
   world.tower.flights[number - 1].way_ahead(world.tower.line.slots[place].lands_at)
 }

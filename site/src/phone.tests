@@ -14,6 +14,16 @@ fn open_phone() -> BrowserTab {
   tab
 }
 
+fn airport_in(width: Int, height: Int) -> BoundingBox {
+  runway = F64(min(width, height)) * 0.07
+  BoundingBox {
+    x: (F64(width) - runway) / 2,
+    y: (F64(height) - runway) / 2,
+    width: runway,
+    height: runway,
+  }
+}
+
 test "a tap on an aircraft shows its card, and a drag that starts on one draws a route" {
   set_time_limit(8m)
   tab = open_phone()
@@ -26,7 +36,7 @@ test "a tap on an aircraft shows its card, and a drag that starts on one draws a
   expect not tab.screen().contains("draw") and tab.is_disabled("Undo")
 
   // All of the card shows, with no scrolling.
-  (whole, last_line) = (tab.bounding_box(css("#card")), tab.bounding_box(css("#call-note")))
+  (whole, last_line) = (tab.bounding_box(css("#card")), tab.bounding_box(css("#lap-note")))
   expect last_line.y + last_line.height < whole.y + whole.height
 
   tab.tap("Close")
@@ -58,6 +68,26 @@ test "the tap that brings up the card doesn't press the button that appears unde
   expect tab.texts(css("#card h2")) == ["Condor 45"] and tab.is_visible("Call in")
 }
 
+test "a tap gives a lap, and all of the card still shows, clear of the airport and the toolbar" {
+  set_time_limit(8m)
+  tab = open_phone()
+  pick_in_line(tab, "Tern 52")
+  button = tab.bounding_box("One more lap")
+  tab.tap("One more lap")
+  expect card(tab)[4..] == ["1:40:24", "5:23", "1"]
+  expect tab.has_text(css("#card"), "It was given one more lap")
+
+  // Nothing else has moved under the finger.
+  expect tab.bounding_box("One more lap") == button
+  for (width, height) in [(390, 800), (390, 680), (360, 680)] {
+    tab.resize(width, height)
+    (whole, last_line) = (tab.bounding_box(css("#card")), tab.bounding_box(css("#lap-note")))
+    expect last_line.y + last_line.height + 6 < whole.y + whole.height
+    expect not whole.overlaps(airport_in(width, height))
+    expect tab.bounding_boxes(css(".bar")).all(bar => not bar.overlaps(whole))
+  }
+}
+
 test "the figures are a tap away" {
   set_time_limit(8m)
   tab = open_phone()
@@ -84,18 +114,15 @@ test "the card leaves the airport, the toolbar and the other panels uncovered, i
     // No phone is this small both ways.
     if max(width, height) < 540 { continue }
     tab.resize(width, height)
-    runway = F64(min(width, height)) * 0.07
-    airport = BoundingBox {
-      x: (F64(width) - runway) / 2,
-      y: (F64(height) - runway) / 2,
-      width: runway,
-      height: runway,
-    }
-
     box = tab.bounding_box(css("#card"))
     expect box.x >= 0 and box.x + box.width <= F64(width) and box.height > 100
-    expect not box.overlaps(airport)
+    expect not box.overlaps(airport_in(width, height))
     expect tab.bounding_boxes(css(".glass:not(#card)")).all(other => not other.overlaps(box))
+
+    // The button for a lap is within the card's width, and hides none of its words.
+    button = tab.bounding_box("One more lap")
+    expect button.x + button.width < box.x + box.width
+    expect tab.bounding_boxes(css("#card :is(dt, p)")).all(words => not words.overlaps(button))
 
     // On a touch screen, the button for the figures makes the heading taller.
     heading = tab.bounding_box(css(".left > header"))

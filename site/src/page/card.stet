@@ -1,5 +1,6 @@
 // The card of the aircraft that's picked.
 import icons
+import ../air/tower { LapRefusal }
 import ./details { Calling, Details, Queue }
 import ./picking
 import ./state
@@ -23,8 +24,18 @@ pub view Card(shown: Details) {
       <div><dt>"Wait"</dt><dd>{words.minutes_and_seconds(shown.wait)}</dd></div>
       <div class="both"><dt>"Laps to begin"</dt><dd>"{shown.laps}"</dd></div>
     </dl>
+    <button
+      id="give-lap"
+      class="small"
+      aria-describedby="lap-note"
+      disabled={shown.lap_refusal is not none}
+      on.click={state.give_lap(shown.ticket)}
+    >
+      "One more lap"
+    </button>
     if shown.queue is some(queue) { <QueueLine queue={queue}/> }
     <p id="call-note" role="status">{note_on(shown.calling)}</p>
+    <p id="lap-note" role="status">{lap_note(shown.lap_refusal)}</p>
   </section>
 }
 
@@ -58,5 +69,15 @@ fn note_on(calling: Calling) -> Text {
     :may_be_called => "A call lands it as soon as the rules allow."
     :is_cleared => "It's cleared, so it can't be called."
     :is_not_reordering => "Reordering is off, so nobody can be called."
+  }
+}
+
+fn lap_note(refusal: LapRefusal?) -> Str {
+  match refusal {
+    none => "One more lap keeps it up a little longer."
+    some(:has_had_one) => "It was given one more lap. One is the limit."
+    some(:is_cleared) => "It's cleared, so it can't be given a lap."
+    some(:is_called) => "It's called in, so it can't be given a lap."
+    some(:delays_call) => "A lap would delay the called aircraft."
   }
 }

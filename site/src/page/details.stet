@@ -1,6 +1,6 @@
 // What the card says about one aircraft.
 import ../air/flight { Flight }
-import ../air/tower { Tower }
+import ../air/tower { LapRefusal, Tower }
 import ../rules/wake { Weight }
 import ./strips
 
@@ -10,7 +10,8 @@ pub data Queue { ahead: Int, leader: Int, leader_callsign: Text }
 // Whether it has been called in, may be, or else why it can't be.
 pub type Calling = called(sooner: Int) | may_be_called | is_cleared | is_not_reordering
 
-// `laps` are those that it has yet to begin. One that has landed is in no queue.
+// `laps` are those that it has yet to begin. One that has landed is in no queue. `lap_refusal`
+// is none if it can be given one more.
 pub data Details {
   ticket: Int,
   callsign: Text,
@@ -23,6 +24,7 @@ pub data Details {
   wait: Int,
   queue: Queue?,
   calling: Calling,
+  lap_refusal: LapRefusal?,
 }
 
 pub fn details_of(flight: Flight, tower: Tower) -> Details {
@@ -44,6 +46,7 @@ pub fn details_of(flight: Flight, tower: Tower) -> Details {
     wait: flight.wait_until(lands_at),
     queue: place.map(ahead => queue_at(ahead, tower)),
     calling: calling_of(flight.ticket, tower),
+    lap_refusal: tower.lap_refusal(flight.ticket),
   }
 }
 

@@ -30,6 +30,7 @@ test "the details say when an aircraft lands, how long it waits, and whose queue
     wait: 13 * 60 + 33,
     queue: Queue { ahead: 26, leader: 23, leader_callsign: "Gull 24" },
     calling: :may_be_called,
+    lap_refusal: none,
   }
 }
 

@@ -72,9 +72,11 @@ pub fn set_reordering(is_reordering: Bool) { @world.tower.set_reordering(is_reor
 
 pub fn set_demand(arrivals_an_hour: Int) { @world.demand = arrivals_an_hour }
 
-// ## Calling in
+// ## The card's buttons
 
-// The card's button is disabled for an aircraft that the tower would refuse.
+// Each is disabled for an aircraft that the tower would refuse.
 pub fn call_in(ticket: Int) { _ = @world.tower.call_in(ticket) }
 
 pub fn withdraw_call() { @world.tower.withdraw_call() }
+
+pub fn give_lap(ticket: Int) { _ = @world.tower.give_lap(ticket) }
