@@ -153,6 +153,7 @@ test "keys choose a tool, hide the panels and open the help" {
     expect tab.has_text(css(".help"), topic)
   }
 
+  expect tab.has_text(css(".help"), "“One more lap”")
   expect tab.is_visible("Pick the next in line")
 }
 

@@ -53,6 +53,10 @@ pub view Help() {
       "One aircraft is called at a time, until you withdraw the call or it's cleared, which is when it or one behind it leaves its loop. "
       "One that's cleared can't be called. Nor can anyone while reordering is off, and turning that off withdraws the call."
     </p>
+    <p>
+      "“One more lap” has it fly at least one lap more than its card gave, whatever you do afterward. "
+      "Each aircraft can be given one, unless it's cleared or the lap would make a called aircraft land later."
+    </p>
     <h3>"The whole airport"</h3>
     <p>
       "“Mean wait” is that of the last 20 landings, so it shows how well you've shaped the sky. On a phone, tap “Figures” to see it. "
