@@ -128,6 +128,9 @@ pub fn Flight.laps_before(self, lands_at: Int) -> Int {
 
 // Holds it to one lap more than it would begin if it landed in this second.
 pub fn Flight.give_lap(edit self, lands_at: Int) {
+  claim identical(self, Flight { ..old self, was_given_lap: true, laps_owed: @laps_owed })
+  claim if (old self).laps_before(lands_at) returns laps { @laps_owed == laps + 1 }
+
   @laps_owed = @laps_before(lands_at) + 1
   @was_given_lap = true
 }

@@ -79,6 +79,10 @@ pub type Tower {
   }
   // A call stands only while reordering is on, and its aircraft has yet to be cleared.
   claim if @call is some(call) { @is_reordering and is_open_ticket(@line, call.ticket) }
+  // Nobody leaves their loop while they owe a lap, and nobody owes one unless they were given it.
+  claim every _, flight in @flights {
+    flight.laps_owed == 0 or (flight.leg.stage.level() is not none and flight.was_given_lap)
+  }
   // No level is kept for an aircraft that has left its loop.
   claim every ticket, _ in @stacks.berths {
     @flights.get(ticket) is some(flight) and flight.leg.stage.level() is not none
@@ -133,12 +137,13 @@ pub fn Tower.new(approach: Approach) -> Tower { Tower { approach } }
 pub fn Tower.admit(edit self, weight: Weight, route: Path, hold: Hold, wind: Wind) -> Bool {
   claim result == any level: Level { not (old @stacks).is_taken(hold.footprint(), level) }
   claim disturbs_nobody(old self, self) and identical(@approach, old @approach)
-  claim honors_call(old self, self)
+  claim honors_call(old self, self) and keeps_laps_given(old self, self, but: none)
   claim @line.next_ticket() == (old @line).next_ticket() + (if result { 1 } else { 0 })
   claim if result {
     @flights.get((old @line).next_ticket()) is some(flight)
       and flight.weight == weight
       and identical(flight.hold, hold)
+      and not flight.was_given_lap
   }
 
   (ticket, opens_at) = (@line.next_ticket(), @opens_at(@approach))
@@ -173,6 +178,7 @@ pub fn Tower.admit(edit self, weight: Weight, route: Path, hold: Hold, wind: Win
 pub fn Tower.use_approach(edit self, approach: Approach) {
   claim disturbs_nobody(old self, self) and is_same_runway(@approach, approach)
   claim @call == old @call and (approach != old @approach or identical(self, old self))
+  claim keeps_laps_given(old self, self, but: none)
 
   if approach != @approach { @replan(approach) }
 }
@@ -180,6 +186,7 @@ pub fn Tower.use_approach(edit self, approach: Approach) {
 pub fn Tower.set_reordering(edit self, is_reordering: Bool) {
   claim disturbs_nobody(old self, self) and identical(@approach, old @approach)
   claim if is_reordering { honors_call(old self, self) } else { @call is none }
+  claim keeps_laps_given(old self, self, but: none)
 
   @is_reordering = is_reordering
   if not is_reordering { @call = none }
@@ -191,6 +198,7 @@ pub fn Tower.set_reordering(edit self, is_reordering: Bool) {
 pub fn Tower.call_in(edit self, ticket: Int) -> Bool {
   claim result == (old @is_reordering and is_open_ticket(old @line, ticket))
   claim disturbs_nobody(old self, self) and identical(@approach, old @approach)
+  claim keeps_laps_given(old self, self, but: none)
   claim if not result { identical(self, old self) }
   claim if result {
     @call is some(call)
@@ -210,6 +218,7 @@ pub fn Tower.call_in(edit self, ticket: Int) -> Bool {
 pub fn Tower.withdraw_call(edit self) {
   claim disturbs_nobody(old self, self) and identical(@approach, old @approach)
   claim @call is none and (old @call is not none or identical(self, old self))
+  claim keeps_laps_given(old self, self, but: none)
 
   if @call.take() is not none { @reconsider() }
 }
@@ -217,6 +226,13 @@ pub fn Tower.withdraw_call(edit self) {
 // Has an aircraft begin at least one lap more than it was going to. This returns false, and changes
 // nothing, if it can't be given one.
 pub fn Tower.give_lap(edit self, ticket: Int) -> Bool {
+  spec may_have_one = is_open_ticket(old @line, ticket) and not (old @flights)[ticket].was_given_lap
+  claim if old @call is none { result == may_have_one } else { may_have_one or not result }
+  claim if (old self).lap_refusal(ticket) returns refusal { result == (refusal is none) }
+  claim disturbs_nobody(old self, self) and identical(@approach, old @approach)
+  claim honors_call(old self, self) and keeps_laps_given(old self, self, but: ticket)
+  claim if result { owes_one_more(old self, self, ticket) } else { identical(self, old self) }
+
   if @lap_refusal(ticket) is not none { return false }
   self = @with_lap(ticket)
   true
@@ -233,9 +249,15 @@ pub fn Tower.lap_refusal(self, ticket: Int) -> LapRefusal? {
 }
 
 // The tower as it would be if this aircraft were given a lap.
-fn Tower.with_lap(take self, ticket: Int) -> Tower {
-  @replan(@approach, given_lap: ticket)
-  self
+fn Tower.with_lap(self, ticket: Int) -> Tower {
+  proved require is_open_ticket(@line, ticket)
+  claim disturbs_nobody(self, result) and identical(result.approach, @approach)
+  claim result.call == @call and keeps_laps_given(self, result, but: ticket)
+  claim owes_one_more(self, result, ticket)
+
+  var next = copy self
+  next.replan(@approach, given_lap: ticket)
+  next
 }
 
 // Plans again for the runway that's in use. The old order is still allowed, so the best one can't
@@ -243,6 +265,7 @@ fn Tower.with_lap(take self, ticket: Int) -> Tower {
 fn Tower.reconsider(edit self) {
   claim disturbs_nobody(old self, self) and @line.next_ticket() == (old @line).next_ticket()
   claim identical(@approach, old @approach) and honors_call(old self, self)
+  claim keeps_laps_given(old self, self, but: none)
 
   promised = @called_landing()
   @replan(@approach)
@@ -255,8 +278,11 @@ fn Tower.called_landing(self) -> Int? { @line.lands_at(try @call?.ticket) }
 
 // `given_lap` is the ticket of an aircraft that gets one more lap in the new plan.
 fn Tower.replan(edit self, approach: Approach, given_lap: Int? = none) {
+  proved require if given_lap is some(ticket) { is_open_ticket(@line, ticket) }
   claim disturbs_nobody(old self, self) and @line.next_ticket() == (old @line).next_ticket()
   claim identical(@approach, approach) and @call == old @call
+  claim keeps_laps_given(old self, self, but: given_lap)
+  claim if given_lap is some(ticket) { owes_one_more(old self, self, ticket) }
 
   // Nobody is held back, but to the end of a pause after someone who's cleared for another runway.
   claim every place in @line.cleared..@line.slots.size {
@@ -282,9 +308,16 @@ fn Tower.replan(edit self, approach: Approach, given_lap: Int? = none) {
     prove every arrival in arrivals { is_due(@flights, arrival) }
     prove every arrival in plan { arrivals.has(arrival) }
     prove every arrival in plan { is_due(@flights, arrival) }
+    prove every place in 0..@line.cleared { given_lap != @line.slots[place].arrival.ticket }
     prove every place in 0..@line.cleared {
       ticket = @line.slots[place].arrival.ticket
       identical(@flights.get(ticket), (old @flights).get(ticket))
+    }
+
+    prove every ticket, flight in @flights {
+      (old @flights).get(ticket) is some(was)
+        and identical(flight.leg, was.leg)
+        and (flight.leg.stage.level() is not none or identical(flight, was))
     }
   }
 
@@ -407,6 +440,11 @@ pub fn Tower.tick(edit self, wind: Wind) {
     )
   }
 
+  // A lap that's owed can only be paid off by flying it.
+  claim every ticket, was in old @flights {
+    if @flights.get(ticket) is some(flight) { pays_only_by_lapping(was, flight) }
+  }
+
   // A call stands until its aircraft is cleared.
   claim ends_call_only_by_clearing(old self, self)
 
@@ -425,7 +463,11 @@ pub fn Tower.tick(edit self, wind: Wind) {
     invariant every other, was in old @flights {
       was.leg.stage == :landed
         or (@flights.get(other) is some(flight)
-          and identical(flight, Flight { ..was, leg: flight.leg }))
+          and identical(flight, Flight { ..was, leg: flight.leg, laps_owed: flight.laps_owed }))
+    }
+
+    invariant every other, was in old @flights {
+      if @flights.get(other) is some(flight) { pays_only_by_lapping(was, flight) }
     }
 
     invariant every later in ending[k..] { @flights.get(later)?.leg.ends_at == second }
@@ -495,7 +537,8 @@ fn Tower.end_leg(edit self, ticket: Int, wind: Wind) {
   spec was = (old @flights)[ticket]
   claim was.leg.stage == :landed
     or (@flights.get(ticket) is some(flight)
-      and identical(flight, Flight { ..was, leg: flight.leg }))
+      and identical(flight, Flight { ..was, leg: flight.leg, laps_owed: flight.laps_owed }))
+  claim if @flights.get(ticket) is some(flight) { pays_only_by_lapping(was, flight) }
   claim if @flights.get(ticket) is some(flight) {
     flight.leg.ends_at > @line.now + 1 or flight.leg.stage == :on_final
   }

@@ -111,14 +111,49 @@ spec fn lands_sooner_by(before: Line, after: Line, ticket: Int, seconds: Int) ->
 // The laps that were foreseen are those that still are, and the one that it has just begun, if it
 // has.
 spec fn flies_its_laps(before: Flight, after: Flight, lands_at: Int) -> Bool {
-  has_begun_one = after.leg.stage is :holding(_) and after.leg.ends_at != before.leg.ends_at
   if before.laps_before(lands_at) returns foreseen_laps
       and after.laps_before(lands_at) returns left {
-    foreseen_laps == left + (if has_begun_one { 1 } else { 0 })
+    foreseen_laps == left + (if has_begun_lap(before, after) { 1 } else { 0 })
   }
 }
 
-// An aircraft that's in its loop has time for the tightest arc.
+spec fn has_begun_lap(before: Flight, after: Flight) -> Bool {
+  after.leg.stage is :holding(_) and after.leg.ends_at != before.leg.ends_at
+}
+
+// It's marked as given a lap, and owes one more than its card gave. Its card now gives them all.
+spec fn owes_one_more(before: Tower, after: Tower, ticket: Int) -> Bool {
+  after.flights.get(ticket) is some(flight)
+    and flight.was_given_lap
+    and (every slot in before.line.slots {
+      if slot.arrival.ticket == ticket
+          and before.flights[ticket].laps_before(slot.lands_at) returns laps {
+        flight.laps_owed == laps + 1
+      }
+    })
+    and every slot in after.line.slots {
+      if slot.arrival.ticket == ticket and flight.laps_before(slot.lands_at) returns laps {
+        laps >= flight.laps_owed
+      }
+    }
+}
+
+// No lap has been given or taken back, except to the aircraft whose ticket is `but`.
+spec fn keeps_laps_given(before: Tower, after: Tower, but: Int?) -> Bool {
+  every ticket, was in before.flights {
+    ticket == but
+      or (after.flights.get(ticket) is some(flight)
+        and flight.was_given_lap == was.was_given_lap
+        and flight.laps_owed == was.laps_owed)
+  }
+}
+
+spec fn pays_only_by_lapping(before: Flight, after: Flight) -> Bool {
+  paid = if has_begun_lap(before, after) { min(before.laps_owed, 1) } else { 0 }
+  after.was_given_lap == before.was_given_lap and after.laps_owed == before.laps_owed - paid
+}
+
+// An aircraft that's in its loop has time for the laps that it owes, and then the tightest arc.
 spec fn can_make(flight: Flight, lands_at: Int) -> Bool {
   if flight.leg.stage.level() is not none and flight.ready_at() returns ready_at {
     ready_at <= lands_at
@@ -133,9 +168,15 @@ spec fn ends_call_only_by_clearing(before: Tower, after: Tower) -> Bool {
 }
 
 proof fn lap_is_counted(before: Flight, after: Flight, lands_at: Int) {
-  require identical(after, Flight { ..before, leg: after.leg })
+  require identical(after, Flight { ..before, leg: after.leg, laps_owed: after.laps_owed })
+  require pays_only_by_lapping(before, after)
   require before.leg.stage.level() is not none and after.leg.stage is :holding(_)
   require after.leg.ends_at == before.leg.ends_at + before.hold.lap_seconds()
-  require if before.ready_at() returns ready_at { lands_at - ready_at >= before.hold.lap_seconds() }
+  require can_make(before, lands_at) and if before.laps_before(lands_at) returns laps { laps > 0 }
   claim flies_its_laps(before, after, lands_at)
+
+  // A lap that it owed was already allowed for. Any other makes it ready a lap later.
+  prove if before.ready_at() returns was_ready_at and after.ready_at() returns ready_at {
+    ready_at == was_ready_at + (if before.laps_owed > 0 { 0 } else { before.hold.lap_seconds() })
+  }
 }
