@@ -60,7 +60,8 @@ test "nobody who is cleared can be given a lap, and everyone else can have their
 
 test "a lap stands as more aircraft come" {
   var (world, notebook) = after_hours(2)
-  expect landing_of(87, world) == at(2, 27, 25) and world.tower.give_lap(86)
+  expect landing_of(87, world) == at(2, 27, 25)
+  notebook.ask_for_lap(edit world, 86)
   expect landing_of(87, world) == at(2, 28, 37) and end_of_line(world) == at(2, 40, 27)
   expect laps_until_landing(87, edit world, edit notebook) >= 1 and world.now() >= at(2, 28, 37)
   expect world.tower.lap_refusal(86) == :has_had_one
@@ -76,7 +77,8 @@ test "with reordering off, a lap holds up those behind" {
 
 test "a lap stands across a change of runway" {
   var (world, notebook) = after_hours(1)
-  expect plan_for(49, world).0 == 1 and world.tower.give_lap(48)
+  expect plan_for(49, world).0 == 1
+  notebook.ask_for_lap(edit world, 48)
   expect plan_for(49, world).0 == 2 and landing_of(49, world) == at(1, 38, 17)
   swing_wind(edit world, 60)
   expect world.tower.flights[48].approach.name() == "06" and plan_for(49, world).0 >= 2
@@ -85,7 +87,9 @@ test "a lap stands across a change of runway" {
 
 test "a call takes away none of the laps that an aircraft owes" {
   var (world, notebook) = after_hours(1)
-  expect plan_for(45, world).0 == 2 and world.tower.give_lap(44) and world.tower.call_in(44)
+  expect plan_for(45, world).0 == 2
+  notebook.ask_for_lap(edit world, 44)
+  expect world.tower.call_in(44)
   expect laps_until_landing(45, edit world, edit notebook) == 3
 }
 
