@@ -45,6 +45,7 @@ An aircraft's *wait* is its landing time, less the soonest that it could have la
 
 These were left open, and were settled so:
 - A lap never makes a called aircraft land later, since rule 6 comes first. So the called aircraft can't be given one, and nor can another whose lap would hold it up in every order. Withdraw the call, give the lap and call again to have both.
+- The N laps that its card gave include any that were due to a change of runway. Once it's given one more it flies them all, even if that change is taken back.
 - How much sooner a call made an aircraft land is measured once, against the time that its card gave just before. A later change of runway doesn't alter that figure.
 - An aircraft that has landed keeps its card while it rolls out, but is in no queue. From there `]` picks the first in line, and `[` stays.
 - The keyboard's pen picks an aircraft if it's put down and lifted without moving.
@@ -56,7 +57,8 @@ These were left open, and were settled so:
 - The line has no greatest length. An aircraft is diverted only when no level is free for it.
 - A loop that's put well clear of its old place has eight fresh levels. So moving loops again and again can build a line that waits for hours.
 - The loop in an aircraft's way ahead is drawn at its present level. A lap may be flown on a lower one, inside that oval, since its level isn't settled until it begins.
-- On a phone that's under about 680 pixels high, the card scrolls. In a short window it takes the inset's place.
+- On a phone that's under about 680 pixels high, the card scrolls. In a short window it takes the inset's place. On one that's under about 340 pixels wide, "One more lap" takes a row of its own, so the card scrolls sooner.
+- While one aircraft is called and another is picked, the card makes a trial plan in each frame, to see whether a lap would delay the call. Outside the browser that took about 0.1 ms with 15 aircraft to order, 1 ms with 80 and 14 ms with 400.
 - Undo puts back the airspace, and not the wind. So after a new runway is undone, the string goes to whichever one faces the wind that it left.
 
 ## What's proved
@@ -69,6 +71,7 @@ These hold for the aircraft that the tower flies, whatever the page asks of it, 
 - **Slots.** Every aircraft in the air has a slot, with its own size in it. Its final approach ends in the second of that slot, and it touches down then and at no other time.
 - **Changes of plan.** Nobody in the air vanishes, or changes size or loop. Those who are cleared keep their runway and time, and anyone who has left their loop is cleared. Nobody is cleared before they, or someone behind them, has left a loop. Each of the others is bound for the runway that the tower was last told to use, and gets the earliest second that the new order allows, once the tower says that it can be ready.
 - **Laps.** As time passes, the laps that an aircraft has yet to begin go down by one when it begins a lap, and in no other way, and it has none left when it leaves its loop.
+- **One more lap.** An aircraft that's given one owes a lap more than its card gave, and its card then gives at least that many. What it owes goes down by one when it begins a lap, and in no other way, whatever is planned later. It doesn't leave its loop while it owes any, and it stays marked as given one. Giving it changes what nobody else owes, leaves those who are cleared alone, and never makes a called aircraft land later. It's refused for an aircraft that's cleared or has had one, and with no call it's refused for no other. A refusal changes nothing. That a call stands in its way only when every order would delay the called aircraft is only tested, and so is the reason that the card gives.
 - **Calls.** An aircraft can be called just when reordering is on and it has yet to be cleared. The call stands until it's cleared, the call is withdrawn, another is called or reordering is turned off, and no longer. Calling and withdrawing leave those who are cleared alone, and withdrawing when there's no call changes nothing. How much sooner a call made it land is the very difference in its landing time. That this is never below zero, and that it never lands later unless the runway changes, is checked at every plan, and the tower would panic otherwise. That no order lands it sooner is only tested.
 - **Queues.** From the leader that's found back to the aircraft, each lands exactly its gap behind the one before, and the leader is first in line or has time to spare.
 - **Mean wait.** It's the mean of the last 20 waits that were noted, rounded down. Working out each wait, and noting it, are only tested.
@@ -84,6 +87,7 @@ The proofs stop in three places:
 - The search finds the order that ends soonest, as compared with trying every order of up to six aircraft, with others ahead of them or not, and the line accepts what it finds. With a call, no order lands that aircraft sooner, or as soon with an earlier end, and a call holds across a change of runway.
 - The paths are where the flights say. A watcher checks the gaps, places, levels, pauses and two miles against the laps, finals and touchdowns that are flown, without the books or the footprints. It does so through busy evenings, and random drawing, dragging, erasing, undoing, redoing, blank skies, new flowers, new runways and wind, calls, and loops put where others were.
 - The watcher also checks that each leg starts where the last one ended, that nobody has to dash or dawdle on an arc, that an aircraft is diverted only when every loop with a route is full, that the mean wait is that of the landings it saw, and that everyone lands in the end.
+- The watcher counts the laps that an aircraft begins after it's given one more, through random changes of wind, runway, reordering and calls, and when everyone is given one in the heaviest traffic. A lap is refused for a call's sake just when every order of six aircraft would delay the called one. The button works by mouse, keyboard and touch, and is no step of Undo.
 - With the plan left alone, each aircraft flies the very arc and final that are drawn ahead of it.
 - Two laps on one level never come within 0.9 miles of each other, in any gust. Loops that are on the map together don't share levels. The pause at a change of runway is no longer than it has to be, and swinging the wind or pulling a runway away and straight back doesn't make the line end later. Four evenings in which nothing is edited have the landings that were recorded for them, to the second.
 - Which finals are close, as compared with measuring between points all along them. Rounding can put two that are exactly two miles apart on either side.
