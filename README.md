@@ -62,30 +62,33 @@ These were left open, and were settled so:
 - Undo puts back the airspace, and not the wind. So after a new runway is undone, the string goes to whichever one faces the wind that it left.
 
 ## What's proved
-These hold for the aircraft that the tower flies, whatever the page asks of it, since no other code can write to its flights or its books. That the page keeps one tower, and never swaps it for an empty one, is only tested.
-- **Gaps.** Each touchdown is at least its gap after every earlier one. A second claim, which doesn't use the table, says that landings are at least a minute apart, and a light aircraft lands at least three minutes after a heavy one that's just ahead of it.
-- **Places.** Each aircraft lands within three places of the order in which it was let in.
-- **Levels.** An aircraft joins and laps its loop only on the level that it has been given. No two have the same level of one loop, or of two whose footprints overlap. A footprint is a pair of discs that covers a loop. A loop refuses an aircraft only when all eight levels are taken, and nobody keeps a level after leaving.
-- **Changes of runway.** Any two landings on different runways are at least 200 seconds apart, or 520 if their finals are found to be close. Whenever the line is planned, nobody is held back for that, except to the very second in which the pause ends after someone who's cleared for another runway.
-- **Finals.** Two aircraft that are on final at once are at least a minute apart on the same one, or else on two that weren't found to be close. Finding that is only tested.
-- **Slots.** Every aircraft in the air has a slot, with its own size in it. Its final approach ends in the second of that slot, and it touches down then and at no other time.
-- **Changes of plan.** Nobody in the air vanishes, or changes size or loop. Those who are cleared keep their runway and time, and anyone who has left their loop is cleared. Nobody is cleared before they, or someone behind them, has left a loop. Each of the others is bound for the runway that the tower was last told to use, and gets the earliest second that the new order allows, once the tower says that it can be ready.
-- **Laps.** As time passes, the laps that an aircraft has yet to begin go down by one when it begins a lap, and in no other way, and it has none left when it leaves its loop.
-- **One more lap.** An aircraft that's given one owes a lap more than its card gave, and its card then gives at least that many. What it owes goes down by one when it begins a lap, and in no other way, whatever is planned later. It doesn't leave its loop while it owes any, and it stays marked as given one. Giving it changes what nobody else owes, leaves those who are cleared alone, and never makes a called aircraft land later. It's refused for an aircraft that's cleared or has had one, and with no call it's refused for no other. A refusal changes nothing. That a call stands in its way only when every order would delay the called aircraft is only tested, and so is the reason that the card gives.
-- **Calls.** An aircraft can be called just when reordering is on and it has yet to be cleared. The call stands until it's cleared, the call is withdrawn, another is called or reordering is turned off, and no longer. Calling and withdrawing leave those who are cleared alone, and withdrawing when there's no call changes nothing. How much sooner a call made it land is the very difference in its landing time. That this is never below zero, and that it never lands later unless the runway changes, is checked at every plan, and the tower would panic otherwise. That no order lands it sooner is only tested.
-- **Queues.** From the leader that's found back to the aircraft, each lands exactly its gap behind the one before, and the leader is first in line or has time to spare.
+The *tower* is the code that plans and flies the aircraft. These hold whatever the page asks of it. An aircraft is *cleared* once its runway and time are fixed.
+- **Gaps.** Each landing is at least its gap after every earlier one. In case the table has a slip, it's also proved that landings are at least a minute apart, and that a light aircraft lands at least three minutes after a heavy one that's just ahead of it.
+- **Places.** Each aircraft lands within three places of the order in which it was let in. This is checked at every plan.
+- **Levels.** An aircraft joins and laps its loop only on the level that it has been given, and gives that up when it leaves. No two have the same level of one loop, or of two loops that are found to be too close. A loop refuses an aircraft only when all eight levels are taken.
+- **Changes of runway.** Any two landings on different runways are at least 200 seconds apart, or 520 if their finals are found to be close. No plan holds an aircraft back for a longer pause than that. A runway counts as different if it has moved at all, even by a rounding error.
+- **Finals.** Two aircraft that are on final at once are at least a minute apart on the same one, or else on two that weren't found to be close.
+- **Landing times.** Every aircraft in the air has a landing time, and touches down in that second unless a new plan changes it. None vanishes, or changes size or loop.
+- **Being cleared.** An aircraft is cleared just when it, or one behind it, has left its loop. From then on it keeps its runway and time.
+- **New plans.** Everyone who isn't cleared is bound for the runway in use, and a new plan lands each of them as early as its order allows. That a new plan is made whenever one is needed, and is in first-come order while reordering is off, is only tested.
+- **Laps.** Unless the plan changes, an aircraft flies just the laps that its card gives.
+- **One more lap.** An aircraft that's given one begins at least one lap more than its card gave, whatever is planned later, and stays marked as given one. Giving it disturbs nobody who's cleared, and takes away no lap that another was given. It's refused for an aircraft that's cleared or has had one, and a refusal changes nothing. While nobody is called, every other aircraft can have one.
+- **A lap during a call.** A lap never makes a called aircraft land later. This is checked each time: the lap is tried first, and refused if it would. That no other order could have allowed it is only tested.
+- **Calls.** An aircraft can be called just when reordering is on and it isn't cleared. The call ends just when that aircraft is cleared, the call is withdrawn, another is called or reordering is turned off. Calling and withdrawing leave those who are cleared alone. The figure for how much sooner the call made it land is exact. That a called aircraft never lands later, unless the runway changes, is checked at every plan. That no order lands it sooner is only tested.
+- **Queues.** From the leader back to the aircraft, each lands exactly its gap behind the one before. The leader is first in line, or lands more than its gap behind the one before it.
 - **Mean wait.** It's the mean of the last 20 waits that were noted, rounded down. Working out each wait, and noting it, are only tested.
 - **Changing over.** There's a count just when someone in the air is bound for another runway, and it's the minutes to the last such landing, rounded up.
-- **Runway time.** Any count is worded in whole minutes, rounded toward zero and with no sign, and as "spent" just when it's 60 seconds or more below zero. Counting it, and putting it on the page, are only tested.
+- **Runway time.** It's given in whole minutes, rounded toward zero and with no sign, and as "spent" just when it's 60 seconds or more below zero. Counting it is only tested.
 
-The proofs stop in three places:
-- **They speak of whole seconds, and of the stage, level and runway that each flight names.** They don't cover where its path lies, that a footprint covers its loop's laps, which finals are close, that a minute on final is over two miles, or how long an arc needs. Those are worked out in floats, and only tested. Putting the numbers on the card, the board and the panels is only tested too.
-- **The sequencer's search is only proved not to invent or alter an aircraft.** Its order is checked at run time, on every call, and the tower panics if that would drop someone, move them too far or delay a called aircraft.
-- **They cover calls that return.** Nothing is proved never to panic, and that includes the line's check of an order and the working out of when an aircraft is ready, which `stet prove` lists as assumed to return.
+The proofs stop in four places:
+- **They don't cover the map.** They speak of seconds, levels and runways, and take distances on trust. So these are only tested: where each path lies, which loops and finals are too close, that a minute on final is over two miles, and how long an arc or a lap needs.
+- **They don't cover the page.** It's only tested that the controls ask the tower for the right thing, that the card, the board and the panels show its answers, and that the page never swaps it for an empty one.
+- **The sequencer is only proved not to invent or alter an aircraft.** That's why its order is checked at every plan. If that would drop someone, move them too far or delay a called aircraft, the tower panics, which means that it stops with an error.
+- **Nothing is proved never to panic.** The rules hold for every step that finishes. `stet prove` lists two steps as assumed to finish: checking an order, and working out when an aircraft can be ready.
 
 ## What's only tested
 - The search finds the order that ends soonest, as compared with trying every order of up to six aircraft, with others ahead of them or not, and the line accepts what it finds. With a call, no order lands that aircraft sooner, or as soon with an earlier end, and a call holds across a change of runway.
-- The paths are where the flights say. A watcher checks the gaps, places, levels, pauses and two miles against the laps, finals and touchdowns that are flown, without the books or the footprints. It does so through busy evenings, and random drawing, dragging, erasing, undoing, redoing, blank skies, new flowers, new runways and wind, calls, and loops put where others were.
+- The paths are where the flights say. A watcher checks the gaps, places, levels, pauses and two miles against the laps, finals and touchdowns that are flown, without using the tower's own records. It does so through busy evenings, and random drawing, dragging, erasing, undoing, redoing, blank skies, new flowers, new runways and wind, calls, and loops put where others were.
 - The watcher also checks that each leg starts where the last one ended, that nobody has to dash or dawdle on an arc, that an aircraft is diverted only when every loop with a route is full, that the mean wait is that of the landings it saw, and that everyone lands in the end.
 - The watcher counts the laps that an aircraft begins after it's given one more, through random changes of wind, runway, reordering and calls, and when everyone is given one in the heaviest traffic. A lap is refused for a call's sake just when every order of six aircraft would delay the called one. The button works by mouse, keyboard and touch, and is no step of Undo.
 - With the plan left alone, each aircraft flies the very arc and final that are drawn ahead of it.
