@@ -27,3 +27,38 @@ Pulls of (0, 70), (−30, 45), (14, 0) and (100, −100) pixels did the same. Th
 - Keys while the help is open or the slider has the focus, a stroke that's let go over a panel, seven hours of blank sky and then Undo, and the card in phone and tablet windows.
 
 Nothing was tried on a real GPU or phone.
+
+## 2027-01-09, a second look, of 9349113
+The code is the same as above, so those findings still stand. This review looked at the editor, zooming, touch, saving and long runs, by giving mouse, touch and key events to the built page in Chromium. One new bug was found. It breaks none of SPEC.md's three rules.
+
+Each case starts as above, in a window of 1300 by 700, unless it says otherwise.
+
+### Bug: when zoomed in, a click right on a route misses it, and can erase a loop instead
+**Input.** Press `h` to hide the panels. With Loop, drag from the pixel (1070, 410) to (1210, 410), which puts a loop over the eastern route. Scroll all the way in with the pointer at (1200, 420). With Erase, click the route's dot at (729, 458).
+
+**The right answer.** The route is erased, and the loop stays. The click is on the route's own dot, and far from the loop's outline. Erase's hint says "Click a route, a loop or a runway", and a click on the same place before zooming, at (1106, 428), does erase the route.
+
+**What it did.** It erased the loop, and left the route. So did the route's dots at (667, 414), (699, 435) and (759, 482), while the next ones along, at (635, 394) and (787, 508), erased the route. Undo brings the loop back.
+
+**With nothing drawn, the click is lost.** Start again, press `h`, and scroll all the way in at (1000, 392).
+- Erase on the route's dot at (1113, 392) does nothing, and gives no message. Four of the route's 11 dots in view are like that.
+- A drag with Shape from that dot moves the map, and not the route.
+- Erase on the dot at the loop's far tip, at (953, 183), does nothing either. Before zooming, it erases the loop.
+
+A larger window is worse. In one of 1920 by 1000, 5 of the 16 dots in view missed at 3.3 times zoom, and 6 of 11 at full zoom. None missed at 2.5 times.
+
+### For the owner to decide
+- **The card is a sliver on a small phone that's on its side.** In a window of 640 by 280 it's 30 pixels high, which is less than one of its buttons. At 568 by 260 it's 10, so nothing can be read, and the toolbar covers "Reorder arrivals". README.md says only that the card scrolls. At 667 by 331 it's fine.
+- **×10 doesn't slow a time-lapse.** Give Petrel 44 a lap, and click ×10 to watch it. The opening time-lapse carries on, so half a second later it's 2:02:38, and the aircraft has gone. Pause only puts off the rest of a time-lapse.
+- **Redo doesn't bring the string back to a parallel runway.** With Runway, drag from (700, 450) to (658, 474), and the new runway 24 is put in use. After Undo and Redo it's there but idle. Both face the same way, so the dial can't choose between them.
+- **Two limits on drawing aren't in README.md or the help.** A route keeps only its last 150 miles, so a long one that was begun at (20, 100) started at (410, 100). And a stroke under three miles is refused, so at full zoom a drag of 100 pixels is answered with "Press and drag to draw."
+
+### What was tried, and held
+- 1,950 random steps of scribbling, pulling past the window's edge, erasing, zooming, undoing and skipping ahead, up to the most routes, loops and runways. Nothing panicked, and all 13 airspaces came back the same after a reload.
+- 104 simulated hours in one visit. The page's JavaScript heap stayed at 5 MB.
+- Two tabs, including one that was frozen, and one that was left and reached again by Back, while the other made changes. Neither missed a change, and a route drawn in one caused no changeover in the other.
+- Storage that's full or refused, which gives the warning and keeps the drawing on the map. Saves that were changed by hand to have a one-point route, the same loop twice, a huge heading or a far runway all ran for nearly eight hours.
+- A hundred steps of Undo and Redo, each Undo giving just the earlier airspace.
+- A second finger during a stroke, a two-finger tap with Erase, a cancelled touch, and letting go of the dial outside it. The keys still work after "One more lap" disables itself, and Escape in the menu or the help leaves the aircraft picked.
+
+Nothing was tried on a real GPU or phone.
