@@ -76,10 +76,10 @@ test "a click that trembles moves nothing" {
   expect tab.is_disabled("Undo")
 }
 
-fn runway_count(tab: BrowserTab) -> Int { tab.count(css("#dial .runway")) }
+pub fn runway_count(tab: BrowserTab) -> Int { tab.count(css("#dial .runway")) }
 
 // The opening airspace has three runways, and no flower has more than four.
-fn open_with_five_runways() -> BrowserTab {
+pub fn open_with_five_runways() -> BrowserTab {
   tab = open_tab("/")
   for y in [F32(-12), 12] { stroke(tab, "Runway", [vec2(15, y), vec2(7, y)]) }
   expect runway_count(tab) == 5
@@ -103,7 +103,7 @@ test "a drawing can be had back after a key is held down for a few seconds" {
 }
 
 // Undoes everything, and returns how many steps that took.
-fn undo_all(tab: BrowserTab) -> Int {
+pub fn undo_all(tab: BrowserTab) -> Int {
   var steps = 0
   while tab.is_enabled("Undo") {
     tab.press("control+z")

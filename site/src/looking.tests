@@ -1,8 +1,10 @@
 // Helpers for tests that open the page and look at it.
+import json
 import shading { Vec2 }
 import test_tabs { BrowserTab, TestColor, css, open_blank_tab, wait }
 import ./air/flight { Flight }
 import ./air/layout { Layout }
+import ./air/saved { SavedLayout }
 import ./air/world { World }
 
 // The window is 700 pixels high, so a mile is seven pixels, and the airport is at (650, 350). The
@@ -74,6 +76,11 @@ pub fn held_world(hour: Int) -> World {
   world.wind.is_veering = false
   for _ in 0..hour * 3600 { world.tick(layout) }
   world
+}
+
+// The airspace as the browser has it.
+pub fn saved_layout(tab: BrowserTab) -> Layout {
+  json.decode<SavedLayout>(tab.stored(:local, "airspace") else return Layout.first()).layout()
 }
 
 pub fn place_of(flight: Flight, world: World) -> Vec2 {
