@@ -1,6 +1,7 @@
 // Undo and Redo go on where they left off, after a reload or in a new tab.
-import test_tabs { BrowserTab }
+import test_tabs { BrowserTab, open_tab }
 import ./app
+import ./air/layout { Layout }
 import ./editing { open_with_five_runways, runway_count }
 import ./looking { saved_layout }
 
@@ -30,4 +31,108 @@ test "what's undone between two reloads can be redone" {
   expect runway_count(tab) == 4
   tab.click("Redo")
   expect runway_count(tab) == 5
+}
+
+// A plain model of one tab's steps: every airspace in a row, and which of them is on the map.
+type Steps { row: List<Layout> = [Layout.first()], at: Int = 0 }
+
+fn Steps.shown(self) -> Layout { @row[@at] }
+
+fn Steps.change_to(edit self, next: Layout) {
+  if next != @shown() { self = Steps { row: @row[..=@at] + [next], at: @at + 1 } }
+}
+
+// Ten steps are kept each way, and behind the oldest comes the opening flower.
+fn Steps.after_reload(self) -> Steps {
+  var steps = Steps {}
+  for layout in @row[max(@at - 10, 0)..=@at] { steps.change_to(layout) }
+  Steps { ..steps, row: steps.row + @row[@at + 1..min(@at + 11, @row.size)] }
+}
+
+type Presses = Int where 1 <= it <= 12
+type Deed = new_flowers(Presses) | blank_sky | undo(Presses) | redo(Presses) | reload | new_tab
+
+// Two tabs of one browser, what the model says of each, and the steps that a new one should get.
+type Desk { tabs: List<BrowserTab>, steps: List<Steps>, of_last_change: Steps = Steps {} }
+
+fn open_desk() -> Desk {
+  Desk { tabs: [open_tab("/"), open_tab("/")], steps: [Steps {}, Steps {}] }
+}
+
+fn Desk.press(edit self, k: Int, key: Str) {
+  edit steps = @steps[k]
+  before = copy steps.shown()
+  @tabs[k].press(key)
+  match key {
+    "control+z" => steps.at = max(steps.at - 1, 0)
+    "control+shift+z" => steps.at = min(steps.at + 1, steps.row.size - 1)
+    else => steps.change_to(saved_layout(@tabs[k]))
+  }
+
+  expect saved_layout(@tabs[k]) == steps.shown()
+  if steps.shown() == before { return }
+  @of_last_change = steps
+  @steps[1 - k].change_to(@of_last_change.shown())
+}
+
+fn Desk.take_turn(edit self, k: Int, deed: Deed) {
+  match deed {
+    :new_flowers(presses) => for _ in 0..presses { @press(k, "n") }
+    :blank_sky => @press(k, "b")
+    :undo(presses) => for _ in 0..presses { @press(k, "control+z") }
+    :redo(presses) => for _ in 0..presses { @press(k, "control+shift+z") }
+    :reload => {
+      @tabs[k].reload()
+      @steps[k] = @steps[k].after_reload()
+    }
+    :new_tab => {
+      @tabs[k].close()
+      (@tabs[k], @steps[k]) = (open_tab("/"), @of_last_change.after_reload())
+    }
+  }
+
+  for n, steps in @steps {
+    expect runway_count(@tabs[n]) == steps.shown().runways.size
+    expect @tabs[n].is_enabled("Undo") == (steps.at > 0)
+    expect @tabs[n].is_enabled("Redo") == (steps.at < steps.row.size - 1)
+  }
+}
+
+// Goes to the last step and then to the first, so that each is compared with the model's.
+fn Desk.walk_all_steps(edit self, k: Int) {
+  while @tabs[k].is_enabled("Redo") { @take_turn(k, :redo(1)) }
+  while @tabs[k].is_enabled("Undo") { @take_turn(k, :undo(1)) }
+}
+
+test "whatever two tabs do, a reload or a new tab has the steps that it should" (
+  turns: [(Bool, Deed); 6],
+) {
+  set_time_limit(8m)
+  var desk = open_desk()
+  for (is_second, deed) in turns {
+    desk.take_turn(if is_second { 1 } else { 0 }, deed)
+  }
+
+  desk.take_turn(0, :reload)
+  desk.walk_all_steps(0)
+}
+
+test "a long history keeps ten steps each way, through any number of reloads" {
+  set_time_limit(8m)
+  var desk = open_desk()
+  for deed in [Deed.new_flowers(12), :new_flowers(12), :undo(12), :reload, :reload] {
+    desk.take_turn(0, deed)
+  }
+
+  desk.take_turn(1, :new_tab)
+  expect desk.steps.all(steps => steps.at == 11 and steps.row.size == 22)
+  desk.walk_all_steps(1)
+}
+
+test "a tab that's reloaded keeps its own steps, though another made the last change" {
+  var desk = open_desk()
+  for deed in [Deed.new_flowers(3), :undo(3)] { desk.take_turn(1, deed) }
+  desk.take_turn(0, :reload)
+  expect desk.steps[0].at == 6
+  desk.walk_all_steps(0)
 }
