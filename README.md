@@ -17,7 +17,7 @@ A busy airport at dusk, drawn in the browser by WebGPU. Aircraft come down blue 
 - Change the pace, skip ahead, grow a new flower or start from a blank sky. Scroll or pinch to zoom.
 - **Use the keyboard.** Tab to the map, move a pen with the arrows, and put it down or lift it with Enter. `?` lists the keys.
 
-The airspace is saved in the browser, and its tabs share it. It comes back as a step, so Undo after a reload gives the opening flower. The wind, the traffic, the trails, the earlier steps, and who is picked, called or given a lap aren't saved.
+The airspace is saved in the browser, and its tabs share it. A change in one tab is a step in the others. After a reload, Undo and Redo go on where that tab left off, for ten steps each way, and behind the oldest comes the opening flower. A new tab gets the steps of the tab that made the last change. If there's no room for the steps, or they're damaged, the airspace is still saved and read back without them. The wind, the traffic, the trails, and who is picked, called or given a lap aren't saved.
 
 ## Its rules
 1. **Landings keep their gap,** in whole seconds. There's one line for the whole airport, so this holds across a change of runway too.
@@ -95,6 +95,7 @@ The proofs stop in four places:
 - Two laps on one level never come within 0.9 miles of each other, in any gust. Loops that are on the map together don't share levels. The pause at a change of runway is no longer than it has to be, and swinging the wind or pulling a runway away and straight back doesn't make the line end later. Four evenings in which nothing is edited have the landings that were recorded for them, to the second.
 - Which finals are close, as compared with measuring between points all along them. Rounding can put two that are exactly two miles apart on either side.
 - The numbers in the table of gaps, the shapes of the paths, the choice of runway and the time saved.
+- Undo and Redo through reloads and new tabs, as compared with a plain model of two tabs, and with storage that's full or damaged.
 - That the airspace is saved and read back, that a drag changes nothing until it's let go, and that the keyboard's pen does what a mouse does.
 - Picking by the pointer, the keys, the pen and the board, that it moves no landing, and that the card leaves the airport and the other panels uncovered, in windows from a phone's up.
 - The picture and the panels. Tests look for the city, runways, routes, loops, fans, aircraft, wakes, wisps, the ring, the way ahead and the view from the fence, and read the figures and the card. It has only been run on Chromium's software GPU, so its frame rate on a real one hasn't been measured.

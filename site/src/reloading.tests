@@ -1,8 +1,8 @@
 // Undo and Redo go on where they left off, after a reload or in a new tab.
-import test_tabs { BrowserTab, open_tab }
+import test_tabs { BrowserTab, open_blank_tab, open_tab }
 import ./app
 import ./air/layout { Layout }
-import ./editing { open_with_five_runways, runway_count }
+import ./editing { open_with_five_runways, runway_count, undo_all }
 import ./looking { saved_layout }
 
 with test_tabs
@@ -135,4 +135,54 @@ test "a tab that's reloaded keeps its own steps, though another made the last ch
   desk.take_turn(0, :reload)
   expect desk.steps[0].at == 6
   desk.walk_all_steps(0)
+}
+
+// The airspace of one runway, just as the page saved it before it kept any steps.
+const old_save = `{"routes":[],"holds":[],"runways":[{"from":[0,0],"to":[7,0]}]}`
+
+test "an airspace opens without its steps, whether they're missing or damaged" {
+  no_runway = `{"routes":[],"holds":[],"runways":[]}`
+  unflyable = "\{\"behind\":[{no_runway}],\"shown\":{old_save},\"ahead\":[{old_save}]}"
+  for k, steps in [none, some("[1, 2"), `{"behind":[]}`, unflyable] {
+    tab = open_blank_tab(browser: "browser {k}")
+    tab.store(:local, "airspace", old_save)
+    tab.store(:local, "steps", steps)
+    tab.store(:session, "steps", steps)
+    tab.visit("/")
+    expect runway_count(tab) == 1 and tab.is_disabled("Redo")
+    expect undo_all(tab) == 1 and saved_layout(tab) == Layout.first()
+  }
+}
+
+test "if the airspace is damaged and its steps aren't, Undo brings it back" {
+  tab = open_tab("/")
+  tab.press("b")
+  tab.store(:local, "airspace", "[1, 2", is_heard: false)
+  tab.reload()
+  expect runway_count(tab) == 3
+  tab.click("Undo")
+  expect runway_count(tab) == 1
+}
+
+// Leaves under a kilobyte of the five megabytes that Chromium allows, which won't hold a flower.
+fn fill_storage(tab: BrowserTab) {
+  used = tab.stored_keys(:local).sum(key => tab.stored(:local, key)?.size else 0)
+  tab.store(:local, "filler", "x".repeat(5 * 1024 * 1024 - used - 1000))
+}
+
+test "the steps give up their room to the airspace" {
+  set_time_limit(8m)
+  tab = open_with_five_runways()
+  drawing = saved_layout(tab)
+  tab.press("b")
+  fill_storage(tab)
+  tab.press("control+z")
+  expect saved_layout(tab) == drawing and tab.stored(:local, "steps") is none
+  expect not tab.screen().contains("won't save")
+  visit = open_tab("/")
+  expect runway_count(visit) == 5 and visit.is_disabled("Redo")
+
+  // A tab's own steps have room of their own.
+  tab.reload()
+  expect runway_count(tab) == 5 and tab.is_enabled("Redo")
 }

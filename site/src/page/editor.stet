@@ -1,4 +1,6 @@
 // The airspace as the viewer shapes it, and what the pointer is doing to it.
+import json
+import page { StorageArea }
 import shading { Vec2, vec2 }
 import storage
 import extra/gestures
@@ -7,7 +9,7 @@ import widgets/toasts
 import ../air/layout { Layout }
 import ../air/parts { Part }
 import ../air/path { Path }
-import ../air/saved { SavedLayout }
+import ../air/saved { SavedLayout, SavedSteps }
 import ../air/sketch { Refusal }
 import ../picture/lens { Lens }
 import ./picking
@@ -191,13 +193,15 @@ fn erase(part: Part) {
 fn explain(refusal: Refusal) { toasts.show(refusal.message) }
 
 pub fn change_to(take next: Layout) {
-  step_to(next)
-  save()
+  if step_to(next) { save() }
 }
 
-fn step_to(take next: Layout) {
+// Returns false if that changes nothing, and so isn't a step.
+fn step_to(take next: Layout) -> ignorable Bool {
   abandon_gesture()
-  if next != @layout { @history.record(replace(edit @layout, next)) }
+  if next == @layout { return false }
+  @history.record(replace(edit @layout, next))
+  true
 }
 
 // Anything else that changes the layout or the tool first calls this, so no gesture outlives them.
@@ -227,12 +231,42 @@ live slot = storage.slot(
   on.outside_change: take_saved(),
 )
 
-fn save() { @slot.set(SavedLayout(@layout)) }
+// Each tab keeps its own steps in `:session`, for a reload. `:local` has those of the tab that made
+// the last change, for a new tab.
+const steps_key = "steps"
+
+// The airspace has the first claim on the room, so the old steps go before it's saved.
+fn save() {
+  _ = Storage.set(:local, steps_key, none)
+  @slot.set(SavedLayout(@layout))
+  save_steps([:session, :local])
+}
+
+// Where there's no room for the steps, older ones mustn't be left to pass for them.
+fn save_steps(areas: [StorageArea]) {
+  text = json.encode(SavedSteps(edit @history, @layout))
+  for area in areas {
+    if not Storage.set(area, steps_key, text) { _ = Storage.set(area, steps_key, none) }
+  }
+}
+
+fn steps_in(area: StorageArea) -> SavedSteps? {
+  json.try_decode<SavedSteps>(try Storage.get(area, steps_key))
+}
 
 // What an earlier visit or another tab has saved comes as a step, so Undo still has what was here.
-fn take_saved() { step_to(@slot.value.layout()) }
+fn take_saved() {
+  step_to(@slot.value.layout())
+  save_steps([:session])
+}
 
-task open_saved { take_saved() }
+task open_saved {
+  if (steps_in(:session) else steps_in(:local)) is some(steps) {
+    steps.replay(edit @history, edit @layout)
+  }
+
+  take_saved()
+}
 
 // The slot's own notice would cover the toolbar after every change.
 task warn_of_failure {
