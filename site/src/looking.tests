@@ -1,6 +1,6 @@
 // Helpers for tests that open the page and look at it.
 import json
-import shading { Vec2 }
+import shading { Vec2, vec2 }
 import test_tabs { BrowserTab, TestColor, css, open_blank_tab, wait }
 import ./air/flight { Flight }
 import ./air/layout { Layout }
@@ -102,6 +102,11 @@ pub fn stroke(tab: BrowserTab, tool: Str, points: [Vec2]) {
   tab.click(tool)
   start_stroke(tab, points)
   tab.pointer_up()
+}
+
+// A stroke through pixels of the window. One pixel alone is a click.
+pub fn drag_pixels(tab: BrowserTab, tool: Str, pixels: [(F32, F32)]) {
+  stroke(tab, tool, pixels.map(((x, y)) => vec2(x - 650, y - 350) / 7))
 }
 
 // Size, stage, places moved, runway, landing time, wait and laps.
