@@ -8,6 +8,7 @@ A busy airport at dusk, drawn in the browser by WebGPU. Aircraft come down blue 
 
 ## What you can do
 - **Draw** routes, loops and runways, pull them about, erase them, and undo the last hundred changes. There can be twelve routes, ten loops and six runways. If there's room, a route with no loop in reach gets one, and a loop gets a route. The wind swings to favor a new runway. Aircraft take no notice of a change until you let go.
+- **Press on what you want,** to pull or erase it at any zoom. The nearest route, runway or loop's outline is taken, from up to 14 pixels away, or about a third of a mile if that's more. A route or a runway goes before an outline that's under the same press, and the rest of a loop's inside takes the loop. The fainter dots from a route's end to its loop belong to neither, and the lights that lead in to a runway aren't part of it.
 - **Swing the wind** on its dial. Aircraft land into it, so the string moves to another runway and the fans follow. The one in use is kept until it's clearly worse, even if it's pulled elsewhere.
 - **Turn up the traffic,** or turn reordering off and watch the loops fill.
 - **Follow an aircraft.** Click it on the map or the board, or step along the line with `]` and `[`. It's ringed, its way ahead is drawn in green, and its card says when it lands, how long it waits and whose queue it's in. Escape lets go.
@@ -95,6 +96,7 @@ The proofs stop in four places:
 - Two laps on one level never come within 0.9 miles of each other, in any gust. Loops that are on the map together don't share levels. The pause at a change of runway is no longer than it has to be, and swinging the wind or pulling a runway away and straight back doesn't make the line end later. Four evenings in which nothing is edited have the landings that were recorded for them, to the second.
 - Which finals are close, as compared with measuring between points all along them. Rounding can put two that are exactly two miles apart on either side.
 - The numbers in the table of gaps, the shapes of the paths, the choice of runway and the time saved.
+- A press on any light of a route, a loop or a runway takes it, at any zoom and in windows up to 2,300 pixels high.
 - Undo and Redo through reloads and new tabs, as compared with a plain model of two tabs, and with storage that's full or damaged.
 - That the airspace is saved and read back, that a drag changes nothing until it's let go, and that the keyboard's pen does what a mouse does.
 - Picking by the pointer, the keys, the pen and the board, that it moves no landing, and that the card leaves the airport and the other panels uncovered, in windows from a phone's up.

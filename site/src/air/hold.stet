@@ -5,12 +5,15 @@ import math { pi, tau }
 import shading { Vec2, direction }
 import ../rules/footprint { Disc, Footprint, farthest }
 import ../rules/stacks { Level, level_count }
-import ./path { Path, Pose }
+import ./path { Path, Pose, distance_to_line }
 
 // In miles a second.
 pub const cruise_speed: F32 = 0.1
 
 const steps_per_quarter = 11
+
+// The radius of an oval's turns, as a share of its length.
+const turn_share: F32 = 0.28
 
 // In miles. The wind pushes a lap no farther than this from its oval, and a footprint reaches half
 // a mile farther still.
@@ -38,10 +41,11 @@ fn disc_around(center: Vec2, radius: F32) -> Disc {
   }
 }
 
-// Roughly how far outside the loop a place is.
-pub fn Hold.distance_to(self, place: Vec2) -> F32 {
-  along = (place - @fix).dot(direction(@outward)).clamp(@length * 0.3, @length * 0.8)
-  max((place - @fix - direction(@outward) * along).length() - @length * 0.3, 0)
+// Whether a place is inside the top oval.
+pub fn Hold.surrounds(self, place: Vec2) -> Bool {
+  (length, outward) = (@oval_length(level_count - 1), direction(@outward))
+  radius = length * turn_share
+  distance_to_line(place, @fix + outward * radius, @fix + outward * (length - radius)) <= radius
 }
 
 // An aircraft's pose as it crosses the fix. Every turn in a loop is to the right.
@@ -65,7 +69,7 @@ fn Hold.oval_length(self, level: Level) -> F32 { @length * (0.72 + F32(level) * 
 
 fn Hold.quarter_turn(self, level: Level, quarter: Int) -> List<Vec2> {
   length = @oval_length(level)
-  radius = length * 0.28
+  radius = length * turn_share
   is_at_far_end = quarter is 1 | 2
   center = @fix + direction(@outward) * (if is_at_far_end { length - radius } else { radius })
   List.filled_by(steps_per_quarter + 1, k => {

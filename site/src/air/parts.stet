@@ -9,8 +9,17 @@ import ./sketch { Refusal, smoothed }
 // A route bends along about this many miles to each side of where it's pulled.
 const bend_miles: F32 = 16
 
-// A runway or a route that passes within this many miles is picked before a loop that's around it.
-const line_miles: F32 = 1.5
+// In miles. A route or a loop is drawn as a row of dots, and a runway as a strip of asphalt.
+pub const dot_radius: F32 = 0.11
+pub const half_width: F32 = 0.34
+
+// Beacons and a runway's lights stand out this many miles beyond those, which is many pixels when
+// the map is zoomed in.
+const least_reach: F32 = 0.35
+
+// A route or a runway has a head start over a loop of a quarter of the reach, up to this many
+// miles. Any more would let a loop's own route hide its outline.
+const most_head_start: F32 = 1.5
 
 // Each case holds a position in one of a layout's lists.
 pub type Part = route(Size) | hold(Size) | runway(Size)
@@ -23,17 +32,25 @@ pub fn outline(layout: Layout, part: Part) -> Path {
   }
 }
 
-// The nearest part that's within `reach` of a place.
+// The part whose edge is nearest to a place, if any is within `reach`, or else the loop that's
+// around it. Of several that it's right on, this is the one whose middle is nearest.
 pub fn part_near(layout: Layout, at: Vec2, reach: F32) -> Part? {
-  var distances = List<(Part, F32)>()
-  for k, runway in layout.runways { distances.push((:runway(k), runway.distance_to(at))) }
-  for k, hold in layout.holds {
-    distances.push((:hold(k), max(hold.distance_to(at), min(reach, line_miles))))
+  var in_reach = List<(Part, (F32, F32))>()
+  for part in parts_of(layout) {
+    to_middle = outline(layout, part).distance_to(at)
+    to_edge = max(to_middle - (if part is :runway(_) { half_width } else { dot_radius }), 0)
+    handicap = if part is :hold(_) { min(reach / 4, most_head_start) } else { 0 }
+    if to_edge <= max(reach, least_reach) { in_reach.push((part, (to_edge + handicap, to_middle))) }
   }
 
-  for k, route in layout.routes { distances.push((:route(k), route.distance_to(at))) }
-  (part, distance) = try distances.min_by(((_, miles)) => miles)
-  if distance <= reach { part } else { none }
+  if in_reach.min_by(((_, miles)) => miles) is some((part, _)) { return part }
+  :hold(try layout.holds.find_where(hold => hold.surrounds(at)))
+}
+
+fn parts_of(layout: Layout) -> List<Part> {
+  List.filled_by(layout.runways.size, k => Part.runway(k))
+    + List.filled_by(layout.holds.size, k => Part.hold(k))
+    + List.filled_by(layout.routes.size, k => Part.route(k))
 }
 
 pub fn erase(edit layout: Layout, part: Part) {

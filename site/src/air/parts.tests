@@ -56,6 +56,14 @@ test "a runway that lies inside a loop can be picked" {
   expect part_near(layout, vec2(36, 0.1), 2) == :runway(3)
 }
 
+test "a click on an outline takes the loop, though a route passes a few pixels inside it" {
+  var layout = Layout.first()
+  tip = layout.holds[0].oval(7).points.max_by(point => point.x) else panic("it has points")
+  layout.routes.push(smoothed([tip + vec2(-0.9, -3), tip + vec2(-0.9, 3)]))
+  expect part_near(layout, tip, 2) == :hold(0)
+  expect part_near(layout, tip + vec2(-0.3, 0), 2) == :route(6)
+}
+
 test "wherever a runway or a route lies, a click right beside it picks it" (
   at: (i8, i8),
   aside: i8,
@@ -69,7 +77,14 @@ test "wherever a runway or a route lies, a click right beside it picks it" (
     layout.routes.push(smoothed([from, to]))
   }
 
-  picked = part_near(layout, from.mix(to, 0.5) + vec2(0, F32(aside) / 128), 2)
+  // A click that's on a loop's outline, and over half a mile from the line, is meant for the loop.
+  click = from.mix(to, 0.5) + vec2(0, F32(aside) / 128)
+  picked = part_near(layout, click, 2)
+  if picked is some(:hold(k)) {
+    expect layout.holds[k].oval(7).distance_to(click) + 0.5 < F32(aside).abs() / 128
+    return
+  }
+
   expect picked == (if is_runway { Part.runway(1) } else { Part.route(0) })
 }
 
@@ -100,12 +115,6 @@ fn drawn_on_flower(seed: u8, strokes: [Stroke]) -> Layout {
   }
 
   layout
-}
-
-fn parts_of(layout: Layout) -> List<Part> {
-  List.filled_by(layout.routes.size, k => Part.route(k))
-    + List.filled_by(layout.holds.size, k => Part.hold(k))
-    + List.filled_by(layout.runways.size, k => Part.runway(k))
 }
 
 const out_of_sight = Runway { from: vec2(900, 900), to: vec2(907, 900) }

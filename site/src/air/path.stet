@@ -62,7 +62,17 @@ pub fn Path.part(self, from: F32, to: F32) -> Path {
   Path(points + [@pose_at(to).at])
 }
 
-// How far the nearest of its points is from a place.
+// How near it comes to a place, at its points or between them.
 pub fn Path.distance_to(self, place: Vec2) -> F32 {
-  @points.map(point => (point - place).length()).min() else panic("a path has a point")
+  var nearest = (@points[0] - place).length()
+  for k in 1..@points.size {
+    nearest = min(nearest, distance_to_line(place, @points[k - 1], @points[k]))
+  }
+
+  nearest
+}
+
+pub fn distance_to_line(place: Vec2, from: Vec2, to: Vec2) -> F32 {
+  along = saturate((place - from).dot(to - from) / (to - from).length_squared())
+  (place - from.mix(to, along)).length()
 }

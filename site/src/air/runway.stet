@@ -1,7 +1,7 @@
 // Runways, and the straight final approach that leads to each end of one.
 import math { pi }
-import shading { Vec2, saturate }
-import ./path { Path, Pose, heading_of }
+import shading { Vec2 }
+import ./path { Path, Pose, distance_to_line, heading_of }
 import ./wind { Wind, bearing_of }
 
 pub const final_miles: F32 = 21
@@ -23,11 +23,6 @@ pub fn Runway.center(self) -> Vec2 { @from.mix(@to, 0.5) }
 pub fn Runway.path(self) -> Path { Path(Path([@from, @to]).resampled(0.5)) }
 
 pub fn Runway.distance_to(self, place: Vec2) -> F32 { distance_to_line(place, @from, @to) }
-
-fn distance_to_line(place: Vec2, from: Vec2, to: Vec2) -> F32 {
-  along = saturate((place - from).dot(to - from) / (to - from).length_squared())
-  (place - from.mix(to, along)).length()
-}
 
 // One of the two ways to land on a runway. Aircraft touch down at `threshold`.
 pub data Approach { runway: Runway, threshold: Pose }

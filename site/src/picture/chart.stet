@@ -4,6 +4,7 @@ import graphics { RenderPass }
 import shading { Quad, Rgb, fract, rgb, smoothstep }
 import ../air/hold { Hold }
 import ../air/layout { Layout, link_to_hold }
+import ../air/parts { dot_radius, half_width }
 import ../air/path { Path }
 import ../air/runway { Approach, Runway, final_miles }
 import ./lens { Lens }
@@ -17,8 +18,6 @@ const runway_white = rgb(1, 0.85, 0.6)
 const threshold_green = rgb(0.1, 1, 0.4)
 const end_red = rgb(1, 0.08, 0.05)
 const idle_blue = rgb(0.12, 0.25, 1)
-
-const half_width: F32 = 0.34
 
 // Dark fields and asphalt, which hide the streets wherever a runway has been laid.
 pub fn draw_airfield(edit pass: RenderPass, runways: [Runway], lens: Lens) {
@@ -67,7 +66,7 @@ pub fn highlight(path: Path, lens: Lens) -> List<Light> {
 }
 
 fn dotted(path: Path, color: Rgb) -> List<Light> {
-  path.resampled(1.1).map(at => Light { at, radius: 0.11, color })
+  path.resampled(1.1).map(at => Light { at, radius: dot_radius, color })
 }
 
 fn hold_lights(hold: Hold) -> List<Light> {
