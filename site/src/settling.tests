@@ -1,8 +1,10 @@
 // A runway that's put back where aircraft are cleared to land on it.
+import shading { direction, random, vec2 }
 import test_tabs { BrowserTab }
 import ./app
+import ./air/layout { Layout }
 import ./call_in { end_of_line, landing_time, open_at_hour }
-import ./looking { drag_pixels, pick_in_line }
+import ./looking { drag_pixels, pick_in_line, saved_layout, stroke }
 
 with test_tabs
 
@@ -25,5 +27,34 @@ test "a runway that's pulled away and put back costs no pause, unless it's left 
     tab.click("Undo")
     drag_pixels(tab, "Shape", [(688, 360), back])
     expect plan(tab) == untouched
+  }
+}
+
+test "by whatever way it comes back, it settles if it's within half a mile, and not otherwise" {
+  set_time_limit(8m)
+  tab = open_at_hour(1)
+  tab.press("h")
+  (first, grip) = (Layout.first(), vec2(-2.6, 1.5))
+  for k, miss in [F32(0), 0.01, 0.2, 0.3, 0.4, 0.47, 0.53, 0.6, 1, 3] {
+    away = List.filled_by(1 + k % 3, n => direction(random(k * 9 + n) * 6.3) * (10 + F32(n) * 3))
+    back = direction(random(k) * 6.3) * miss
+    var at = grip
+    for offset in away + [back] {
+      stroke(tab, "Shape", [at, grip + offset])
+      at = grip + offset
+    }
+
+    left = saved_layout(tab)
+    if miss < 0.5 {
+      expect left == first
+    } else {
+      expect (left.runways[2].center() - back).length() < 0.02
+    }
+
+    tab.press("h")
+    expect tab.screen().contains("Changing over") == (miss > 0.5)
+    tab.press("h")
+    for _ in 0..=away.size { tab.press("control+z") }
+    expect tab.is_disabled("Undo")
   }
 }
