@@ -31,7 +31,7 @@ The airspace is saved in the browser, and its tabs share it. A change in one tab
 
 2. **No aircraft moves more than three places** from its first-come position, which is the order in which it entered the airspace.
 3. **Each holding level has at most one aircraft.** A loop has eight, and is known by where it lies. Loops can't be drawn across each other, and need three to six miles between them. If one is put where another was moved or erased, or too close to that for both to have been drawn, it shares its levels with the aircraft that are still there. An aircraft is given a level before it enters, and is diverted if none is free.
-4. **A change of runway takes 200 seconds,** from the last landing on one to the first on the next, unless their finals are close. The other end of a runway counts as another, and so does one that has been moved. If the change is taken back before anyone is cleared for the new one, it adds no pause, though a lap that was begun meanwhile is finished.
+4. **A change of runway takes 200 seconds,** from the last landing on one to the first on the next, unless their finals are close. The other end of a runway counts as another, and so does one that has been moved. But a runway that's let go within half a mile of a place where aircraft are still cleared to land on it settles exactly there, or at the nearest such place. If the change is taken back before anyone is cleared for the new one, it adds no pause, though a lap that was begun meanwhile is finished.
 5. **Aircraft on final approach stay two miles apart.** A final is the straight line from its gate to its threshold, and two are *close* if they cross, or come less than two miles from each other anywhere. Landings on different runways whose finals are close are at least 520 seconds apart, so one final is empty before the other is entered. That holds whether or not they're neighbors in the line, and whether the old runway is still there, moved or erased. Nobody waits longer than the rules need.
 6. **A called aircraft gets the earliest second that any order allows,** under the rules above, and among those orders the sequencer takes one that ends the line soonest. That holds at every later plan, so its landing never gets later unless the runway in use changes. One aircraft is called at a time. The call ends when it's cleared, or is withdrawn by its button, by calling another or by turning reordering off. One that's cleared can't be called, and nobody can while reordering is off.
 7. **The card tells the truth.** Unless the plan changes, the aircraft flies just the laps that it gives and the arc that's drawn, and lands in that second.
@@ -47,6 +47,7 @@ An aircraft's *wait* is its landing time, less the soonest that it could have la
 These were left open, and were settled so:
 - A lap never makes a called aircraft land later, since rule 6 comes first. So the called aircraft can't be given one, and nor can another whose lap would hold it up in every order. Withdraw the call, give the lap and call again to have both.
 - The N laps that its card gave include any that were due to a change of runway. Once it's given one more it flies them all, even if that change is taken back.
+- A runway is known by its length and direction. So one settles where an exact twin of it was awaited, if that has been moved or erased. It never settles onto a runway that's there.
 - How much sooner a call made an aircraft land is measured once, against the time that its card gave just before. A later change of runway doesn't alter that figure.
 - An aircraft that has landed keeps its card while it rolls out, but is in no queue. From there `]` picks the first in line, and `[` stays.
 - The keyboard's pen picks an aircraft if it's put down and lifted without moving.
@@ -94,6 +95,7 @@ The proofs stop in four places:
 - The watcher counts the laps that an aircraft begins after it's given one more, through random changes of wind, runway, reordering and calls, and when everyone is given one in the heaviest traffic. A lap is refused for a call's sake just when every order of six aircraft would delay the called one. The button works by mouse, keyboard and touch, and is no step of Undo.
 - With the plan left alone, each aircraft flies the very arc and final that are drawn ahead of it.
 - Two laps on one level never come within 0.9 miles of each other, in any gust. Loops that are on the map together don't share levels. The pause at a change of runway is no longer than it has to be, and swinging the wind or pulling a runway away and straight back doesn't make the line end later. Four evenings in which nothing is edited have the landings that were recorded for them, to the second.
+- Where a runway settles, as compared with a model that remembers every place where each has been.
 - Which finals are close, as compared with measuring between points all along them. Rounding can put two that are exactly two miles apart on either side.
 - The numbers in the table of gaps, the shapes of the paths, the choice of runway and the time saved.
 - A press on any light of a route, a loop or a runway takes it, at any zoom and in windows up to 2,300 pixels high.

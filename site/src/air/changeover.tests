@@ -1,10 +1,10 @@
 // How long the string pauses when it moves from one runway to another.
 import math { tau }
-import shading { Vec2 }
+import shading { Vec2, vec2 }
 import ./layout { Layout }
 import ./parts
 import ./path { Path, Pose }
-import ./runway { Approach }
+import ./runway { Approach, Runway }
 import ./sketch
 import ./watch { Notebook, final_of, miles_between }
 import ./world { World }
@@ -113,6 +113,84 @@ test "nor does any other, even while an earlier pull is working through" (
   end = world.tower.line.slots.last()?.lands_at
   for layout in [undone, kept] { world.choose_runway(layout) }
   expect world.tower.line.slots.last()?.lands_at == end
+}
+
+// Pulls a runway until its middle is at a place, and lets go of it as the page does.
+fn let_go_at(edit layout: Layout, edit world: World, k: Size, at: Vec2) {
+  from = layout.runways[k].center()
+  pulled = parts.dragged(layout, :runway(k), from, at) else panic("it didn't fit")
+  layout = parts.settled(pulled, :runway(k), world.tower.cleared_runways())
+  world.choose_runway(layout)
+}
+
+// The model keeps each runway's past places by its position in the list, and not by its shape. The
+// three start with one middle, and each pull ends within a mile of that, or far away.
+test "a runway settles on the nearest place within half a mile where it's still awaited" (
+  pulls: [(u8, (i8, i8), Bool, u8); 10],
+) {
+  set_time_limit(3m)
+  var (world, notebook) = after_an_hour()
+  var layout = Layout.first()
+  var places: List<List<Runway>> = layout.runways.map(runway => [runway])
+  for (which, (x, y), is_far, wait) in pulls {
+    (k, at) = (min(Int(which % 6), 2), vec2(F32(x), F32(y)) / (if is_far { 4 } else { 180 }))
+    tower = copy world.tower
+    awaited = places[k].filter(place => tower.flights.any((ticket, flight) => {
+      flight.approach.runway == place
+        and tower.place_of(ticket) is some(n)
+        and n < tower.line.cleared
+    }))
+
+    let_go_at(edit layout, edit world, k, at)
+    runway = layout.runways[k]
+    miles = awaited.map(place => (place.center() - at).length()).min() else 99
+    if miles < 0.499 {
+      expect awaited.has(runway) and (runway.center() - at).length() < miles + 0.001
+    } else if miles > 0.501 {
+      expect (runway.center() - at).length() < 0.001
+    }
+
+    places[k].push(runway)
+    notebook.watch(edit world, layout, Int(wait) * 3)
+  }
+}
+
+test "of two places that are both in reach it takes the nearer, and one is forgotten once it's empty" {
+  var (world, notebook) = after_an_hour()
+  var layout = Layout.first()
+  let_go_at(edit layout, edit world, 2, vec2(0.7, 0))
+  (first, second) = (runway_24().runway, layout.runways[2])
+  while cleared_for_runway_in_use(world) == 0 { notebook.watch(edit world, layout, 1) }
+  for (x, place) in [(F32(0.3), first), (F32(0.4), second), (F32(0.3), first)] {
+    let_go_at(edit layout, edit world, 2, vec2(x, 0))
+    expect layout.runways[2] == place and world.tower.approach.runway == place
+  }
+
+  // Tern 41 is the last for the first place, and lands at 1:22:52. Then it's only rolling out.
+  let_go_at(edit layout, edit world, 2, second.center())
+  notebook.watch(edit world, layout, hour + 22 * 60 + 51 - world.now())
+  for place in [first, second] {
+    var trial = copy world, pulled = copy layout
+    let_go_at(edit pulled, edit trial, 2, vec2(0.3, 0))
+    expect pulled.runways[2] == place
+    notebook.watch(edit world, layout, 1)
+  }
+}
+
+test "the only runway of a blank sky settles too" {
+  var (world, _) = after_an_hour()
+  var layout = Layout.blank(runway_24().runway)
+  world.choose_runway(layout)
+  for x in [F32(8), 0.3] { let_go_at(edit layout, edit world, 0, vec2(x, 0)) }
+  expect layout.runways == [runway_24().runway] and world.tower.minutes_changing_over() is none
+}
+
+test "a runway doesn't settle onto its twin, where aircraft are cleared for that" {
+  var (world, _) = after_an_hour()
+  var layout = Layout.first()
+  layout.runways.push(with_24_pulled(0, 8).runways[2])
+  let_go_at(edit layout, edit world, 3, vec2(0.3, 0))
+  expect (layout.runways[3].center() - vec2(0.3, 0)).length() < 0.001
 }
 
 test "a final is kept clear even once its runway has been erased" {

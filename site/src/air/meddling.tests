@@ -85,7 +85,7 @@ fn edited(take layout: Layout, meddling: Meddling, world: World) -> Layout? {
     :draw_runway(a, b) => sketch.add_runway(edit layout, [a, b].map(on_map))
     :drag(from, to) => {
       part = try parts.part_near(layout, on_map(from), 99)
-      return parts.dragged(layout, part, on_map(from), on_map(to))
+      return pulled(layout, part, on_map(from), on_map(to), world)
     }
     :erase(at) => parts.erase(edit layout, try parts.part_near(layout, on_map(at), 99))
     :redraw_hold(aircraft, miss) => {
@@ -100,7 +100,7 @@ fn edited(take layout: Layout, meddling: Meddling, world: World) -> Layout? {
     }
     :pull_runway(pull) => {
       in_use = layout.runways.find(world.tower.approach.runway) else panic("it's not on the map")
-      return parts.dragged(layout, :runway(in_use), Vec2.zero(), on_map(pull) / 4)
+      return pulled(layout, :runway(in_use), Vec2.zero(), on_map(pull) / 4, world)
     }
     :blank_sky => return Layout.blank(world.tower.approach.runway)
     :new_flower(seed) => return Layout.random_flower(seed)
@@ -109,6 +109,10 @@ fn edited(take layout: Layout, meddling: Meddling, world: World) -> Layout? {
   }
 
   layout
+}
+
+fn pulled(layout: Layout, part: parts.Part, from: Vec2, to: Vec2, world: World) -> Layout? {
+  parts.settled(try parts.dragged(layout, part, from, to), part, world.tower.cleared_runways())
 }
 
 // Returns the aircraft's loop, which may have been erased already.

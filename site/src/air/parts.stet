@@ -21,6 +21,9 @@ const least_reach: F32 = 0.35
 // miles. Any more would let a loop's own route hide its outline.
 const most_head_start: F32 = 1.5
 
+// A runway settles on a place where it's expected from this many miles away.
+const settling_miles: F32 = 0.5
+
 // Each case holds a position in one of a layout's lists.
 pub type Part = route(Size) | hold(Size) | runway(Size)
 
@@ -81,6 +84,20 @@ pub fn dragged(take layout: Layout, part: Part, from: Vec2, to: Vec2) -> Layout?
 
   layout
 }
+
+// Returns the layout once a part has been let go. A runway settles on the nearest place in reach
+// where aircraft are cleared to land on it, since anywhere else, however near, costs a changeover.
+pub fn settled(take layout: Layout, part: Part, cleared_for: [Runway]) -> Layout {
+  :runway(k) = part else return layout
+  runway = layout.runways[k]
+  others = layout.runways.filter(other => other != runway)
+  own_places = cleared_for.filter(place => place.is_shaped_like(runway) and not others.has(place))
+  nearest = own_places.min_by(place => miles_apart(place, runway)) else return layout
+  if miles_apart(nearest, runway) <= settling_miles { layout.runways[k] = nearest }
+  layout
+}
+
+fn miles_apart(a: Runway, b: Runway) -> F32 { (a.center() - b.center()).length() }
 
 fn bent(route: Path, from: Vec2, to: Vec2) -> Path {
   smoothed(route.points.map(point => {

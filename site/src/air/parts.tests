@@ -80,12 +80,9 @@ test "wherever a runway or a route lies, a click right beside it picks it" (
   // A click that's on a loop's outline, and over half a mile from the line, is meant for the loop.
   click = from.mix(to, 0.5) + vec2(0, F32(aside) / 128)
   picked = part_near(layout, click, 2)
-  if picked is some(:hold(k)) {
-    expect layout.holds[k].oval(7).distance_to(click) + 0.5 < F32(aside).abs() / 128
-    return
-  }
-
   expect picked == (if is_runway { Part.runway(1) } else { Part.route(0) })
+    or (picked is some(:hold(k))
+      and layout.holds[k].oval(7).distance_to(click) + 0.5 < F32(aside).abs() / 128)
 }
 
 // ## What's pressed is what's taken, at any zoom and in any window

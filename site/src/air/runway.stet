@@ -24,6 +24,11 @@ pub fn Runway.path(self) -> Path { Path(Path([@from, @to]).resampled(0.5)) }
 
 pub fn Runway.distance_to(self, place: Vec2) -> F32 { distance_to_line(place, @from, @to) }
 
+// A pull keeps a runway's length and direction, but for rounding, so it's known by those.
+pub fn Runway.is_shaped_like(self, other: Runway) -> Bool {
+  ((@to - @from) - (other.to - other.from)).length() < 0.002
+}
+
 // One of the two ways to land on a runway. Aircraft touch down at `threshold`.
 pub data Approach { runway: Runway, threshold: Pose }
 

@@ -15,7 +15,7 @@ import ./logbook {
   touchdown_of,
 }
 import ./path { Path }
-import ./runway { Approach, final_seconds }
+import ./runway { Approach, Runway, final_seconds }
 import ./wind { Wind }
 
 part tower_terms
@@ -599,6 +599,11 @@ pub fn Tower.live_approaches(self) -> List<Approach> {
   }
 
   approaches
+}
+
+// Where those who are cleared will land, though the runways may since have been moved or erased.
+pub fn Tower.cleared_runways(self) -> List<Runway> {
+  @line.slots[..@line.cleared].map(slot => @flights[slot.arrival.ticket].approach.runway)
 }
 
 // The minutes, rounded up, until the last landing on any runway but the one that's in use.

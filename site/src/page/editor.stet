@@ -50,7 +50,8 @@ var pointers = gestures.Pointers.new()
 // `pointers` tells a pointer's tap from a drag, and this does so for the keyboard's pen.
 var has_pen_moved = false
 
-// The layout as it would be if the pen were lifted now. It's shown, but aircraft don't fly it.
+// The layout as it would be if the pen were lifted now, except that a runway has yet to settle.
+// It's shown, but aircraft don't fly it.
 pub live previewed = match @gesture {
   :drawing(stroke) => with_stroke(@layout, @tool, stroke) catch Refusal(_) { @layout }
   :pulling(pull) => pull.layout
@@ -158,9 +159,10 @@ fn finish_gesture(is_tap: Bool) {
   if may_pick and aircraft_under_pointer() is some(ticket) { return picking.pick(ticket) }
   match finished {
     :drawing(stroke) => finish_stroke(stroke)
-    :pulling(pull) => change_to(pull.layout)
+    :pulling(pull) if not is_tap =>
+      change_to(parts.settled(pull.layout, pull.part, state.world.tower.cleared_runways()))
     :panning if is_tap and @tool == :erase => erase(part_under_pointer() else return)
-    :panning | :idle => {}
+    :pulling(_) | :panning | :idle => {}
   }
 }
 
