@@ -28,16 +28,15 @@ pub fn play_for(tab: BrowserTab, time: Duration) {
   tab.click("Pause")
 }
 
-// Holds the wind at 240, and pauses at 1:00:00 or 2:00:00 exactly. The page opens with a time-lapse
-// of eight seconds to the millisecond, so a spell at the fast pace makes up the odd ones.
+// Holds the wind at 240, and pauses the opening time-lapse at 1:00:00 or 2:00:00 exactly. That runs
+// at eight seconds to the millisecond. Each wait ends with a frame, and it brakes at each frame, so
+// a few short waits take off the odd seconds.
 pub fn play_until_hour(tab: BrowserTab, hour: Int) {
-  (fast, normal) = if hour == 1 { (15ms, 427ms) } else { (32ms, 884ms) }
+  (short_waits, rest) = if hour == 1 { (5, 318ms) } else { (3, 842ms) }
   tab.click("Wind veers by itself")
-  for (pace, time) in [("×240", fast), ("×40", normal)] {
-    tab.click(pace)
-    wait(time)
-  }
-
+  tab.click("Play")
+  for _ in 0..short_waits { wait(25ms) }
+  wait(rest)
   tab.click("Pause")
   expect clock_seconds(tab) == hour * 3600
 }
