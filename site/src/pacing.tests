@@ -3,7 +3,8 @@ import test_tabs { BrowserTab, wait }
 import ./app
 import ./call_in { open_at_hour }
 import ./following { picked }
-import ./looking { clock_seconds, pick_in_line }
+import ./looking { clock_seconds, open_world, pick_in_line }
+import ./page/state { Pace }
 
 with test_tabs
 
@@ -21,4 +22,32 @@ test "×10 slows a paused time-lapse, so an aircraft can be watched, and a skip 
   tab.click("Skip four hours")
   wait(7s)
   expect 5 * 3600 < clock_seconds(tab) < 5 * 3600 + 80
+}
+
+fn seconds_run_in(tab: BrowserTab, time: Duration) -> Int {
+  before = clock_seconds(tab)
+  wait(time)
+  clock_seconds(tab) - before
+}
+
+test "the clock runs at any pace that's chosen, however a time-lapse began, and paused or not" {
+  set_time_limit(8m)
+  tab = open_world()
+  for pace in Pace.all {
+    for keys in [["s"][..], ["s", "p"], ["n"], ["n", "s", "p"]] {
+      for key in keys { tab.press(key) }
+      wait(10ms)
+      tab.click("×{pace.rate}")
+      expect (seconds_run_in(tab, 500ms) - pace.rate / 2).abs() <= 1
+    }
+  }
+}
+
+test "Pause and Play only put a time-lapse off" {
+  set_time_limit(8m)
+  tab = open_at_hour(1)
+  expect seconds_run_in(tab, 1s) == 0
+  tab.click("Play")
+  wait(7s)
+  expect 8 * 3600 <= clock_seconds(tab) < 8 * 3600 + 120
 }
