@@ -15,7 +15,8 @@ A busy airport at dusk, drawn in the browser by WebGPU. Aircraft come down blue 
 - **Call it in,** from its card, to land it as soon as the rules allow.
 - **Give it one more lap,** from its card, to keep it up a little longer.
 - **Read the figures,** such as the mean wait. On a phone they're behind the Figures button.
-- Change the pace, skip ahead, grow a new flower or start from a blank sky. Scroll or pinch to zoom.
+- **Change the pace.** The page opens with a time-lapse, and skipping ahead or growing a new flower starts another. Choosing any pace ends it, whether it's running or paused. Pause and Play only put it off.
+- Grow a new flower, or start from a blank sky. Scroll or pinch to zoom.
 - **Use the keyboard.** Tab to the map, move a pen with the arrows, and put it down or lift it with Enter. `?` lists the keys.
 
 The airspace is saved in the browser, and its tabs share it. A change in one tab is a step in the others. After a reload, Undo and Redo go on where that tab left off, for ten steps each way, and behind the oldest comes the opening flower. A new tab gets the steps of the tab that made the last change. If there's no room for the steps, or they're damaged, the airspace is still saved and read back without them. The wind, the traffic, the trails, and who is picked, called or given a lap aren't saved.

@@ -51,7 +51,8 @@ pub fn skip_ahead(seconds: Int) {
   @is_paused = false
 }
 
-pub fn set_pace(next: Pace) { (@pace, @is_paused) = (next, false) }
+// This ends a time-lapse, where a pause only puts one off.
+pub fn set_pace(next: Pace) { (@pace, @is_paused, @lapse_ends_at) = (next, false, @world.now()) }
 
 pub fn toggle_pause() { @is_paused = not @is_paused }
 
