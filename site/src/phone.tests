@@ -14,7 +14,7 @@ fn open_phone() -> BrowserTab {
   tab
 }
 
-fn airport_in(width: Int, height: Int) -> BoundingBox {
+pub fn airport_in(width: Int, height: Int) -> BoundingBox {
   runway = F64(min(width, height)) * 0.07
   BoundingBox {
     x: (F64(width) - runway) / 2,
