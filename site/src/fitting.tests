@@ -2,7 +2,7 @@
 import test_tabs { BoundingBox, BrowserTab, css }
 import ./app
 import ./call_in { open_at_hour }
-import ./looking { pick_in_line }
+import ./looking { open_world, pick_in_line, play_until_hour }
 import ./phone { airport_in }
 
 with test_tabs
@@ -52,4 +52,50 @@ test "on a touch screen the panels fit, with a card or without, and its buttons 
     tab.tap("One more lap")
     expect tab.has_text(css("#card"), "It was given one more lap")
   }
+}
+
+const styles: Str = embed "../style.css"
+
+// The sizes on both sides of each that the styles ask about, which is where a layout is tightest.
+fn sizes_to_try(side: Str, others: [Int]) -> List<Int> {
+  var sizes = Set.of(others)
+  for (bound, step) in [("min", -1), ("max", 1)] {
+    for rest in styles.split_text("({bound}-{side}: ").list()[1..] {
+      size = rest.cut('p').0.to_int() else panic("it isn't in pixels")
+      for near in [size, size + step] { sizes.add(near) }
+    }
+  }
+
+  sizes.keys().sorted()
+}
+
+// Tries windows from 320 by 568, and from 568 by 260, with the tool that has the longest hint.
+fn faults_in_any_window(has_touch_screen: Bool, has_card: Bool) -> List<Text> {
+  tab = open_world(has_touch_screen: has_touch_screen)
+  if has_card {
+    play_until_hour(tab, 1)
+    pick_in_line(tab, "Condor 45")
+  }
+
+  tab.click("Shape")
+  var faults = List<Text>()
+  for width in sizes_to_try("width", [320, 568, 2560]) {
+    for height in sizes_to_try("height", [260, 568, 1400]) {
+      if (width >= 320 and height >= 568) or (width >= 568 and height >= 260) {
+        faults += faults_at(tab, width, height, has_card)
+      }
+    }
+  }
+
+  faults
+}
+
+test "they fit any window on a touch screen" {
+  set_time_limit(15m)
+  expect faults_in_any_window(true, each(true, false)) == []
+}
+
+test "they fit any window that has a mouse" {
+  set_time_limit(15m)
+  expect faults_in_any_window(false, each(true, false)) == []
 }

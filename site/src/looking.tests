@@ -9,10 +9,10 @@ import ./air/world { World }
 
 // The window is 700 pixels high, so a mile is seven pixels, and the airport is at (650, 350). The
 // GPU is drawn in software, so nothing is drawn until a test asks for a picture. It starts paused.
-pub fn open_world() -> BrowserTab {
+pub fn open_world(has_touch_screen: Bool = true) -> BrowserTab {
   tab = open_blank_tab()
   tab.add_gpu()
-  tab.add_touch_screen()
+  if has_touch_screen { tab.add_touch_screen() }
   tab.resize(1300, 700)
   tab.set_frame_rate(10)
   tab.set_gpu_drawing(false)
