@@ -60,6 +60,7 @@ These were left open, and were settled so:
 - The line has no greatest length. An aircraft is diverted only when no level is free for it.
 - A loop that's put well clear of its old place has eight fresh levels. So moving loops again and again can build a line that waits for hours.
 - The loop in an aircraft's way ahead is drawn at its present level. A lap may be flown on a lower one, inside that oval, since its level isn't settled until it begins.
+- In any window from 320 by 568, or from 568 by 260, every panel is inside the window and clear of the others, and the card is at least 100 pixels high and leaves the airport uncovered. A smaller window may not fit them. The enlarged inset may overlap other panels.
 - On a phone that's under about 680 pixels high, the card scrolls. In a short window it takes the inset's place. On one that's under about 340 pixels wide, "One more lap" takes a row of its own, so the card scrolls sooner.
 - While one aircraft is called and another is picked, the card makes a trial plan in each frame, to see whether a lap would delay the call. Outside the browser that took about 0.1 ms with 15 aircraft to order, 1 ms with 80 and 14 ms with 400.
 - Undo puts back the airspace, and not the wind. So after a new runway is undone, the string goes to whichever one faces the wind that it left.
@@ -100,9 +101,11 @@ The proofs stop in four places:
 - Which finals are close, as compared with measuring between points all along them. Rounding can put two that are exactly two miles apart on either side.
 - The numbers in the table of gaps, the shapes of the paths, the choice of runway and the time saved.
 - A press on any light of a route, a loop or a runway takes it, at any zoom and in windows up to 2,300 pixels high.
+- That each pace ends a time-lapse, and Pause doesn't.
 - Undo and Redo through reloads and new tabs, as compared with a plain model of two tabs, and with storage that's full or damaged.
 - That the airspace is saved and read back, that a drag changes nothing until it's let go, and that the keyboard's pen does what a mouse does.
-- Picking by the pointer, the keys, the pen and the board, that it moves no landing, and that the card leaves the airport and the other panels uncovered, in windows from a phone's up.
+- Picking by the pointer, the keys, the pen and the board, and that it moves no landing.
+- That the panels fit, and the card leaves the airport uncovered, with a finger or a mouse, on both sides of every size at which the layout changes. That's in Chromium, and another browser's fonts may be wider.
 - The picture and the panels. Tests look for the city, runways, routes, loops, fans, aircraft, wakes, wisps, the ring, the way ahead and the view from the fence, and read the figures and the card. It has only been run on Chromium's software GPU, so its frame rate on a real one hasn't been measured.
 
 ## The code

@@ -120,6 +120,12 @@ header > .figures .both { grid-column: span 2; }
   aside { bottom: 92px; }
 }
 
+/* A touch screen's toolbar is wider and taller, so its hint has to keep between the panels. */
+@media (pointer: coarse) and (min-width: 861px) and (max-width: 1540px) {
+  .spotter { bottom: 92px; }
+  #hint { max-width: 44vw; }
+}
+
 /* There isn't room for both the card and the inset. */
 @media (max-height: 699px), (min-width: 1421px) and (max-height: 719px), (max-width: 860px) and (orientation: landscape) {
   main:has(#card) .spotter { display: none; }
@@ -144,10 +150,25 @@ header > .figures .both { grid-column: span 2; }
 }
 
 /* The toolbar has two rows, and the button for the figures goes under the legend. */
-@media (max-width: 659px) {
+@media (max-width: 567px), (max-width: 659px) and (min-height: 541px) {
   .left { --bars: 134px; }
   .left > header { grid-template-columns: auto; }
   .show-figures { grid-area: auto; }
+}
+
+/* The buttons are narrower on a narrow phone, and on one that's too short for a second row. */
+@media (max-width: 359px), (min-width: 568px) and (max-width: 659px) and (max-height: 540px) {
+  .bar .tool { padding-inline: 6px; font-size: 13px; }
+  .bar .icon { width: 36px; min-width: 0; }
+}
+
+/* The wind's panel reaches down to the toolbar, so the hints keep to its left. */
+@media (min-width: 568px) and (max-height: 399px) {
+  .dock { bottom: 6px; }
+  .dock > p:is(#hint, #pen-hint) { justify-self: start; max-width: 340px; font-size: 12px; }
+  .bar { padding-block: 2px; }
+  .left { --bars: 62px; }
+  .controls { padding-block: 4px; }
 }
 
 /* In an upright window the card goes between the airport and the toolbar. */

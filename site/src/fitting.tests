@@ -48,7 +48,10 @@ test "on a touch screen the panels fit, with a card or without, and its buttons 
     for button in ["Call in", "Withdraw"] { tab.tap(button) }
 
     // Each aircraft can have only one lap.
-    for _ in 0..k { tab.press("]") }
+    if k > 0 {
+      pick_in_line(tab, ["Petrel 44", "Gull 49", "Tern 52"][k - 1])
+    }
+
     tab.tap("One more lap")
     expect tab.has_text(css("#card"), "It was given one more lap")
   }
