@@ -7,9 +7,9 @@ A busy airport at dusk, drawn in the browser by WebGPU. Aircraft come down blue 
     stet test    # the page's tests draw in software, and take a few minutes
 
 ## What you can do
-- **Draw** routes, loops and runways, pull them about, erase them, and undo the last hundred changes. There can be twelve routes, ten loops and six runways. If there's room, a route with no loop in reach gets one, and a loop gets a route. The wind swings to favor a new runway. Aircraft take no notice of a change until you let go.
+- **Draw** routes, loops and runways, pull them about, erase them, and undo the last hundred changes. There can be twelve routes, ten loops and six runways. If there's room, a route with no loop in reach gets one, and a loop gets a route. A route is flown toward the airport, and keeps its last 150 miles. A stroke that spans under three miles is refused, at any zoom. The wind swings to favor a new runway. Aircraft take no notice of a change until you let go.
 - **Press on what you want,** to pull or erase it at any zoom. The nearest route, runway or loop's outline is taken, from up to 14 pixels away, or about a third of a mile if that's more. A route or a runway goes before an outline that's under the same press, and the rest of a loop's inside takes the loop. The fainter dots from a route's end to its loop belong to neither, and the lights that lead in to a runway aren't part of it.
-- **Swing the wind** on its dial. Aircraft land into it, so the string moves to another runway and the fans follow. The one in use is kept until it's clearly worse, even if it's pulled elsewhere.
+- **Swing the wind** on its dial. Aircraft land into it, so the string moves to another runway and the fans follow. The one in use is kept until it's clearly worse, even if it's pulled elsewhere. So a swing and back can leave another runway in use: from 270 to 280 and back takes the opening flower from 24 to 30.
 - **Turn up the traffic,** or turn reordering off and watch the loops fill.
 - **Follow an aircraft.** Click it on the map or the board, or step along the line with `]` and `[`. It's ringed, its way ahead is drawn in green, and its card says when it lands, how long it waits and whose queue it's in. Escape lets go.
 - **Call it in,** from its card, to land it as soon as the rules allow.
@@ -47,7 +47,7 @@ An aircraft's *wait* is its landing time, less the soonest that it could have la
 
 These were left open, and were settled so:
 - A lap never makes a called aircraft land later, since rule 6 comes first. So the called aircraft can't be given one, and nor can another whose lap would hold it up in every order. Withdraw the call, give the lap and call again to have both.
-- The N laps that its card gave include any that were due to a change of runway. Once it's given one more it flies them all, even if that change is taken back.
+- A lap that's given during a change of runway keeps the laps that were due to that change, since they're among the N that its card gave. It flies them all, even if the change is taken back.
 - A runway is known by its length and direction. So one settles where an exact twin of it was awaited, if that has been moved or erased. It never settles onto a runway that's there.
 - How much sooner a call made an aircraft land is measured once, against the time that its card gave just before. A later change of runway doesn't alter that figure.
 - An aircraft that has landed keeps its card while it rolls out, but is in no queue. From there `]` picks the first in line, and `[` stays.
@@ -60,10 +60,10 @@ These were left open, and were settled so:
 - The line has no greatest length. An aircraft is diverted only when no level is free for it.
 - A loop that's put well clear of its old place has eight fresh levels. So moving loops again and again can build a line that waits for hours.
 - The loop in an aircraft's way ahead is drawn at its present level. A lap may be flown on a lower one, inside that oval, since its level isn't settled until it begins.
-- In any window from 320 by 568, or from 568 by 260, every panel is inside the window and clear of the others, and the card is at least 100 pixels high and leaves the airport uncovered. A smaller window may not fit them. The enlarged inset may overlap other panels.
+- In any window from 320 by 568, or from 568 by 260, every panel is inside the window and clear of the others, and the card is at least 100 pixels high. It leaves the middle of the window uncovered, where the airport is until you move it or the map. A smaller window may not fit them. The enlarged inset may overlap other panels.
 - On a phone that's under about 680 pixels high, the card scrolls. In a short window it takes the inset's place. On one that's under about 340 pixels wide, "One more lap" takes a row of its own, so the card scrolls sooner.
 - While one aircraft is called and another is picked, the card makes a trial plan in each frame, to see whether a lap would delay the call. Outside the browser that took about 0.1 ms with 15 aircraft to order, 1 ms with 80 and 14 ms with 400.
-- Undo puts back the airspace, and not the wind. So after a new runway is undone, the string goes to whichever one faces the wind that it left.
+- Undo puts back the airspace, and not the wind. So after a new runway is undone, the string goes to whichever one faces the wind that it left. Redo brings the runway back, but needn't put it in use.
 
 ## What's proved
 The *tower* is the code that plans and flies the aircraft. These hold whatever the page asks of it. An aircraft is *cleared* once its runway and time are fixed.
@@ -96,7 +96,7 @@ The proofs stop in four places:
 - The watcher also checks that each leg starts where the last one ended, that nobody has to dash or dawdle on an arc, that an aircraft is diverted only when every loop with a route is full, that the mean wait is that of the landings it saw, and that everyone lands in the end.
 - The watcher counts the laps that an aircraft begins after it's given one more, through random changes of wind, runway, reordering and calls, and when everyone is given one in the heaviest traffic. A lap is refused for a call's sake just when every order of six aircraft would delay the called one. The button works by mouse, keyboard and touch, and is no step of Undo.
 - With the plan left alone, each aircraft flies the very arc and final that are drawn ahead of it.
-- Two laps on one level never come within 0.9 miles of each other, in any gust. Loops that are on the map together don't share levels. The pause at a change of runway is no longer than it has to be, and swinging the wind or pulling a runway away and straight back doesn't make the line end later. Four evenings in which nothing is edited have the landings that were recorded for them, to the second.
+- Two laps on one level never come within 0.9 miles of each other, in any gust. Loops that are on the map together don't share levels. The pause at a change of runway is no longer than it has to be, and pulling a runway away and straight back doesn't make the line end later. Nor does swinging the wind away from 240 and straight back, which ends on the same runway. Four evenings in which nothing is edited have the landings that were recorded for them, to the second.
 - Where a runway settles, as compared with a model that remembers every place where each has been.
 - Which finals are close, as compared with measuring between points all along them. Rounding can put two that are exactly two miles apart on either side.
 - The numbers in the table of gaps, the shapes of the paths, the choice of runway and the time saved.

@@ -85,6 +85,15 @@ test "a lap stands across a change of runway" {
   expect laps_until_landing(49, edit world, edit notebook) >= 2
 }
 
+test "a lap given during a change of runway keeps the laps that were due to that" {
+  var (world, notebook) = after_hours(1)
+  expect plan_for(44, world).0 == 0
+  swing_wind(edit world, 60)
+  notebook.ask_for_lap(edit world, 43)
+  swing_wind(edit world, 240)
+  expect plan_for(44, world).0 == 3 and laps_until_landing(44, edit world, edit notebook) == 3
+}
+
 test "a call takes away none of the laps that an aircraft owes" {
   var (world, notebook) = after_hours(1)
   expect plan_for(45, world).0 == 2

@@ -58,6 +58,13 @@ test "a click draws nothing" {
   expect add_runway(edit layout, [vec2(5, 5), vec2(6, 5)]) fails Refusal.too_short
 }
 
+test "a stroke has to span three miles" {
+  var layout = bare()
+  expect add_runway(edit layout, [vec2(5, 5), vec2(7.99, 5)]) fails Refusal.too_short
+  add_runway(edit layout, [vec2(5, 5), vec2(8.01, 5)])
+  expect layout.runways.size == 4
+}
+
 test "the airspace holds only so much" {
   var layout = bare()
   row = List.filled_by(12, k => [vec2(F32(k) * 30, -200), vec2(F32(k) * 30, -100)])

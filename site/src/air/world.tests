@@ -149,6 +149,16 @@ test "nor does it at any other moment, however far it's swung" (minutes: u8, tur
   expect end_of_line(world) == end
 }
 
+test "but a swing and back can leave another runway in use, if the first was only being kept" {
+  var world = with_wind_held(hour), names = List<Text>()
+  for bearing in [F32(270), 280, 270] {
+    swing_wind(edit world, bearing)
+    names.push(world.tower.approach.name())
+  }
+
+  expect names == ["24", "30", "30"]
+}
+
 test "a route that feeds two loops fills them both before anyone is diverted" {
   var layout = Layout.blank(Layout.first().runways[0]), world = busy_world(80)
   var notebook = Notebook {}
