@@ -52,7 +52,9 @@ pub fn skip_ahead(seconds: Int) {
 }
 
 // This ends a time-lapse, where a pause only puts one off.
-pub fn set_pace(next: Pace) { (@pace, @is_paused, @lapse_ends_at) = (next, false, @world.now()) }
+pub fn set_pace(next: Pace) {
+  (@pace, @is_paused, @lapse_ends_at) = (next, false, @world.now())
+}
 
 pub fn toggle_pause() { @is_paused = not @is_paused }
 
