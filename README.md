@@ -61,6 +61,7 @@ These were left open, and were settled so:
 - A loop that's put well clear of its old place has eight fresh levels. So moving loops again and again can build a line that waits for hours.
 - The loop in an aircraft's way ahead is drawn at its present level. A lap may be flown on a lower one, inside that oval, since its level isn't settled until it begins.
 - In any window from 320 by 568, or from 568 by 260, every panel is inside the window and clear of the others, and the card is at least 100 pixels high. It leaves the middle of the window uncovered, where the airport is until you move it or the map. A smaller window may not fit them. The enlarged inset may overlap other panels.
+- In a window that's under about 440 pixels high, the keyboard pen's hint can lie over the airport. Clicks pass through it.
 - On a phone that's under about 680 pixels high, the card scrolls. In a short window it takes the inset's place. On one that's under about 340 pixels wide, "One more lap" takes a row of its own, so the card scrolls sooner.
 - While one aircraft is called and another is picked, the card makes a trial plan in each frame, to see whether a lap would delay the call. Outside the browser that took about 0.1 ms with 15 aircraft to order, 1 ms with 80 and 14 ms with 400.
 - Undo puts back the airspace, and not the wind. So after a new runway is undone, the string goes to whichever one faces the wind that it left. Redo brings the runway back, but needn't put it in use.
