@@ -2,11 +2,12 @@
 import shading { Vec2, vec2 }
 import test_tabs { BrowserTab, css, wait }
 import ./app
+import ./air/evenings { held_world, hour }
 import ./air/layout { Layout }
 import ./air/path { Path }
 import ./air/world { World }
 import ./looking {
-  card, clock_seconds, color_on_map, held_world, open_world, pick_in_line, place_of, start_stroke,
+  card, clock_seconds, color_on_map, open_world, pick_in_line, place_of, start_stroke,
   play_until_hour, stroke, take_picture,
 }
 
@@ -113,7 +114,7 @@ test "a click picks the nearest aircraft with any tool but Erase, and does nothi
   set_time_limit(8m)
   tab = open_world()
   play_until_hour(tab, 1)
-  world = held_world(1)
+  world = held_world(hour)
 
   // These two are 17 pixels apart on final.
   (first, second) = (place_of_number(24, world), place_of_number(25, world))
@@ -137,7 +138,7 @@ test "a click that misses by over 20 pixels, or a drag, acts as it would in an e
   set_time_limit(8m)
   tab = open_world()
   play_until_hour(tab, 1)
-  world = held_world(1)
+  world = held_world(hour)
   tern = place_of_number(46, world)
   stroke(tab, "Route", [tern + vec2(19, 0) / 7])
   expect picked(tab) == ["Tern 46"] and not tab.is_visible(too_short)
@@ -200,7 +201,7 @@ test "the picked aircraft is ringed, and its way ahead follows the plan and outl
   set_time_limit(15m)
   tab = open_world()
   play_until_hour(tab, 1)
-  var world = held_world(1)
+  var world = held_world(hour)
   pick_in_line(tab, "Tern 46")
   take_picture(tab)
   (tern, leg) = (place_of_number(46, world), world.tower.flights[45].leg)

@@ -68,15 +68,6 @@ pub fn world_shown(tab: BrowserTab) -> World {
   world
 }
 
-// The world as `play_until_hour` leaves it.
-pub fn held_world(hour: Int) -> World {
-  var world = World.first()
-  layout = Layout.first()
-  world.wind.is_veering = false
-  for _ in 0..hour * 3600 { world.tick(layout) }
-  world
-}
-
 // The airspace as the browser has it.
 pub fn saved_layout(tab: BrowserTab) -> Layout {
   json.decode<SavedLayout>(tab.stored(:local, "airspace") else return Layout.first()).layout()

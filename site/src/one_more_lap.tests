@@ -1,9 +1,10 @@
 // Giving an aircraft one more lap from its card.
 import test_tabs { BrowserTab, css, wait }
 import ./app
+import ./air/evenings { held_world, hour }
 import ./call_in { called, end_of_line, landing_time, open_at_hour }
 import ./following { is_drawn, picked, way_of }
-import ./looking { card, held_world, pick_in_line, take_picture }
+import ./looking { card, pick_in_line, take_picture }
 
 with test_tabs
 
@@ -12,7 +13,7 @@ const given = "It was given one more lap. One is the limit."
 test "a lap shows on the card and in the way ahead, and can't be given twice or undone" {
   set_time_limit(15m)
   tab = open_at_hour(1)
-  var world = held_world(1)
+  var world = held_world(hour)
   expect world.tower.give_lap(43)
 
   // The final is the same either way, and the string of lights hides much of it.

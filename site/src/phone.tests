@@ -1,7 +1,8 @@
 // Following an aircraft in a small window.
 import test_tabs { BoundingBox, BrowserTab, css, wait }
 import ./app
-import ./looking { card, held_world, open_world, pick_in_line, place_of, play_until_hour }
+import ./air/evenings { held_world, hour }
+import ./looking { card, open_world, pick_in_line, place_of, play_until_hour }
 
 with test_tabs
 
@@ -27,7 +28,7 @@ pub fn airport_in(width: Int, height: Int) -> BoundingBox {
 test "a tap on an aircraft shows its card, and a drag that starts on one draws a route" {
   set_time_limit(8m)
   tab = open_phone()
-  world = held_world(1)
+  world = held_world(hour)
   at = place_of(world.tower.flights[44], world)
   (x, y) = (195 + F64(at.x) * 3.9, 400 + F64(at.y) * 3.9)
   tab.finger_down(css("#map"), x, y)
@@ -49,7 +50,7 @@ test "a tap on an aircraft shows its card, and a drag that starts on one draws a
 test "the tap that brings up the card doesn't press the button that appears under it" {
   set_time_limit(8m)
   tab = open_phone()
-  world = held_world(1)
+  world = held_world(hour)
   at = place_of(world.tower.flights[44], world)
   pick_in_line(tab, "Condor 45")
   button = tab.bounding_box("Call in")

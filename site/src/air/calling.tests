@@ -1,26 +1,14 @@
 // Calling an aircraft in. A callsign's number is one more than its ticket.
+import ./evenings { at, end_of_line, held_and_watched, held_world, hour, swing_wind }
 import ./foresight { expect_to_fly_as_foreseen }
 import ./layout { Layout }
 import ./tower { Call }
-import ./watch { Notebook }
 import ./world { World }
-
-pub fn at(hours: Int, minutes: Int, seconds: Int) -> Int { hours * 3600 + minutes * 60 + seconds }
-
-// The opening flower with the wind held, and a spotter who has watched it.
-pub fn after_hours(hours: Int) -> (World, Notebook) {
-  var world = World.first(), notebook = Notebook {}
-  world.wind.is_veering = false
-  notebook.watch(edit world, Layout.first(), hours * 3600)
-  (world, notebook)
-}
 
 pub fn landing_of(number: Int, world: World) -> Int { world.tower.line.lands_at(number - 1) }
 
-pub fn end_of_line(world: World) -> Int? { world.tower.line.slots.last()?.lands_at }
-
 test "a call moves an aircraft up and leaves the cleared alone, and can be withdrawn" {
-  var (world, _) = after_hours(1)
+  var world = held_world(hour)
   before = copy world.tower.line
   expect before.cleared == 20 and end_of_line(world) == at(1, 36, 2)
   expect world.tower.call_in(44)
@@ -34,7 +22,7 @@ test "a call moves an aircraft up and leaves the cleared alone, and can be withd
 }
 
 test "nobody who is cleared can be called, and nobody at all while reordering is off" {
-  var (world, _) = after_hours(1)
+  var world = held_world(hour)
   expect world.tower.flights[38].leg.stage is :holding(_) and not world.tower.call_in(38)
   expect world.tower.call_in(41) and landing_of(42, world) == at(1, 23, 52)
   expect not world.tower.call_in(38) and world.tower.call == Call { ticket: 41, sooner: 0 }
@@ -48,7 +36,7 @@ test "nobody who is cleared can be called, and nobody at all while reordering is
 }
 
 test "calling another aircraft withdraws the first call" {
-  var (world, _) = after_hours(2)
+  var world = held_world(2 * hour)
   expect landing_of(92, world) == at(2, 35, 15) and world.tower.call_in(91)
   expect landing_of(92, world) == at(2, 27, 35) and end_of_line(world) == at(2, 41, 5)
   expect world.tower.call_in(90) and world.tower.call?.ticket == 90
@@ -56,7 +44,7 @@ test "calling another aircraft withdraws the first call" {
 }
 
 test "a call holds through a rush of traffic, and ends in the second that its aircraft is cleared" {
-  var (world, notebook) = after_hours(2)
+  var (world, notebook) = held_and_watched(2 * hour)
   layout = Layout.first()
   expect landing_of(97, world) == at(2, 40, 15) and world.tower.call_in(96)
   world.demand = 80
@@ -69,14 +57,9 @@ test "a call holds through a rush of traffic, and ends in the second that its ai
   expect world.now() == at(2, 33, 15) and world.tower.flights[96].leg.stage == :landed
 }
 
-pub fn swing_wind(edit world: World, bearing: F32) {
-  world.wind.bearing = bearing
-  world.choose_runway(Layout.first())
-}
-
 test "a call holds across a change of runway, as if it had been made afterward" (turn: u8) {
   set_time_limit(3m)
-  var (early, _) = after_hours(1)
+  var early = held_world(hour)
   var late = copy early
   ticket = early.tower.line.open_arrivals()[turn % 11].ticket
   expect early.tower.call_in(ticket)

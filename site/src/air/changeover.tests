@@ -1,6 +1,7 @@
 // How long the string pauses when it moves from one runway to another.
 import math { tau }
 import shading { Vec2, vec2 }
+import ./evenings { at, end_of_line, held_and_watched, held_world, hour, swing_wind }
 import ./layout { Layout }
 import ./parts
 import ./path { Path, Pose }
@@ -8,8 +9,6 @@ import ./runway { Approach, Runway }
 import ./sketch
 import ./watch { Notebook, final_of, miles_between }
 import ./world { World }
-
-const hour = 3600
 
 fn runway_24() -> Approach { World.first().tower.approach }
 
@@ -22,8 +21,7 @@ fn with_24_pulled(ahead: F32, aside: F32) -> Layout {
 
 test "when runway 24 is pulled eight miles ahead, its two finals are never flown at once" {
   (first, pulled) = (Layout.first(), with_24_pulled(8, 0))
-  var world = World.first()
-  world.wind.is_veering = false
+  var world = held_world(0)
   for second in 0..2 * hour {
     world.tick(if second < hour { first } else { pulled })
     on_final = world.tower.flights.values().filter(flight => flight.leg.stage == :on_final)
@@ -33,16 +31,8 @@ test "when runway 24 is pulled eight miles ahead, its two finals are never flown
   expect world.tower.live_approaches() == [pulled.runways[2].approaches()[0]]
 }
 
-// The opening flower after an hour with the wind held, and a spotter who has watched it.
-fn after_an_hour() -> (World, Notebook) {
-  var world = World.first(), notebook = Notebook {}
-  world.wind.is_veering = false
-  notebook.watch(edit world, Layout.first(), hour)
-  (world, notebook)
-}
-
 fn pauses_after_pull(ahead: F32, aside: F32) -> List<Int> {
-  var (world, notebook) = after_an_hour()
+  var (world, notebook) = held_and_watched(hour)
   notebook.watch(edit world, with_24_pulled(ahead, aside), hour)
   notebook.changeovers()
 }
@@ -57,7 +47,7 @@ test pauses_after_pull {
 }
 
 fn pauses_after_swing(bearing: F32) -> List<Int> {
-  var (world, notebook) = after_an_hour()
+  var (world, notebook) = held_and_watched(hour)
   world.wind.bearing = bearing
   notebook.watch(edit world, Layout.first(), hour)
   notebook.changeovers()
@@ -80,19 +70,19 @@ fn draw_across_24(edit world: World, miles_to_go: F32) -> Layout {
 }
 
 test "a final that crosses the old one waits for that to empty" {
-  var (world, notebook) = after_an_hour()
+  var (world, notebook) = held_and_watched(hour)
   layout = draw_across_24(edit world, 10.5)
   notebook.watch(edit world, layout, hour)
   expect notebook.changeovers() == [520]
 }
 
 test "a pull that's undone while paused costs nothing" {
-  var (world, notebook) = after_an_hour()
-  end = world.tower.line.slots.last()?.lands_at
+  var (world, notebook) = held_and_watched(hour)
+  end = end_of_line(world)
   world.choose_runway(with_24_pulled(8, 0))
-  expect world.tower.line.slots.last()?.lands_at != end
+  expect end_of_line(world) != end
   world.choose_runway(Layout.first())
-  expect world.tower.line.slots.last()?.lands_at == end
+  expect end_of_line(world) == end
   notebook.watch(edit world, Layout.first(), hour)
   expect notebook.changeovers().is_empty()
 }
@@ -103,22 +93,17 @@ test "nor does any other, even while an earlier pull is working through" (
 ) {
   [kept, undone] = pulls.map(((ahead, aside)) => with_24_pulled(F32(ahead) / 4, F32(aside) / 16))
     else panic("there are two pulls")
-  var world = World.first()
-  world.wind.is_veering = false
-  first = Layout.first()
-  for second in 0..=hour + Int(wait) * 5 {
-    world.tick(if second < hour { first } else { kept })
-  }
-
-  end = world.tower.line.slots.last()?.lands_at
+  var world = held_world(hour)
+  for _ in 0..=Int(wait) * 5 { world.tick(kept) }
+  end = end_of_line(world)
   for layout in [undone, kept] { world.choose_runway(layout) }
-  expect world.tower.line.slots.last()?.lands_at == end
+  expect end_of_line(world) == end
 }
 
 // Pulls a runway until its middle is at a place, and lets go of it as the page does.
-fn let_go_at(edit layout: Layout, edit world: World, k: Size, at: Vec2) {
+fn let_go_at(edit layout: Layout, edit world: World, k: Size, middle: Vec2) {
   from = layout.runways[k].center()
-  pulled = parts.dragged(layout, :runway(k), from, at) else panic("it didn't fit")
+  pulled = parts.dragged(layout, :runway(k), from, middle) else panic("it didn't fit")
   layout = parts.settled(pulled, :runway(k), world.tower.cleared_runways())
   world.choose_runway(layout)
 }
@@ -129,11 +114,11 @@ test "a runway settles on the nearest place within half a mile where it's still 
   pulls: [(u8, (i8, i8), Bool, u8); 10],
 ) {
   set_time_limit(3m)
-  var (world, notebook) = after_an_hour()
+  var (world, notebook) = held_and_watched(hour)
   var layout = Layout.first()
   var places: List<List<Runway>> = layout.runways.map(runway => [runway])
   for (which, (x, y), is_far, wait) in pulls {
-    (k, at) = (min(Int(which % 6), 2), vec2(F32(x), F32(y)) / (if is_far { 4 } else { 180 }))
+    (k, middle) = (min(Int(which % 6), 2), vec2(F32(x), F32(y)) / (if is_far { 4 } else { 180 }))
     tower = copy world.tower
     awaited = places[k].filter(place => tower.flights.any((ticket, flight) => {
       flight.approach.runway == place
@@ -141,13 +126,13 @@ test "a runway settles on the nearest place within half a mile where it's still 
         and n < tower.line.cleared
     }))
 
-    let_go_at(edit layout, edit world, k, at)
+    let_go_at(edit layout, edit world, k, middle)
     runway = layout.runways[k]
-    miles = awaited.map(place => (place.center() - at).length()).min() else 99
+    miles = awaited.map(place => (place.center() - middle).length()).min() else 99
     if miles < 0.499 {
-      expect awaited.has(runway) and (runway.center() - at).length() < miles + 0.001
+      expect awaited.has(runway) and (runway.center() - middle).length() < miles + 0.001
     } else if miles > 0.501 {
-      expect (runway.center() - at).length() < 0.001
+      expect (runway.center() - middle).length() < 0.001
     }
 
     places[k].push(runway)
@@ -156,7 +141,7 @@ test "a runway settles on the nearest place within half a mile where it's still 
 }
 
 test "of two places that are both in reach it takes the nearer, and one is forgotten once it's empty" {
-  var (world, notebook) = after_an_hour()
+  var (world, notebook) = held_and_watched(hour)
   var layout = Layout.first()
   let_go_at(edit layout, edit world, 2, vec2(0.7, 0))
   (first, second) = (runway_24().runway, layout.runways[2])
@@ -168,7 +153,7 @@ test "of two places that are both in reach it takes the nearer, and one is forgo
 
   // Tern 41 is the last for the first place, and lands at 1:22:52. Then it's only rolling out.
   let_go_at(edit layout, edit world, 2, second.center())
-  notebook.watch(edit world, layout, hour + 22 * 60 + 51 - world.now())
+  notebook.watch(edit world, layout, at(1, 22, 51) - world.now())
   for place in [first, second] {
     var trial = copy world, pulled = copy layout
     let_go_at(edit pulled, edit trial, 2, vec2(0.3, 0))
@@ -178,7 +163,7 @@ test "of two places that are both in reach it takes the nearer, and one is forgo
 }
 
 test "the only runway of a blank sky settles too" {
-  var (world, _) = after_an_hour()
+  var world = held_world(hour)
   var layout = Layout.blank(runway_24().runway)
   world.choose_runway(layout)
   for x in [F32(8), 0.3] { let_go_at(edit layout, edit world, 0, vec2(x, 0)) }
@@ -186,7 +171,7 @@ test "the only runway of a blank sky settles too" {
 }
 
 test "a runway doesn't settle onto its twin, where aircraft are cleared for that" {
-  var (world, _) = after_an_hour()
+  var world = held_world(hour)
   var layout = Layout.first()
   layout.runways.push(with_24_pulled(0, 8).runways[2])
   let_go_at(edit layout, edit world, 3, vec2(0.3, 0))
@@ -194,7 +179,7 @@ test "a runway doesn't settle onto its twin, where aircraft are cleared for that
 }
 
 test "a final is kept clear even once its runway has been erased" {
-  var (world, notebook) = after_an_hour()
+  var (world, notebook) = held_and_watched(hour)
   var layout = draw_across_24(edit world, 10.5)
   parts.erase(edit layout, :runway(2))
   notebook.watch(edit world, layout, hour)
@@ -211,10 +196,9 @@ fn cleared_for_runway_in_use(world: World) -> Int {
 // final is close only to 24's. It returns how many were cleared, the seconds from the last landing
 // on 24 to the first on the new runway, and those from the last on 30.
 fn by_way_of_30(delay: Int) -> (Int, Int, Int) {
-  var (world, notebook) = after_an_hour()
+  var (world, notebook) = held_and_watched(hour)
   notebook.watch(edit world, Layout.first(), delay)
-  world.wind.bearing = 300
-  world.choose_runway(Layout.first())
+  swing_wind(edit world, 300)
   while cleared_for_runway_in_use(world) == 0 { notebook.watch(edit world, Layout.first(), 1) }
   (cleared, final_30) = (cleared_for_runway_in_use(world), final_of(world.tower.approach))
 
@@ -239,10 +223,9 @@ test by_way_of_30 {
 }
 
 test "a changeover is counted down to the last landing on the old runway" {
-  var (world, notebook) = after_an_hour()
+  var (world, notebook) = held_and_watched(hour)
   expect world.tower.minutes_changing_over() is none
-  world.wind.bearing = 60
-  world.choose_runway(Layout.first())
+  swing_wind(edit world, 60)
 
   // Tern 41 lands on 24 at 1:22:52.
   countdown: List<(Int, Int?)> = [(0, 23), (51, 23), (1, 22), (1319, 1), (1, none)]
@@ -251,7 +234,7 @@ test "a changeover is counted down to the last landing on the old runway" {
     expect world.tower.minutes_changing_over() == minutes
   }
 
-  expect world.now() == hour + 22 * 60 + 52 and world.tower.line.latest?.lands_at == world.now()
+  expect world.now() == at(1, 22, 52) and world.tower.line.latest?.lands_at == world.now()
   expect world.tower.flights[40].leg.stage == :landed
   expect world.tower.flights[40].approach == runway_24()
 }

@@ -2,7 +2,8 @@
 import ../rules/line { Arrival }
 import ../rules/sequencer { outcomes }
 import ../rules/wake { Weight }
-import ./calling { after_hours, at, end_of_line, landing_of, swing_wind }
+import ./calling { landing_of }
+import ./evenings { at, end_of_line, held_and_watched, held_world, hour, swing_wind }
 import ./foresight { expect_to_fly_as_foreseen }
 import ./layout { Layout }
 import ./tower { Tower }
@@ -28,7 +29,7 @@ fn laps_until_landing(number: Int, edit world: World, edit notebook: Notebook) -
 }
 
 test "a lap moves an aircraft back and leaves the cleared alone, and it can't have a second" {
-  var (world, _) = after_hours(1)
+  var world = held_world(hour)
   before = copy world.tower.line
   expect plan_for(44, world) == (0, at(1, 25, 52), at(0, 2, 14))
   expect world.tower.give_lap(43)
@@ -41,14 +42,14 @@ test "a lap moves an aircraft back and leaves the cleared alone, and it can't ha
 }
 
 test "a lap can put an aircraft last in line" {
-  var (world, _) = after_hours(1)
+  var world = held_world(hour)
   expect landing_of(52, world) == at(1, 35, 2) and world.tower.give_lap(51)
   expect plan_for(52, world) == (1, at(1, 40, 24), at(0, 5, 23))
   expect end_of_line(world) == at(1, 40, 24)
 }
 
 test "nobody who is cleared can be given a lap, and everyone else can have theirs" {
-  var (world, _) = after_hours(1)
+  var world = held_world(hour)
   expect world.tower.flights[38].leg.stage is :holding(_)
   for place, slot in copy world.tower.line.slots {
     expect (world.tower.lap_refusal(slot.arrival.ticket) == :is_cleared) == (place < 20)
@@ -59,7 +60,7 @@ test "nobody who is cleared can be given a lap, and everyone else can have their
 }
 
 test "a lap stands as more aircraft come" {
-  var (world, notebook) = after_hours(2)
+  var (world, notebook) = held_and_watched(2 * hour)
   expect landing_of(87, world) == at(2, 27, 25)
   notebook.ask_for_lap(edit world, 86)
   expect landing_of(87, world) == at(2, 28, 37) and end_of_line(world) == at(2, 40, 27)
@@ -68,7 +69,7 @@ test "a lap stands as more aircraft come" {
 }
 
 test "with reordering off, a lap holds up those behind" {
-  var (world, _) = after_hours(1)
+  var world = held_world(hour)
   world.tower.set_reordering(false)
   expect end_of_line(world) == at(1, 37, 2) and world.tower.give_lap(43)
   expect plan_for(44, world) == (1, at(1, 29, 1), at(0, 5, 23))
@@ -76,7 +77,7 @@ test "with reordering off, a lap holds up those behind" {
 }
 
 test "a lap stands across a change of runway" {
-  var (world, notebook) = after_hours(1)
+  var (world, notebook) = held_and_watched(hour)
   expect plan_for(49, world).0 == 1
   notebook.ask_for_lap(edit world, 48)
   expect plan_for(49, world).0 == 2 and landing_of(49, world) == at(1, 38, 17)
@@ -86,7 +87,7 @@ test "a lap stands across a change of runway" {
 }
 
 test "a lap given during a change of runway keeps the laps that were due to that" {
-  var (world, notebook) = after_hours(1)
+  var (world, notebook) = held_and_watched(hour)
   expect plan_for(44, world).0 == 0
   swing_wind(edit world, 60)
   notebook.ask_for_lap(edit world, 43)
@@ -95,7 +96,7 @@ test "a lap given during a change of runway keeps the laps that were due to that
 }
 
 test "a call takes away none of the laps that an aircraft owes" {
-  var (world, notebook) = after_hours(1)
+  var (world, notebook) = held_and_watched(hour)
   expect plan_for(45, world).0 == 2
   notebook.ask_for_lap(edit world, 44)
   expect world.tower.call_in(44)
@@ -103,7 +104,7 @@ test "a call takes away none of the laps that an aircraft owes" {
 }
 
 test "a lap is refused for the called aircraft, and for one that would hold it up" {
-  var (world, _) = after_hours(1)
+  var world = held_world(hour)
   expect world.tower.call_in(51)
   (call, promised) = (world.tower.call, landing_of(52, world))
   expect world.tower.lap_refusal(51) == :is_called and not world.tower.give_lap(51)

@@ -1,10 +1,9 @@
 import shading { vec2 }
+import ./evenings { end_of_line, held_world, hour, swing_wind }
 import ./parts
 import ./path { Path }
 import ./sketch
 import ./watch { Notebook }
-
-const hour = 3600
 
 fn busy_world(demand: Int) -> World {
   var world = World(Layout.first(), Wind { bearing: 270 }, 1)
@@ -118,22 +117,8 @@ test "a loop that's drawn somewhere new has all eight of its levels" {
   }
 }
 
-fn with_wind_held(seconds: Int) -> World {
-  var world = World.first()
-  world.wind.is_veering = false
-  _ = watched(edit world, seconds)
-  world
-}
-
-fn swing_wind(edit world: World, bearing: F32) {
-  world.wind.bearing = bearing
-  world.choose_runway(Layout.first())
-}
-
-fn end_of_line(world: World) -> Int? { world.tower.line.slots.last()?.lands_at }
-
 test "swinging the wind away and straight back costs no time" {
-  var world = with_wind_held(hour)
+  var world = held_world(hour)
   end = end_of_line(world)
   swing_wind(edit world, 300)
   expect world.tower.approach.name() == "30" and end_of_line(world) != end
@@ -142,7 +127,7 @@ test "swinging the wind away and straight back costs no time" {
 }
 
 test "nor does it at any other moment, however far it's swung" (minutes: u8, turns: [u8; 3]) {
-  var world = with_wind_held(Int(minutes) * 29)
+  var world = held_world(Int(minutes) * 29)
   end = end_of_line(world)
   for turn in turns { swing_wind(edit world, F32(turn) / 256 * 360) }
   swing_wind(edit world, 240)
@@ -150,7 +135,7 @@ test "nor does it at any other moment, however far it's swung" (minutes: u8, tur
 }
 
 test "but a swing and back can leave another runway in use, if the first was only being kept" {
-  var world = with_wind_held(hour), names = List<Text>()
+  var world = held_world(hour), names = List<Text>()
   for bearing in [F32(270), 280, 270] {
     swing_wind(edit world, bearing)
     names.push(world.tower.approach.name())
@@ -169,8 +154,7 @@ test "a route that feeds two loops fills them both before anyone is diverted" {
 }
 
 test "a runway that's favored stays in use, even beside one that faces the wind as well" {
-  var layout = Layout.first(), world = World.first(), notebook = Notebook {}
-  world.wind.is_veering = false
+  var layout = Layout.first(), world = held_world(0), notebook = Notebook {}
   for y in [F32(10), 14] { sketch.add_runway(edit layout, [vec2(4, y), vec2(-4, y)]) }
   for runway in layout.runways[3..] {
     world.favor(runway.approaches()[0])

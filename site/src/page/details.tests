@@ -1,14 +1,8 @@
 import shading { vec2 }
+import ../air/evenings { at, held_world, hour }
 import ../air/layout { Layout }
 import ../air/sketch
 import ../air/world { World }
-
-fn with_wind_held(layout: Layout, hours: Int) -> World {
-  var world = World.first()
-  world.wind.is_veering = false
-  for _ in 0..hours * 3600 { world.tick(layout) }
-  world
-}
 
 // A callsign's number is one more than its ticket.
 fn details(world: World, number: Int) -> Details {
@@ -16,7 +10,7 @@ fn details(world: World, number: Int) -> Details {
 }
 
 test "the details say when an aircraft lands, how long it waits, and whose queue it's in" {
-  world = with_wind_held(Layout.first(), 1)
+  world = held_world(hour)
   expect details(world, 24).queue == Queue { ahead: 0, leader: 23, leader_callsign: "Gull 24" }
   expect details(world, 45) == Details {
     ticket: 44,
@@ -25,7 +19,7 @@ test "the details say when an aircraft lands, how long it waits, and whose queue
     doing: "inbound",
     moved_up: -3,
     runway: "24",
-    lands_at: 3600 + 30 * 60 + 42,
+    lands_at: at(1, 30, 42),
     laps: 2,
     wait: 13 * 60 + 33,
     queue: Queue { ahead: 26, leader: 23, leader_callsign: "Gull 24" },
@@ -37,7 +31,7 @@ test "the details say when an aircraft lands, how long it waits, and whose queue
 test "one long route makes a queue, whose leader doesn't wait at all" {
   var layout = Layout.first()
   sketch.add_route(edit layout, [vec2(-80, -48), vec2(20, -48), vec2(60, -30), vec2(48, -6)])
-  world = with_wind_held(layout, 2)
+  world = held_world(2 * hour, layout: layout)
   expect world.tower.waits.mean() == 10 * 60 + 21
   (swan, condor) = (details(world, 99), details(world, 71))
   expect swan.callsign == "Swan 99" and swan.laps == 4 and swan.wait == 21 * 60 + 53
@@ -47,7 +41,7 @@ test "one long route makes a queue, whose leader doesn't wait at all" {
 
 test "an aircraft keeps its details while it rolls out, though others land behind it" {
   layout = Layout.first()
-  var world = with_wind_held(layout, 1)
+  var world = held_world(hour)
   on_final = details(world, 24)
   expect on_final.moved_up == 2
   while world.now() < on_final.lands_at { world.tick(layout) }
