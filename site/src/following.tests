@@ -2,7 +2,7 @@
 import shading { Vec2, vec2 }
 import test_tabs { BrowserTab, css, wait }
 import ./app
-import ./air/evenings { held_world, hour }
+import ./air/evenings { held_world, hour, landing_of, ticket_of }
 import ./air/layout { Layout }
 import ./air/path { Path }
 import ./air/world { World }
@@ -103,9 +103,8 @@ test "Escape closes the menu or the help, and only then lets go" {
   expect picked(tab) == []
 }
 
-// A callsign's number is one more than its ticket.
-fn place_of_number(number: Int, world: World) -> Vec2 {
-  place_of(world.tower.flights[number - 1], world)
+fn place_of_callsign(callsign: Str, world: World) -> Vec2 {
+  place_of(world.tower.flights[ticket_of(callsign, world)], world)
 }
 
 const too_short = "Press and drag to draw."
@@ -117,7 +116,7 @@ test "a click picks the nearest aircraft with any tool but Erase, and does nothi
   world = held_world(hour)
 
   // These two are 17 pixels apart on final.
-  (first, second) = (place_of_number(24, world), place_of_number(25, world))
+  (first, second) = (place_of_callsign("Gull 24", world), place_of_callsign("Gull 25", world))
   for tool in ["Route", "Loop", "Runway", "Shape"] {
     for (share, callsign) in [(F32(0.4), "Gull 24"), (0.6, "Gull 25")] {
       stroke(tab, tool, [first.mix(second, share)])
@@ -130,7 +129,7 @@ test "a click picks the nearest aircraft with any tool but Erase, and does nothi
 
   // Gull 39 is in its loop.
   tab.press("escape")
-  stroke(tab, "Erase", [place_of_number(39, world)])
+  stroke(tab, "Erase", [place_of_callsign("Gull 39", world)])
   expect picked(tab) == [] and tab.is_enabled("Undo")
 }
 
@@ -139,7 +138,7 @@ test "a click that misses by over 20 pixels, or a drag, acts as it would in an e
   tab = open_world()
   play_until_hour(tab, 1)
   world = held_world(hour)
-  tern = place_of_number(46, world)
+  tern = place_of_callsign("Tern 46", world)
   stroke(tab, "Route", [tern + vec2(19, 0) / 7])
   expect picked(tab) == ["Tern 46"] and not tab.is_visible(too_short)
   tab.press("escape")
@@ -192,9 +191,9 @@ pub fn is_drawn(tab: BrowserTab, path: Path) -> Bool {
   points.count(at => is_green(tab, at)) >= 8
 }
 
-pub fn way_of(number: Int, world: World) -> List<Path> {
-  place = world.tower.place_of(number - 1) else panic("it has landed")
-  world.tower.flights[number - 1].way_ahead(world.tower.line.slots[place].lands_at)
+pub fn way_of(callsign: Str, world: World) -> List<Path> {
+  ticket = ticket_of(callsign, world)
+  world.tower.flights[ticket].way_ahead(landing_of(ticket, world))
 }
 
 test "the picked aircraft is ringed, and its way ahead follows the plan and outlasts the chart" {
@@ -204,9 +203,10 @@ test "the picked aircraft is ringed, and its way ahead follows the plan and outl
   var world = held_world(hour)
   pick_in_line(tab, "Tern 46")
   take_picture(tab)
-  (tern, leg) = (place_of_number(46, world), world.tower.flights[45].leg)
+  (tern, leg) =
+    (place_of_callsign("Tern 46", world), world.tower.flights[ticket_of("Tern 46", world)].leg)
   ring = [vec2(2.2, 0), vec2(-2.2, 0), vec2(0, 2.2), vec2(0, -2.2)].map(offset => tern + offset)
-  [loop_flown, arc_to_24, _] = way_of(46, world) else panic("it has a lap to come")
+  [loop_flown, arc_to_24, _] = way_of("Tern 46", world) else panic("it has a lap to come")
   expect ring.all(at => is_green(tab, at))
   expect [leg.rest_from(3600.5), loop_flown, arc_to_24].all(path => is_drawn(tab, path))
   expect not is_green(tab, leg.pose_at(3550.0).at)
@@ -218,10 +218,11 @@ test "the picked aircraft is ringed, and its way ahead follows the plan and outl
   world.wind.bearing = 60
   world.choose_runway(Layout.first())
   expect card(tab)[3] == "06" and not is_drawn(tab, arc_to_24)
-  expect way_of(46, world).all(path => is_drawn(tab, path)) and is_drawn(tab, leg.rest_from(3600.5))
+  expect way_of("Tern 46", world).all(path => is_drawn(tab, path))
+    and is_drawn(tab, leg.rest_from(3600.5))
 
   tab.press("escape")
   take_picture(tab)
   expect not ring.any(at => is_green(tab, at))
-  expect not way_of(46, world).any(path => is_drawn(tab, path))
+  expect not way_of("Tern 46", world).any(path => is_drawn(tab, path))
 }

@@ -1,7 +1,7 @@
 // Giving an aircraft one more lap from its card.
 import test_tabs { BrowserTab, css, wait }
 import ./app
-import ./air/evenings { held_world, hour }
+import ./air/evenings { held_world, hour, ticket_of }
 import ./call_in { called, end_of_line, landing_time, open_at_hour }
 import ./following { is_drawn, picked, way_of }
 import ./looking { card, pick_in_line, take_picture }
@@ -14,10 +14,10 @@ test "a lap shows on the card and in the way ahead, and can't be given twice or 
   set_time_limit(15m)
   tab = open_at_hour(1)
   var world = held_world(hour)
-  expect world.tower.give_lap(43)
+  expect world.tower.give_lap(ticket_of("Petrel 44", world))
 
   // The final is the same either way, and the string of lights hides much of it.
-  [loop_flown, arc, _] = way_of(44, world) else panic("it has a lap to come")
+  [loop_flown, arc, _] = way_of("Petrel 44", world) else panic("it has a lap to come")
 
   pick_in_line(tab, "Petrel 44")
   take_picture(tab)

@@ -1,7 +1,7 @@
 // Following an aircraft in a small window.
 import test_tabs { BoundingBox, BrowserTab, css, wait }
 import ./app
-import ./air/evenings { held_world, hour }
+import ./air/evenings { held_world, hour, ticket_of }
 import ./looking { card, open_world, pick_in_line, place_of, play_until_hour }
 
 with test_tabs
@@ -29,7 +29,7 @@ test "a tap on an aircraft shows its card, and a drag that starts on one draws a
   set_time_limit(8m)
   tab = open_phone()
   world = held_world(hour)
-  at = place_of(world.tower.flights[44], world)
+  at = place_of(world.tower.flights[ticket_of("Condor 45", world)], world)
   (x, y) = (195 + F64(at.x) * 3.9, 400 + F64(at.y) * 3.9)
   tab.finger_down(css("#map"), x, y)
   tab.finger_up()
@@ -51,7 +51,7 @@ test "the tap that brings up the card doesn't press the button that appears unde
   set_time_limit(8m)
   tab = open_phone()
   world = held_world(hour)
-  at = place_of(world.tower.flights[44], world)
+  at = place_of(world.tower.flights[ticket_of("Condor 45", world)], world)
   pick_in_line(tab, "Condor 45")
   button = tab.bounding_box("Call in")
   (x, y) = (button.x + button.width / 2, button.y + button.height / 2)

@@ -1,7 +1,7 @@
 // How long the string pauses when it moves from one runway to another.
 import math { tau }
 import shading { Vec2, vec2 }
-import ./evenings { at, end_of_line, held_and_watched, held_world, hour, swing_wind }
+import ./evenings { at, end_of_line, held_and_watched, held_world, hour, swing_wind, ticket_of }
 import ./layout { Layout }
 import ./parts
 import ./path { Path, Pose }
@@ -235,6 +235,6 @@ test "a changeover is counted down to the last landing on the old runway" {
   }
 
   expect world.now() == at(1, 22, 52) and world.tower.line.latest?.lands_at == world.now()
-  expect world.tower.flights[40].leg.stage == :landed
-  expect world.tower.flights[40].approach == runway_24()
+  tern = world.tower.flights[ticket_of("Tern 41", world)]
+  expect tern.leg.stage == :landed and tern.approach == runway_24()
 }

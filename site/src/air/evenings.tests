@@ -1,4 +1,5 @@
 // Helpers for tests that start from the opening world, some way into its evening.
+import ../page/strips
 import ./layout { Layout }
 import ./watch { Notebook }
 import ./world { World }
@@ -29,3 +30,12 @@ pub fn swing_wind(edit world: World, bearing: F32) {
 }
 
 pub fn end_of_line(world: World) -> Int? { world.tower.line.slots.last()?.lands_at }
+
+// Tests name an aircraft as the page does, and this finds the ticket by which the tower knows it.
+pub fn ticket_of(callsign: Str, world: World) -> Int {
+  flights = world.tower.flights.values()
+  found = flights.first_where(flight => strips.callsign(flight.ticket, flight.weight) == callsign)
+  found?.ticket else panic("{callsign} isn't on the map")
+}
+
+pub fn landing_of(ticket: Int, world: World) -> Int { world.tower.line.lands_at(ticket) }
