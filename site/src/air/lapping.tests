@@ -1,6 +1,6 @@
 // Giving an aircraft one more lap.
 import ../rules/line { Arrival }
-import ../rules/sequencer { outcomes }
+import ../rules/sequencer { every_order }
 import ../rules/wake { Weight }
 import ./evenings {
   at, end_of_line, held_and_watched, held_world, hour, landing_of, swing_wind, ticket_of,
@@ -139,7 +139,7 @@ fn soonest_despite_lap(tower: Tower, called: Int, lapping: Int) -> Int? {
     Arrival { ..arrival, ready_at: arrival.ready_at + laps * flight.hold.lap_seconds() }
   })
 
-  outcomes(tower.line, called, [], arrivals).min()?.0
+  every_order(tower.line, arrivals).map(order => order.lands_at(called)).min()
 }
 
 test "a lap is refused for a call's sake only if every order would delay the called aircraft" (

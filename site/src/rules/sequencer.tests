@@ -13,22 +13,23 @@ fn tickets(line: Line) -> List<Int> { line.slots.map(slot => slot.arrival.ticket
 
 fn end_of(line: Line) -> Int { line.slots.last()?.lands_at else 0 }
 
-// Tries every order that starts with `placed`, and leaves it to the line to refuse the unfair ones.
-fn soonest_end(line: Line, placed: [Arrival], rest: [Arrival]) -> Int? {
+// The line as it would be after each order of `rest` that it takes, behind those that are `placed`.
+// This tries them all, and leaves it to the line to refuse the unfair ones.
+pub fn every_order(line: Line, rest: [Arrival], placed: [Arrival] = []) -> List<Line> {
   if rest.is_empty() {
     var trial = copy line
-    return if trial.replan(placed) { end_of(trial) } else { none }
+    return if trial.replan(placed) { [trial] } else { [] }
   }
 
-  var ends = List<Int>()
+  var lines = List<Line>()
   for i, arrival in rest {
-    if soonest_end(line, placed + [arrival], rest[..i] + rest[i + 1..]) is some(end) {
-      ends.push(end)
-    }
+    lines += every_order(line, rest[..i] + rest[i + 1..], placed: placed + [arrival])
   }
 
-  ends.min()
+  lines
 }
+
+fn soonest_end(line: Line) -> Int? { every_order(line, line.open_arrivals()).map(end_of).min() }
 
 test "light aircraft go ahead of heavy ones" {
   var line = line_of([(:heavy, 10), (:light, 10), (:heavy, 10), (:light, 10)])
@@ -53,7 +54,7 @@ type UpToSix = Int where 0 <= it <= 6
 
 test "no order ends sooner" (aircraft: [(Weight, u8); 6], count: UpToSix) {
   var line = line_of(aircraft[..count])
-  soonest = soonest_end(line, [], line.open_arrivals())
+  soonest = soonest_end(line)
   sequence(edit line)
   expect end_of(line) == soonest
 }
@@ -70,7 +71,7 @@ test "nor does one behind aircraft that have been reordered, and have then been 
   }
 
   for (weight, delay) in aircraft[8..] { line.join(weight, line.now + Int(delay) * 3) }
-  soonest = soonest_end(line, [], line.open_arrivals())
+  soonest = soonest_end(line)
   sequence(edit line)
   expect end_of(line) == soonest
 }
@@ -81,27 +82,13 @@ fn outcome(line: Line, called: Int) -> (Int, Int) {
   (slot.lands_at, end_of(line))
 }
 
-// The outcome of every order that starts with `placed`, and that the line takes.
-pub fn outcomes(line: Line, called: Int, placed: [Arrival], rest: [Arrival]) -> List<(Int, Int)> {
-  if rest.is_empty() {
-    var trial = copy line
-    return if trial.replan(placed) { [outcome(trial, called)] } else { [] }
-  }
-
-  var all = List<(Int, Int)>()
-  for i, arrival in rest {
-    all += outcomes(line, called, placed + [arrival], rest[..i] + rest[i + 1..])
-  }
-
-  all
-}
-
 fn expect_best_for_each_call(line: Line) {
   open = line.open_arrivals()
+  orders = every_order(line, open)
   for called in open.map(arrival => arrival.ticket) {
     var planned = copy line
     expect planned.replan(best_order(line, open, called))
-    expect outcome(planned, called) == outcomes(line, called, [], open).min()
+    expect outcome(planned, called) == orders.map(order => outcome(order, called)).min()
   }
 }
 
