@@ -3,9 +3,8 @@ import test_tabs { BrowserTab, TestColor, css, open_tab, wait }
 import ./air/layout { Layout }
 import ./air/path { Path }
 import ./air/world { World }
-import ./looking {
-  clock_seconds, color_on_map, open_world, place_of, play_for, take_picture, world_shown,
-}
+import ./helpers/clock { clock_seconds, open_world, play_for, world_shown }
+import ./helpers/on_map { color_on_map, place_of, take_picture }
 import ./picture/aircraft
 import ./picture/spotter
 import ./rules/wake { Weight }

@@ -1,13 +1,12 @@
 // What the controls do, as told by the page's own words.
 import test_tabs { BrowserTab, css, open_tab, wait }
 import ./app
-import ./looking { clock_seconds, open_world, play_for, play_until_hour, world_shown }
+import ./helpers/clock {
+  clock_seconds, open_at_hour, open_world, play_for, play_until_hour, world_shown,
+}
+import ./helpers/panels { empty_sky, swing_wind_to, wind_and_runway }
 
 with test_tabs
-
-const empty_sky = "The sky is empty. Draw a route, or turn up the traffic."
-
-fn wind_and_runway(tab: BrowserTab) -> List<Text> { tab.texts(css("#wind, #runway")) }
 
 test "swinging the wind changes the runway" {
   set_time_limit(8m)
@@ -28,10 +27,9 @@ test "swinging the wind changes the runway" {
 
 test "the panel says how long the string will take to change over" {
   set_time_limit(8m)
-  tab = open_world()
-  play_until_hour(tab, 1)
+  tab = open_at_hour(1)
   expect not tab.screen().contains("Changing over")
-  for _ in 0..18 { tab.press_in(css("#dial"), "left") }
+  swing_wind_to(tab, 60)
   expect wind_and_runway(tab) == ["060°", "06"] and tab.is_visible("Changing over: 23 min")
   play_for(tab, 200ms)
   expect not tab.screen().contains("Changing over")

@@ -2,7 +2,8 @@
 import shading { Vec2, vec2 }
 import test_tabs { BrowserTab, css }
 import ./app
-import ./looking { color_on_map, open_world, start_stroke, stroke, take_picture }
+import ./helpers/clock { open_world }
+import ./helpers/on_map { color_on_map, start_stroke, stroke, take_picture }
 
 with test_tabs
 

@@ -3,7 +3,9 @@ import shading { Vec2, vec2 }
 import test_tabs { BrowserTab, css, open_blank_tab, open_tab, wait }
 import ./app
 import ./air/layout { Layout }
-import ./looking { open_world, play_for, point_on_map, start_stroke, stroke, world_shown }
+import ./helpers/clock { open_world, play_for, world_shown }
+import ./helpers/edits { open_with_five_runways, runway_count, undo_all }
+import ./helpers/on_map { point_on_map, start_stroke, stroke }
 import ./page/commands
 import ./page/strips { strips }
 
@@ -76,16 +78,6 @@ test "a click that trembles moves nothing" {
   expect tab.is_disabled("Undo")
 }
 
-pub fn runway_count(tab: BrowserTab) -> Int { tab.count(css("#dial .runway")) }
-
-// The opening airspace has three runways, and no flower has more than four.
-pub fn open_with_five_runways() -> BrowserTab {
-  tab = open_tab("/")
-  for y in [F32(-12), 12] { stroke(tab, "Runway", [vec2(15, y), vec2(7, y)]) }
-  expect runway_count(tab) == 5
-  tab
-}
-
 fn hold_down(tab: BrowserTab, key: Str, repeats: Int) {
   tab.key_down(key)
   for _ in 0..repeats { tab.key_repeat(key) }
@@ -100,17 +92,6 @@ test "a drawing can be had back after a key is held down for a few seconds" {
     expect tab.is_enabled("Undo")
     tab.press("control+z")
   }
-}
-
-// Undoes everything, and returns how many steps that took.
-pub fn undo_all(tab: BrowserTab) -> Int {
-  var steps = 0
-  while tab.is_enabled("Undo") {
-    tab.press("control+z")
-    steps += 1
-  }
-
-  steps
 }
 
 test "a key that's held down does no more than one that's pressed, but for Undo and Redo" {

@@ -1,9 +1,9 @@
 // Every panel is inside the window and clear of the others.
 import test_tabs { BoundingBox, BrowserTab, css }
 import ./app
-import ./call_in { open_at_hour }
-import ./looking { open_world, pick_in_line, play_until_hour }
-import ./phone { airport_in }
+import ./helpers/clock { open_at_hour, open_world, play_until_hour }
+import ./helpers/on_map { airport_in }
+import ./helpers/panels { pick_in_line }
 
 with test_tabs
 

@@ -1,19 +1,16 @@
 // Picking an aircraft, and what its card says.
-import shading { Vec2, vec2 }
-import test_tabs { BrowserTab, css, wait }
+import shading { vec2 }
+import test_tabs { css, wait }
 import ./app
-import ./air/evenings { held_world, hour, landing_of, ticket_of }
+import ./air/evenings { held_world, hour, ticket_of }
 import ./air/layout { Layout }
-import ./air/path { Path }
-import ./air/world { World }
-import ./looking {
-  card, clock_seconds, color_on_map, open_world, pick_in_line, place_of, start_stroke,
-  play_until_hour, stroke, take_picture,
+import ./helpers/clock { clock_seconds, open_at_hour, open_world, play_until_hour }
+import ./helpers/on_map {
+  is_drawn, is_green, place_of_callsign, start_stroke, stroke, take_picture, way_of,
 }
+import ./helpers/panels { Card, card, pick_in_line, picked, swing_wind_to }
 
 with test_tabs
-
-pub fn picked(tab: BrowserTab) -> List<Text> { tab.texts(css("#card h2")) }
 
 test "the keys step along the line and stop at its ends, and the card tells of each aircraft" {
   set_time_limit(8m)
@@ -27,12 +24,21 @@ test "the keys step along the line and stop at its ends, and the card tells of e
   }
 
   pick_in_line(tab, "Condor 45")
-  expect card(tab) == ["heavy", "inbound", "−3", "24", "1:30:42", "13:33", "2"]
+  expect card(tab) == Card {
+    size: "heavy",
+    stage: "inbound",
+    moved: "−3",
+    runway: "24",
+    lands: "1:30:42",
+    wait: "13:33",
+    laps: "2",
+  }
+
   expect tab.texts(css("#queue")) == ["26 ahead in a queue led by Gull 24"]
   tab.press("[")
   expect tab.texts(css("#queue")) == ["25 ahead in a queue led by Gull 24"]
   for _ in 0..10 { tab.press("]") }
-  expect card(tab)[4] == "1:36:02"
+  expect card(tab).lands == "1:36:02"
 
   tab.press("escape")
   expect picked(tab) == []
@@ -50,31 +56,29 @@ test "a long route shows in the mean wait, and the card leads to the aircraft at
   play_until_hour(tab, 2)
   expect tab.texts(css("#mean-wait")) == ["10:21"]
   pick_in_line(tab, "Swan 99")
-  expect card(tab)[5..] == ["21:53", "4"]
+  expect card(tab) is Card { wait: "21:53", laps: "4", .. }
   expect tab.texts(css("#queue")) == ["26 ahead in a queue led by Condor 71"]
   tab.click(css("#queue button"))
-  expect picked(tab) == ["Condor 71"] and card(tab)[5] == "0:00"
+  expect picked(tab) == ["Condor 71"] and card(tab).wait == "0:00"
   expect tab.is_visible("Leads its queue")
 }
 
 test "an aircraft keeps its card as it rolls out, and is let go when it leaves the map" {
   set_time_limit(8m)
-  tab = open_world()
-  play_until_hour(tab, 1)
+  tab = open_at_hour(1)
   tab.press("]")
   before = card(tab)
   tab.press("p")
   wait(10ms)
   tab.press("[")
-  expect picked(tab) == ["Gull 24"] and card(tab)[1] == "landed" and card(tab)[2..] == before[2..]
+  expect picked(tab) == ["Gull 24"] and card(tab) == Card { ..before, stage: "landed" }
   wait(20ms)
   expect clock_seconds(tab) > 3600 + 210 and picked(tab) == []
 }
 
 test "the next after one that has landed is the first in line, and the card hides with the panels" {
   set_time_limit(8m)
-  tab = open_world()
-  play_until_hour(tab, 1)
+  tab = open_at_hour(1)
   for key in ["]", "p"] { tab.press(key) }
   wait(10ms)
   for key in ["p", "]"] { tab.press(key) }
@@ -87,8 +91,7 @@ test "the next after one that has landed is the first in line, and the card hide
 
 test "Escape closes the menu or the help, and only then lets go" {
   set_time_limit(8m)
-  tab = open_world()
-  play_until_hour(tab, 1)
+  tab = open_at_hour(1)
   tab.press("]")
   tab.click("More")
   expect tab.is_visible("Clear the trails")
@@ -103,16 +106,11 @@ test "Escape closes the menu or the help, and only then lets go" {
   expect picked(tab) == []
 }
 
-fn place_of_callsign(callsign: Str, world: World) -> Vec2 {
-  place_of(world.tower.flights[ticket_of(callsign, world)], world)
-}
-
 const too_short = "Press and drag to draw."
 
 test "a click picks the nearest aircraft with any tool but Erase, and does nothing else" {
   set_time_limit(8m)
-  tab = open_world()
-  play_until_hour(tab, 1)
+  tab = open_at_hour(1)
   world = held_world(hour)
 
   // These two are 17 pixels apart on final.
@@ -135,8 +133,7 @@ test "a click picks the nearest aircraft with any tool but Erase, and does nothi
 
 test "a click that misses by over 20 pixels, or a drag, acts as it would in an empty sky" {
   set_time_limit(8m)
-  tab = open_world()
-  play_until_hour(tab, 1)
+  tab = open_at_hour(1)
   world = held_world(hour)
   tern = place_of_callsign("Tern 46", world)
   stroke(tab, "Route", [tern + vec2(19, 0) / 7])
@@ -155,8 +152,7 @@ test "a click that misses by over 20 pixels, or a drag, acts as it would in an e
 
 test "the keyboard's pen picks only if it's lifted where it was put down" {
   set_time_limit(8m)
-  tab = open_world()
-  play_until_hour(tab, 1)
+  tab = open_at_hour(1)
 
   // The pen goes to the threshold, which Gull 24 has nearly reached.
   tab.focus(css("#map"))
@@ -168,8 +164,7 @@ test "the keyboard's pen picks only if it's lifted where it was put down" {
 
 test "a row of the board picks its aircraft, which is marked there however far off it is" {
   set_time_limit(8m)
-  tab = open_world()
-  play_until_hour(tab, 1)
+  tab = open_at_hour(1)
   marked = css(".board [aria-pressed=true] .callsign")
   expect tab.texts(marked) == []
   tab.click(css(".callsign", text: "Swan 22"))
@@ -180,26 +175,9 @@ test "a row of the board picks its aircraft, which is marked there however far o
   expect tab.texts(marked) == ["Condor 45"] and board.y < row.y < board.y + 20
 }
 
-fn is_green(tab: BrowserTab, at: Vec2) -> Bool {
-  color = color_on_map(tab, at)
-  color.g > 200 and color.g > color.r + 40 and color.g > color.b + 40
-}
-
-// Another aircraft may hide a point or two.
-pub fn is_drawn(tab: BrowserTab, path: Path) -> Bool {
-  points = path.resampled(path.length() / 10)
-  points.count(at => is_green(tab, at)) >= 8
-}
-
-pub fn way_of(callsign: Str, world: World) -> List<Path> {
-  ticket = ticket_of(callsign, world)
-  world.tower.flights[ticket].way_ahead(landing_of(ticket, world))
-}
-
 test "the picked aircraft is ringed, and its way ahead follows the plan and outlasts the chart" {
   set_time_limit(15m)
-  tab = open_world()
-  play_until_hour(tab, 1)
+  tab = open_at_hour(1)
   var world = held_world(hour)
   pick_in_line(tab, "Tern 46")
   take_picture(tab)
@@ -212,12 +190,12 @@ test "the picked aircraft is ringed, and its way ahead follows the plan and outl
   expect not is_green(tab, leg.pose_at(3550.0).at)
 
   // Runway 06 is the far end of 24, which is all that a blank sky keeps.
-  for _ in 0..18 { tab.press_in(css("#dial"), "left") }
+  swing_wind_to(tab, 60)
   tab.press("b")
   take_picture(tab)
   world.wind.bearing = 60
   world.choose_runway(Layout.first())
-  expect card(tab)[3] == "06" and not is_drawn(tab, arc_to_24)
+  expect card(tab).runway == "06" and not is_drawn(tab, arc_to_24)
   expect way_of("Tern 46", world).all(path => is_drawn(tab, path))
     and is_drawn(tab, leg.rest_from(3600.5))
 

@@ -2,8 +2,8 @@
 import json
 import shading { Vec2, vec2 }
 import test_tabs { BrowserTab, css, open_tab }
-import ./air/saved { SavedLayout }
 import ./app
+import ./air/saved { SavedLayout }
 
 with test_tabs
 

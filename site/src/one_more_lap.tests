@@ -2,9 +2,9 @@
 import test_tabs { BrowserTab, css, wait }
 import ./app
 import ./air/evenings { held_world, hour, ticket_of }
-import ./call_in { called, end_of_line, landing_time, open_at_hour }
-import ./following { is_drawn, picked, way_of }
-import ./looking { card, pick_in_line, take_picture }
+import ./helpers/clock { open_at_hour }
+import ./helpers/on_map { is_drawn, take_picture, way_of }
+import ./helpers/panels { Card, called, card, end_of_line, pick_in_line, picked, swing_wind_to }
 
 with test_tabs
 
@@ -21,11 +21,13 @@ test "a lap shows on the card and in the way ahead, and can't be given twice or 
 
   pick_in_line(tab, "Petrel 44")
   take_picture(tab)
-  expect card(tab)[4..] == ["1:25:52", "2:14", "0"] and not tab.is_visible(given)
+  expect card(tab) is Card { lands: "1:25:52", wait: "2:14", laps: "0", .. }
+    and not tab.is_visible(given)
   expect not is_drawn(tab, loop_flown)
   tab.click("One more lap")
   take_picture(tab)
-  expect card(tab)[4..] == ["1:29:42", "6:04", "1"] and tab.is_visible(given)
+  expect card(tab) is Card { lands: "1:29:42", wait: "6:04", laps: "1", .. }
+    and tab.is_visible(given)
   expect is_drawn(tab, loop_flown) and is_drawn(tab, arc)
   expect tab.is_disabled("One more lap") and tab.is_disabled("Undo")
   expect tab.stored(:local, "airspace") is none
@@ -38,12 +40,13 @@ test "the keyboard gives a lap, the board shows the new plan, and the keys go on
   set_time_limit(8m)
   tab = open_at_hour(1)
   pick_in_line(tab, "Tern 52")
-  expect landing_time(tab) == "1:35:02" and marked_move(tab) == ["+1"]
+  expect card(tab).lands == "1:35:02" and marked_move(tab) == ["+1"]
   tab.focus("Close")
   tab.press("tab")
   expect tab.is_focused("One more lap")
   tab.press("enter")
-  expect card(tab)[4..] == ["1:40:24", "5:23", "1"] and marked_move(tab) == [""]
+  expect card(tab) is Card { lands: "1:40:24", wait: "5:23", laps: "1", .. }
+    and marked_move(tab) == [""]
   tab.press("]")
   expect picked(tab) == ["Tern 52"]
   tab.press("[")
@@ -54,7 +57,7 @@ test "the card says why an aircraft can't be given a lap" {
   set_time_limit(8m)
   tab = open_at_hour(1)
   pick_in_line(tab, "Gull 39")
-  expect card(tab)[1] == "level 1" and tab.is_disabled("One more lap")
+  expect card(tab).stage == "level 1" and tab.is_disabled("One more lap")
   expect tab.is_visible("It's cleared, so it can't be given a lap.")
 
   pick_in_line(tab, "Tern 52")
@@ -78,11 +81,11 @@ test "the card keeps the lap when the wind swings" {
   set_time_limit(8m)
   tab = open_at_hour(1)
   pick_in_line(tab, "Gull 49")
-  expect card(tab)[6] == "1"
+  expect card(tab).laps == "1"
   tab.click("One more lap")
-  expect card(tab)[6] == "2" and landing_time(tab) == "1:38:17"
-  for _ in 0..18 { tab.press_in(css("#dial"), "left") }
-  expect card(tab)[3] == "06" and card(tab)[6].to_int() is some(laps) and laps >= 2
+  expect card(tab).laps == "2" and card(tab).lands == "1:38:17"
+  swing_wind_to(tab, 60)
+  expect card(tab).runway == "06" and card(tab).laps.to_int() is some(laps) and laps >= 2
   expect tab.is_visible(given)
 }
 
@@ -90,17 +93,17 @@ test "a lap outlasts letting go, and the card tells of it until the aircraft lea
   set_time_limit(8m)
   tab = open_at_hour(2)
   pick_in_line(tab, "Tern 87")
-  expect landing_time(tab) == "2:27:25"
+  expect card(tab).lands == "2:27:25"
   tab.click("One more lap")
-  expect landing_time(tab) == "2:28:37" and end_of_line(tab) == "2:40:27"
+  expect card(tab).lands == "2:28:37" and end_of_line(tab) == "2:40:27"
   tab.click("Close")
   tab.press("p")
   wait(100ms)
   pick_in_line(tab, "Tern 87")
-  while card(tab)[1] != "landed" {
+  while card(tab).stage != "landed" {
     expect tab.is_visible(given)
     wait(10ms)
   }
 
-  expect landing_time(tab) >= "2:28:37" and tab.is_visible(given)
+  expect card(tab).lands >= "2:28:37" and tab.is_visible(given)
 }

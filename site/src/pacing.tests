@@ -1,9 +1,8 @@
 // What ends a time-lapse, and what only puts it off.
 import test_tabs { BrowserTab, wait }
 import ./app
-import ./call_in { open_at_hour }
-import ./following { picked }
-import ./looking { clock_seconds, open_world, pick_in_line }
+import ./helpers/clock { clock_seconds, open_at_hour, open_world }
+import ./helpers/panels { pick_in_line, picked }
 import ./page/state { Pace }
 
 with test_tabs

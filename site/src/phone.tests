@@ -1,28 +1,19 @@
 // Following an aircraft in a small window.
-import test_tabs { BoundingBox, BrowserTab, css, wait }
+import test_tabs { BrowserTab, css, wait }
 import ./app
 import ./air/evenings { held_world, hour, ticket_of }
-import ./looking { card, open_world, pick_in_line, place_of, play_until_hour }
+import ./helpers/clock { open_at_hour }
+import ./helpers/on_map { airport_in, place_of }
+import ./helpers/panels { Card, card, pick_in_line }
 
 with test_tabs
 
 // The window's width spans 100 miles, and the airport is in the middle of it.
 fn open_phone() -> BrowserTab {
-  tab = open_world()
-  play_until_hour(tab, 1)
+  tab = open_at_hour(1)
   tab.resize(390, 800)
   wait(100ms)
   tab
-}
-
-pub fn airport_in(width: Int, height: Int) -> BoundingBox {
-  runway = F64(min(width, height)) * 0.07
-  BoundingBox {
-    x: (F64(width) - runway) / 2,
-    y: (F64(height) - runway) / 2,
-    width: runway,
-    height: runway,
-  }
 }
 
 test "a tap on an aircraft shows its card, and a drag that starts on one draws a route" {
@@ -33,7 +24,7 @@ test "a tap on an aircraft shows its card, and a drag that starts on one draws a
   (x, y) = (195 + F64(at.x) * 3.9, 400 + F64(at.y) * 3.9)
   tab.finger_down(css("#map"), x, y)
   tab.finger_up()
-  expect tab.texts(css("#card h2")) == ["Condor 45"] and card(tab)[4] == "1:30:42"
+  expect tab.texts(css("#card h2")) == ["Condor 45"] and card(tab).lands == "1:30:42"
   expect not tab.screen().contains("draw") and tab.is_disabled("Undo")
 
   // All of the card shows, with no scrolling.
@@ -44,7 +35,7 @@ test "a tap on an aircraft shows its card, and a drag that starts on one draws a
   tab.finger_down(css("#map"), x, y)
   for step in 1..=4 { tab.finger_move(css("#map"), x, y + F64(step) * 30) }
   tab.finger_up()
-  expect card(tab) == [] and tab.is_enabled("Undo")
+  expect not tab.is_visible(css("#card")) and tab.is_enabled("Undo")
 }
 
 test "the tap that brings up the card doesn't press the button that appears under it" {
@@ -75,7 +66,7 @@ test "a tap gives a lap, and all of the card still shows, clear of the airport a
   pick_in_line(tab, "Tern 52")
   button = tab.bounding_box("One more lap")
   tab.tap("One more lap")
-  expect card(tab)[4..] == ["1:40:24", "5:23", "1"]
+  expect card(tab) is Card { lands: "1:40:24", wait: "5:23", laps: "1", .. }
   expect tab.has_text(css("#card"), "It was given one more lap")
 
   // Nothing else has moved under the finger.

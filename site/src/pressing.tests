@@ -2,8 +2,9 @@
 import test_tabs { BrowserTab, css }
 import ./app
 import ./air/layout { Layout }
-import ./call_in { open_at_hour }
-import ./looking { drag_pixels, saved_layout }
+import ./helpers/clock { open_at_hour }
+import ./helpers/edits { saved_layout }
+import ./helpers/on_map { drag_pixels }
 
 with test_tabs
 

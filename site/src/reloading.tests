@@ -2,8 +2,7 @@
 import test_tabs { BrowserTab, open_blank_tab, open_tab }
 import ./app
 import ./air/layout { Layout }
-import ./editing { open_with_five_runways, runway_count, undo_all }
-import ./looking { saved_layout }
+import ./helpers/edits { open_with_five_runways, runway_count, saved_layout, undo_all }
 
 with test_tabs
 

@@ -3,15 +3,17 @@ import shading { direction, random, vec2 }
 import test_tabs { BrowserTab }
 import ./app
 import ./air/layout { Layout }
-import ./call_in { end_of_line, landing_time, open_at_hour }
-import ./looking { drag_pixels, pick_in_line, saved_layout, stroke }
+import ./helpers/clock { open_at_hour }
+import ./helpers/edits { saved_layout }
+import ./helpers/on_map { drag_pixels, stroke }
+import ./helpers/panels { card, end_of_line, pick_in_line }
 
 with test_tabs
 
 // When Tern 42 lands, when the line ends, and whether anything is changing over.
 fn plan(tab: BrowserTab) -> (Text, Text, Bool) {
   pick_in_line(tab, "Tern 42")
-  (landing_time(tab), end_of_line(tab), tab.screen().contains("Changing over"))
+  (card(tab).lands, end_of_line(tab), tab.screen().contains("Changing over"))
 }
 
 const untouched: (Text, Text, Bool) = ("1:23:52", "1:36:02", false)
