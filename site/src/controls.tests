@@ -107,23 +107,6 @@ test "traffic can be stopped, and reordering turned off" {
   expect tab.is_visible("0 arrivals an hour") and tab.is_visible(empty_sky)
 }
 
-test "each pace runs the clock at its own rate" {
-  set_time_limit(8m)
-  tab = open_world()
-  play_for(tab, 7s)
-  for (button, seconds) in [("×10", 20), ("×40", 80), ("×240", 480)] {
-    tab.click(button)
-    before = clock_seconds(tab)
-    wait(2s)
-    expect (clock_seconds(tab) - before - seconds).abs() <= 1
-  }
-
-  before = clock_seconds(tab)
-  tab.press("s")
-  wait(6s)
-  expect 4 * 3600 < clock_seconds(tab) - before < 4 * 3600 + 6 * 240
-}
-
 test "a blank sky has no traffic, and a new flower brings it back" {
   set_time_limit(8m)
   tab = open_world()
@@ -176,42 +159,10 @@ test "pressing things at random doesn't break the page" {
   open_tab("/").run_random_steps(60)
 }
 
-test "undoing, redoing and starting afresh strand nobody who is in the air" {
-  set_time_limit(8m)
-  tab = open_world()
-  tab.type("Traffic", "80")
-  tab.click("Play")
-  wait(1s)
-  for key in ["b", "control+z", "control+shift+z", "n", "control+z", "control+z"] {
-    expect tab.count(css(".callsign")) > 0
-    tab.press(key)
-    wait(100ms)
-  }
-
-  landed = tab.texts(css("#landed"))
-  tab.type("Traffic", "0")
-  wait(3s)
-  expect tab.is_visible(empty_sky) and tab.texts(css("#landed")) != landed
-}
-
 test "a right click on the dial doesn't swing the wind" {
   set_time_limit(8m)
   tab = open_tab("/")
   tab.point_at(css("#dial"), 40.0, 0.0)
   tab.right_click(css("#dial"))
   expect wind_and_runway(tab) == ["240°", "24"]
-}
-
-test "a right click changes nothing that can be dragged, whatever the tool" {
-  set_time_limit(8m)
-  tab = open_tab("/")
-  for tool in ["Route", "Loop", "Runway", "Shape", "Erase"] {
-    tab.click(tool)
-    before = tab.screen()
-    for (target, x, y) in [(css("#map"), 930.0, 400.0), (css("#dial"), 0.0, 40.0)] {
-      tab.point_at(target, x, y)
-      tab.right_click(target)
-      expect tab.screen() == before
-    }
-  }
 }

@@ -8,7 +8,7 @@ import ./helpers/clock { clock_seconds, open_at_hour, open_world, play_until_hou
 import ./helpers/on_map {
   is_drawn, is_green, place_of_callsign, start_stroke, stroke, take_picture, way_of,
 }
-import ./helpers/panels { Card, card, pick_in_line, picked, swing_wind_to }
+import ./helpers/panels { Card, card, expect_untouched, pick_in_line, picked, swing_wind_to }
 
 with test_tabs
 
@@ -104,6 +104,20 @@ test "Escape closes the menu or the help, and only then lets go" {
   // The pen has its own use for the key.
   tab.press_in(css("#map"), "escape")
   expect picked(tab) == []
+}
+
+test "following one aircraft after another moves nobody" {
+  set_time_limit(8m)
+  tab = open_world()
+  tab.press("p")
+  for key in ["]", "]", "]", "[", "escape", "["] {
+    wait(100ms)
+    for _ in 0..10 { tab.press(key) }
+  }
+
+  tab.press("p")
+  expect tab.is_visible(css("#card"))
+  expect_untouched(tab)
 }
 
 const too_short = "Press and drag to draw."

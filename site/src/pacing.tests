@@ -1,11 +1,28 @@
-// What ends a time-lapse, and what only puts it off.
+// How fast the clock runs, what ends a time-lapse, and what only puts it off.
 import test_tabs { BrowserTab, wait }
 import ./app
-import ./helpers/clock { clock_seconds, open_at_hour, open_world }
+import ./helpers/clock { clock_seconds, open_at_hour, open_world, play_for }
 import ./helpers/panels { pick_in_line, picked }
 import ./page/state { Pace }
 
 with test_tabs
+
+test "each pace runs the clock at its own rate" {
+  set_time_limit(8m)
+  tab = open_world()
+  play_for(tab, 7s)
+  for (button, seconds) in [("×10", 20), ("×40", 80), ("×240", 480)] {
+    tab.click(button)
+    before = clock_seconds(tab)
+    wait(2s)
+    expect (clock_seconds(tab) - before - seconds).abs() <= 1
+  }
+
+  before = clock_seconds(tab)
+  tab.press("s")
+  wait(6s)
+  expect 4 * 3600 < clock_seconds(tab) - before < 4 * 3600 + 6 * 240
+}
 
 test "×10 slows a paused time-lapse, so an aircraft can be watched, and a skip starts another" {
   set_time_limit(8m)

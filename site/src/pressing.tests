@@ -1,5 +1,5 @@
-// What a press takes when the map is zoomed in.
-import test_tabs { BrowserTab, css }
+// What a press on the map takes, and what it leaves alone.
+import test_tabs { BrowserTab, css, open_tab }
 import ./app
 import ./air/layout { Layout }
 import ./helpers/clock { open_at_hour }
@@ -47,4 +47,18 @@ test "zoomed in, a route can be pulled or erased by any dot, and a loop by its f
   expect saved_layout(tab) == Layout { ..first, routes: first.routes[1..] }
   drag_pixels(tab, "Erase", [(953, 183)])
   expect saved_layout(tab) == Layout { ..first, routes: first.routes[1..], holds: first.holds[1..] }
+}
+
+test "a right click changes nothing that can be dragged, whatever the tool" {
+  set_time_limit(8m)
+  tab = open_tab("/")
+  for tool in ["Route", "Loop", "Runway", "Shape", "Erase"] {
+    tab.click(tool)
+    before = tab.screen()
+    for (target, x, y) in [(css("#map"), 930.0, 400.0), (css("#dial"), 0.0, 40.0)] {
+      tab.point_at(target, x, y)
+      tab.right_click(target)
+      expect tab.screen() == before
+    }
+  }
 }

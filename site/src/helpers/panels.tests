@@ -1,5 +1,7 @@
 // Reading the panels, and working their controls.
 import test_tabs { BrowserTab, css }
+import ../page/strips { strips }
+import ./clock { world_shown }
 
 // ## The card
 
@@ -44,6 +46,14 @@ pub const empty_sky = "The sky is empty. Draw a route, or turn up the traffic."
 
 pub fn called(tab: BrowserTab) -> List<Text> {
   tab.texts(css(".board button:has(.called) .callsign"))
+}
+
+// The board shows the same aircraft, with the same gaps, as in a world that nobody has touched.
+pub fn expect_untouched(tab: BrowserTab) {
+  untouched = strips(world_shown(tab).tower, 24)
+  expect tab.texts(css(".callsign")) == untouched.map(strip => strip.callsign)
+  expect tab.texts(css(".gap")) == untouched.filter_map(strip => strip.gap).map(gap => "{gap} s")
+  expect tab.is_disabled("Undo")
 }
 
 // ## The wind

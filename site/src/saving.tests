@@ -1,10 +1,58 @@
-// Undo and Redo go on where they left off, after a reload or in a new tab.
-import test_tabs { BrowserTab, open_blank_tab, open_tab }
+// What a reload or another tab finds: the airspace, and its steps of Undo and Redo.
+import shading { vec2 }
+import test_tabs { BrowserTab, css, open_blank_tab, open_tab }
 import ./app
 import ./air/layout { Layout }
 import ./helpers/edits { open_with_five_runways, runway_count, saved_layout, undo_all }
+import ./helpers/on_map { stroke }
 
 with test_tabs
+
+// ## The airspace
+
+test "what has been drawn is still there after a reload" {
+  set_time_limit(8m)
+  tab = open_with_five_runways()
+  tab.reload()
+  expect runway_count(tab) == 5
+}
+
+// The dial shows the heading of each runway.
+fn runways_shown(tab: BrowserTab) -> List<Text?> {
+  List.filled_by(runway_count(tab), k => {
+    tab.attribute(css("#dial line:nth-of-type({k + 1})"), "transform")
+  })
+}
+
+test "a new visit finds the airspace as it was left, whatever the last change was" {
+  set_time_limit(8m)
+  tab = open_with_five_runways()
+  for change in ["Erase", "control+z", "control+shift+z", "n", "b"] {
+    before = runways_shown(tab)
+    if change == "Erase" { stroke(tab, "Erase", [vec2(11, 12)]) } else { tab.press(change) }
+    visit = open_tab("/")
+    expect runways_shown(tab) != before and runways_shown(visit) == runways_shown(tab)
+    visit.close()
+  }
+}
+
+test "two tabs share the airspace, and each can undo what the other did" {
+  set_time_limit(8m)
+  (first, second) = (open_with_five_runways(), open_tab("/"))
+  second.press("b")
+  expect runway_count(first) == 1
+  first.press("control+z")
+  expect runway_count(first) == 5 and runway_count(second) == 5
+}
+
+// ## Its steps
+
+test "a change that was made before a reload is still one step of Undo" {
+  tab = open_tab("/")
+  tab.press("b")
+  tab.reload()
+  expect runway_count(tab) == 1 and undo_all(tab) == 1 and runway_count(tab) == 3
+}
 
 test "a drawing that was wiped by mistake can be had back after a reload" {
   set_time_limit(8m)
@@ -134,6 +182,19 @@ test "a tab that's reloaded keeps its own steps, though another made the last ch
   desk.take_turn(0, :reload)
   expect desk.steps[0].at == 6
   desk.walk_all_steps(0)
+}
+
+// ## Storage that's damaged or full
+
+test "the page still works if what was saved is damaged, or nothing can be saved" {
+  tab = open_blank_tab()
+  tab.store(:local, "airspace", `{"routes":[],"holds":[],"runways":[]}`)
+  tab.visit("/")
+  expect runway_count(tab) == 3 and tab.is_disabled("Undo")
+  tab.set_storage_full(true)
+  tab.press("b")
+  expect runway_count(tab) == 1
+  expect tab.is_visible("This browser won't save the airspace, so it will be lost when you leave.")
 }
 
 // The airspace of one runway, just as the page saved it before it kept any steps.
