@@ -138,22 +138,6 @@ test "keys choose a tool, hide the panels and open the help" {
   expect tab.is_visible("Pick the next in line")
 }
 
-test "the panels fit a phone, a tablet and a laptop without touching" {
-  set_time_limit(8m)
-  tab = open_tab("/")
-  widths = [320, 340, 360, 375, 390, 600, 800, 860, 861, 900, 1280, 1420, 1421, 1440, 1920]
-  heights = [390, 540, 541, 700, 720, 739, 740, 800, 900]
-  for (width, height) in widths.flat_map(across => heights.map(down => (across, down))) {
-    tab.resize(width, height)
-    boxes = tab.bounding_boxes(css(".glass"))
-    expect boxes.size >= 4
-    for k, box in boxes {
-      expect box.x >= 0 and box.x + box.width <= F64(width) and box.y + box.height <= F64(height)
-      expect boxes[..k].all(other => not other.overlaps(box))
-    }
-  }
-}
-
 test "pressing things at random doesn't break the page" {
   set_time_limit(8m)
   open_tab("/").run_random_steps(60)

@@ -27,13 +27,21 @@ fn faults_at(tab: BrowserTab, width: Int, height: Int, has_card: Bool) -> List<T
   }
 
   if tab.overflows_horizontally(css(".glass, .bar > button")) { faults.push("something spills") }
-  if has_card {
-    card = tab.bounding_box(css("#card"))
-    if card.height < 100 { faults.push("the card is too short") }
-    if card.overlaps(airport_in(width, height)) { faults.push("the card covers the airport") }
+  if has_card { faults += faults_of_card(tab, airport_in(width, height)) }
+  faults.map(fault => "{width} by {height}: {fault}")
+}
+
+fn faults_of_card(tab: BrowserTab, airport: BoundingBox) -> List<Text> {
+  (whole, button) = (tab.bounding_box(css("#card")), tab.bounding_box(css("#give-lap")))
+  var faults = List<Text>()
+  if whole.height <= 100 { faults.push("the card is too short") }
+  if whole.overlaps(airport) { faults.push("the card covers the airport") }
+  if button.x + button.width >= whole.x + whole.width { faults.push("its button is cut off") }
+  if tab.bounding_boxes(css("#card :is(dt, p)")).any(words => words.overlaps(button)) {
+    faults.push("its button hides its words")
   }
 
-  faults.map(fault => "{width} by {height}: {fault}")
+  faults
 }
 
 test "on a touch screen the panels fit, with a card or without, and its buttons can be tapped" {
@@ -57,6 +65,8 @@ test "on a touch screen the panels fit, with a card or without, and its buttons 
   }
 }
 
+// ## Any window
+
 const styles: Str = embed "../style.css"
 
 // The sizes on both sides of each that the styles ask about, which is where a layout is tightest.
@@ -72,19 +82,27 @@ fn sizes_to_try(side: Str, others: [Int]) -> List<Int> {
   sizes.keys().sorted()
 }
 
-// Tries windows from 320 by 568, and from 568 by 260, with the tool that has the longest hint.
-fn faults_in_any_window(has_touch_screen: Bool, has_card: Bool) -> List<Text> {
-  tab = open_world(has_touch_screen: has_touch_screen)
-  if has_card {
-    play_until_hour(tab, 1)
-    pick_in_line(tab, "Condor 45")
-  }
+// Besides those, there are the smallest and the largest, and those of common screens.
+const other_widths = [320, 340, 360, 375, 390, 568, 600, 800, 900, 1280, 1440, 1920, 2560]
+const other_heights = [260, 390, 568, 800, 900, 1400]
 
+// README.md promises windows from 320 by 568, and from 568 by 260. The panels fit some that are
+// smaller than that, though a card needs more room one way or the other.
+fn is_large_enough(width: Int, height: Int, has_card: Bool) -> Bool {
+  (width >= 568 and height >= 260)
+    or (width >= 320 and height >= (if has_card { 540 } else { 390 }))
+}
+
+fn faults_in_any_window(tab: BrowserTab, has_card: Bool) -> List<Text> {
+  // This tool has the longest hint.
   tab.click("Shape")
+
+  // The layout doesn't need the GPU, and each step is much quicker without it.
+  tab.lose_gpu(missing_for: 1h)
   var faults = List<Text>()
-  for width in sizes_to_try("width", [320, 568, 2560]) {
-    for height in sizes_to_try("height", [260, 568, 1400]) {
-      if (width >= 320 and height >= 568) or (width >= 568 and height >= 260) {
+  for width in sizes_to_try("width", other_widths) {
+    for height in sizes_to_try("height", other_heights) {
+      if is_large_enough(width, height, has_card) {
         faults += faults_at(tab, width, height, has_card)
       }
     }
@@ -93,12 +111,19 @@ fn faults_in_any_window(has_touch_screen: Bool, has_card: Bool) -> List<Text> {
   faults
 }
 
-test "they fit any window on a touch screen" {
+test "the panels fit any window, with a finger or a mouse" {
   set_time_limit(15m)
-  expect faults_in_any_window(true, each(true, false)) == []
+  tab = open_world(has_touch_screen: each(true, false))
+  expect faults_in_any_window(tab, false) == []
 }
 
-test "they fit any window that has a mouse" {
+test "they fit with a card too, which leaves the airport uncovered, with reordering on or off" {
   set_time_limit(15m)
-  expect faults_in_any_window(false, each(true, false)) == []
+  tab = open_world(has_touch_screen: each(true, false))
+  play_until_hour(tab, 1)
+  pick_in_line(tab, "Condor 45")
+
+  // With reordering off, the card has other words about calling.
+  if each(true, false) { tab.click("Reorder arrivals") }
+  expect faults_in_any_window(tab, true) == []
 }

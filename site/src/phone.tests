@@ -94,30 +94,3 @@ test "the figures are a tap away" {
   tab.finger_up()
   expect not tab.is_visible("Mean wait")
 }
-
-test "the card leaves the airport, the toolbar and the other panels uncovered, in any window" {
-  set_time_limit(8m)
-  tab = open_phone()
-  pick_in_line(tab, "Condor 45")
-  tab.click("Reorder arrivals")
-  widths = [320, 360, 390, 600, 659, 660, 860, 861, 1280, 1420, 1421, 1920]
-  heights = [390, 540, 541, 699, 700, 720, 740, 800, 900]
-  for (width, height) in widths.flat_map(across => heights.map(down => (across, down))) {
-    // No phone is this small both ways.
-    if max(width, height) < 540 { continue }
-    tab.resize(width, height)
-    box = tab.bounding_box(css("#card"))
-    expect box.x >= 0 and box.x + box.width <= F64(width) and box.height > 100
-    expect not box.overlaps(airport_in(width, height))
-    expect tab.bounding_boxes(css(".glass:not(#card)")).all(other => not other.overlaps(box))
-
-    // The button for a lap is within the card's width, and hides none of its words.
-    button = tab.bounding_box("One more lap")
-    expect button.x + button.width < box.x + box.width
-    expect tab.bounding_boxes(css("#card :is(dt, p)")).all(words => not words.overlaps(button))
-
-    // On a touch screen, the button for the figures makes the heading taller.
-    heading = tab.bounding_box(css(".left > header"))
-    expect tab.bounding_boxes(css(".glass:not(header)")).all(other => not other.overlaps(heading))
-  }
-}
