@@ -4,7 +4,7 @@ import test_tabs { BrowserTab, wait }
 import ./app
 import ./air/layout { Layout }
 import ./helpers/clock { open_at_hour, open_world, play_for }
-import ./helpers/edits { saved_layout }
+import ./helpers/edits { saved_layout, undo_all }
 import ./helpers/on_map { drag_pixels, point_on_map, start_stroke, stroke }
 import ./helpers/panels { card, end_of_line, expect_untouched, pick_in_line }
 
@@ -53,6 +53,16 @@ test "a click that trembles moves nothing" {
   tab = open_world()
   for at in places { stroke(tab, "Shape", [at, at + vec2(0.15, 0)]) }
   expect tab.is_disabled("Undo")
+}
+
+test "a loop that's let go on its neighbor stays in the last place where it fitted" {
+  set_time_limit(8m)
+  tab = open_at_hour(1)
+  drag_pixels(tab, "Shape", [(905, 350), (905, 330)])
+  nudged = saved_layout(tab)
+  expect nudged.holds[0] != Layout.first().holds[0] and undo_all(tab) == 1
+  drag_pixels(tab, "Shape", [(905, 350), (905, 330), (778, 129)])
+  expect saved_layout(tab) == nudged and undo_all(tab) == 1
 }
 
 // ## A runway that's put back where aircraft are cleared to land on it

@@ -65,6 +65,17 @@ test "on a touch screen the panels fit, with a card or without, and its buttons 
   }
 }
 
+test "the inset can be enlarged, and shrinks back to just where it was" {
+  set_time_limit(8m)
+  tab = open_at_hour(1)
+  inset = css(".spotter")
+  before = tab.bounding_box(inset)
+  tab.click("Enlarge the view")
+  expect before.width == 312 and tab.bounding_box(inset).width == 700
+  tab.click("Shrink the view")
+  expect tab.bounding_box(inset) == before
+}
+
 // ## Any window
 
 const styles: Str = embed "../style.css"

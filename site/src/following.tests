@@ -5,7 +5,9 @@ import ./app
 import ./air/evenings { held_world, hour, ticket_of }
 import ./air/layout { Layout }
 import ./helpers/clock { clock_seconds, open_at_hour, open_world, play_until_hour }
-import ./helpers/on_map { is_drawn, is_green, place_of_callsign, start_stroke, stroke, take_picture, way_of }
+import ./helpers/on_map {
+  is_drawn, is_green, place_of_callsign, start_stroke, stroke, take_picture, way_of,
+}
 import ./helpers/panels { Card, card, expect_untouched, pick_in_line, picked, swing_wind_to }
 
 with test_tabs

@@ -67,3 +67,11 @@ test "Pause and Play only put a time-lapse off" {
   wait(7s)
   expect 8 * 3600 <= clock_seconds(tab) < 8 * 3600 + 120
 }
+
+test "a time-lapse has at most eight hours to run, however often it's added to" {
+  set_time_limit(8m)
+  tab = open_at_hour(1)
+  for _ in 0..5 { tab.press("s") }
+  wait(8s)
+  expect 9 * 3600 <= clock_seconds(tab) <= 9 * 3600 + 120
+}

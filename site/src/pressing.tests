@@ -3,7 +3,7 @@ import test_tabs { BrowserTab, css, open_tab }
 import ./app
 import ./air/layout { Layout }
 import ./helpers/clock { open_at_hour }
-import ./helpers/edits { saved_layout }
+import ./helpers/edits { runway_count, saved_layout, undo_all }
 import ./helpers/on_map { drag_pixels }
 
 with test_tabs
@@ -47,6 +47,29 @@ test "zoomed in, a route can be pulled or erased by any dot, and a loop by its f
   expect saved_layout(tab) == Layout { ..first, routes: first.routes[1..] }
   drag_pixels(tab, "Erase", [(953, 183)])
   expect saved_layout(tab) == Layout { ..first, routes: first.routes[1..], holds: first.holds[1..] }
+}
+
+test "the faint dots from a route's end to its loop belong to neither" {
+  set_time_limit(8m)
+  tab = open_at_hour(1)
+  tab.press("h")
+  zoom_all_the_way_in(tab, 1000, 392)
+  drag_pixels(tab, "Erase", [(852, 383)])
+  expect tab.is_disabled("Undo")
+  drag_pixels(tab, "Erase", [(922, 383)])
+  expect routes_and_loops(tab) == (5, 6)
+}
+
+test "the lights that lead in to a runway aren't part of it, and the last runway can't be erased" {
+  set_time_limit(8m)
+  tab = open_at_hour(1)
+  refusal = "The airport needs a runway. Draw another before you erase this one."
+  drag_pixels(tab, "Erase", [(693, 325)])
+  expect tab.is_disabled("Undo") and not tab.is_visible(refusal)
+  tab.press("b")
+  drag_pixels(tab, "Erase", [(632, 360)])
+  expect runway_count(tab) == 1 and tab.is_visible(refusal)
+  expect undo_all(tab) == 1
 }
 
 test "a right click changes nothing that can be dragged, whatever the tool" {

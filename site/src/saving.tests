@@ -3,8 +3,10 @@ import shading { vec2 }
 import test_tabs { BrowserTab, css, open_blank_tab, open_tab }
 import ./app
 import ./air/layout { Layout }
+import ./helpers/clock { clock_seconds, open_at_hour }
 import ./helpers/edits { open_with_five_runways, runway_count, saved_layout, undo_all }
 import ./helpers/on_map { stroke }
+import ./helpers/panels { Card, called, card, pick_in_line, picked, swing_wind_to, wind_and_runway }
 
 with test_tabs
 
@@ -43,6 +45,22 @@ test "two tabs share the airspace, and each can undo what the other did" {
   expect runway_count(first) == 1
   first.press("control+z")
   expect runway_count(first) == 5 and runway_count(second) == 5
+}
+
+test "the clock, the wind, the traffic and a call aren't saved" {
+  set_time_limit(8m)
+  tab = open_at_hour(1)
+  pick_in_line(tab, "Condor 45")
+  tab.click("Call in")
+  swing_wind_to(tab, 60)
+  expect card(tab) is Card { runway: "06", lands: "1:26:12", .. }
+  expect tab.is_visible("The call made it land 6:50 sooner.")
+  tab.type("Traffic", "80")
+  expect tab.is_visible("80 arrivals an hour")
+
+  tab.reload()
+  expect clock_seconds(tab) == 0 and wind_and_runway(tab) == ["240°", "24"]
+  expect tab.is_visible("47 arrivals an hour") and picked(tab) == [] and called(tab) == []
 }
 
 // ## Its steps

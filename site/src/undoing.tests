@@ -1,9 +1,10 @@
 // What is a step of Undo, and what undoing one does. saving.tests has the steps that are saved.
 import test_tabs { BrowserTab, css, open_tab, wait }
 import ./app
-import ./helpers/clock { open_world }
-import ./helpers/edits { open_with_five_runways, runway_count, undo_all }
-import ./helpers/panels { empty_sky }
+import ./helpers/clock { open_at_hour, open_world }
+import ./helpers/edits { open_with_five_runways, runway_count, saved_layout, undo_all }
+import ./helpers/on_map { drag_pixels }
+import ./helpers/panels { empty_sky, wind_and_runway }
 import ./page/commands
 
 with test_tabs
@@ -12,6 +13,36 @@ test "what changes nothing isn't a step, and leaves Redo alone" {
   tab = open_tab("/")
   for key in ["b", "n", "control+z", "b"] { tab.press(key) }
   expect tab.is_enabled("Redo") and undo_all(tab) == 1
+}
+
+test "the last hundred changes can be undone, and then redone" {
+  set_time_limit(8m)
+  tab = open_tab("/")
+  tab.press("n")
+  first_flower = saved_layout(tab)
+  for _ in 0..100 { tab.press("n") }
+  last_flower = saved_layout(tab)
+  expect undo_all(tab) == 100 and saved_layout(tab) == first_flower
+  for _ in 0..100 {
+    expect tab.is_enabled("Redo")
+    tab.press("control+shift+z")
+  }
+
+  expect tab.is_disabled("Redo") and saved_layout(tab) == last_flower
+}
+
+test "Undo takes away a runway and leaves the wind, and Redo needn't put it back in use" {
+  set_time_limit(8m)
+  tab = open_at_hour(1)
+  drag_pixels(tab, "Runway", [(700, 450), (756, 460)])
+  expect wind_and_runway(tab) == ["100°", "10"]
+  for (button, runways) in [("Undo", 3), ("Redo", 4)] {
+    tab.click(button)
+
+    // The runway is chosen again at the next frame.
+    wait(100ms)
+    expect runway_count(tab) == runways and wind_and_runway(tab) == ["100°", "12"]
+  }
 }
 
 test "undoing, redoing and starting afresh strand nobody who is in the air" {
