@@ -71,7 +71,7 @@ pub type Tower {
     every slot in @line.slots { keeps_pause(entry, foreseen(@flights, slot)) }
   }
   // A call stands only while reordering is on, and its aircraft has yet to be cleared.
-  claim if @call is some(call) { @is_reordering and is_open_ticket(@line, call.ticket) }
+  claim if @call is some(call) { @is_reordering and is_open(@line, call.ticket) }
   // Nobody leaves their loop while they owe a lap, and nobody owes one unless they were given it.
   claim every _, flight in @flights {
     flight.laps_owed == 0 or (flight.leg.stage.level() is not none and flight.was_given_lap)

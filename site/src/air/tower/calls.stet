@@ -7,7 +7,7 @@ pub data Call { ticket: Int, sooner: Int }
 // Lands an aircraft as soon as any order can, and withdraws any other call. This returns false, and
 // changes nothing, if it can't be called.
 pub fn Tower.call_in(edit self, ticket: Int) -> Bool {
-  claim result == (old @is_reordering and is_open_ticket(old @line, ticket))
+  claim result == (old @is_reordering and is_open(old @line, ticket))
   claim disturbs_nobody(old self, self) and identical(@approach, old @approach)
   claim keeps_laps_given(old self, self, but: none)
   claim if not result { identical(self, old self) }
@@ -20,6 +20,8 @@ pub fn Tower.call_in(edit self, ticket: Int) -> Bool {
 
   if not @is_reordering or not @line.is_open(ticket) { return false }
   before = @line.lands_at(ticket)
+
+  // The new plan has to know who is called, but how much sooner that lands it is only known after.
   @call = Call { ticket, sooner: 0 }
   @reconsider()
   @call = Call { ticket, sooner: before - @line.lands_at(ticket) }

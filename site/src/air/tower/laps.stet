@@ -8,7 +8,7 @@ pub type LapRefusal = has_had_one | is_cleared | is_called | delays_call
 // Has an aircraft begin at least one lap more than it was going to. This returns false, and changes
 // nothing, if it can't be given one.
 pub fn Tower.give_lap(edit self, ticket: Int) -> Bool {
-  spec may_have_one = is_open_ticket(old @line, ticket) and not (old @flights)[ticket].was_given_lap
+  spec may_have_one = is_open(old @line, ticket) and not (old @flights)[ticket].was_given_lap
   claim if old @call is none { result == may_have_one } else { may_have_one or not result }
   claim if (old self).lap_refusal(ticket) returns refusal { result == (refusal is none) }
   claim disturbs_nobody(old self, self) and identical(@approach, old @approach)
@@ -32,7 +32,7 @@ pub fn Tower.lap_refusal(self, ticket: Int) -> LapRefusal? {
 
 // The tower as it would be if this aircraft were given a lap.
 fn Tower.with_lap(self, ticket: Int) -> Tower {
-  proved require is_open_ticket(@line, ticket)
+  proved require is_open(@line, ticket)
   claim disturbs_nobody(self, result) and identical(result.approach, @approach)
   claim result.call == @call and keeps_laps_given(self, result, but: ticket)
   claim owes_one_more(self, result, ticket)

@@ -77,7 +77,7 @@ fn Tower.reconsider(edit self) {
 
 // `given_lap` is the ticket of an aircraft that gets one more lap in the new plan.
 fn Tower.replan(edit self, approach: Approach, given_lap: Int? = none) {
-  proved require if given_lap is some(ticket) { is_open_ticket(@line, ticket) }
+  proved require if given_lap is some(ticket) { is_open(@line, ticket) }
   claim disturbs_nobody(old self, self) and @line.next_ticket() == (old @line).next_ticket()
   claim identical(@approach, approach) and @call == old @call
   claim keeps_laps_given(old self, self, but: given_lap)
@@ -103,7 +103,7 @@ fn Tower.replan(edit self, approach: Approach, given_lap: Int? = none) {
 
   // The plan has only open aircraft, each of which can make its time, and the rest are untouched.
   proof {
-    prove every arrival in arrivals { is_open(old @line, arrival) }
+    prove every arrival in arrivals { is_open_arrival(old @line, arrival) }
     prove every arrival in arrivals { is_due(@flights, arrival) }
     prove every arrival in plan { arrivals.has(arrival) }
     prove every arrival in plan { is_due(@flights, arrival) }

@@ -72,7 +72,13 @@ spec fn ends_a_changeover(tower: Tower, approach: Approach, second: Int) -> Bool
   }
 }
 
-spec fn is_open(line: Line, arrival: Arrival) -> Bool {
+// This is what `Line.is_open` finds: the aircraft is in the line, and has yet to be cleared.
+spec fn is_open(line: Line, ticket: Int) -> Bool {
+  any place in line.cleared..line.slots.size { line.slots[place].arrival.ticket == ticket }
+}
+
+// It's open, and has the same weight in the line.
+spec fn is_open_arrival(line: Line, arrival: Arrival) -> Bool {
   any place in line.cleared..line.slots.size {
     line.slots[place].arrival.ticket == arrival.ticket
       and line.slots[place].arrival.weight == arrival.weight
@@ -85,10 +91,6 @@ spec fn is_due(flights: Map<Int, Flight>, arrival: Arrival) -> Bool {
     and flight.weight == arrival.weight
     and flight.leg.stage.level() is not none
     and flight.leg.ends_at + final_seconds < arrival.ready_at
-}
-
-spec fn is_open_ticket(line: Line, ticket: Int) -> Bool {
-  any place in line.cleared..line.slots.size { line.slots[place].arrival.ticket == ticket }
 }
 
 // Any call still stands, and its aircraft lands no later.
@@ -162,9 +164,7 @@ spec fn can_make(flight: Flight, lands_at: Int) -> Bool {
 
 spec fn ends_call_only_by_clearing(before: Tower, after: Tower) -> Bool {
   after.call == before.call
-    or (after.call is none
-      and before.call is some(call)
-      and not is_open_ticket(after.line, call.ticket))
+    or (after.call is none and before.call is some(call) and not is_open(after.line, call.ticket))
 }
 
 proof fn lap_is_counted(before: Flight, after: Flight, lands_at: Int) {
