@@ -35,9 +35,11 @@ fn Tower.with_lap(self, ticket: Int) -> Tower {
   proved require is_open(@line, ticket)
   claim disturbs_nobody(self, result) and identical(result.approach, @approach)
   claim result.call == @call and keeps_laps_given(self, result, but: ticket)
-  claim owes_one_more(self, result, ticket)
+  claim owes_one_more(self, result, ticket) and holds_nobody_back(self, result)
+  claim result.line.next_ticket() == @line.next_ticket()
 
   var next = copy self
-  next.replan(@approach, given_lap: ticket)
+  next.flights[ticket].give_lap(@line.lands_at(ticket))
+  reschedule(edit next.line, next.flights, @opens_at(@approach), @is_reordering, @call?.ticket)
   next
 }

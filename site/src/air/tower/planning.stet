@@ -75,67 +75,22 @@ fn Tower.reconsider(edit self) {
   }
 }
 
-// `given_lap` is the ticket of an aircraft that gets one more lap in the new plan.
-fn Tower.replan(edit self, approach: Approach, given_lap: Int? = none) {
-  proved require if given_lap is some(ticket) { is_open(@line, ticket) }
+// Puts a runway in use, and plans again for everyone who has yet to be cleared.
+fn Tower.replan(edit self, approach: Approach) {
   claim disturbs_nobody(old self, self) and @line.next_ticket() == (old @line).next_ticket()
   claim identical(@approach, approach) and @call == old @call
-  claim keeps_laps_given(old self, self, but: given_lap)
-  claim if given_lap is some(ticket) { owes_one_more(old self, self, ticket) }
-
-  // Nobody is held back, but to the end of a pause after someone who's cleared for another runway.
-  claim every place in @line.cleared..@line.slots.size {
-    arrival = @line.slots[place].arrival
-    if @flights[arrival.ticket].ready_at() returns ready_at {
-      arrival.ready_at == ready_at or ends_a_changeover(old self, approach, arrival.ready_at)
-    }
-  }
+  claim keeps_laps_given(old self, self, but: none) and holds_nobody_back(old self, self)
 
   opens_at = @opens_at(approach)
-  if given_lap is some(ticket) { @flights[ticket].give_lap(@line.lands_at(ticket)) }
   @approach = approach
-  arrivals = redirect(edit @flights, @line.open_arrivals(), approach, opens_at)
-  plan = if @is_reordering {
-    sequencer.best_order(@line, arrivals, @call?.ticket)
-  } else {
-    sequencer.first_come_order(arrivals)
-  }
+  redirect(edit @flights, @line.open_arrivals(), approach)
+  reschedule(edit @line, @flights, opens_at, @is_reordering, @call?.ticket)
 
-  // The plan has only open aircraft, each of which can make its time, and the rest are untouched.
+  // Those who are cleared will land as before, and the others on this approach once it's open.
   proof {
-    prove every arrival in arrivals { is_open_arrival(old @line, arrival) }
-    prove every arrival in arrivals { is_due(@flights, arrival) }
-    prove every arrival in plan { arrivals.has(arrival) }
-    prove every arrival in plan { is_due(@flights, arrival) }
-    prove every place in 0..@line.cleared { given_lap != @line.slots[place].arrival.ticket }
     prove every place in 0..@line.cleared {
-      ticket = @line.slots[place].arrival.ticket
+      ticket = (old @line).slots[place].arrival.ticket
       identical(@flights.get(ticket), (old @flights).get(ticket))
-    }
-
-    prove every ticket, flight in @flights {
-      (old @flights).get(ticket) is some(was)
-        and identical(flight.leg, was.leg)
-        and (flight.leg.stage.level() is not none or identical(flight, was))
-    }
-  }
-
-  if not @line.replan(plan) {
-    panic("the sequencer proposed an order that breaks the rules")
-  }
-
-  // So those who are cleared will land as before, and the others on this approach once it's open.
-  proof {
-    prove plan.size == @line.slots.size - @line.cleared
-    prove every place in @line.cleared..@line.slots.size {
-      @line.slots[place].arrival == plan[place - @line.cleared]
-    }
-
-    prove every place in @line.cleared..@line.slots.size {
-      slot = @line.slots[place]
-      is_due(@flights, slot.arrival)
-        and slot.lands_at >= opens_at
-        and identical(@flights[slot.arrival.ticket].approach, approach)
     }
 
     prove every place in 0..@line.cleared {
@@ -143,34 +98,20 @@ fn Tower.replan(edit self, approach: Approach, given_lap: Int? = none) {
       @line.slots[place] == slot
         and identical(foreseen(@flights, slot), foreseen(old @flights, slot))
     }
+
+    prove every place in @line.cleared..@line.slots.size {
+      slot = @line.slots[place]
+      slot.lands_at >= opens_at and identical(@flights[slot.arrival.ticket].approach, approach)
+    }
   }
 }
 
-// Sends these aircraft to an approach, and returns them with the times at which they could land.
-fn redirect(
-  edit flights: Map<Int, Flight>,
-  open: [Arrival],
-  approach: Approach,
-  opens_at: Int,
-) -> List<Arrival> {
+// Sends these aircraft to an approach.
+fn redirect(edit flights: Map<Int, Flight>, open: [Arrival], approach: Approach) {
   claim every ticket: Int { flights.has(ticket) == (old flights).has(ticket) }
   claim every ticket, before in old flights {
     is_sent = any arrival in open { arrival.ticket == ticket }
     identical(flights[ticket], if is_sent { Flight { ..before, approach } } else { before })
-  }
-
-  claim result.size == open.size
-  claim every k, arrival in result {
-    arrival.ticket == open[k].ticket
-      and arrival.weight == open[k].weight
-      and arrival.ready_at >= opens_at
-      and arrival.ready_at > flights[arrival.ticket].leg.ends_at + final_seconds
-  }
-
-  claim every arrival in result {
-    if flights[arrival.ticket].ready_at() returns ready_at {
-      arrival.ready_at == max(ready_at, opens_at)
-    }
   }
 
   for k, arrival in open {
@@ -182,11 +123,44 @@ fn redirect(
 
     flights[arrival.ticket].approach = approach
   }
+}
 
-  open.map(arrival => Arrival {
+// Gives new slots to those who have yet to be cleared, from `opens_at` on. This takes the line and
+// not the tower, whose claims don't hold between a change to the flights and their new slots.
+fn reschedule(
+  edit line: Line,
+  flights: Map<Int, Flight>,
+  opens_at: Int,
+  is_reordering: Bool,
+  called: Int?,
+) {
+  claim line.now == old line.now and line.landings == old line.landings
+  claim line.latest == old line.latest
+  claim line.cleared == old line.cleared and line.slots.size == old line.slots.size
+  claim line.slots[..line.cleared] == (old line.slots)[..line.cleared]
+  claim every was in old line.slots {
+    any slot in line.slots { slot.arrival.ticket == was.arrival.ticket }
+  }
+
+  claim every place in line.cleared..line.slots.size {
+    arrival = line.slots[place].arrival
+    is_open_arrival(old line, arrival) and is_due(flights, arrival, opens_at)
+  }
+
+  arrivals = line.open_arrivals().map(arrival => Arrival {
     ..arrival,
     ready_at: max(flights[arrival.ticket].ready_at(), opens_at),
   })
+
+  plan = if is_reordering {
+    sequencer.best_order(line, arrivals, called)
+  } else {
+    sequencer.first_come_order(arrivals)
+  }
+
+  if not line.replan(plan) {
+    panic("the sequencer proposed an order that breaks the rules")
+  }
 }
 
 // Those who have yet to be cleared wait for the changeover after everyone who's cleared for another

@@ -85,12 +85,22 @@ spec fn is_open_arrival(line: Line, arrival: Arrival) -> Bool {
   }
 }
 
-// The aircraft is still in its loop, and isn't expected before it could leave that.
-spec fn is_due(flights: Map<Int, Flight>, arrival: Arrival) -> Bool {
+// The aircraft is expected as soon as it could land, once the runway has opened.
+spec fn is_due(flights: Map<Int, Flight>, arrival: Arrival, opens_at: Int) -> Bool {
   flights.get(arrival.ticket) is some(flight)
-    and flight.weight == arrival.weight
-    and flight.leg.stage.level() is not none
-    and flight.leg.ends_at + final_seconds < arrival.ready_at
+    and arrival.ready_at >= opens_at
+    and arrival.ready_at > flight.leg.ends_at + final_seconds
+    and if flight.ready_at() returns ready_at { arrival.ready_at == max(ready_at, opens_at) }
+}
+
+// Nobody is held back, but to the end of a pause after someone who's cleared for another runway.
+spec fn holds_nobody_back(before: Tower, after: Tower) -> Bool {
+  every place in after.line.cleared..after.line.slots.size {
+    arrival = after.line.slots[place].arrival
+    if after.flights[arrival.ticket].ready_at() returns ready_at {
+      arrival.ready_at == ready_at or ends_a_changeover(before, after.approach, arrival.ready_at)
+    }
+  }
 }
 
 // Any call still stands, and its aircraft lands no later.
