@@ -1,6 +1,7 @@
 // Everything that a key or the menu can do.
 import widgets/shortcuts
 import ../air/layout { Layout }
+import ./airspace
 import ./editor { Tool }
 import ./picking
 import ./state
@@ -58,8 +59,8 @@ pub fn press(event: KeyEvent) {
 pub fn run(id: Action) {
   match id {
     :choose(tool) => editor.choose(tool)
-    :undo => editor.step_back()
-    :redo => editor.step_forward()
+    :undo => airspace.step_back()
+    :redo => airspace.step_forward()
     :pause => state.toggle_pause()
     :pick_next => picking.step(1)
     :pick_previous => picking.step(-1)
@@ -67,7 +68,7 @@ pub fn run(id: Action) {
     :skip_ahead => state.skip_ahead(4 * 3600)
     :new_flower => grow_new_flower()
     :blank_sky => {
-      editor.change_to(Layout.blank(state.world.tower.approach.runway))
+      airspace.change_to(Layout.blank(state.world.tower.approach.runway))
       state.clear_trails()
     }
     :clear_trails => state.clear_trails()
@@ -79,7 +80,7 @@ pub fn run(id: Action) {
 pub fn close_help() { @shows_help = false }
 
 fn grow_new_flower() {
-  editor.change_to(Layout.random_flower(Random.below(1_000_000)))
+  airspace.change_to(Layout.random_flower(Random.below(1_000_000)))
   state.clear_trails()
   state.skip_ahead(6 * 3600)
 }

@@ -1,17 +1,13 @@
 // The airspace as the viewer shapes it, and what the pointer is doing to it.
-import json
-import page { StorageArea }
 import shading { Vec2, vec2 }
-import storage
 import extra/gestures
-import extra/undo
 import widgets/toasts
 import ../air/layout { Layout }
 import ../air/parts { Part }
 import ../air/path { Path }
-import ../air/saved { SavedLayout, SavedSteps }
 import ../air/sketch { Refusal }
 import ../picture/lens { Lens }
+import ./airspace
 import ./picking
 import ./state
 
@@ -36,10 +32,8 @@ type Gesture = idle | drawing(List<Vec2>) | pulling(Pull) | panning
 // `layout` has the part in the last place where it fitted.
 type Pull { part: Part, from: Vec2, layout: Layout }
 
-pub var layout = Layout.first()
 pub var lens = Lens {}
 pub var tool = Tool.route
-pub var history = undo.History<Layout>.new(100)
 
 // Where on the map the pointer is, if it's over the map.
 pub var pointer: Vec2? = none
@@ -53,9 +47,11 @@ var has_pen_moved = false
 // The layout as it would be if the pen were lifted now, except that a runway has yet to settle.
 // It's shown, but aircraft don't fly it.
 pub live previewed = match @gesture {
-  :drawing(stroke) => with_stroke(@layout, @tool, stroke) catch Refusal(_) { @layout }
+  :drawing(stroke) => with_stroke(airspace.layout, @tool, stroke) catch Refusal(_) {
+    airspace.layout
+  }
   :pulling(pull) => pull.layout
-  else => @layout
+  else => airspace.layout
 }
 
 // The stroke that's being drawn, or the part that a press would act on.
@@ -63,12 +59,12 @@ pub live highlighted: Path? = match @gesture {
   :drawing(stroke) => Path(stroke)
   :pulling(pull) => parts.outline(pull.layout, pull.part)
   :idle | :panning if @tool is :shape | :erase =>
-    part_under_pointer().map(part => parts.outline(@layout, part))
+    part_under_pointer().map(part => parts.outline(airspace.layout, part))
   else => none
 }
 
 fn part_under_pointer() -> Part? {
-  parts.part_near(@layout, try @pointer, reach_pixels * @lens.pixel())
+  parts.part_near(airspace.layout, try @pointer, reach_pixels * @lens.pixel())
 }
 
 fn aircraft_under_pointer() -> Int? {
@@ -135,7 +131,7 @@ pub fn put_down_or_lift(in_window: Vec2) {
 fn gesture_from(at: Vec2) -> Gesture {
   match (@tool, part_under_pointer()) {
     (:route | :hold | :runway, _) => :drawing([at])
-    (:shape, some(part)) => :pulling(Pull { part, from: at, layout: @layout })
+    (:shape, some(part)) => :pulling(Pull { part, from: at, layout: airspace.layout })
     else => :panning
   }
 }
@@ -146,7 +142,7 @@ pub fn move_to(in_window: Vec2) {
   match @gesture {
     :drawing(stroke) => @gesture = :drawing(extended(stroke, at))
     :pulling(pull) => {
-      pulled = parts.dragged(@layout, pull.part, pull.from, at) else return
+      pulled = parts.dragged(airspace.layout, pull.part, pull.from, at) else return
       @gesture = :pulling(Pull { ..pull, layout: pulled })
     }
     :panning | :idle => {}
@@ -160,7 +156,7 @@ fn finish_gesture(is_tap: Bool) {
   match finished {
     :drawing(stroke) => finish_stroke(stroke)
     :pulling(pull) if not is_tap =>
-      change_to(parts.settled(pull.layout, pull.part, state.world.tower.cleared_runways()))
+      airspace.change_to(parts.settled(pull.layout, pull.part, state.world.tower.cleared_runways()))
     :panning if is_tap and @tool == :erase => erase(part_under_pointer() else return)
     :pulling(_) | :panning | :idle => {}
   }
@@ -182,29 +178,22 @@ fn extended(stroke: [Vec2], at: Vec2) -> List<Vec2> {
 
 // The wind swings to favor a new runway, so that there's something to see on it.
 fn finish_stroke(stroke: [Vec2]) {
-  change_to(with_stroke(@layout, @tool, stroke) catch Refusal(refusal) { return explain(refusal) })
-  if @tool == :runway { state.favor(@layout.runways[@layout.runways.size - 1]) }
+  airspace.change_to(with_stroke(airspace.layout, @tool, stroke) catch Refusal(refusal) {
+    return explain(refusal)
+  })
+
+  if @tool == :runway {
+    state.favor(airspace.layout.runways[airspace.layout.runways.size - 1])
+  }
 }
 
 fn erase(part: Part) {
-  var layout_after = copy @layout
+  var layout_after = copy airspace.layout
   parts.erase(edit layout_after, part) catch Refusal(refusal) { return explain(refusal) }
-  change_to(layout_after)
+  airspace.change_to(layout_after)
 }
 
 fn explain(refusal: Refusal) { toasts.show(refusal.message) }
-
-pub fn change_to(take next: Layout) {
-  if step_to(next) { save() }
-}
-
-// Returns false if that changes nothing, and so isn't a step.
-fn step_to(take next: Layout) -> ignorable Bool {
-  abandon_gesture()
-  if next == @layout { return false }
-  @history.record(replace(edit @layout, next))
-  true
-}
 
 // Anything else that changes the layout or the tool first calls this, so no gesture outlives them.
 pub fn abandon_gesture() { @gesture = :idle }
@@ -212,67 +201,4 @@ pub fn abandon_gesture() { @gesture = :idle }
 pub fn choose(next: Tool) {
   abandon_gesture()
   @tool = next
-}
-
-pub fn step_back() {
-  abandon_gesture()
-  if @history.undo(edit @layout) { save() }
-}
-
-pub fn step_forward() {
-  abandon_gesture()
-  if @history.redo(edit @layout) { save() }
-}
-
-// ## Saving
-
-live slot = storage.slot(
-  "airspace",
-  SavedLayout(Layout.first()),
-  shows_notice: false,
-  on.outside_change: take_saved(),
-)
-
-// Each tab keeps its own steps in `:session`, for a reload. `:local` has those of the tab that made
-// the last change, for a new tab.
-const steps_key = "steps"
-
-// The airspace has the first claim on the room, so the old steps go before it's saved.
-fn save() {
-  _ = Storage.set(:local, steps_key, none)
-  @slot.set(SavedLayout(@layout))
-  save_steps([:session, :local])
-}
-
-// Where there's no room for the steps, older ones mustn't be left to pass for them.
-fn save_steps(areas: [StorageArea]) {
-  text = json.encode(SavedSteps(edit @history, @layout))
-  for area in areas {
-    if not Storage.set(area, steps_key, text) { _ = Storage.set(area, steps_key, none) }
-  }
-}
-
-fn steps_in(area: StorageArea) -> SavedSteps? {
-  json.try_decode<SavedSteps>(try Storage.get(area, steps_key))
-}
-
-// What an earlier visit or another tab has saved comes as a step, so Undo still has what was here.
-fn take_saved() {
-  step_to(@slot.value.layout())
-  save_steps([:session])
-}
-
-task open_saved {
-  if (steps_in(:session) else steps_in(:local)) is some(steps) {
-    steps.replay(edit @history, edit @layout)
-  }
-
-  take_saved()
-}
-
-// The slot's own notice would cover the toolbar after every change.
-task warn_of_failure {
-  run while @slot.has_failed
-
-  toasts.show("This browser won't save the airspace, so it will be lost when you leave.")
 }

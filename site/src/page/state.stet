@@ -2,7 +2,7 @@
 import ../air/runway { Runway }
 import ../air/world { World }
 import ../picture/exposure { Exposure }
-import ./editor
+import ./airspace
 
 // `rate` is how many seconds pass in the world for each real one.
 pub table Pace | rate: Int {
@@ -31,12 +31,12 @@ var part_second = 0.0
 pub fn time() -> F64 { F64(@world.now()) + @part_second }
 
 pub fn advance(real_seconds: F64) {
-  @world.choose_runway(editor.layout)
+  @world.choose_runway(airspace.layout)
   if @is_paused { return }
   @part_second += real_seconds * (F64(@pace.rate) + lapse_rate())
   while @part_second >= 1 {
     @part_second -= 1
-    @world.tick(editor.layout)
+    @world.tick(airspace.layout)
     @exposure.record(@world.tower)
   }
 }
@@ -64,7 +64,7 @@ pub fn clear_trails() { @exposure = Exposure(@world.tower) }
 
 pub fn swing_wind(bearing: F32) {
   @world.wind.bearing = bearing
-  @world.choose_runway(editor.layout)
+  @world.choose_runway(airspace.layout)
 }
 
 pub fn favor(runway: Runway) { @world.favor(runway.approaches()[0]) }

@@ -2,6 +2,7 @@ import icons { Icon }
 import widgets/floating
 import widgets/menus
 import widgets/shortcuts
+import ./airspace
 import ./commands
 import ./editor { Tool }
 import ./pen
@@ -42,20 +43,20 @@ view Tools() {
 }
 
 view History() {
-  live can_undo = editor.history.can_undo()
-  live can_redo = editor.history.can_redo()
+  live can_undo = airspace.history.can_undo()
+  live can_redo = airspace.history.can_redo()
 
   <IconButton
     label="Undo"
     icon={icons.undo_2}
     disabled={not @can_undo}
-    on.click={editor.step_back()}
+    on.click={airspace.step_back()}
   />
   <IconButton
     label="Redo"
     icon={icons.redo_2}
     disabled={not @can_redo}
-    on.click={editor.step_forward()}
+    on.click={airspace.step_forward()}
   />
 }
 

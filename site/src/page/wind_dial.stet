@@ -2,7 +2,7 @@
 import shading { vec2 }
 import ../air/path { heading_of }
 import ../air/wind { bearing_of }
-import ./editor
+import ./airspace
 import ./state
 
 const key_degrees: F32 = 10
@@ -40,7 +40,7 @@ pub view WindDial() {
   >
     <circle class="ring" r="41"/>
     <circle class="ticks" r="36" pathLength="36"/>
-    for k, runway in editor.layout.runways key k {
+    for k, runway in airspace.layout.runways key k {
       angle = F64(bearing_of(heading_of(runway.to - runway.from)))
       <line
         class="runway"
