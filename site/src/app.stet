@@ -16,8 +16,10 @@ import ./page/heading { Heading }
 import ./page/help { Help }
 import ./page/pen { Pen }
 import ./page/picking
+import ./page/pointer
 import ./page/state
 import ./page/toolbar { Toolbar }
+import ./page/viewport
 import ./picture/breeze { Breeze }
 import ./picture/map { Scene }
 
@@ -59,7 +61,7 @@ task play {
 // `seconds` is the time on the viewer's own clock.
 fn draw(canvas: HTMLCanvasElement, breeze: Breeze, seconds: F32) {
   graphics.resize_to_display(canvas)
-  editor.resize(vec2(F32(canvas.client_width), F32(canvas.client_height)))
+  viewport.resize(vec2(F32(canvas.client_width), F32(canvas.client_height)))
   scene = Scene {
     world: state.world,
     layout: editor.previewed,
@@ -67,7 +69,7 @@ fn draw(canvas: HTMLCanvasElement, breeze: Breeze, seconds: F32) {
     picked: picking.picked,
     way_ahead: picking.way_ahead,
     breeze,
-    lens: editor.lens,
+    lens: viewport.lens,
     time: state.time(),
     seconds,
   }
@@ -110,13 +112,13 @@ view MapCanvas() {
     aria-label="A city at dusk, from above. Aircraft circle over it and merge into one line to land, and their trails make a flower."
     on.mount={@map_canvas = element}
     on.keydown={pen.press(event)}
-    on.pointerdown={editor.press(event)}
-    on.pointermove={editor.move(event)}
-    on.pointerup={editor.lift(event)}
-    on.pointercancel={editor.cancel(event)}
-    on.pointerleave={editor.leave()}
+    on.pointerdown={pointer.press(event)}
+    on.pointermove={pointer.move(event)}
+    on.pointerup={pointer.lift(event)}
+    on.pointercancel={pointer.cancel(event)}
+    on.pointerleave={viewport.point_away()}
     on.touchend.prevent={}
     on.contextmenu.prevent={}
-    on.wheel.prevent={editor.look_around(gestures.wheel(event, always_zooms: true))}
+    on.wheel.prevent={viewport.look_around(gestures.wheel(event, always_zooms: true))}
   ></canvas>
 }

@@ -176,6 +176,17 @@ test "the keyboard's pen picks only if it's lifted where it was put down" {
   expect picked(tab) == [] and tab.is_enabled("Undo")
 }
 
+test "where it has nothing to pull, the pen picks as soon as it's put down" {
+  set_time_limit(8m)
+  tab = open_at_hour(1)
+  tab.click("Shape")
+  tab.focus(css("#map"))
+
+  // This is on the final approach, and out of reach of the runway.
+  for key in "right right right right right up up up enter".words() { tab.press(key) }
+  expect picked(tab).size == 1 and card(tab).stage == "final" and tab.is_disabled("Undo")
+}
+
 test "a row of the board picks its aircraft, which is marked there however far off it is" {
   set_time_limit(8m)
   tab = open_at_hour(1)
