@@ -82,9 +82,11 @@ const styles: Str = embed "../style.css"
 
 // The sizes on both sides of each that the styles ask about, which is where a layout is tightest.
 fn sizes_to_try(side: Str, others: [Int]) -> List<Int> {
+  // These would be missed, so the styles have to compare with signs.
+  expect not styles.contains("(min-{side}") and not styles.contains("(max-{side}")
   var sizes = Set.of(others)
-  for (bound, step) in [("min", -1), ("max", 1)] {
-    for rest in styles.split_text("({bound}-{side}: ").list()[1..] {
+  for (sign, step) in [("<", -1), (">=", -1), ("<=", 1), (">", 1)] {
+    for rest in styles.split_text("({side} {sign} ").list()[1..] {
       size = rest.cut('p').0.to_int() else panic("it isn't in pixels")
       for near in [size, size + step] { sizes.add(near) }
     }
