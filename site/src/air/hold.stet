@@ -10,6 +10,13 @@ import ./path { Path, Pose, distance_to_line }
 // In miles a second.
 pub const cruise_speed: F32 = 0.1
 
+const top_level: Level = level_count - 1
+
+// Each aircraft joins the loop on its own level, but the chart has room for only one way in. An
+// aircraft is given the highest level that's free, so most join on one of the top three, and this
+// is the middle one of those.
+pub const charted_level: Level = top_level - 1
+
 const steps_per_quarter = 11
 
 // The radius of an oval's turns, as a share of its length.
@@ -25,10 +32,10 @@ pub data Hold { fix: Vec2, outward: F32, length: F32 }
 
 pub fn Hold.center(self) -> Vec2 { @fix + direction(@outward) * (@length / 2) }
 
-// Where the loop lies, in the whole numbers that the books keep. Discs at the thirds of the top
-// oval just cover it, and it surrounds all the others.
+// Where the loop lies, in the whole numbers that the books keep. Discs at the thirds of its
+// outline just cover that.
 pub fn Hold.footprint(self) -> Footprint {
-  third = @oval_length(level_count - 1) / 3
+  third = @oval_length(top_level) / 3
   (step, radius) = (direction(@outward) * third, third + footprint_margin)
   Footprint { near: disc_around(@fix + step, radius), far: disc_around(@fix + step * 2, radius) }
 }
@@ -41,9 +48,12 @@ fn disc_around(center: Vec2, radius: F32) -> Disc {
   }
 }
 
-// Whether a place is inside the top oval.
+// The top level's oval surrounds all the others, so it's the one that's drawn and pressed.
+pub fn Hold.outline(self) -> Path { @oval(top_level) }
+
+// Whether a place is inside the outline.
 pub fn Hold.surrounds(self, place: Vec2) -> Bool {
-  (length, outward) = (@oval_length(level_count - 1), direction(@outward))
+  (length, outward) = (@oval_length(top_level), direction(@outward))
   radius = length * turn_share
   distance_to_line(place, @fix + outward * radius, @fix + outward * (length - radius)) <= radius
 }
@@ -64,6 +74,9 @@ pub fn Hold.oval(self, level: Level) -> Path {
 pub fn Hold.way_in(self, level: Level) -> Path {
   Path([@quarter_turn(level, 2)[steps_per_quarter]] + @quarter_turn(level, 3))
 }
+
+// Where the way in begins on the chart. A route that's made for the loop is lined up with this.
+pub fn Hold.charted_entry(self) -> Pose { @way_in(charted_level).start() }
 
 fn Hold.oval_length(self, level: Level) -> F32 { @length * (0.72 + F32(level) * 0.06) }
 

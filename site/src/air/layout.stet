@@ -1,7 +1,7 @@
 // The airspace as it has been drawn: arrival routes lead to holding loops, and those feed a runway.
 import math { tau }
 import random
-import shading { Vec2, direction, mix }
+import shading { Vec2, direction }
 import ./hold { Hold }
 import ./path { Path, Pose }
 import ./runway { Runway }
@@ -9,6 +9,13 @@ import ./turns { Link }
 
 // A route shares its traffic among the loops that are within this many miles of its end.
 pub const route_reach: F32 = 20
+
+// A route and a loop that are made for each other leave this many miles from the route's end to the
+// loop's entry, in which each aircraft turns toward its own level.
+pub const joining_miles: F32 = 6
+
+// In miles. A route, or a loop's outline, is drawn and pressed as a row of dots of this size.
+pub const dot_radius: F32 = 0.11
 
 pub data Layout { routes: List<Path> = [], holds: List<Hold> = [], runways: List<Runway> }
   where runways.size > 0
@@ -48,7 +55,7 @@ fn runway_along(heading: F32) -> Runway {
 
 // A route that curves in from far away, and ends lined up with the loop's inbound leg.
 pub fn route_to(hold: Hold, twist: F32) -> Path {
-  end = hold.way_in(6).start().ahead(-6)
+  end = hold.charted_entry().ahead(-joining_miles)
   var pose = end, points: List<Vec2> = [end.at]
   for k in 0..40 {
     pose = Pose { at: pose.ahead(-1.2).at, heading: end.heading + twist * F32(k) / 40 }

@@ -1,20 +1,16 @@
 // Picking out one part of the airspace, to drag it or erase it.
 import shading { Vec2, exp }
 import ./hold { Hold }
-import ./layout { Layout }
+import ./layout { Layout, dot_radius }
 import ./path { Path, heading_of }
-import ./runway { Runway }
+import ./runway { Runway, runway_half_width }
 import ./sketch { Refusal, smoothed }
 
 // A route bends along about this many miles to each side of where it's pulled.
 const bend_miles: F32 = 16
 
-// In miles. A route or a loop is drawn as a row of dots, and a runway as a strip of asphalt.
-pub const dot_radius: F32 = 0.11
-pub const half_width: F32 = 0.34
-
-// Beacons and a runway's lights stand out this many miles beyond those, which is many pixels when
-// the map is zoomed in.
+// Beacons and a runway's lights stand out this many miles beyond the dots and the asphalt, which
+// is many pixels when the map is zoomed in.
 const least_reach: F32 = 0.35
 
 // A route or a runway has a head start over a loop of a quarter of the reach, up to this many
@@ -30,7 +26,7 @@ pub type Part = route(Size) | hold(Size) | runway(Size)
 pub fn outline(layout: Layout, part: Part) -> Path {
   match part {
     :route(k) => layout.routes[k]
-    :hold(k) => layout.holds[k].oval(7)
+    :hold(k) => layout.holds[k].outline()
     :runway(k) => layout.runways[k].path()
   }
 }
@@ -41,7 +37,7 @@ pub fn part_near(layout: Layout, at: Vec2, reach: F32) -> Part? {
   var in_reach = List<(Part, (F32, F32))>()
   for part in parts_of(layout) {
     to_middle = outline(layout, part).distance_to(at)
-    to_edge = max(to_middle - (if part is :runway(_) { half_width } else { dot_radius }), 0)
+    to_edge = max(to_middle - (if part is :runway(_) { runway_half_width } else { dot_radius }), 0)
     handicap = if part is :hold(_) { min(reach / 4, most_head_start) } else { 0 }
     if to_edge <= max(reach, least_reach) { in_reach.push((part, (to_edge + handicap, to_middle))) }
   }

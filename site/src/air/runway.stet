@@ -4,11 +4,14 @@ import shading { Vec2 }
 import ./path { Path, Pose, distance_to_line, heading_of }
 import ./wind { Wind, bearing_of }
 
-pub const final_miles: F32 = 21
+const final_miles: F32 = 21
 
 // Everyone flies the final approach at one speed, so gaps in time show as gaps in the string.
 pub const final_seconds = 520
 pub const final_speed: F32 = final_miles / F32(final_seconds)
+
+// In miles, from a runway's middle line to the edge of its asphalt. That's far wider than life.
+pub const runway_half_width: F32 = 0.34
 
 // Two finals that come within this many miles of each other can't both be flown at once.
 const close_miles: F32 = 2

@@ -1,9 +1,9 @@
 // Turns a stroke of the pen into a route, a loop or a runway. A route gets a loop if it has none in
 // reach, and a loop gets a route, so whatever is drawn soon has traffic.
 import math { pi }
-import shading { Vec2, clamp, direction }
+import shading { Vec2, clamp }
 import ./hold { Hold }
-import ./layout { Layout, route_reach, route_to }
+import ./layout { Layout, joining_miles, route_reach, route_to }
 import ./path { Path, heading_of }
 import ./runway { Runway }
 
@@ -101,5 +101,5 @@ pub fn smoothed(stroke: [Vec2]) -> Path {
 fn hold_ahead_of(route: Path) -> Hold {
   end = route.end()
   at_origin = Hold { fix: Vec2.zero(), outward: end.heading + pi, length: usual_hold }
-  Hold { ..at_origin, fix: end.ahead(6).at - at_origin.way_in(6).start().at }
+  Hold { ..at_origin, fix: end.ahead(joining_miles).at - at_origin.charted_entry().at }
 }

@@ -1,5 +1,5 @@
 import math { tau }
-import shading { vec2 }
+import shading { direction, vec2 }
 
 fn bare() -> Layout { Layout { runways: Layout.first().runways } }
 

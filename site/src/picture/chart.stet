@@ -2,11 +2,10 @@
 import gpu
 import graphics { RenderPass }
 import shading { Quad, Rgb, fract, rgb, smoothstep }
-import ../air/hold { Hold }
-import ../air/layout { Layout, link_to_hold }
-import ../air/parts { dot_radius, half_width }
+import ../air/hold { Hold, charted_level }
+import ../air/layout { Layout, dot_radius, link_to_hold }
 import ../air/path { Path }
-import ../air/runway { Approach, Runway, final_miles }
+import ../air/runway { Approach, Runway, runway_half_width }
 import ./lens { Lens }
 import ./lights { Light }
 
@@ -23,7 +22,7 @@ const idle_blue = rgb(0.12, 0.25, 1)
 pub fn draw_airfield(edit pass: RenderPass, runways: [Runway], lens: Lens) {
   for (reach, softness, color) in [
     (F32(2.6), F32(1.6), grass),
-    (half_width, lens.pixel(), asphalt),
+    (runway_half_width, lens.pixel(), asphalt),
   ] {
     pass.draw_quads(
       gpu.Buffer.of(runways),
@@ -52,7 +51,7 @@ pub fn lights_of(layout: Layout, in_use: [Approach], seconds: F32) -> List<Light
     lights += dotted(route, ink * 0.5)
     lights.push(Light { at: route.start().at, radius: 0.3, color: ink })
     for hold in layout.holds_fed_by(route) {
-      lights += dotted(Path(link_to_hold(route, hold, 6)), ink * 0.2)
+      lights += dotted(Path(link_to_hold(route, hold, charted_level)), ink * 0.2)
     }
   }
 
@@ -70,11 +69,11 @@ fn dotted(path: Path, color: Rgb) -> List<Light> {
 }
 
 fn hold_lights(hold: Hold) -> List<Light> {
-  dotted(hold.oval(7), ink * 0.3) + [Light { at: hold.fix, radius: 0.3, color: ink * 2 }]
+  dotted(hold.outline(), ink * 0.3) + [Light { at: hold.fix, radius: 0.3, color: ink * 2 }]
 }
 
 fn edge_lights(runway: Runway, color: Rgb) -> List<Light> {
-  across = (runway.to - runway.from).normalize_or_zero().perpendicular() * half_width
+  across = (runway.to - runway.from).normalize_or_zero().perpendicular() * runway_half_width
   runway.path().points.flat_map(at => [-1, 1].map(side => {
     Light { at: at + across * F32(side), radius: 0.07, color }
   }))

@@ -5,8 +5,8 @@ import graphics { RenderPass }
 import math { tau }
 import shading { Quad, Vec2, black, direction, rgb }
 import ../air/flight { Flight }
-import ../air/path { Path }
-import ./aircraft { outside_spar, size_of }
+import ../air/path { Path, distance_to_line }
+import ./aircraft { size_of }
 import ./lens { Lens }
 
 const green = rgb(0.25, 2.2, 0.2)
@@ -27,7 +27,7 @@ pub fn draw(edit pass: RenderPass, flight: Flight, way_ahead: [Path], time: F64,
       :alpha,
       stretch => Quad.stroke(stretch.from, stretch.to, (pixels + 1) * lens.pixel()),
       (pixel, stretch) => {
-        distance = outside_spar(pixel.position_2d(), stretch.from, stretch.to, 0, 0)
+        distance = distance_to_line(pixel.position_2d(), stretch.from, stretch.to)
         color.with_alpha(lens.line(distance, pixels * lens.pixel()))
       },
     )
