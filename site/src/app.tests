@@ -4,7 +4,9 @@ import ./air/layout { Layout }
 import ./air/path { Path }
 import ./air/world { World }
 import ./helpers/clock { clock_seconds, open_world, play_for, world_shown }
-import ./helpers/on_map { color_on_map, place_of, take_picture }
+import ./helpers/edits { saved_layout }
+import ./helpers/on_map { color_on_map, place_of, start_stroke, take_picture }
+import ./helpers/panels { called, card, picked, wind_and_runway }
 import ./picture/aircraft
 import ./picture/spotter
 import ./rules/wake { Weight }
@@ -20,6 +22,38 @@ fn distant(world: World, weight: Weight) -> Vec2 {
 
 test "a browser with no GPU is told what it needs" {
   expect open_tab("/").is_visible("This page needs a browser that has WebGPU.")
+}
+
+test "the first visit goes as README.md says" {
+  set_time_limit(8m)
+  tab = open_world(has_touch_screen: false)
+  play_for(tab, 7s)
+  expect clock_seconds(tab) >= 8 * 3600
+  world = world_shown(tab)
+
+  start_stroke(tab, [vec2(0, -48), vec2(6, -43), vec2(14, -38)])
+  tab.pointer_up()
+  expect saved_layout(tab).routes.size == 7
+
+  expect wind_and_runway(tab)[1] == "24"
+  tab.point_at(css("#dial"), -35.0, 20.0)
+  tab.pointer_down()
+  tab.point_at(css("#dial"), 35.0, -20.0)
+  tab.pointer_up()
+  expect wind_and_runway(tab) == ["060°", "06"] and tab.screen().contains("Changing over")
+
+  heavy = world.tower.flights.values().filter(flight => flight.weight == :heavy)
+  inbound = heavy.filter(flight => flight.leg.stage is :inbound(_))
+  places = inbound.map(flight => place_of(flight, world))
+  start_stroke(tab, [places.last_where(at => at.length() < 48) else panic("none is in view")])
+  tab.pointer_up()
+  before = card(tab)
+  tab.click("Call in")
+  expect before.stage == "inbound" and card(tab).lands < before.lands
+  expect tab.has_text(css("#card"), "The call made it land")
+
+  play_for(tab, 1s)
+  expect clock_seconds(tab) > world.now() and called(tab) == picked(tab)
 }
 
 test "the page opens on the city, the sea and the runways" {

@@ -21,6 +21,8 @@ pub fn Tower.give_lap(edit self, ticket: Int) -> Bool {
 }
 
 // A called aircraft never lands later, so a lap is refused if even the best order would delay one.
+// Finding that out takes a trial plan, which the card then makes in each frame. Outside the browser
+// that took about 0.1 ms with 15 aircraft to order, 1 ms with 80 and 14 ms with 400.
 pub fn Tower.lap_refusal(self, ticket: Int) -> LapRefusal? {
   if @flights.get(ticket)?.was_given_lap == true { return :has_had_one }
   if not @line.is_open(ticket) { return :is_cleared }
