@@ -44,7 +44,6 @@ pub fn Tower.tick(edit self, wind: Wind) {
   for k, ticket in ending {
     // Ending a leg moves nobody's slot.
     invariant @line.now == old @line.now and @line.slots == old @line.slots
-    invariant ends_call_only_by_clearing(old self, self)
     invariant every other, was in old @flights {
       was.leg.stage == :landed
         or (@flights.get(other) is some(flight)
@@ -58,14 +57,6 @@ pub fn Tower.tick(edit self, wind: Wind) {
     invariant every later in ending[k..] { @flights.get(later)?.leg.ends_at == second }
     invariant every later in ending[k..] {
       identical(@flights.get(later), (old @flights).get(later))
-    }
-
-    invariant every slot in @line.slots {
-      flies_its_laps(
-        (old @flights)[slot.arrival.ticket],
-        @flights[slot.arrival.ticket],
-        slot.lands_at,
-      )
     }
 
     invariant every other, flight in @flights {
