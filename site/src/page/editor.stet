@@ -92,7 +92,7 @@ pub fn move_to(at: Vec2) {
   }
 }
 
-// A tap that finds nothing is still a stroke, so the viewer is told that it's too short.
+// With a tool that draws, a tap that finds no aircraft is still a stroke, and is refused as short.
 pub fn finish_gesture(is_tap: Bool) {
   finished = replace(edit @gesture, :idle)
   if finished is :idle or (is_tap and tap()) { return }
@@ -106,7 +106,7 @@ pub fn finish_gesture(is_tap: Bool) {
 // Anything else that changes the layout or the tool first calls this, so no gesture outlives them.
 pub fn abandon_gesture() { @gesture = :idle }
 
-// The keyboard's pen has one key for both. Where there's nothing to draw or pull, it taps at once.
+// This is for the keyboard's pen. Where there's nothing to draw or pull, it taps at once.
 pub fn put_down_or_lift(at: Vec2) {
   if @gesture is not :idle { return finish_gesture(not @has_pen_moved) }
   @has_pen_moved = false
@@ -115,7 +115,7 @@ pub fn put_down_or_lift(at: Vec2) {
 
 // ## Taps
 
-// Erase erases a part, and any other tool picks an aircraft. This returns false if it finds none.
+// Erase takes a part away, and any other tool picks an aircraft. Returns false if none is in reach.
 fn tap() -> ignorable Bool {
   if @tool == :erase {
     erase(part_under_pointer() else return false)
